@@ -1,0 +1,15 @@
+# Notes
+
+## Open questions
+SPEC.md is silent on these, so each has a working answer that the owner may change.
+- **May the block change size?** Yes. Changes are only sent against a snapshot of the same size, so a new size costs full snapshots until one of them is acknowledged.
+- **Who catches damaged or stray packets?** The package does, since it promises an exact state. Each message names its stream and carries a checksum. Stopping a deliberate forger is left to the transport.
+
+## Rules that must always hold
+1. When my receiver accepts an update, it has the state that the sender published, byte for byte.
+2. An update never depends on a snapshot that its receiver hasn't acknowledged.
+3. I never send more bytes than a full snapshot would take, and I send only the changes whenever that's smaller and an acknowledged snapshot is still kept.
+4. A late or repeated update never moves my receiver backward.
+5. Neither end keeps more snapshots than I allowed, however long the other stays silent.
+6. A bad packet never crashes my program, or spoils the state that it already has.
+7. Once packets get through again, my receiver catches up.
