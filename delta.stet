@@ -7,6 +7,7 @@
 // - the new values of those bytes.
 // Masks start at the lowest bit of their first byte.
 
+import hint
 import masks
 
 const group_size = 16
@@ -42,7 +43,19 @@ fn gather_shuffle(mask: u8) -> u64 {
   shuffle
 }
 
+// Gives each lane the count of selected lanes before it, which is where its byte was gathered to.
+fn spread_shuffle(mask: u8) -> u64 {
+  var shuffle: u64 = 0
+  for lane in 0..8 {
+    selected_before = (Int(mask) & ((1 << lane) - 1)).count_ones()
+    shuffle |= u64(selected_before) << (8 * lane)
+  }
+
+  shuffle
+}
+
 const gather_shuffles = shuffle_table(gather_shuffle)
+const spread_shuffles = shuffle_table(spread_shuffle)
 const one_in_each_lane: u64 = 0x0101_0101_0101_0101
 
 // Appends the changes that turn `base` into `state`, and returns true, if that leaves `out` shorter
@@ -64,8 +77,8 @@ pub simd fn pack(base: [u8], state: [u8], limit: Int, edit out: List<u8>) -> Boo
     out.grow_to(at + page_room, 0)
     mask_size = group_mask_size(state.size - from)
     at += pack_page(
-      padded_page(base[from..]),
-      padded_page(state[from..]),
+      padded<page_size>(base[from..]),
+      padded<page_size>(state[from..]),
       mask_size,
       edit out[at..at + page_room],
     )
@@ -75,12 +88,12 @@ pub simd fn pack(base: [u8], state: [u8], limit: Int, edit out: List<u8>) -> Boo
   at < limit
 }
 
-inline fn padded_page(bytes: [u8]) -> [u8; page_size] {
-  require bytes.size <= page_size
+inline fn padded<n>(bytes: [u8]) -> [u8; n] {
+  require bytes.size <= n
 
-  var page = [u8(0); page_size]
-  page[..bytes.size].copy_from(bytes)
-  page
+  var whole = [u8(0); n]
+  whole[..bytes.size].copy_from(bytes)
+  whole
 }
 
 // Returns the size of what it wrote. The bytes of `out` after that are left with junk.
@@ -127,4 +140,72 @@ inline fn gather_group(group: [u8], mask: u16, edit out: [u8]) {
   // The second half goes over the junk at the end of the first.
   out.store_le64(0, gathered.load_le64(0))
   out.store_le64(low.count_ones(), gathered.load_le64(8))
+}
+
+// Writes `base` with the changes applied to `state`. Returns false, and leaves junk there, if the
+// changes are cut short, have bytes left over, or reach past the end of the block.
+pub simd fn unpack(base: [u8], changes: [u8], edit state: [u8]) -> Bool {
+  require base.size == state.size
+
+  whole_size = state.size - state.size % page_size
+  var at: Size = 0
+  for from in 0..whole_size by page_size {
+    // Copying a page at a time means that it's still in the cache when it's patched.
+    edit page = state[from..from + page_size]
+    page.copy_from(base[from..from + page_size])
+    at += unpack_page(changes[at..], page_size, edit page) else return false
+  }
+
+  if whole_size < state.size {
+    rest = base[whole_size..]
+    var page = padded<page_size>(rest)
+    at += unpack_page(changes[at..], rest.size, edit page) else return false
+    state[whole_size..].copy_from(page[..rest.size])
+  }
+
+  at == changes.size
+}
+
+// Patches a page that holds `used` bytes of the block, and returns how much of `changes` it read.
+inline fn unpack_page(changes: [u8], used: Int, edit page: [u8]) -> Size? {
+  require 1 <= used <= page_size, page.size == page_size
+
+  mask_size = group_mask_size(used)
+  var groups = (try changes.slice(0, mask_size)).load_le64_padded()
+  var mask_at: Int = mask_size, at = mask_size + 2 * groups.count_ones()
+  while groups != 0 {
+    from = masks.first_set_bit(groups) * group_size
+    groups = masks.clear_first_set_bit(groups)
+    mask = try changes.le16(mask_at)
+    mask_at += 2
+    if used < page_size and from + mask.bit_width() > used { return none }
+
+    edit group = page[from..from + group_size]
+    if at + group_size <= changes.size {
+      spread_group(changes[at..at + group_size], mask, edit group)
+    } else {
+      // A whole vector would reach past the end of the packet.
+      hint.cold_path()
+      spread_group(padded<group_size>(try changes.slice(at, changes.size)), mask, edit group)
+    }
+
+    at += mask.count_ones()
+  }
+
+  if at <= changes.size { at } else { none }
+}
+
+// Moves bytes from the start of `gathered` into the lanes of `group` that the mask selects.
+inline fn spread_group(gathered: [u8], mask: u16, edit group: [u8]) {
+  require gathered.size == group_size, group.size == group_size
+
+  low = u8.wrap(mask)
+  var shuffle = [u8(0); 16], row = [u8(0); 16], spread = [u8(0); 16]
+  shuffle.store_le64(0, spread_shuffles[low])
+  shuffle.store_le64(8, spread_shuffles[mask >> 8] + u64(low.count_ones()) * one_in_each_lane)
+  for k in 0..16 { row[k] = gathered[k] }
+  for k in 0..16 { spread[k] = row[shuffle[k] & 15] }
+  for k in 0..16 {
+    group[k] = if (mask >> k) & 1 == 1 { spread[k] } else { group[k] }
+  }
 }

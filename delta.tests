@@ -6,8 +6,15 @@ fn packed(base: [u8], state: [u8]) -> List<u8> {
   out
 }
 
+fn unpacked(base: [u8], changes: [u8]) -> List<u8>? {
+  var state = List.filled(base.size, u8(0xee))
+  if unpack(base, changes, edit state) { state } else { none }
+}
+
 fn expect_plain_result(base: [u8], state: [u8]) {
-  expect packed(base, state) == plain_changes(base, state)
+  changes = plain_changes(base, state)
+  expect packed(base, state) == changes
+  expect unpacked(base, changes) == copy state
 }
 
 test "changes are a group mask, the byte masks, and the new bytes" {
@@ -47,4 +54,18 @@ test "changes are appended only if they stay under the limit" {
   var out = copy "head".bytes
   expect pack(base, state, limit, edit out) == (expected.size < limit)
   expect out == if expected.size < limit { expected } else { copy "head".bytes }
+}
+
+test "changes that are cut short or run on are refused" {
+  base = noise(each(40, 1024, 1100), 1)
+  changes = packed(base, disturbed(base, 10, 2))
+  for size in 0..changes.size { expect unpacked(base, changes[..size]) is none }
+  expect unpacked(base, changes + [0]) is none
+}
+
+test "a change past the end of the block is refused" {
+  base = List.filled(20, u8(0))
+  expect unpacked(base, [0b10, 0b1000, 0, 7]) == List.filled(19, u8(0)) + [7]
+  expect unpacked(base, [0b10, 0b1_0000, 0, 7]) is none
+  expect unpacked(base, [0b100, 1, 0, 7]) is none
 }
