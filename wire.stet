@@ -1,0 +1,116 @@
+// The packets that a sender and a receiver exchange. Each has these fields, in this order:
+//
+//     checksum   4 bytes, little-endian
+//     kind       1 byte: 1 for a full snapshot, 2 for changes, 3 for an acknowledgment
+//     stream     4 bytes, little-endian
+//     sequence   LEB128. In an acknowledgment, 0 asks for a full snapshot.
+//     age        LEB128, only in changes: the sequence number minus that of the base snapshot
+//     body       the state, or its changes as delta.stet describes them, or nothing
+//
+// The checksum is the CRC-32C of the whole state, if there is one, followed by the fields from kind
+// to age. It covers the state and not the body, so it also catches changes that were applied to
+// the wrong base.
+
+import crc
+import leb128
+
+const snapshot_kind: u8 = 1
+const changes_kind: u8 = 2
+const acknowledgment_kind: u8 = 3
+
+const kind_at = 4
+const stream_at = 5
+const sequence_at = 9
+
+// A stream's states are numbered from 1.
+pub type Sequence = Int where it >= 1
+
+pub type Refusal = malformed | bad_checksum | other_stream | never_published
+
+Refusal is Shown {
+  fn text(self) -> Text {
+    match self {
+      :malformed => "the packet is malformed, or of the wrong kind"
+      :bad_checksum => "the packet's checksum doesn't match"
+      :other_stream => "the packet belongs to another stream"
+      :never_published => "the acknowledgment is for a state that was never published"
+    }
+  }
+}
+
+// A full snapshot has no base.
+pub data Header { stream: u32, sequence: Sequence, base: Sequence? } where (base else 0) < sequence
+
+pub data Update { header: Header, checksum: u32, checked_fields: [u8], body: [u8] }
+
+// With no sequence number, it asks for a full snapshot.
+pub data Acknowledgment { stream: u32, sequence: Sequence? }
+
+pub fn state_checksum(state: [u8]) -> u32 { crc.crc32c(0, state) }
+
+// Returns the start of an update, for the caller to append its body to.
+pub fn write_header(header: Header, state_sum: u32) -> List<u8> {
+  kind = if header.base is none { snapshot_kind } else { changes_kind }
+  var packet = start_packet(kind, header.stream, u64(header.sequence))
+  if header.base is some(base) { leb128.put(edit packet, u64(header.sequence - base)) }
+  packet.store_le32(0, crc.crc32c(state_sum, packet[kind_at..]))
+  packet
+}
+
+// The checksum can't be tested until the state has been rebuilt, so the caller has to ask
+// `matches`.
+pub fn read_update(packet: [u8]) -> Update fails Refusal {
+  if packet.size < sequence_at { fail :malformed }
+  kind = packet[kind_at]
+  if kind != snapshot_kind and kind != changes_kind { fail :malformed }
+
+  var at = sequence_at, base: Sequence? = none
+  sequence = Sequence.of(read_number(packet, edit at)) else fail :malformed
+  if kind == changes_kind {
+    age = read_number(packet, edit at)
+    if not (1 <= age < sequence) { fail :malformed }
+    base = sequence - age
+  }
+
+  Update {
+    header: Header { stream: packet.load_le32(stream_at), sequence, base },
+    checksum: packet.load_le32(0),
+    checked_fields: packet[kind_at..at],
+    body: packet[at..],
+  }
+}
+
+// Whether this is the state that the update was made from.
+pub fn Update.matches(self, state: [u8]) -> Bool {
+  crc.crc32c(state_checksum(state), @checked_fields) == @checksum
+}
+
+pub fn write_acknowledgment(acknowledgment: Acknowledgment) -> List<u8> {
+  number = u64(acknowledgment.sequence else 0)
+  var packet = start_packet(acknowledgment_kind, acknowledgment.stream, number)
+  packet.store_le32(0, crc.crc32c(0, packet[kind_at..]))
+  packet
+}
+
+pub fn read_acknowledgment(packet: [u8]) -> Acknowledgment fails Refusal {
+  if packet.size < sequence_at or packet[kind_at] != acknowledgment_kind { fail :malformed }
+  var at = sequence_at
+  number = read_number(packet, edit at)
+  if at != packet.size { fail :malformed }
+  if crc.crc32c(0, packet[kind_at..]) != packet.load_le32(0) { fail :bad_checksum }
+  Acknowledgment { stream: packet.load_le32(stream_at), sequence: Sequence.of(number) }
+}
+
+// The checksum is left as 0.
+fn start_packet(kind: u8, stream: u32, number: u64) -> List<u8> {
+  var packet = List.filled(sequence_at, u8(0))
+  packet[kind_at] = kind
+  packet.store_le32(stream_at, stream)
+  leb128.put(edit packet, number)
+  packet
+}
+
+fn read_number(packet: [u8], edit at: Int) -> Int fails Refusal {
+  number = leb128.read(packet, edit at) else fail :malformed
+  Int.of(number) else fail :malformed
+}
