@@ -94,3 +94,64 @@ pub fn Sender.acknowledge(self, edit peer: Peer, packet: [u8]) fails Refusal {
 
   peer.known = acknowledgment
 }
+
+pub type Outcome =
+  // The receiver now holds the update's state.
+  | applied
+  // The receiver already holds that state or a newer one, so the update wasn't looked at further.
+  | stale
+  // The receiver doesn't have the update's base, as after a restart. Its acknowledgments now ask
+  // for a full snapshot, so the caller needn't do anything.
+  | missing_base
+
+pub type Receiver {
+  pub readonly stream: Stream,
+  // The number of the state that it holds, or none before the first update is applied.
+  pub readonly sequence: Sequence?,
+  snapshots: History,
+  needs_snapshot: Bool,
+  // An update is rebuilt here, so that one that turns out to be damaged spoils nothing.
+  spare: List<u8>,
+}
+
+pub fn Receiver.new(stream: Stream) -> Receiver {
+  snapshots = History(stream.history)
+  Receiver { stream, sequence: none, snapshots, needs_snapshot: false, spare: [] }
+}
+
+// The state from the newest update that was applied.
+pub fn Receiver.state(self) -> [u8]? { @snapshots.get(try @sequence) }
+
+// Takes in a packet that the sender made with `update_for`.
+pub fn Receiver.receive(edit self, packet: [u8]) -> ignorable Outcome fails Refusal {
+  update = wire.read_update(packet)
+  if update.header.stream != @stream.id { fail :other_stream }
+  if update.header.sequence <= (@sequence else 0) { return :stale }
+
+  if update.header.base is some(base) {
+    base_state = @snapshots.get(base) else {
+      @needs_snapshot = true
+      return :missing_base
+    }
+
+    @spare.truncate(base_state.size)
+    @spare.grow_to(base_state.size, 0)
+    if not delta.unpack(base_state, update.body, edit @spare) { fail :malformed }
+  } else {
+    @spare.clear()
+    @spare.extend(update.body)
+  }
+
+  if not update.matches(@spare) { fail :bad_checksum }
+  @snapshots.swap_in(update.header.sequence, edit @spare)
+  @sequence = update.header.sequence
+  @needs_snapshot = false
+  :applied
+}
+
+// Returns the packet that tells the sender what this receiver holds. Any one of them may be lost,
+// so send them regularly, and not just when an update is applied.
+pub fn Receiver.acknowledgment(self) -> List<u8> {
+  sequence = if @needs_snapshot { none } else { @sequence }
+  wire.write_acknowledgment(Acknowledgment { stream: @stream.id, sequence })
+}

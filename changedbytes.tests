@@ -1,4 +1,4 @@
-import ./plain { noise, plain_changes }
+import ./plain { disturbed, noise, plain_changes }
 
 const stream = Stream { id: 7, history: 4 }
 
@@ -94,4 +94,95 @@ test "what a peer acknowledged to one sender means nothing to the next" {
   var peer = Peer()
   sender_at(2).acknowledge(edit peer, acknowledgment_of(2))
   expect sender_at(each(1, 2, 3), Stream { id: 8 }).base_for(peer) is none
+}
+
+fn Receiver.holds(self, expected: [u8]) -> Bool { @state() is some(state) and state == expected }
+
+// One round trip, with nothing lost.
+fn exchange(sender: Sender, edit peer: Peer, edit receiver: Receiver) -> Outcome {
+  outcome = receiver.receive(sender.packet_for(peer))
+  sender.acknowledge(edit peer, receiver.acknowledgment())
+  outcome
+}
+
+test "a receiver follows states that change, grow, shrink and empty" {
+  var sender = Sender(Stream { id: 7, history: each(1, 2, 4) })
+  var peer = Peer(), receiver = Receiver(sender.stream)
+  expect receiver.state() is none
+  for n, size in [50, 50, 50, 2100, 2100, 2100, 30, 30, 30, 30, 0, 0, 1, 1] {
+    state = disturbed(noise(size, 1), 5, n)
+    sender.publish(state)
+    expect exchange(sender, edit peer, edit receiver) == :applied
+    expect receiver.holds(state) and receiver.sequence == n + 1
+  }
+}
+
+test "late and repeated updates are ignored" {
+  var sender = sender_at(1), peer = Peer(), receiver = Receiver(stream)
+  first = sender.packet_for(peer)
+  _ = exchange(sender, edit peer, edit receiver)
+  sender.publish(state_number(2))
+  second = sender.packet_for(peer)
+  sender.publish(state_number(3))
+  third = sender.packet_for(peer)
+
+  expect receiver.receive(third) == :applied
+  for packet in [first, second, third] { expect receiver.receive(packet) == :stale }
+  expect receiver.holds(state_number(3)) and receiver.sequence == 3
+}
+
+test "a receiver that lacks the base asks for a full snapshot" {
+  var sender = sender_at(1), peer = Peer(), receiver = Receiver(stream)
+  oldest = sender.packet_for(peer)
+  sender.publish(state_number(2))
+  _ = exchange(sender, edit peer, edit receiver)
+
+  // It restarts, and may first be reached by a packet that was meant for its earlier self.
+  receiver = Receiver(stream)
+  if each(false, true) { receiver.receive(oldest) }
+  sender.publish(state_number(3))
+  expect exchange(sender, edit peer, edit receiver) == :missing_base
+  expect exchange(sender, edit peer, edit receiver) == :applied
+  expect receiver.holds(state_number(3))
+
+  sender.publish(state_number(4))
+  expect sender.base_for(peer) == 3
+}
+
+test "an update from another stream is refused" {
+  var receiver = Receiver(stream)
+  expect receiver.receive(sender_at(1, Stream { id: 8 }).packet_for(Peer())) fails :other_stream
+  expect receiver.state() is none
+}
+
+test "changes against the wrong base are refused, even if a stream's id was reused" {
+  var receiver = Receiver(stream), other = Sender(stream), peer = Peer()
+  other.publish(state_number(50))
+  receiver.receive(other.packet_for(Peer()))
+
+  sender = sender_at(2)
+  sender.acknowledge(edit peer, receiver.acknowledgment())
+  expect receiver.receive(sender.packet_for(peer)) fails :bad_checksum
+  expect receiver.holds(state_number(50))
+}
+
+test "no update is applied with a bit flipped or its end cut off" {
+  var sender = sender_at(1), peer = Peer(), receiver = Receiver(stream)
+  _ = exchange(sender, edit peer, edit receiver)
+  sender.publish(state_number(2))
+  packet = sender.packet_for(each(peer, Peer()))
+
+  var damaged = List.filled_by(packet.size, size => copy packet[..size])
+  for bit in 0..8 * packet.size {
+    var flipped = copy packet
+    flipped[bit / 8] ^= u8(1) << (bit % 8)
+    damaged.push(flipped)
+  }
+
+  for bad in damaged {
+    _ = receiver.receive(bad) catch _ { continue }
+  }
+
+  expect receiver.sequence == 1 and receiver.holds(state_number(1))
+  expect receiver.receive(packet) == :applied and receiver.holds(state_number(2))
 }
