@@ -1,0 +1,6 @@
+#!/bin/sh
+# The other tests run vector code a lane at a time. This runs the processor's own instructions.
+set -e
+
+stet build tests/optimized.stet -o tmp/optimized
+tmp/optimized

@@ -1,0 +1,42 @@
+// Sends every byte mask, every size of last page, and one very large block, as changes.
+
+import changedbytes { Peer, Receiver, Sender, Stream }
+
+fn send_changes(base: [u8], state: [u8], expected_body_size: Int) {
+  stream = Stream { id: 1, history: 2 }
+  var sender = Sender(stream), peer = Peer(), receiver = Receiver(stream)
+  sender.publish(base)
+  receiver.receive(sender.update_for(peer) else panic("there's no first update"))
+  sender.acknowledge(edit peer, receiver.acknowledgment())
+
+  sender.publish(state)
+  packet = sender.update_for(peer) else panic("there's no second update")
+  if packet.size != 11 + expected_body_size { panic("the update has {packet.size} bytes") }
+  receiver.receive(packet)
+  if not (receiver.state() is some(held) and held == state) { panic("the states differ") }
+}
+
+fn pattern(size: Int) -> List<u8> { List.filled_by(size, i => u8(i % 251)) }
+
+fn send_every_mask() {
+  base = pattern(65_536 * 16)
+  state = List.filled_by(base.size, i => {
+    if ((i / 16) >> (i % 16)) & 1 == 1 { ~base[i] } else { base[i] }
+  })
+
+  send_changes(base, state, base.size / 128 + 2 * 65_535 + base.size / 2)
+}
+
+fn send_first_and_last_bytes(size: Int) {
+  base = pattern(size)
+  var state = copy base
+  state[0] = ~base[0]
+  state[size - 1] = ~base[size - 1]
+  send_changes(base, state, size.ceil_div(128) + 2 * 3)
+}
+
+fn main() {
+  send_every_mask()
+  for size in 17..=3072 { send_first_and_last_bytes(size) }
+  send_first_and_last_bytes((64 << 20) + 1001)
+}
