@@ -113,6 +113,7 @@ pub type Receiver {
   // An update is rebuilt here, so that one that turns out to be damaged spoils nothing.
   spare: List<u8>,
 }
+  claim every pub method { (@sequence else 0) >= (old @sequence else 0) }
 
 pub fn Receiver.new(stream: Stream) -> Receiver {
   snapshots = History(stream.history)
@@ -124,6 +125,29 @@ pub fn Receiver.state(self) -> [u8]? { @snapshots.get(try @sequence) }
 
 // Takes in a packet that the sender made with `update_for`.
 pub fn Receiver.receive(edit self, packet: [u8]) -> ignorable Outcome fails Refusal {
+  claim never panics
+  claim terminates
+
+  // It only moves forward, and only to the state that the packet's number and checksum describe.
+  claim if succeeds and result == :applied {
+    wire.try_read_update(packet) is some(sent)
+      and @sequence == sent.header.sequence
+      and sent.header.sequence > (old @sequence else 0)
+      and @state() is some(state)
+      and sent.matches(state)
+  } else {
+    @sequence == old @sequence and identical(@snapshots, old @snapshots)
+  }
+
+  // A sound full snapshot that's newer is always applied.
+  claim if wire.try_read_update(packet) is some(sent)
+      and sent.header.base is none
+      and sent.header.stream == @stream.id
+      and sent.header.sequence > (old @sequence else 0)
+      and sent.matches(sent.body) {
+    succeeds and result == :applied and @state() is some(state) and state == sent.body
+  }
+
   update = wire.read_update(packet)
   if update.header.stream != @stream.id { fail :other_stream }
   if update.header.sequence <= (@sequence else 0) { return :stale }

@@ -80,6 +80,10 @@ pub fn read_update(packet: [u8]) -> Update fails Refusal {
   }
 }
 
+pub spec fn try_read_update(packet: [u8]) -> Update? {
+  read_update(packet) catch _ { return none }
+}
+
 // Whether this is the state that the update was made from.
 pub fn Update.matches(self, state: [u8]) -> Bool {
   crc.crc32c(state_checksum(state), @checked_fields) == @checksum
