@@ -3,6 +3,7 @@
 
 pub module
 
+import leb128
 import ./delta
 import ./history { History }
 import ./wire { Acknowledgment, Header }
@@ -43,6 +44,7 @@ pub type Sender {
   newest_checksum: u32,
   spare: List<u8>,
 }
+  claim if @sequence is some(sequence) { @snapshots.get(sequence) is not none }
 
 pub fn Sender.new(stream: Stream) -> Sender {
   snapshots = History(stream.history)
@@ -51,6 +53,9 @@ pub fn Sender.new(stream: Stream) -> Sender {
 
 // Keeps a copy of `state`, as the one that updates will carry from now on.
 pub fn Sender.publish(edit self, state: [u8]) {
+  claim @sequence == (old @sequence else 0) + 1
+  claim @sequence is some(newest) and @snapshots.get(newest) is some(kept) and kept == state
+
   sequence = (@sequence else 0) + 1
   @spare.clear()
   @spare.extend(state)
@@ -62,6 +67,22 @@ pub fn Sender.publish(edit self, state: [u8]) {
 // Returns the packet that brings this receiver to the newest state. It's none if nothing has been
 // published, or if the receiver has already acknowledged that state.
 pub fn Sender.update_for(self, peer: Peer) -> List<u8>? {
+  claim (result is none) == (@sequence is none or @sequence == peer.acknowledged(@stream))
+
+  // The packet, as a receiver will read it, names no base but the one that was acknowledged.
+  claim if result is some(packet) {
+    wire.try_read_update(packet) is some(sent)
+      and sent.header.sequence == @sequence
+      and (sent.header.base is none or sent.header.base == peer.acknowledged(@stream))
+  }
+
+  // It's never larger than a full snapshot.
+  claim if result is some(packet) {
+    @sequence is some(newest)
+      and @snapshots.get(newest) is some(kept)
+      and packet.size <= 9 + leb128.encoding(newest).size + kept.size
+  }
+
   sequence = try @sequence
   acknowledged = peer.acknowledged(@stream)
   if acknowledged == sequence { return none }
@@ -83,6 +104,14 @@ pub fn Sender.update_for(self, peer: Peer) -> List<u8>? {
 
 // Takes in a packet that this peer's receiver made with `acknowledgment`.
 pub fn Sender.acknowledge(self, edit peer: Peer, packet: [u8]) fails Refusal {
+  claim never panics
+  claim terminates
+
+  // A peer only learns what a sound acknowledgment says, and only of a state that was published.
+  claim if fails { peer == old peer }
+  claim peer == old peer or peer.known == wire.try_read_acknowledgment(packet)
+  claim peer == old peer or (peer.acknowledged(@stream) else 0) <= (@sequence else 0)
+
   acknowledgment = wire.read_acknowledgment(packet)
   if acknowledgment.stream != @stream.id { fail :other_stream }
   if acknowledgment.sequence is some(sequence) {

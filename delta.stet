@@ -63,6 +63,8 @@ const one_in_each_lane: u64 = 0x0101_0101_0101_0101
 pub simd fn pack(base: [u8], state: [u8], limit: Int, edit out: List<u8>) -> Bool {
   require base.size == state.size
 
+  claim if result { out.size < limit and out.starts_with(old out) } else { out == old out }
+
   start = out.size
   whole_size = state.size - state.size % page_size
   var at = start, from = 0

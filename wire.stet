@@ -105,6 +105,10 @@ pub fn read_acknowledgment(packet: [u8]) -> Acknowledgment fails Refusal {
   Acknowledgment { stream: packet.load_le32(stream_at), sequence: Sequence.of(number) }
 }
 
+pub spec fn try_read_acknowledgment(packet: [u8]) -> Acknowledgment? {
+  read_acknowledgment(packet) catch _ { return none }
+}
+
 // The checksum is left as 0.
 fn start_packet(kind: u8, stream: u32, number: u64) -> List<u8> {
   var packet = List.filled(sequence_at, u8(0))
