@@ -44,6 +44,7 @@ pub type Sender {
   newest_checksum: u32,
   spare: List<u8>,
 }
+  claim @snapshots.capacity() == @stream.history
   claim if @sequence is some(sequence) { @snapshots.get(sequence) is not none }
 
 pub fn Sender.new(stream: Stream) -> Sender {
@@ -142,6 +143,7 @@ pub type Receiver {
   // An update is rebuilt here, so that one that turns out to be damaged spoils nothing.
   spare: List<u8>,
 }
+  claim @snapshots.capacity() == @stream.history
   claim every pub method { (@sequence else 0) >= (old @sequence else 0) }
 
 pub fn Receiver.new(stream: Stream) -> Receiver {

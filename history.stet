@@ -17,6 +17,8 @@ pub fn History.new(capacity: Capacity) -> History {
   History { slots: List.filled(capacity, Slot { sequence: 0, state: [] }) }
 }
 
+pub spec fn History.capacity(self) -> Int { @slots.size }
+
 pub fn History.get(self, sequence: Sequence) -> [u8]? {
   slot = @slots[sequence % @slots.size]
   if slot.sequence == sequence { slot.state[..] } else { none }
@@ -24,6 +26,13 @@ pub fn History.get(self, sequence: Sequence) -> [u8]? {
 
 // Moves `buffer` into the history, and leaves the memory of the replaced snapshot there for reuse.
 pub fn History.swap_in(edit self, sequence: Sequence, edit buffer: List<u8>) {
+  claim @get(sequence) is some(kept) and kept == old buffer
+
+  // Nothing recent is lost.
+  claim every other: Sequence {
+    if sequence - @capacity() < other < sequence { @get(other) == (old self).get(other) }
+  }
+
   edit slot = @slots[sequence % @slots.size]
   slot.sequence = sequence
   swap(edit slot.state, edit buffer)
