@@ -68,6 +68,8 @@ pub fn Sender.publish(edit self, state: [u8]) {
 // Returns the packet that brings this receiver to the newest state. It's none if nothing has been
 // published, or if the receiver has already acknowledged that state.
 pub fn Sender.update_for(self, peer: Peer) -> List<u8>? {
+  claim never panics
+  claim terminates
   claim (result is none) == (@sequence is none or @sequence == peer.acknowledged(@stream))
 
   // The packet, as a receiver will read it, names no base but the one that was acknowledged.

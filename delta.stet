@@ -69,6 +69,8 @@ pub simd fn pack(base: [u8], state: [u8], limit: Int, edit out: List<u8>) -> Boo
   whole_size = state.size - state.size % page_size
   var at = start, from = 0
   while from < whole_size and at < limit {
+    invariant from % page_size == 0
+
     to = from + page_size
     out.grow_to(at + page_room, 0)
     at += pack_page(base[from..to], state[from..to], 8, edit out[at..at + page_room])
@@ -114,6 +116,9 @@ inline fn pack_page(base: [u8], state: [u8], mask_size: GroupMaskSize, edit out:
 
   var mask_at: Int = mask_size, at = mask_size + 2 * groups.count_ones()
   while groups != 0 {
+    invariant 0 <= mask_at and mask_at + 2 * groups.count_ones() <= 8 + 2 * groups_per_page
+    invariant 0 <= at and at + group_size * groups.count_ones() <= page_room
+
     group = masks.first_set_bit(groups)
     groups = masks.clear_first_set_bit(groups)
     mask = byte_masks.load_le16(2 * group)
