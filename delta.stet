@@ -7,7 +7,6 @@
 // - the new values of those bytes.
 // Masks start at the lowest bit of their first byte.
 
-import hint
 import masks
 
 const group_size = 16
@@ -192,7 +191,6 @@ inline fn unpack_page(changes: [u8], used: Int, edit page: [u8]) -> Size? {
       spread_group(changes[at..at + group_size], mask, edit group)
     } else {
       // A whole vector would reach past the end of the packet.
-      hint.cold_path()
       spread_group(padded<group_size>(try changes.slice(at, changes.size)), mask, edit group)
     }
 
