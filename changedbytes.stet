@@ -8,6 +8,7 @@ import ./delta
 import ./history { History }
 import ./wire { Acknowledgment, Header }
 
+// A number of snapshots, which is at least 1.
 pub type Capacity = history.Capacity
 
 // A sender numbers the states that it publishes from 1.

@@ -85,6 +85,7 @@ test "an acknowledgment of something else is refused" {
   sender = sender_at(2)
   var peer = Peer()
   expect sender.acknowledge(edit peer, acknowledgment_of(3)) fails :never_published
+  expect sender_at(0).acknowledge(edit peer, acknowledgment_of(1)) fails :never_published
   expect sender.acknowledge(edit peer, acknowledgment_of(1, id: 8)) fails :other_stream
   expect sender.acknowledge(edit peer, sender.packet_for(Peer())) fails :malformed
   expect peer == Peer()
