@@ -13,3 +13,13 @@ SPEC.md is silent on these, so each has a working answer that the owner may chan
 5. Neither end keeps more snapshots than I allowed, however long the other stays silent.
 6. A bad packet never crashes my program, or spoils the state that it already has.
 7. Once packets get through again, my receiver catches up.
+
+## Other rules
+- When changes and a full snapshot are the same size, the full snapshot is sent.
+- The base is the newest snapshot that was acknowledged. Older ones aren't searched for a closer match.
+- Publishing the same bytes again makes a new state, whose update is just a header and empty masks.
+- An acknowledgment that's older than one already received is ignored. One that asks for a full snapshot always counts, so a late copy of it costs full snapshots until the next acknowledgment arrives.
+- A receiver asks for a full snapshot until its first update is applied, and again from `:missing_base` until the next is.
+- The checksum needs the rebuilt state, so it isn't tested for an update that's stale or lacks its base. A damaged header may therefore be reported as one of those.
+- A new Receiver remembers nothing, so a late full snapshot that was meant for its predecessor can be its first state. It catches up once the sender publishes again.
+- Buffers are reused, and don't shrink when the state does.
