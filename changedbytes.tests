@@ -187,3 +187,12 @@ test "no update is applied with a bit flipped or its end cut off" {
   expect receiver.sequence == 1 and receiver.holds(state_number(1))
   expect receiver.receive(packet) == :applied and receiver.holds(state_number(2))
 }
+
+// These four bytes bring a CRC's register to 0, where more zeros would leave it.
+test "a snapshot of -1 and then zeros is refused with zeros cut off or added" {
+  var sender = Sender(stream), receiver = Receiver(stream)
+  sender.publish([0xff, 0xff, 0xff, 0xff, 0, 0, 0, 0])
+  packet = sender.packet_for(Peer())
+  expect receiver.receive(packet[..packet.size - each(1..=4)]) fails :bad_checksum
+  expect receiver.receive(packet + [0]) fails :bad_checksum
+}

@@ -7,9 +7,9 @@
 //     age        LEB128, only in changes: the sequence number minus that of the base snapshot
 //     body       the state, or its changes as delta.stet describes them, or nothing
 //
-// The checksum is the CRC-32C of the whole state, if there is one, followed by the fields from kind
-// to age. It covers the state and not the body, so it also catches changes that were applied to
-// the wrong base.
+// An update's checksum is the CRC-32C of the whole state, then its size as 8 little-endian bytes,
+// then the fields from kind to age. It covers the state and not the body, so it also catches
+// changes that were applied to the wrong base. An acknowledgment's is of its fields alone.
 
 import crc
 import leb128
@@ -46,7 +46,10 @@ pub data Update { header: Header, checksum: u32, checked_fields: [u8], body: [u8
 // With no sequence number, it asks for a full snapshot.
 pub data Acknowledgment { stream: u32, sequence: Sequence? }
 
-pub fn state_checksum(state: [u8]) -> u32 { crc.crc32c(0, state) }
+// Without the size, some states would keep their checksum when zeros are cut off their end.
+pub fn state_checksum(state: [u8]) -> u32 {
+  crc.crc32c(crc.crc32c(0, state), u64(state.size).le_bytes())
+}
 
 // Returns the start of an update, for the caller to append its body to.
 pub fn write_header(header: Header, state_sum: u32) -> List<u8> {

@@ -2,9 +2,9 @@
 test "packets have the documented layout" {
   sum = state_checksum("abc")
   expect write_header(Header { stream: 7, sequence: 300, base: none }, sum)
-    == [0x08, 0x12, 0xa4, 0x49, 1, 7, 0, 0, 0, 0xac, 2]
+    == [0xf0, 0x45, 0x9c, 0xb1, 1, 7, 0, 0, 0, 0xac, 2]
   expect write_header(Header { stream: 7, sequence: 300, base: 295 }, sum)
-    == [0xf9, 0x3c, 0x58, 0x36, 2, 7, 0, 0, 0, 0xac, 2, 5]
+    == [0x14, 0x33, 0x17, 0x4f, 2, 7, 0, 0, 0, 0xac, 2, 5]
   expect write_acknowledgment(Acknowledgment { stream: 7, sequence: 300 })
     == [0xf0, 0x28, 0x9f, 0x33, 3, 7, 0, 0, 0, 0xac, 2]
 }
