@@ -1,4 +1,4 @@
-import ./plain { disturbed, noise, plain_changes }
+import ./tests/plain { disturbed, noise, plain_changes }
 
 const stream = Stream { id: 7, history: 4 }
 

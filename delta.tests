@@ -1,4 +1,4 @@
-import ./plain { disturbed, noise, plain_changes }
+import ./tests/plain { disturbed, noise, plain_changes }
 
 fn packed(base: [u8], state: [u8]) -> List<u8> {
   var out = List<u8>()

@@ -3,7 +3,7 @@
 
 import changedbytes { Peer, Receiver, Sender, Stream }
 import random
-import ../plain { disturbed, noise, plain_changes }
+import ./plain { disturbed, noise, plain_changes }
 
 type Who = ann | bo
 type History = Int where 1 <= it <= 6

@@ -1,6 +1,8 @@
-// Sends every byte mask, every size of last page, and one very large block, as changes.
+// Sends every byte mask, every size of last page, and one very large block, as changes. Then
+// compares long generated runs with the plain version.
 
 import changedbytes { Peer, Receiver, Sender, Stream }
+import ./compare { compare_with_plain }
 
 fn send_changes(base: [u8], state: [u8], expected_body_size: Int) {
   stream = Stream { id: 1, history: 2 }
@@ -39,4 +41,14 @@ fn main() {
   send_every_mask()
   for size in 17..=3072 { send_first_and_last_bytes(size) }
   send_first_and_last_bytes((64 << 20) + 1001)
+
+  for seed in 0..1000 {
+    compare_with_plain(seed, size: 5 * seed, history: 1 + seed % 9, ticks: 60)
+  }
+
+  for size in [20_000, 128 << 10, 300_001] {
+    for history in [2, 5, 32] {
+      compare_with_plain(size + history, size, history, ticks: 250)
+    }
+  }
 }
