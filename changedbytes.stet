@@ -46,7 +46,8 @@ pub type Sender {
   spare: List<u8>,
 }
   claim @snapshots.capacity() == @stream.history
-  claim if @sequence is some(sequence) { @snapshots.get(sequence) is not none }
+  tested claim @snapshots.is_sound() and @snapshots.newest == (@sequence else 0)
+  tested claim if @sequence is some(sequence) { @snapshots.get(sequence) is not none }
 
 pub fn Sender.new(stream: Stream) -> Sender {
   snapshots = History(stream.history)
@@ -55,13 +56,16 @@ pub fn Sender.new(stream: Stream) -> Sender {
 
 // Keeps a copy of `state`, as the one that updates will carry from now on.
 pub fn Sender.publish(edit self, state: [u8]) {
-  claim @sequence == (old @sequence else 0) + 1
-  claim @sequence is some(newest) and @snapshots.get(newest) is some(kept) and kept == state
+  tested claim @sequence == (old @sequence else 0) + 1
+  tested claim @sequence is some(newest) and @snapshots.get(newest) is some(kept) and kept == state
 
   sequence = (@sequence else 0) + 1
-  @spare.clear()
-  @spare.extend(state)
-  @snapshots.swap_in(sequence, edit @spare)
+  if not @snapshots.patch_in(sequence, state) {
+    @spare.clear()
+    @spare.extend(state)
+    @snapshots.swap_in(sequence, edit @spare)
+  }
+
   @newest_checksum = wire.state_checksum(state)
   @sequence = sequence
 }
@@ -69,19 +73,19 @@ pub fn Sender.publish(edit self, state: [u8]) {
 // Returns the packet that brings this receiver to the newest state. It's none if nothing has been
 // published, or if the receiver has already acknowledged that state.
 pub fn Sender.update_for(self, peer: Peer) -> List<u8>? {
-  claim never panics
+  tested claim never panics
   claim terminates
-  claim (result is none) == (@sequence is none or @sequence == peer.acknowledged(@stream))
+  tested claim (result is none) == (@sequence is none or @sequence == peer.acknowledged(@stream))
 
   // The packet, as a receiver will read it, names no base but the one that was acknowledged.
-  claim if result is some(packet) {
+  tested claim if result is some(packet) {
     wire.try_read_update(packet) is some(sent)
       and sent.header.sequence == @sequence
       and (sent.header.base is none or sent.header.base == peer.acknowledged(@stream))
   }
 
   // It's never larger than a full snapshot.
-  claim if result is some(packet) {
+  tested claim if result is some(packet) {
     @sequence is some(newest)
       and @snapshots.get(newest) is some(kept)
       and packet.size <= 9 + leb128.encoding(newest).size + kept.size
@@ -91,15 +95,15 @@ pub fn Sender.update_for(self, peer: Peer) -> List<u8>? {
   acknowledged = peer.acknowledged(@stream)
   if acknowledged == sequence { return none }
 
-  state = @snapshots.get(sequence) else panic("the newest snapshot is always kept")
+  state = @snapshots.newest_state()
   var full =
     wire.write_header(Header { stream: @stream.id, sequence, base: none }, @newest_checksum)
-  if acknowledged is some(base)
-      and base < sequence
-      and @snapshots.get(base) is some(base_state)
-      and base_state.size == state.size {
+  if acknowledged is some(base) and base < sequence and @snapshots.size_of(base) == state.size {
     var changes = wire.write_header(Header { stream: @stream.id, sequence, base }, @newest_checksum)
-    if delta.pack(base_state, state, full.size + state.size, edit changes) { return changes }
+    limit = full.size + state.size
+    if @snapshots.with_snapshot(base, kept => delta.pack(kept, state, limit, edit changes)) {
+      return changes
+    }
   }
 
   full.extend(state)
@@ -147,6 +151,7 @@ pub type Receiver {
   spare: List<u8>,
 }
   claim @snapshots.capacity() == @stream.history
+  tested claim @snapshots.is_sound() and @snapshots.newest == (@sequence else 0)
   claim every pub method { (@sequence else 0) >= (old @sequence else 0) }
 
 pub fn Receiver.new(stream: Stream) -> Receiver {
@@ -155,15 +160,17 @@ pub fn Receiver.new(stream: Stream) -> Receiver {
 }
 
 // The state from the newest update that was applied.
-pub fn Receiver.state(self) -> [u8]? { @snapshots.get(try @sequence) }
+pub fn Receiver.state(self) -> [u8]? {
+  if @sequence is none { none } else { @snapshots.newest_state() }
+}
 
 // Takes in a packet that the sender made with `update_for`.
 pub fn Receiver.receive(edit self, packet: [u8]) -> ignorable Outcome fails Refusal {
-  claim never panics
+  tested claim never panics
   claim terminates
 
   // It only moves forward, and only to the state that the packet's number and checksum describe.
-  claim if succeeds and result == :applied {
+  tested claim if succeeds and result == :applied {
     wire.try_read_update(packet) is some(sent)
       and @sequence == sent.header.sequence
       and sent.header.sequence > (old @sequence else 0)
@@ -174,7 +181,7 @@ pub fn Receiver.receive(edit self, packet: [u8]) -> ignorable Outcome fails Refu
   }
 
   // A sound full snapshot that's newer is always applied.
-  claim if wire.try_read_update(packet) is some(sent)
+  tested claim if wire.try_read_update(packet) is some(sent)
       and sent.header.base is none
       and sent.header.stream == @stream.id
       and sent.header.sequence > (old @sequence else 0)
@@ -187,21 +194,26 @@ pub fn Receiver.receive(edit self, packet: [u8]) -> ignorable Outcome fails Refu
   if update.header.sequence <= (@sequence else 0) { return :stale }
 
   if update.header.base is some(base) {
-    base_state = @snapshots.get(base) else {
+    size = @snapshots.size_of(base) else {
       @needs_snapshot = true
       return :missing_base
     }
 
-    @spare.truncate(base_state.size)
-    @spare.grow_to(base_state.size, 0)
-    if not delta.unpack(base_state, update.body, edit @spare) { fail :malformed }
+    @spare.truncate(size)
+    @spare.grow_to(size, 0)
+    if not @snapshots.with_snapshot(base, kept => delta.unpack(kept, update.body, edit @spare)) {
+      fail :malformed
+    }
   } else {
     @spare.clear()
     @spare.extend(update.body)
   }
 
   if not update.matches(@spare) { fail :bad_checksum }
-  @snapshots.swap_in(update.header.sequence, edit @spare)
+  if not @snapshots.patch_in(update.header.sequence, @spare) {
+    @snapshots.swap_in(update.header.sequence, edit @spare)
+  }
+
   @sequence = update.header.sequence
   @needs_snapshot = false
   :applied

@@ -1,4 +1,4 @@
-import ./tests/plain { disturbed, noise, plain_changes }
+import ./tests/plain { disturbed, noise, plain_changes, plain_update }
 
 const stream = Stream { id: 7, history: 4 }
 
@@ -195,4 +195,15 @@ test "a snapshot of -1 and then zeros is refused with zeros cut off or added" {
   packet = sender.packet_for(Peer())
   expect receiver.receive(packet[..packet.size - each(1..=4)]) fails :bad_checksum
   expect receiver.receive(packet + [0]) fails :bad_checksum
+}
+
+test "a receiver takes the largest sequence numbers" {
+  var receiver = Receiver(stream)
+  last = Int.max_value()
+  receiver.receive(plain_update(7, last - 2, 0, state_number(1), state_number(1)))
+  for n in [2, 3] {
+    changes = plain_changes(state_number(1), state_number(n))
+    receiver.receive(plain_update(7, last - 3 + n, n - 1, state_number(n), changes))
+    expect receiver.holds(state_number(n)) and receiver.sequence == last - 3 + n
+  }
 }

@@ -8,10 +8,7 @@
 // Masks start at the lowest bit of their first byte.
 
 import masks
-
-const group_size = 16
-const groups_per_page = 64
-const page_size = group_size * groups_per_page
+import ./groups { group_size, groups_per_page, padded, page_size }
 
 // The most that a page's masks and bytes can take.
 const page_room = 8 + 2 * groups_per_page + page_size
@@ -91,26 +88,12 @@ pub simd fn pack(base: [u8], state: [u8], limit: Int, edit out: List<u8>) -> Boo
   at < limit
 }
 
-inline fn padded<n>(bytes: [u8]) -> [u8; n] {
-  require bytes.size <= n
-
-  var whole = [u8(0); n]
-  whole[..bytes.size].copy_from(bytes)
-  whole
-}
-
 // Returns the size of what it wrote. The bytes of `out` after that are left with junk.
 inline fn pack_page(base: [u8], state: [u8], mask_size: GroupMaskSize, edit out: [u8]) -> Int {
   require base.size == page_size, state.size == page_size, out.size == page_room
 
-  // One comparison covers two groups.
-  var byte_masks = [u8(0); 2 * groups_per_page]
-  for pair in 0..groups_per_page / 2 {
-    differing = masks.bitmask_x32(k => base[32 * pair + k] != state[32 * pair + k])
-    byte_masks.store_le32(4 * pair, differing)
-  }
-
-  var groups = masks.bitmask_x64(group => byte_masks.load_le16(2 * group) != 0)
+  byte_masks = groups.byte_masks(base, state)
+  var groups = groups.changed_groups(byte_masks)
   out.store_le64(0, groups)
 
   var mask_at: Int = mask_size, at = mask_size + 2 * groups.count_ones()

@@ -3,37 +3,223 @@
 // A snapshot's slot follows from its sequence number, so only one that's at least `capacity` newer
 // can replace it. That's why a receiver, whatever updates it missed, still has each snapshot that
 // it acknowledged for as long as the sender does.
+//
+// The newest snapshot is kept whole. An older one is usually just the groups in which it differs
+// from the next, and is rebuilt by undoing those steps from the newest back. Most groups that
+// change in one step also changed in the step before, and undoing that one overwrites them anyway.
+// So they are kept apart, and skipped in every step but the last to be undone.
 
+import ./groups { Saved, group_size, page_size }
 import ./wire { Sequence }
 
 pub type Capacity = Int where it >= 1
 
-// An unused slot has the sequence number 0.
-type Slot { sequence: Int, state: List<u8> }
+// The first `repeats` of the groups also changed in the step before.
+type Undo { saved: List<Saved> = [], repeats: Size = 0 }
 
-pub type History { slots: List<Slot> } where slots.size >= 1
+// A whole state is padded with zeros to a whole number of groups.
+type Content = whole(List<u8>) | undo(Undo)
+
+// A sequence number, or 0 for no snapshot.
+type Link = Int where it >= 0
+
+// The slots in use are linked in order of age.
+type Slot {
+  sequence: Link = 0,
+  older: Link = 0,
+  newer: Link = 0,
+  size: Size = 0,
+  content: Content = :undo(Undo {}),
+}
+
+pub type History {
+  slots: List<Slot>,
+  pub readonly newest: Link = 0,
+  // The newest snapshot, padded. Its slot has nothing to undo.
+  state: List<u8> = [],
+  size: Size = 0,
+  // A bit for each group, which is only set if the group changed in the last step.
+  just_changed: List<u64> = [],
+} where slots.size >= 1
+
+pub spec fn History.is_sound(self) -> Bool {
+  @slot(@newest).sequence == @newest
+    and @slot(@newest).size == @size
+    and @slot(@newest).content == :undo(Undo {})
+    and @state.size == @size.round_up(group_size)
+    and @just_changed.size <= @size.ceil_div(page_size)
+    and every i in 0..@slots.size { @slots[i] == Slot {} or @is_sound_slot(i) }
+}
+
+spec fn History.is_sound_slot(self, i: Int) -> Bool {
+  slot = @slots[i]
+  (older, newer) = (@slot(slot.older), @slot(slot.newer))
+  padded_size = slot.size.round_up(group_size)
+  slot.older < slot.sequence <= @newest
+    and slot.sequence % @slots.size == i
+    and (slot.older == 0 or (older.sequence == slot.older and older.newer == slot.sequence))
+    and (slot.sequence == @newest
+      or (newer.sequence == slot.newer and newer.older == slot.sequence))
+    and match slot.content {
+      :whole(state) => state.size == padded_size
+      :undo(undo) => undo.repeats <= undo.saved.size
+        and (slot.sequence == @newest or slot.size == newer.size)
+        and undo.saved.all(group => group.at % group_size == 0 and group.at < padded_size)
+    }
+}
 
 pub fn History.new(capacity: Capacity) -> History {
-  History { slots: List.filled(capacity, Slot { sequence: 0, state: [] }) }
+  History { slots: List.filled(capacity, Slot {}) }
 }
 
 pub spec fn History.capacity(self) -> Int { @slots.size }
 
-pub fn History.get(self, sequence: Sequence) -> [u8]? {
-  slot = @slots[sequence % @slots.size]
-  if slot.sequence == sequence { slot.state[..] } else { none }
+fn History.slot(self, sequence: Link) -> edit Slot { @slots[sequence % @slots.size] }
+
+pub fn History.newest_state(self) -> [u8] { @state[..@size] }
+
+// Returns none if the snapshot isn't kept.
+pub fn History.size_of(self, sequence: Sequence) -> Size? {
+  slot = @slot(sequence)
+  if slot.sequence == sequence { slot.size } else { none }
 }
 
-// Moves `buffer` into the history, and leaves the memory of the replaced snapshot there for reuse.
-pub fn History.swap_in(edit self, sequence: Sequence, edit buffer: List<u8>) {
-  claim @get(sequence) is some(kept) and kept == old buffer
+// Returns a copy of a snapshot.
+pub fn History.get(self, sequence: Sequence) -> List<u8>? {
+  size = try @size_of(sequence)
+  var state = @rebuilt(sequence)
+  state.truncate(size)
+  state
+}
 
-  // Nothing recent is lost.
-  claim every other: Sequence {
-    if sequence - @capacity() < other < sequence { @get(other) == (old self).get(other) }
+// Lends `use` a snapshot that's kept, and only makes a copy if it has to be rebuilt.
+pub fn History.with_snapshot<T: Owned>(self, sequence: Sequence, use: fn([u8]) -> T) -> T {
+  size = @slot(sequence).size
+  if @nearest_whole(sequence) == sequence { return use(@whole(sequence)[..size]) }
+  use(@rebuilt(sequence)[..size])
+}
+
+// The first snapshot from this one on that's kept whole.
+fn History.nearest_whole(self, sequence: Int) -> Int {
+  var at = sequence
+  while at != @newest and @slot(at).content is :undo(_) { at = @slot(at).newer }
+  at
+}
+
+fn History.whole(self, sequence: Int) -> [u8] {
+  if @slot(sequence).content is :whole(state) { state[..] } else { @state[..] }
+}
+
+fn History.rebuilt(self, sequence: Int) -> List<u8> {
+  from = @nearest_whole(sequence)
+  var state = copy @whole(from)
+  var at = from
+  while at != sequence {
+    at = @slot(at).older
+    :undo(undo) = @slot(at).content else panic("there's a nearer whole snapshot")
+    groups.restore(edit state, undo.saved[(if at == sequence { 0 } else { undo.repeats })..])
   }
 
-  edit slot = @slots[sequence % @slots.size]
-  slot.sequence = sequence
-  swap(edit slot.state, edit buffer)
+  state
+}
+
+// Where more than a quarter of a state changes, it's quicker to copy all of it.
+fn most_saved(size: Int) -> Int { size / (4 * group_size) }
+
+// Adds `state` as the newest snapshot and returns true, if it's little different from the last.
+pub fn History.patch_in(edit self, sequence: Sequence, state: [u8]) -> Bool {
+  require sequence > @newest
+
+  tested claim if result { @newest_state() == state } else { identical(self, old self) }
+  tested claim if (old self).is_sound() { @is_sound() and @keeps_recent(old self, sequence) }
+
+  if @newest == 0 or state.size != @size or state.size > u32.max_value() { return false }
+  saved = groups.differing_groups(@newest_state(), state, most_saved(@size)) else return false
+  for changed in saved {
+    end = min(Int(changed.at) + group_size, state.size)
+    @state[changed.at..end].copy_from(state[changed.at..end])
+  }
+
+  _ = @add_slot(sequence, :undo(@undo_for(saved)))
+  true
+}
+
+// Moves `buffer` into the history, and leaves any memory that's freed there for reuse.
+pub fn History.swap_in(edit self, sequence: Sequence, edit buffer: List<u8>) {
+  require sequence > @newest
+
+  tested claim if (old self).is_sound() { @get(sequence) == old buffer }
+  tested claim if (old self).is_sound() { @is_sound() and @keeps_recent(old self, sequence) }
+
+  @size = buffer.size
+  buffer.reserve_exact(@size.round_up(group_size) - @size)
+  buffer.grow_to(@size.round_up(group_size), 0)
+  @just_changed.clear()
+  buffer = @add_slot(sequence, :whole(replace(edit @state, buffer.take())))
+}
+
+// Nothing recent is lost.
+spec fn History.keeps_recent(self, before: History, sequence: Int) -> Bool {
+  every other in max(sequence - @capacity() + 1, 1)..sequence { @get(other) == before.get(other) }
+}
+
+fn History.undo_for(edit self, saved: [Saved]) -> Undo {
+  @just_changed.grow_to(@size.ceil_div(page_size), 0)
+  var sorted = copy saved, repeats = 0, first_new = saved.size
+  for changed in saved {
+    if (@just_changed[changed.at / page_size] >> (changed.at % page_size / group_size)) & 1 == 1 {
+      sorted[repeats] = changed
+      repeats += 1
+    } else {
+      first_new -= 1
+      sorted[first_new] = changed
+    }
+  }
+
+  @just_changed.fill(0)
+  for changed in saved {
+    @just_changed[changed.at / page_size] |= u64(1) << (changed.at % page_size / group_size)
+  }
+
+  Undo { saved: sorted, repeats }
+}
+
+// Gives the new state a slot, and keeps the one before it as `previous`. Returns the memory of a
+// whole snapshot, if one was dropped.
+fn History.add_slot(edit self, sequence: Sequence, take previous: Content) -> List<u8> {
+  if @newest != 0 {
+    edit slot = @slot(@newest)
+    (slot.content, slot.newer) = (previous, sequence)
+  }
+
+  dropped = replace(edit @slot(sequence), Slot { sequence, older: @newest, size: @size })
+  @newest = sequence
+  if dropped.sequence == 0 { [] } else { @unlink(dropped) }
+}
+
+// After missed updates, a dropped snapshot may not be the oldest. The one before it then takes over
+// whatever it needs to be rebuilt.
+fn History.unlink(edit self, take dropped: Slot) -> List<u8> {
+  @slot(dropped.newer).older = dropped.older
+  if dropped.older != 0 { @slot(dropped.older).newer = dropped.newer }
+
+  match take dropped.content {
+    :whole(whole) => {
+      if dropped.older == 0 { return whole }
+      :undo(undo) = @slot(dropped.older).content else return whole
+      var state = whole
+      groups.restore(edit state, undo.saved)
+      @slot(dropped.older).content = :whole(state)
+    }
+    :undo(step) => {
+      if dropped.older != 0 and edit @slot(dropped.older).content is :undo(undo) {
+        undo.saved.extend(step.saved[step.repeats..])
+        if undo.saved.size > 2 * most_saved(dropped.size) {
+          @slot(dropped.older).content = :whole(@rebuilt(dropped.older))
+        }
+      }
+    }
+  }
+
+  []
 }

@@ -11,3 +11,27 @@ test "a snapshot is kept until one that's a whole history newer takes its slot" 
     expect history.get(sequence) is some(state) and state == [u8(sequence)]
   }
 }
+
+// Each state differs from the last in a byte that always changes, and one that seldom does.
+fn state_number(n: Int) -> List<u8> {
+  var state = List.filled(203, u8(0))
+  state[0] = u8.wrap(n)
+  for k in 1..=n { state[k * 37 % 203] ^= u8.wrap(k) }
+  state
+}
+
+fn History.add(edit self, n: Int, is_whole: Bool) {
+  var state = state_number(n)
+  if is_whole or not @patch_in(n, state) { @swap_in(n, edit state) }
+}
+
+test "a snapshot that's never replaced outlives the steps after it, and stays small" {
+  var history = History(4)
+  whole_at = each(0, 2, 4, 6)
+  for n in [1, 3] { history.add(n, is_whole: false) }
+  for n in 4..60 by 2 {
+    history.add(n, is_whole: n == whole_at)
+    for kept in [1, 3, n] { expect history.get(kept) == state_number(kept) }
+    expect history.slots.all(slot => slot.content is not :undo(undo) or undo.saved.size <= 6)
+  }
+}
