@@ -3,6 +3,7 @@
 
 pub module
 
+import crc
 import leb128
 import ./delta
 import ./history { History }
@@ -63,10 +64,10 @@ pub fn Sender.publish(edit self, state: [u8]) {
   if not @snapshots.patch_in(sequence, state) {
     @spare.clear()
     @spare.extend(state)
-    @snapshots.swap_in(sequence, edit @spare)
+    @snapshots.swap_in(sequence, edit @spare, crc.crc32c(0, state))
   }
 
-  @newest_checksum = wire.state_checksum(state)
+  @newest_checksum = wire.state_checksum(@snapshots.crc, state.size)
   @sequence = sequence
 }
 
@@ -209,9 +210,10 @@ pub fn Receiver.receive(edit self, packet: [u8]) -> ignorable Outcome fails Refu
     @spare.extend(update.body)
   }
 
-  if not update.matches(@spare) { fail :bad_checksum }
+  state_crc = crc.crc32c(0, @spare)
+  if not update.matches_crc(state_crc, @spare.size) { fail :bad_checksum }
   if not @snapshots.patch_in(update.header.sequence, @spare) {
-    @snapshots.swap_in(update.header.sequence, edit @spare)
+    @snapshots.swap_in(update.header.sequence, edit @spare, state_crc)
   }
 
   @sequence = update.header.sequence

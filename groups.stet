@@ -25,6 +25,13 @@ pub inline fn set_group(edit state: [u8], at: Int, bytes: Group) {
   for k in 0..group_size { state[at + k] = bytes[k] }
 }
 
+// The bits that differ.
+pub inline fn flipped(a: Group, b: Group) -> Group {
+  var bits = a
+  for k in 0..group_size { bits[k] ^= b[k] }
+  bits
+}
+
 pub inline fn padded<n>(bytes: [u8]) -> [u8; n] {
   require bytes.size <= n
 

@@ -9,6 +9,8 @@
 // change in one step also changed in the step before, and undoing that one overwrites them anyway.
 // So they are kept apart, and skipped in every step but the last to be undone.
 
+import crc
+import ./checksum
 import ./groups { Saved, group_size, page_size }
 import ./wire { Sequence }
 
@@ -38,6 +40,7 @@ pub type History {
   // The newest snapshot, padded. Its slot has nothing to undo.
   state: List<u8> = [],
   size: Size = 0,
+  pub readonly crc: u32 = 0,
   // A bit for each group, which is only set if the group changed in the last step.
   just_changed: List<u64> = [],
 } where slots.size >= 1
@@ -47,6 +50,7 @@ pub spec fn History.is_sound(self) -> Bool {
     and @slot(@newest).size == @size
     and @slot(@newest).content == :undo(Undo {})
     and @state.size == @size.round_up(group_size)
+    and @crc == crc.crc32c(0, @newest_state())
     and @just_changed.size <= @size.ceil_div(page_size)
     and every i in 0..@slots.size { @slots[i] == Slot {} or @is_sound_slot(i) }
 }
@@ -140,18 +144,21 @@ pub fn History.patch_in(edit self, sequence: Sequence, state: [u8]) -> Bool {
     @state[changed.at..end].copy_from(state[changed.at..end])
   }
 
+  @crc = checksum.updated(@crc, @state, @size, saved)
   _ = @add_slot(sequence, :undo(@undo_for(saved)))
   true
 }
 
 // Moves `buffer` into the history, and leaves any memory that's freed there for reuse.
-pub fn History.swap_in(edit self, sequence: Sequence, edit buffer: List<u8>) {
+pub fn History.swap_in(edit self, sequence: Sequence, edit buffer: List<u8>, buffer_crc: u32) {
   require sequence > @newest
 
   tested claim if (old self).is_sound() { @get(sequence) == old buffer }
-  tested claim if (old self).is_sound() { @is_sound() and @keeps_recent(old self, sequence) }
+  tested claim if (old self).is_sound() and buffer_crc == crc.crc32c(0, old buffer) {
+    @is_sound() and @keeps_recent(old self, sequence)
+  }
 
-  @size = buffer.size
+  (@size, @crc) = (buffer.size, buffer_crc)
   buffer.reserve_exact(@size.round_up(group_size) - @size)
   buffer.grow_to(@size.round_up(group_size), 0)
   @just_changed.clear()

@@ -2,7 +2,7 @@ test "a snapshot is kept until one that's a whole history newer takes its slot" 
   var history = History(3)
   for sequence in [1, 2, 4, 6] {
     var buffer: List<u8> = [u8(sequence)]
-    history.swap_in(sequence, edit buffer)
+    history.swap_in(sequence, edit buffer, crc.crc32c(0, [u8(sequence)]))
   }
 
   kept = [1, 2, 3, 4, 5, 6, 7].filter(sequence => history.get(sequence) is not none)
@@ -22,7 +22,7 @@ fn state_number(n: Int) -> List<u8> {
 
 fn History.add(edit self, n: Int, is_whole: Bool) {
   var state = state_number(n)
-  if is_whole or not @patch_in(n, state) { @swap_in(n, edit state) }
+  if is_whole or not @patch_in(n, state) { @swap_in(n, edit state, crc.crc32c(0, state_number(n))) }
 }
 
 test "a snapshot that's never replaced outlives the steps after it, and stays small" {

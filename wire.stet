@@ -47,8 +47,8 @@ pub data Update { header: Header, checksum: u32, checked_fields: [u8], body: [u8
 pub data Acknowledgment { stream: u32, sequence: Sequence? }
 
 // Without the size, some states would keep their checksum when zeros are cut off their end.
-pub fn state_checksum(state: [u8]) -> u32 {
-  crc.crc32c(crc.crc32c(0, state), u64(state.size).le_bytes())
+pub fn state_checksum(state_crc: u32, size: Size) -> u32 {
+  crc.crc32c(state_crc, u64(size).le_bytes())
 }
 
 // Returns the start of an update, for the caller to append its body to.
@@ -61,7 +61,7 @@ pub fn write_header(header: Header, state_sum: u32) -> List<u8> {
 }
 
 // The checksum can't be tested until the state has been rebuilt, so the caller has to ask
-// `matches`.
+// `matches_crc`.
 pub fn read_update(packet: [u8]) -> Update fails Refusal {
   if packet.size < sequence_at { fail :malformed }
   kind = packet[kind_at]
@@ -87,10 +87,12 @@ pub spec fn try_read_update(packet: [u8]) -> Update? {
   read_update(packet) catch _ { return none }
 }
 
-// Whether this is the state that the update was made from.
-pub fn Update.matches(self, state: [u8]) -> Bool {
-  crc.crc32c(state_checksum(state), @checked_fields) == @checksum
+// Whether the state with this CRC-32C and size is the one that the update was made from.
+pub fn Update.matches_crc(self, state_crc: u32, size: Size) -> Bool {
+  crc.crc32c(state_checksum(state_crc, size), @checked_fields) == @checksum
 }
+
+pub fn Update.matches(self, state: [u8]) -> Bool { @matches_crc(crc.crc32c(0, state), state.size) }
 
 pub fn write_acknowledgment(acknowledgment: Acknowledgment) -> List<u8> {
   number = u64(acknowledgment.sequence else 0)

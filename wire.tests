@@ -1,6 +1,6 @@
 // These checksums come from a separate, bit-at-a-time CRC-32C.
 test "packets have the documented layout" {
-  sum = state_checksum("abc")
+  sum = state_checksum(crc.crc32c(0, "abc"), 3)
   expect write_header(Header { stream: 7, sequence: 300, base: none }, sum)
     == [0xf0, 0x45, 0x9c, 0xb1, 1, 7, 0, 0, 0, 0xac, 2]
   expect write_header(Header { stream: 7, sequence: 300, base: 295 }, sum)
@@ -10,7 +10,7 @@ test "packets have the documented layout" {
 }
 
 test "an update reads back" (header: Header, state: List<u8>, body: List<u8>) {
-  packet = write_header(header, state_checksum(state)) + body
+  packet = write_header(header, state_checksum(crc.crc32c(0, state), state.size)) + body
   update = read_update(packet)
   expect update.header == header and update.body == body
   expect update.matches(state) and not update.matches(state + [0])

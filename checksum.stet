@@ -1,0 +1,140 @@
+// Updates the CRC-32C of a state from just the groups that changed.
+//
+// A CRC is the remainder of a polynomial whose coefficients are bits, so changing a group adds the
+// flipped bits, times a weight that depends on the group's distance from the end. A weight has four
+// bytes, and each picks one of 256 buckets for the flipped bits to be added to. The buckets are
+// then multiplied out just once, however many groups there were.
+//
+// As in the CRC's register, a u32 holds a polynomial with x^0 in its top bit.
+
+import crc
+import ./groups { Saved, group_at, group_size, set_group }
+
+const polynomial: u32 = 0x82f6_3b78
+const one: u32 = 0x8000_0000
+
+// There are weights for a span of this many bytes, and a longer state is taken a span at a time.
+const span_size = 128 << 10
+
+fn times_x(a: u32) -> u32 { (a >> 1) ^ ((a & 1) * polynomial) }
+
+fn over_x(a: u32) -> u32 { ((a ^ ((a >> 31) * polynomial)) <<% 1) | (a >> 31) }
+
+fn product(a: u32, b: u32) -> u32 {
+  var sum: u32 = 0
+  for bit in 0..32 { sum = times_x(sum) ^ (((b >> bit) & 1) * a) }
+  sum
+}
+
+// The buckets hold whole groups, so a weight here is a polynomial in x^128, and not in x. That
+// has the same remainders, because squaring a polynomial of bits just doubles its exponents.
+fn make_weights() -> [u32; span_size / group_size] {
+  var powers = [one; span_size / group_size]
+  for distance in 1..powers.size { powers[distance] = times_x(powers[distance - 1]) }
+  powers
+}
+
+// Item n moves a remainder past 2^n spans of zeros.
+fn make_span_powers() -> [u32; 32] {
+  var power = times_x(one)
+  for _ in 0..(8 * span_size).trailing_zeros() { power = product(power, power) }
+
+  var powers = [power; 32]
+  for n in 1..powers.size { powers[n] = product(powers[n - 1], powers[n - 1]) }
+  powers
+}
+
+const weights = make_weights()
+const span_powers = make_span_powers()
+
+// Returns the CRC-32C of the first `size` bytes of `state`, which is padded with zeros to a whole
+// group. `before` is what it was with the saved groups, of which no two have the same place.
+pub fn updated(before: u32, state: [u8], size: Size, saved: [Saved]) -> u32 {
+  require state.size == size.round_up(group_size)
+
+  if saved.is_empty() { return before }
+
+  // Reading a group costs about a fourth of adding one to the buckets, which cost 500 to set up.
+  if size / group_size < 500 + 4 * saved.size { return crc.crc32c(0, state[..size]) }
+  before ^ difference(state, size, saved)
+}
+
+fn difference(state: [u8], size: Size, saved: [Saved]) -> u32 {
+  var total: u32 = 0, rest = saved
+  while rest.first() is some(first) {
+    spans_after = (state.size - group_size - first.at) / span_size
+    (sum, count) = span_difference(state, state.size - spans_after * span_size, rest)
+    total ^= past_spans(sum, spans_after)
+    rest = rest[count..]
+  }
+
+  for _ in 0..8 * (state.size - size) { total = over_x(total) }
+  total
+}
+
+fn past_spans(sum: u32, spans: Int) -> u32 {
+  var moved = sum
+  for n in 0..spans.bit_width() {
+    if (spans >> n) & 1 == 1 { moved = product(moved, span_powers[n]) }
+  }
+
+  moved
+}
+
+// The buckets for one value of each of a weight's four bytes, side by side.
+const row_size = 4 * group_size
+
+type Buckets = [u8; 256 * row_size]
+
+// Adds up the saved groups until one is outside the span that ends at `end`, and counts them.
+simd fn span_difference(state: [u8], end: Size, saved: [Saved]) -> (u32, Size) {
+  var buckets: Buckets = [0; 256 * row_size], count: Size = 0
+  for group in saved {
+    distance = end - group_size - group.at
+    if not (0 <= distance < span_size) { break }
+
+    flipped = groups.flipped(group_at(state, group.at), group.bytes)
+    weight = weights[distance / group_size]
+    for part in 0..4 {
+      at = Int(u8.wrap(weight >> (8 * part))) * row_size + part * group_size
+      for k in 0..group_size { buckets[at + k] ^= flipped[k] }
+    }
+
+    count += 1
+  }
+
+  (~crc.crc32c(~u32(0), sums_by_bit(edit buckets)), count)
+}
+
+// For each bit of a weight, adds up the buckets that have it. A bit stands for a power of x^128, so
+// the sums are the groups of a short message with the same remainder. It leaves junk in `buckets`.
+inline fn sums_by_bit(edit buckets: Buckets) -> [u8; 32 * group_size] {
+  var sums = [u8(0); 32 * group_size]
+
+  // Each pass settles two bits of every byte, and leaves a quarter as many rows.
+  for pass in 0..4 {
+    var odd = [u8(0); row_size], upper = [u8(0); row_size], at = 0
+    while at < (64 >> (2 * pass)) * row_size {
+      var total = [u8(0); row_size]
+      for k in 0..row_size {
+        from = 4 * at + k
+        (second, fourth) = (buckets[from + row_size], buckets[from + 3 * row_size])
+        last_two = buckets[from + 2 * row_size] ^ fourth
+        odd[k] ^= second ^ fourth
+        upper[k] ^= last_two
+        total[k] = buckets[from] ^ second ^ last_two
+      }
+
+      for k in 0..row_size { buckets[at + k] = total[k] }
+      at += row_size
+    }
+
+    for part in 0..4 {
+      to = (8 * part + 2 * pass) * group_size
+      set_group(edit sums, to, group_at(odd, part * group_size))
+      set_group(edit sums, to + group_size, group_at(upper, part * group_size))
+    }
+  }
+
+  sums
+}
