@@ -8,13 +8,14 @@
 // As in the CRC's register, a u32 holds a polynomial with x^0 in its top bit.
 
 import crc
-import ./groups { Saved, group_at, group_size, set_group }
+import ./groups { group_at, group_size, set_group }
+import ./patch { Patch }
 
 const polynomial: u32 = 0x82f6_3b78
 const one: u32 = 0x8000_0000
 
-// There are weights for a span of this many bytes, and a longer state is taken a span at a time.
-const span_size = 128 << 10
+// There are weights for a span of this many groups, and a longer state is taken a span at a time.
+const groups_per_span = 8192
 
 fn times_x(a: u32) -> u32 { (a >> 1) ^ ((a & 1) * polynomial) }
 
@@ -28,8 +29,8 @@ fn product(a: u32, b: u32) -> u32 {
 
 // The buckets hold whole groups, so a weight here is a polynomial in x^128, and not in x. That
 // has the same remainders, because squaring a polynomial of bits just doubles its exponents.
-fn make_weights() -> [u32; span_size / group_size] {
-  var powers = [one; span_size / group_size]
+fn make_weights() -> [u32; groups_per_span] {
+  var powers = [one; groups_per_span]
   for distance in 1..powers.size { powers[distance] = times_x(powers[distance - 1]) }
   powers
 }
@@ -37,7 +38,7 @@ fn make_weights() -> [u32; span_size / group_size] {
 // Item n moves a remainder past 2^n spans of zeros.
 fn make_span_powers() -> [u32; 32] {
   var power = times_x(one)
-  for _ in 0..(8 * span_size).trailing_zeros() { power = product(power, power) }
+  for _ in 0..(8 * group_size * groups_per_span).trailing_zeros() { power = product(power, power) }
 
   var powers = [power; 32]
   for n in 1..powers.size { powers[n] = product(powers[n - 1], powers[n - 1]) }
@@ -47,28 +48,19 @@ fn make_span_powers() -> [u32; 32] {
 const weights = make_weights()
 const span_powers = make_span_powers()
 
-// Returns the CRC-32C of the first `size` bytes of `state`, which is padded with zeros to a whole
-// group. `before` is what it was with the saved groups, of which no two have the same place.
-pub fn updated(before: u32, state: [u8], size: Size, saved: [Saved]) -> u32 {
-  require state.size == size.round_up(group_size)
-
-  if saved.is_empty() { return before }
-
-  // Reading a group costs about a fourth of adding one to the buckets, which cost 500 to set up.
-  if size / group_size < 500 + 4 * saved.size { return crc.crc32c(0, state[..size]) }
-  before ^ difference(state, size, saved)
-}
-
-fn difference(state: [u8], size: Size, saved: [Saved]) -> u32 {
-  var total: u32 = 0, rest = saved
+// Returns the bits that this patch flips in the CRC-32C of a state of this size.
+pub fn difference(patch: Patch, size: Size) -> u32 {
+  group_count = size.ceil_div(group_size)
+  var total: u32 = 0, rest = patch.changed[..]
   while rest.first() is some(first) {
-    spans_after = (state.size - group_size - first.at) / span_size
-    (sum, count) = span_difference(state, state.size - spans_after * span_size, rest)
+    spans_after = (group_count - 1 - patch.numbers[first]) / groups_per_span
+    (sum, count) = span_difference(patch, group_count - 1 - spans_after * groups_per_span, rest)
     total ^= past_spans(sum, spans_after)
     rest = rest[count..]
   }
 
-  for _ in 0..8 * (state.size - size) { total = over_x(total) }
+  // The weights counted the zeros that pad the last group.
+  for _ in 0..8 * (group_count * group_size - size) { total = over_x(total) }
   total
 }
 
@@ -86,21 +78,26 @@ const row_size = 4 * group_size
 
 type Buckets = [u8; 256 * row_size]
 
-// Adds up the saved groups until one is outside the span that ends at `end`, and counts them.
-simd fn span_difference(state: [u8], end: Size, saved: [Saved]) -> (u32, Size) {
-  var buckets: Buckets = [0; 256 * row_size], count: Size = 0
-  for group in saved {
-    distance = end - group_size - group.at
-    if not (0 <= distance < span_size) { break }
+// Adds up the changed groups until one is outside the span that ends with `last`, and counts them.
+simd fn span_difference(patch: Patch, last: Size, changed: [u32]) -> (u32, Size) {
+  require patch.before.size == patch.numbers.size * group_size,
+    patch.after.size == patch.before.size
 
-    flipped = groups.flipped(group_at(state, group.at), group.bytes)
-    weight = weights[distance / group_size]
+  var buckets: Buckets = [0; 256 * row_size], count = changed.size
+  for j, i in changed {
+    distance = last - patch.numbers[i]
+    if not (0 <= distance < groups_per_span) {
+      count = j
+      break
+    }
+
+    from = Int(i) * group_size
+    flipped = groups.flipped(group_at(patch.before, from), group_at(patch.after, from))
+    weight = weights[distance]
     for part in 0..4 {
       at = Int(u8.wrap(weight >> (8 * part))) * row_size + part * group_size
       for k in 0..group_size { buckets[at + k] ^= flipped[k] }
     }
-
-    count += 1
   }
 
   (~crc.crc32c(~u32(0), sums_by_bit(edit buckets)), count)

@@ -11,15 +11,13 @@
 
 import crc
 import ./checksum
-import ./groups { Saved, group_size, page_size }
+import ./groups { group_size, page_size }
+import ./patch { Patch, Undo }
 import ./wire { Sequence }
 
 pub type Capacity = Int where it >= 1
 
-// The first `repeats` of the groups also changed in the step before.
-type Undo { saved: List<Saved> = [], repeats: Size = 0 }
-
-// A whole state is padded with zeros to a whole number of groups.
+// A state that can be patched is padded with zeros to a whole number of pages.
 type Content = whole(List<u8>) | undo(Undo)
 
 // A sequence number, or 0 for no snapshot.
@@ -49,7 +47,7 @@ pub spec fn History.is_sound(self) -> Bool {
   @slot(@newest).sequence == @newest
     and @slot(@newest).size == @size
     and @slot(@newest).content == :undo(Undo {})
-    and @state.size == @size.round_up(group_size)
+    and @state.size == padded_size(@size)
     and @crc == crc.crc32c(0, @newest_state())
     and @just_changed.size <= @size.ceil_div(page_size)
     and every i in 0..@slots.size { @slots[i] == Slot {} or @is_sound_slot(i) }
@@ -58,17 +56,16 @@ pub spec fn History.is_sound(self) -> Bool {
 spec fn History.is_sound_slot(self, i: Int) -> Bool {
   slot = @slots[i]
   (older, newer) = (@slot(slot.older), @slot(slot.newer))
-  padded_size = slot.size.round_up(group_size)
   slot.older < slot.sequence <= @newest
     and slot.sequence % @slots.size == i
     and (slot.older == 0 or (older.sequence == slot.older and older.newer == slot.sequence))
     and (slot.sequence == @newest
       or (newer.sequence == slot.newer and newer.older == slot.sequence))
     and match slot.content {
-      :whole(state) => state.size == padded_size
+      :whole(state) => state.size == padded_size(slot.size)
       :undo(undo) => undo.repeats <= undo.saved.size
         and (slot.sequence == @newest or slot.size == newer.size)
-        and undo.saved.all(group => group.at % group_size == 0 and group.at < padded_size)
+        and undo.saved.all(group => group.number < slot.size.ceil_div(group_size))
     }
 }
 
@@ -127,8 +124,16 @@ fn History.rebuilt(self, sequence: Int) -> List<u8> {
   state
 }
 
-// Where more than a quarter of a state changes, it's quicker to copy all of it.
-fn most_saved(size: Int) -> Int { size / (4 * group_size) }
+// Copying a small state is quicker than keeping track of its groups, and those of a huge one would
+// outgrow the 32 bits that count their bytes.
+fn is_patchable(size: Int) -> Bool { 8 << 10 <= size <= 1 << 31 }
+
+fn padded_size(size: Size) -> Int {
+  if is_patchable(size) { size.round_up(page_size) } else { size }
+}
+
+// Where more than an eighth of a state's groups change, it's quicker to copy all of it.
+fn most_saved(size: Int) -> Int { size / (8 * group_size) }
 
 // Adds `state` as the newest snapshot and returns true, if it's little different from the last.
 pub fn History.patch_in(edit self, sequence: Sequence, state: [u8]) -> Bool {
@@ -137,16 +142,17 @@ pub fn History.patch_in(edit self, sequence: Sequence, state: [u8]) -> Bool {
   tested claim if result { @newest_state() == state } else { identical(self, old self) }
   tested claim if (old self).is_sound() { @is_sound() and @keeps_recent(old self, sequence) }
 
-  if @newest == 0 or state.size != @size or state.size > u32.max_value() { return false }
-  saved = groups.differing_groups(@newest_state(), state, most_saved(@size)) else return false
-  for changed in saved {
-    end = min(Int(changed.at) + group_size, state.size)
-    @state[changed.at..end].copy_from(state[changed.at..end])
-  }
-
-  @crc = checksum.updated(@crc, @state, @size, saved)
-  _ = @add_slot(sequence, :undo(@undo_for(saved)))
+  if state.size != @size or not is_patchable(@size) { return false }
+  changes = patch.between(@newest_state(), state, most_saved(@size)) else return false
+  new_crc = @crc ^ checksum.difference(changes, @size)
+  @apply(sequence, changes, new_crc)
   true
+}
+
+fn History.apply(edit self, sequence: Sequence, take changes: Patch, new_crc: u32) {
+  @crc = new_crc
+  @just_changed.grow_to(@state.size / page_size, 0)
+  _ = @add_slot(sequence, :undo(changes.apply(edit @state, edit @just_changed)))
 }
 
 // Moves `buffer` into the history, and leaves any memory that's freed there for reuse.
@@ -159,8 +165,8 @@ pub fn History.swap_in(edit self, sequence: Sequence, edit buffer: List<u8>, buf
   }
 
   (@size, @crc) = (buffer.size, buffer_crc)
-  buffer.reserve_exact(@size.round_up(group_size) - @size)
-  buffer.grow_to(@size.round_up(group_size), 0)
+  buffer.reserve_exact(padded_size(@size) - @size)
+  buffer.grow_to(padded_size(@size), 0)
   @just_changed.clear()
   buffer = @add_slot(sequence, :whole(replace(edit @state, buffer.take())))
 }
@@ -168,27 +174,6 @@ pub fn History.swap_in(edit self, sequence: Sequence, edit buffer: List<u8>, buf
 // Nothing recent is lost.
 spec fn History.keeps_recent(self, before: History, sequence: Int) -> Bool {
   every other in max(sequence - @capacity() + 1, 1)..sequence { @get(other) == before.get(other) }
-}
-
-fn History.undo_for(edit self, saved: [Saved]) -> Undo {
-  @just_changed.grow_to(@size.ceil_div(page_size), 0)
-  var sorted = copy saved, repeats = 0, first_new = saved.size
-  for changed in saved {
-    if (@just_changed[changed.at / page_size] >> (changed.at % page_size / group_size)) & 1 == 1 {
-      sorted[repeats] = changed
-      repeats += 1
-    } else {
-      first_new -= 1
-      sorted[first_new] = changed
-    }
-  }
-
-  @just_changed.fill(0)
-  for changed in saved {
-    @just_changed[changed.at / page_size] |= u64(1) << (changed.at % page_size / group_size)
-  }
-
-  Undo { saved: sorted, repeats }
 }
 
 // Gives the new state a slot, and keeps the one before it as `previous`. Returns the memory of a
@@ -221,7 +206,7 @@ fn History.unlink(edit self, take dropped: Slot) -> List<u8> {
     :undo(step) => {
       if dropped.older != 0 and edit @slot(dropped.older).content is :undo(undo) {
         undo.saved.extend(step.saved[step.repeats..])
-        if undo.saved.size > 2 * most_saved(dropped.size) {
+        if undo.saved.size > 4 * most_saved(dropped.size) {
           @slot(dropped.older).content = :whole(@rebuilt(dropped.older))
         }
       }

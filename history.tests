@@ -12,11 +12,11 @@ test "a snapshot is kept until one that's a whole history newer takes its slot" 
   }
 }
 
-// Each state differs from the last in a byte that always changes, and one that seldom does.
+// Each state differs from the last in a byte that always changes, and some that seldom do.
 fn state_number(n: Int) -> List<u8> {
-  var state = List.filled(203, u8(0))
+  var state = List.filled(8203, u8(0))
   state[0] = u8.wrap(n)
-  for k in 1..=n { state[k * 37 % 203] ^= u8.wrap(k) }
+  for k in 1..=10 * n { state[k * 37 % 8203] ^= u8.wrap(k) }
   state
 }
 
@@ -32,6 +32,6 @@ test "a snapshot that's never replaced outlives the steps after it, and stays sm
   for n in 4..60 by 2 {
     history.add(n, is_whole: n == whole_at)
     for kept in [1, 3, n] { expect history.get(kept) == state_number(kept) }
-    expect history.slots.all(slot => slot.content is not :undo(undo) or undo.saved.size <= 6)
+    expect history.slots.all(slot => slot.content is not :undo(undo) or undo.saved.size <= 256)
   }
 }
