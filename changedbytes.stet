@@ -7,7 +7,7 @@ import crc
 import leb128
 import ./delta
 import ./history { History }
-import ./wire { Acknowledgment, Header }
+import ./wire { Acknowledgment, Header, Update }
 
 // A number of snapshots, which is at least 1.
 pub type Capacity = history.Capacity
@@ -62,9 +62,7 @@ pub fn Sender.publish(edit self, state: [u8]) {
 
   sequence = (@sequence else 0) + 1
   if not @snapshots.patch_in(sequence, state) {
-    @spare.clear()
-    @spare.extend(state)
-    @snapshots.swap_in(sequence, edit @spare, crc.crc32c(0, state))
+    @snapshots.copy_in(sequence, state, crc.crc32c(0, state), edit @spare)
   }
 
   @newest_checksum = wire.state_checksum(@snapshots.crc, state.size)
@@ -148,7 +146,8 @@ pub type Receiver {
   pub readonly sequence: Sequence?,
   snapshots: History,
   needs_snapshot: Bool,
-  // An update is rebuilt here, so that one that turns out to be damaged spoils nothing.
+  // A state that isn't patched is rebuilt here, so that one that turns out to be damaged spoils
+  // nothing.
   spare: List<u8>,
 }
   claim @snapshots.capacity() == @stream.history
@@ -192,7 +191,8 @@ pub fn Receiver.receive(edit self, packet: [u8]) -> ignorable Outcome fails Refu
 
   update = wire.read_update(packet)
   if update.header.stream != @stream.id { fail :other_stream }
-  if update.header.sequence <= (@sequence else 0) { return :stale }
+  sequence = update.header.sequence
+  if sequence <= (@sequence else 0) { return :stale }
 
   if update.header.base is some(base) {
     size = @snapshots.size_of(base) else {
@@ -200,25 +200,37 @@ pub fn Receiver.receive(edit self, packet: [u8]) -> ignorable Outcome fails Refu
       return :missing_base
     }
 
-    @spare.truncate(size)
-    @spare.grow_to(size, 0)
-    if not @snapshots.with_snapshot(base, kept => delta.unpack(kept, update.body, edit @spare)) {
-      fail :malformed
+    if @snapshots.can_patch(base, update.body) {
+      @snapshots.receive_patch(base, update)
+    } else {
+      @spare.truncate(size)
+      @spare.grow_to(size, 0)
+      if not @snapshots.with_snapshot(base, kept => delta.unpack(kept, update.body, edit @spare)) {
+        fail :malformed
+      }
+
+      state_crc = checked_crc(update, @spare)
+      if not @snapshots.patch_in(sequence, @spare) {
+        @snapshots.swap_in(sequence, edit @spare, state_crc)
+      }
     }
   } else {
-    @spare.clear()
-    @spare.extend(update.body)
+    state_crc = checked_crc(update, update.body)
+    if not @snapshots.patch_in(sequence, update.body) {
+      @snapshots.copy_in(sequence, update.body, state_crc, edit @spare)
+    }
   }
 
-  state_crc = crc.crc32c(0, @spare)
-  if not update.matches_crc(state_crc, @spare.size) { fail :bad_checksum }
-  if not @snapshots.patch_in(update.header.sequence, @spare) {
-    @snapshots.swap_in(update.header.sequence, edit @spare, state_crc)
-  }
-
-  @sequence = update.header.sequence
+  @sequence = sequence
   @needs_snapshot = false
   :applied
+}
+
+// Returns the CRC-32C of a state, if it's the one that the update was made from.
+fn checked_crc(update: Update, state: [u8]) -> u32 fails Refusal {
+  state_crc = crc.crc32c(0, state)
+  if not update.matches_crc(state_crc, state.size) { fail :bad_checksum }
+  state_crc
 }
 
 // Returns the packet that tells the sender what this receiver holds. Any one of them may be lost,

@@ -11,9 +11,10 @@
 
 import crc
 import ./checksum
-import ./groups { group_size, page_size }
+import ./groups { Saved, group_size, page_size }
 import ./patch { Patch, Undo }
-import ./wire { Sequence }
+import ./sparse { Draft }
+import ./wire { Refusal, Sequence, Update }
 
 pub type Capacity = Int where it >= 1
 
@@ -114,14 +115,19 @@ fn History.whole(self, sequence: Int) -> [u8] {
 fn History.rebuilt(self, sequence: Int) -> List<u8> {
   from = @nearest_whole(sequence)
   var state = copy @whole(from)
-  var at = from
-  while at != sequence {
-    at = @slot(at).older
-    :undo(undo) = @slot(at).content else panic("there's a nearer whole snapshot")
-    groups.restore(edit state, undo.saved[(if at == sequence { 0 } else { undo.repeats })..])
-  }
-
+  @walk_back(from, sequence, saved => groups.restore(edit state, saved))
   state
+}
+
+// Passes `restore` the groups that take one snapshot back to an older one, with no whole one
+// between.
+fn History.walk_back(self, from: Link, to: Link, restore: fn([Saved])) {
+  var at = from
+  while at != to {
+    at = @slot(at).older
+    :undo(undo) = @slot(at).content else panic("there's a whole snapshot in between")
+    restore(undo.saved[(if at == to { 0 } else { undo.repeats })..])
+  }
 }
 
 // Copying a small state is quicker than keeping track of its groups, and those of a huge one would
@@ -149,10 +155,38 @@ pub fn History.patch_in(edit self, sequence: Sequence, state: [u8]) -> Bool {
   true
 }
 
+// Whether `receive_patch` can be used for these changes against a snapshot that's kept, and is
+// likely to be quicker than rebuilding the whole state.
+pub fn History.can_patch(self, base: Sequence, changes: [u8]) -> Bool {
+  is_patchable(@size) and changes.size <= @size / 8 and @nearest_whole(base) == @newest
+}
+
+// Adds the update's state as the newest snapshot.
+pub fn History.receive_patch(edit self, base: Sequence, update: Update) fails Refusal {
+  var draft = Draft.of(update.body, @state, @size) else fail :malformed
+  @walk_back(@newest, base, saved => draft.undo(saved))
+  changes = draft.finish(@state)
+  new_crc = @crc ^ checksum.difference(changes, @size)
+  if not update.matches_crc(new_crc, @size) { fail :bad_checksum }
+  @apply(update.header.sequence, changes, new_crc)
+}
+
 fn History.apply(edit self, sequence: Sequence, take changes: Patch, new_crc: u32) {
   @crc = new_crc
   @just_changed.grow_to(@state.size / page_size, 0)
   _ = @add_slot(sequence, :undo(changes.apply(edit @state, edit @just_changed)))
+}
+
+pub fn History.copy_in(
+  edit self,
+  sequence: Sequence,
+  state: [u8],
+  state_crc: u32,
+  edit spare: List<u8>,
+) {
+  spare.clear()
+  spare.extend(state)
+  @swap_in(sequence, edit spare, state_crc)
 }
 
 // Moves `buffer` into the history, and leaves any memory that's freed there for reuse.

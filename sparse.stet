@@ -1,0 +1,328 @@
+// Turns the changes that delta.stet describes into a patch, without visiting the rest of the state.
+//
+// A page usually has a few changed groups, and a loop over them would mispredict its end every
+// time. So each page is taken apart with a fixed amount of work, into lists that run on from one
+// page to the next. The groups are then handled in long loops, four to a vector.
+
+import masks
+import ./groups { Saved, group_at, group_size, groups_per_page, page_size, set_group }
+import ./patch { Patch }
+
+// This many of a page's groups are handled whether or not it has them. Any more take a loop.
+const batch = 12
+
+const vector_size = 64
+const groups_per_vector = vector_size / group_size
+
+// A page's masks and bytes, and a vector more.
+const page_room = 8 + 2 * groups_per_page + page_size + vector_size
+
+// Bytes are copied this many at a time, which is usually enough for a page.
+const stride = 32
+
+// A patch leaves room for this many reverted groups, to save growing its lists for the first few.
+const spare_groups = 16
+
+// A patch that's being made. Its `after` is the base, until the new bytes are spread over it.
+pub type Draft {
+  // Each page's group mask, and the position in the patch of its first group.
+  pages: List<u64>,
+  firsts: List<u32>,
+  // The byte masks of all the pages, and all their new bytes, with junk after them.
+  byte_masks: List<u8>,
+  values: List<u8>,
+  patch: Patch,
+  // Groups that have changed since the base, but that the changes leave as they were in it.
+  reverted: List<Saved> = [],
+}
+
+// Starts a patch to `state`, which has `size` bytes and is padded to whole pages. Returns none if
+// the changes are cut short, have bytes left over, or reach past the end.
+pub fn Draft.of(changes: [u8], state: [u8], size: Size) -> Draft? {
+  var pages = List.filled(size.ceil_div(page_size).round_up(8), u64(0))
+  var byte_masks = List.filled(changes.size + page_room, u8(0))
+  var values = List<u8>()
+  values.reserve_exact(stride + changes.size + page_room)
+  values.grow_to(stride, 0)
+  values.extend(changes)
+  values.grow_by(page_room, 0)
+  count = try split_pages(size, edit values, edit pages, edit byte_masks)
+
+  var firsts = List.filled(pages.size, u32(0))
+  var numbers = List.filled(count + groups_per_page, u32(0))
+  list_groups(pages, edit firsts, edit numbers)
+
+  // If any group reaches past the end, the last one does.
+  if count > 0 {
+    last_mask = byte_masks.load_le16(2 * (count - 1))
+    if Int(numbers[count - 1]) * group_size + last_mask.bit_width() > size { return none }
+  }
+
+  // The last vector is filled up with a group in which nothing changes.
+  numbers.truncate(count.round_up(groups_per_vector))
+  numbers[count..].fill(0)
+  byte_masks.truncate(2 * numbers.size)
+  byte_masks[2 * count..].fill(0)
+
+  before = bytes_of(state, numbers)
+  var after = List<u8>()
+  after.reserve_exact(before.size + spare_groups * group_size)
+  after.extend(before)
+  Draft { pages, firsts, byte_masks, values, patch: Patch { numbers, before, after } }
+}
+
+fn make_batch_bits() -> [[u64; 4]; groups_per_page + 1] {
+  var bits = [[u64(0); 4]; groups_per_page + 1]
+  for count in 0..=groups_per_page {
+    for k in 0..min(count, batch) { bits[count][k / 4] |= u64(0xffff) << (16 * (k % 4)) }
+  }
+
+  bits
+}
+
+// For each number of groups, the bits in a batch of byte masks that belong to them.
+const batch_bits = make_batch_bits()
+
+// `bytes` has the changes, with a stride before them and a page's room after. This copies out their
+// masks, moves their new bytes to its front, and returns the number of groups.
+simd fn split_pages(
+  size: Size,
+  edit bytes: [u8],
+  edit pages: [u64],
+  edit byte_masks: [u8],
+) -> Size? {
+  require bytes.size == stride + byte_masks.size, byte_masks.size >= page_room
+
+  end = bytes.size - page_room
+  var at: Size = stride, masks_end: Size = 0, values_end: Size = 0
+  for page in 0..size.ceil_div(page_size) {
+    invariant masks_end + values_end + stride <= at
+
+    if at > end { return none }
+    var bits = bytes.load_le64(at)
+    if page < size / page_size {
+      at += 8
+    } else {
+      mask_size = (size % page_size).ceil_div(8 * group_size)
+      bits &= u64.max_value() >> (64 - 8 * mask_size)
+      at += mask_size
+    }
+
+    pages[page] = bits
+    count = bits.count_ones()
+    byte_masks[masks_end..masks_end + stride].copy_from(bytes[at..at + stride])
+    var total = 0
+    for k in 0..batch / 4 {
+      total += (bytes.load_le64(at + 8 * k) & batch_bits[count][k]).count_ones()
+    }
+
+    for k in batch..count {
+      invariant 0 <= total <= group_size * k
+
+      mask = bytes.load_le16(at + 2 * k)
+      byte_masks.store_le16(masks_end + 2 * k, mask)
+      total += mask.count_ones()
+    }
+
+    at += 2 * count
+    bytes.copy32(at, values_end)
+    if total > stride {
+      bytes.copy_items(at + stride, values_end + stride, total - stride)
+    }
+
+    at += total
+    masks_end += 2 * count
+    values_end += total
+  }
+
+  if at == end { masks_end / 2 } else { none }
+}
+
+// Lists the groups that the pages' masks select, and notes where each page's start. It leaves junk
+// after them.
+simd fn list_groups(pages: [u64], edit firsts: [u32], edit numbers: [u32]) {
+  require pages.size % 8 == 0, firsts.size == pages.size
+
+  var count: Size = 0
+  var lanes = [u8(0); 128]
+  for from in 0..pages.size by 8 {
+    // Eight pages side by side each give up their lowest bit in turn.
+    var left = [u64(0); 8], found = [[u64(0); 8]; 2]
+    for k in 0..8 { left[k] = pages[from + k] }
+    for turn in 0..batch {
+      for k in 0..8 {
+        found[turn / 8][k] |= u64(left[k].trailing_zeros()) <<% (8 * (turn % 8))
+      }
+
+      for k in 0..8 { left[k] &= left[k] -% 1 }
+    }
+
+    var mixed = [u64(0); 16]
+    for k in 0..16 { mixed[k] = found[k % 2][k / 2] }
+    for k in 0..16 { lanes.store_le64(8 * k, mixed[k]) }
+    var page = from
+    while page < from + 8 {
+      var bits = pages[page]
+      start = u32.wrap(page * groups_per_page)
+      edit out = numbers[count..count + groups_per_page]
+      firsts[page] = u32.wrap(count)
+      count += bits.count_ones()
+      for k in 0..16 { out[k] = start | u32(lanes[16 * (page & 7) + k]) }
+      if bits.count_ones() > batch {
+        for k in 0..bits.count_ones() {
+          out[k] = start | u32(masks.first_set_bit(bits))
+          bits = masks.clear_first_set_bit(bits)
+        }
+      }
+
+      page += 1
+    }
+  }
+}
+
+simd fn bytes_of(state: [u8], numbers: [u32]) -> List<u8> {
+  var bytes = List<u8>()
+  bytes.reserve_exact(numbers.size * group_size + spare_groups * group_size)
+  for i in 0..numbers.size / groups_per_vector {
+    var row = [u8(0); vector_size]
+    for k in 0..groups_per_vector {
+      set_group(
+        edit row,
+        k * group_size,
+        group_at(state, Int(numbers[groups_per_vector * i + k]) * group_size),
+      )
+    }
+
+    bytes.extend(row)
+  }
+
+  bytes
+}
+
+// Takes the base back by a step, as `groups.restore` would.
+pub fn Draft.undo(edit self, saved: [Saved]) {
+  var rest = saved
+  loop {
+    left = restore_listed(@pages, @firsts, rest, edit @patch.after)
+    if left == 0 { return }
+    @reverted.push(rest[left - 1])
+    rest = rest[..left - 1]
+  }
+}
+
+// Works back from the last saved group until one isn't listed, and returns how many are left.
+simd fn restore_listed(pages: [u64], firsts: [u32], saved: [Saved], edit bytes: [u8]) -> Size {
+  require pages.size == firsts.size
+
+  for i in reverse 0..saved.size {
+    number = saved[i].number
+    page = number / groups_per_page
+    bits = pages[page]
+    if (bits >> (number % groups_per_page)) & 1 == 0 { return i + 1 }
+    position =
+      Int(firsts[page]) + (bits & ((u64(1) << (number % groups_per_page)) - 1)).count_ones()
+    set_group(edit bytes, position * group_size, saved[i].bytes)
+  }
+
+  0
+}
+
+pub fn Draft.finish(take self, state: [u8]) -> Patch {
+  var patch = take @patch
+  patch.changed = List.filled(patch.numbers.size + spare_groups, 0)
+  count = spread(@byte_masks, @values, patch.before, edit patch.after, edit patch.changed)
+  patch.changed.truncate(count)
+
+  // If a group was undone more than once, the last time gave its bytes in the base.
+  for group in reverse @reverted {
+    edit listed = @pages[group.number / groups_per_page]
+    bit = u64(1) << (group.number % groups_per_page)
+    now = group_at(state, Int(group.number) * group_size)
+    if listed & bit == 0 and now != group.bytes { patch.add(group.number, now, group.bytes) }
+    listed |= bit
+  }
+
+  patch
+}
+
+// For each mask of four groups, the ones that it selects.
+fn make_selections() -> [[u32; 4]; 16] {
+  var lists = [[u32(0); 4]; 16]
+  for mask in 0..16 {
+    for k in reverse 0..4 {
+      lists[mask][(mask & ((1 << k) - 1)).count_ones()] |= u32(k * ((mask >> k) & 1))
+    }
+  }
+
+  lists
+}
+
+const selections = make_selections()
+
+// Spreads the values over `after`, lists the groups that then differ from `before`, and counts
+// them.
+simd fn spread(
+  byte_masks: [u8],
+  values: [u8],
+  before: [u8],
+  edit after: [u8],
+  edit changed: [u32],
+) -> Size {
+  require after.size == 8 * byte_masks.size, before.size == after.size
+  require changed.size >= after.size / group_size
+
+  var at: Size = 0, count: Size = 0
+  for i in 0..byte_masks.size / 8 {
+    invariant count <= groups_per_vector * i
+
+    mask = byte_masks.load_le64(8 * i)
+    from = i * vector_size
+    gathered = values[at..at + vector_size]
+    shuffle = spread_shuffle(mask)
+    var row = [u8(0); vector_size], moved = [u8(0); vector_size], now = [u8(0); vector_size]
+    for k in 0..vector_size { row[k] = gathered[k] }
+    for k in 0..vector_size { moved[k] = row[shuffle[k] & 63] }
+    for k in 0..vector_size { now[k] = after[from + k] }
+    for k in 0..vector_size {
+      now[k] = if (mask >> k) & 1 == 1 { moved[k] } else { now[k] }
+    }
+
+    for k in 0..vector_size { after[from + k] = now[k] }
+    at += mask.count_ones()
+
+    differing = nonzero_quarters(masks.bitmask_x64(k => now[k] != before[from + k]))
+    for k in 0..4 {
+      changed[count + k] = selections[differing][k] +% u32.wrap(4 * i)
+    }
+
+    count += differing.count_ones()
+  }
+
+  count
+}
+
+// Gives each selected lane the count of those before it, which is where its byte was gathered to.
+inline fn spread_shuffle(mask: u64) -> [u8; vector_size] {
+  var counts = [u8(0); vector_size]
+  for k in 0..vector_size {
+    counts[k] = if ((mask <<% 1) >> k) & 1 == 1 { 1 } else { 0 }
+  }
+
+  for step in 0..6 {
+    var earlier = [u8(0); vector_size]
+    for k in 0..vector_size {
+      earlier[k] = if k >= 1 << step { counts[k - (1 << step)] } else { 0 }
+    }
+
+    for k in 0..vector_size { counts[k] +%= earlier[k] }
+  }
+
+  counts
+}
+
+// Returns a bit for each 16 bits that aren't all 0.
+inline fn nonzero_quarters(bits: u64) -> u64 {
+  low: u64 = 0x7fff_7fff_7fff_7fff
+  tops = (((bits & low) + low) | bits) & ~low
+  (tops *% 0x2000_4000_8001) >> 60
+}
