@@ -95,16 +95,15 @@ pub fn Sender.update_for(self, peer: Peer) -> List<u8>? {
   if acknowledged == sequence { return none }
 
   state = @snapshots.newest_state()
-  var full =
-    wire.write_header(Header { stream: @stream.id, sequence, base: none }, @newest_checksum)
+  header = Header { stream: @stream.id, sequence, base: none }
   if acknowledged is some(base) and base < sequence and @snapshots.size_of(base) == state.size {
-    var changes = wire.write_header(Header { stream: @stream.id, sequence, base }, @newest_checksum)
-    limit = full.size + state.size
-    if @snapshots.with_snapshot(base, kept => delta.pack(kept, state, limit, edit changes)) {
+    var changes = wire.write_header(Header { ..header, base }, @newest_checksum)
+    if @snapshots.pack_since(base, wire.snapshot_size(sequence, state.size), edit changes) {
       return changes
     }
   }
 
+  var full = wire.write_header(header, @newest_checksum)
   full.extend(state)
   full
 }

@@ -51,58 +51,100 @@ fn spread_shuffle(mask: u8) -> u64 {
 }
 
 const gather_shuffles = shuffle_table(gather_shuffle)
+const high_gather_shuffles = shuffle_table(mask => gather_shuffle(mask) | (8 * one_in_each_lane))
 const spread_shuffles = shuffle_table(spread_shuffle)
 const one_in_each_lane: u64 = 0x0101_0101_0101_0101
+
+// Pages are packed in a buffer, which is emptied once it holds more than this.
+const buffer_size = 4096
 
 // Appends the changes that turn `base` into `state`, and returns true, if that leaves `out` shorter
 // than `limit`. Otherwise it leaves `out` as it was.
 pub simd fn pack(base: [u8], state: [u8], limit: Int, edit out: List<u8>) -> Bool {
   require base.size == state.size
 
-  claim if result { out.size < limit and out.starts_with(old out) } else { out == old out }
+  tested claim if result { out.size < limit and out.starts_with(old out) } else { out == old out }
 
+  pack_pages(state, limit, edit out, (from, page, edit byte_masks) => {
+    if from + page_size <= base.size {
+      groups.compare_page(base[from..from + page_size], page, edit byte_masks)
+    } else {
+      groups.compare_page(padded<page_size>(base[from..]), page, edit byte_masks)
+    }
+  })
+}
+
+// As `pack`, for a caller that already knows which bytes changed. It has the byte masks of every
+// group, for a whole number of pages.
+pub simd fn pack_masked(all_masks: [u8], state: [u8], limit: Int, edit out: List<u8>) -> Bool {
+  require all_masks.size == state.size.round_up(page_size) / 8
+
+  tested claim if result { out.size < limit and out.starts_with(old out) } else { out == old out }
+
+  pack_pages(state, limit, edit out, (from, _, edit byte_masks) => {
+    byte_masks.copy_from(all_masks[from / 8..from / 8 + page_size / 8])
+  })
+}
+
+inline fn pack_pages(
+  state: [u8],
+  limit: Int,
+  edit out: List<u8>,
+  find_masks: fn(Int, [u8], edit [u8; page_size / 8]),
+) -> Bool {
   start = out.size
-  whole_size = state.size - state.size % page_size
-  var at = start, from = 0
-  while from < whole_size and at < limit {
-    invariant from % page_size == 0
+  var buffer = [u8(0); buffer_size + page_room], byte_masks = [u8(0); page_size / 8]
+  var at: Size = 0, from = 0
+  while from < state.size and out.size + at < limit {
+    invariant from % page_size == 0 and at <= buffer_size + page_room
 
-    to = from + page_size
-    out.grow_to(at + page_room, 0)
-    at += pack_page(base[from..to], state[from..to], 8, edit out[at..at + page_room])
-    from = to
+    if at > buffer_size {
+      out.extend(buffer[..at])
+      at = 0
+    }
+
+    if from + page_size <= state.size {
+      page = state[from..from + page_size]
+      find_masks(from, page, edit byte_masks)
+      at += pack_page(byte_masks, page, 8, edit buffer[at..at + page_room])
+    } else {
+      page = padded<page_size>(state[from..])
+      find_masks(from, page, edit byte_masks)
+      at += pack_page(
+        byte_masks,
+        page,
+        group_mask_size(state.size - from),
+        edit buffer[at..at + page_room],
+      )
+    }
+
+    from += page_size
   }
 
-  if from < state.size and at < limit {
-    out.grow_to(at + page_room, 0)
-    mask_size = group_mask_size(state.size - from)
-    at += pack_page(
-      padded<page_size>(base[from..]),
-      padded<page_size>(state[from..]),
-      mask_size,
-      edit out[at..at + page_room],
-    )
-  }
-
-  out.truncate(if at < limit { at } else { start })
-  at < limit
+  fits = out.size + at < limit
+  if fits { out.extend(buffer[..at]) } else { out.truncate(start) }
+  fits
 }
 
 // Returns the size of what it wrote. The bytes of `out` after that are left with junk.
-inline fn pack_page(base: [u8], state: [u8], mask_size: GroupMaskSize, edit out: [u8]) -> Int {
-  require base.size == page_size, state.size == page_size, out.size == page_room
+inline fn pack_page(
+  byte_masks: [u8],
+  state: [u8],
+  mask_size: GroupMaskSize,
+  edit out: [u8],
+) -> Int {
+  require byte_masks.size == page_size / 8, state.size == page_size, out.size == page_room
 
-  byte_masks = groups.byte_masks(base, state)
-  var groups = groups.changed_groups(byte_masks)
-  out.store_le64(0, groups)
+  var left = groups.changed_groups(byte_masks)
+  out.store_le64(0, left)
 
-  var mask_at: Int = mask_size, at = mask_size + 2 * groups.count_ones()
-  while groups != 0 {
-    invariant 0 <= mask_at and mask_at + 2 * groups.count_ones() <= 8 + 2 * groups_per_page
-    invariant 0 <= at and at + group_size * groups.count_ones() <= page_room
+  var mask_at: Int = mask_size, at = mask_size + 2 * left.count_ones()
+  while left != 0 {
+    invariant 0 <= mask_at and mask_at + 2 * left.count_ones() <= 8 + 2 * groups_per_page
+    invariant 0 <= at and at + group_size * left.count_ones() <= page_room
 
-    group = masks.first_set_bit(groups)
-    groups = masks.clear_first_set_bit(groups)
+    group = masks.first_set_bit(left)
+    left = masks.clear_first_set_bit(left)
     mask = byte_masks.load_le16(2 * group)
     out.store_le16(mask_at, mask)
     mask_at += 2
@@ -122,7 +164,7 @@ inline fn gather_group(group: [u8], mask: u16, edit out: [u8]) {
   low = u8.wrap(mask)
   var shuffle = [u8(0); 16], row = [u8(0); 16], gathered = [u8(0); 16]
   shuffle.store_le64(0, gather_shuffles[low])
-  shuffle.store_le64(8, gather_shuffles[mask >> 8] | (8 * one_in_each_lane))
+  shuffle.store_le64(8, high_gather_shuffles[mask >> 8])
   for k in 0..16 { row[k] = group[k] }
   for k in 0..16 { gathered[k] = row[shuffle[k] & 15] }
 

@@ -47,18 +47,35 @@ pub simd fn restore(edit state: [u8], saved: [Saved]) {
   }
 }
 
-// Returns a bit for each byte of a page, which is set if the byte differs.
-pub inline fn byte_masks(base: [u8], state: [u8]) -> [u8; 2 * groups_per_page] {
-  require base.size == page_size, state.size == page_size
+// Sets a bit for each byte of a page that differs, and clears the rest.
+pub inline fn compare_page(base: [u8], state: [u8], edit byte_masks: [u8]) {
+  require base.size == page_size, state.size == page_size, byte_masks.size == page_size / 8
 
-  // One comparison covers two groups.
-  var bits = [u8(0); 2 * groups_per_page]
-  for pair in 0..groups_per_page / 2 {
-    differing = masks.bitmask_x32(k => base[32 * pair + k] != state[32 * pair + k])
-    bits.store_le32(4 * pair, differing)
+  for i in 0..page_size / 64 {
+    byte_masks.store_le64(8 * i, masks.bitmask_x64(k => base[64 * i + k] != state[64 * i + k]))
   }
+}
 
-  bits
+pub simd fn compare_pages(base: [u8], state: [u8], edit byte_masks: [u8]) {
+  require base.size == state.size, state.size % page_size == 0, byte_masks.size == state.size / 8
+
+  for page in 0..state.size / page_size {
+    compare_page(
+      base.chunk(page, page_size),
+      state.chunk(page, page_size),
+      edit byte_masks.chunk(page, page_size / 8),
+    )
+  }
+}
+
+// Compares saved groups with a state. If one was saved twice, the earlier in the list wins.
+pub simd fn compare_saved(saved: [Saved], state: [u8], edit byte_masks: [u8]) {
+  require byte_masks.size * 8 == state.size
+
+  for group in reverse saved {
+    now = group_at(state, Int(group.number) * group_size)
+    byte_masks.store_le16(2 * Int(group.number), masks.bitmask_x16(k => now[k] != group.bytes[k]))
+  }
 }
 
 pub inline fn changed_groups(bits: [u8]) -> u64 {

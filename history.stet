@@ -11,6 +11,7 @@
 
 import crc
 import ./checksum
+import ./delta
 import ./groups { Saved, group_size, page_size }
 import ./patch { Patch, Undo }
 import ./sparse { Draft }
@@ -99,6 +100,21 @@ pub fn History.with_snapshot<T: Owned>(self, sequence: Sequence, use: fn([u8]) -
   size = @slot(sequence).size
   if @nearest_whole(sequence) == sequence { return use(@whole(sequence)[..size]) }
   use(@rebuilt(sequence)[..size])
+}
+
+// Does `delta.pack` from a snapshot that's kept to the newest, which has to be of the same size.
+pub fn History.pack_since(self, base: Sequence, limit: Int, edit out: List<u8>) -> Bool {
+  tested claim if result { out.size < limit and out.starts_with(old out) } else { out == old out }
+
+  from = @nearest_whole(base)
+  if from == base {
+    return delta.pack(@whole(base)[..@size], @newest_state(), limit, edit out)
+  }
+
+  var byte_masks = List.filled(@state.size / 8, u8(0))
+  if from != @newest { groups.compare_pages(@whole(from), @state, edit byte_masks) }
+  @walk_back(from, base, saved => groups.compare_saved(saved, @state, edit byte_masks))
+  delta.pack_masked(byte_masks, @newest_state(), limit, edit out)
 }
 
 // The first snapshot from this one on that's kept whole.

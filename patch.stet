@@ -45,7 +45,9 @@ pub simd fn between(base: [u8], state: [u8], limit: Int) -> Patch? {
 inline fn Patch.add_page(edit self, base: [u8], state: [u8], from: Int) {
   require base.size == page_size, state.size == page_size
 
-  var left = groups.changed_groups(groups.byte_masks(base, state))
+  var byte_masks = [u8(0); page_size / 8]
+  groups.compare_page(base, state, edit byte_masks)
+  var left = groups.changed_groups(byte_masks)
   while left != 0 {
     at = masks.first_set_bit(left) * group_size
     left = masks.clear_first_set_bit(left)

@@ -60,6 +60,10 @@ pub fn write_header(header: Header, state_sum: u32) -> List<u8> {
   packet
 }
 
+pub fn snapshot_size(sequence: Sequence, state_size: Size) -> Int {
+  sequence_at + sequence.bit_width().ceil_div(7) + state_size
+}
+
 // The checksum can't be tested until the state has been rebuilt, so the caller has to ask
 // `matches_crc`.
 pub fn read_update(packet: [u8]) -> Update fails Refusal {
