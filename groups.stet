@@ -78,6 +78,15 @@ pub simd fn compare_saved(saved: [Saved], state: [u8], edit byte_masks: [u8]) {
   }
 }
 
+// Returns the group mask of a page.
+pub inline fn differing_groups(base: [u8], state: [u8]) -> u64 {
+  require base.size == page_size, state.size == page_size
+
+  var byte_masks = [u8(0); page_size / 8]
+  compare_page(base, state, edit byte_masks)
+  changed_groups(byte_masks)
+}
+
 pub inline fn changed_groups(bits: [u8]) -> u64 {
   require bits.size == 2 * groups_per_page
 

@@ -165,7 +165,7 @@ pub fn History.patch_in(edit self, sequence: Sequence, state: [u8]) -> Bool {
   tested claim if (old self).is_sound() { @is_sound() and @keeps_recent(old self, sequence) }
 
   if state.size != @size or not is_patchable(@size) { return false }
-  changes = patch.between(@newest_state(), state, most_saved(@size)) else return false
+  changes = patch.between(@state, state, most_saved(@size)) else return false
   new_crc = @crc ^ checksum.difference(changes, @size)
   @apply(sequence, changes, new_crc)
   true
@@ -174,7 +174,7 @@ pub fn History.patch_in(edit self, sequence: Sequence, state: [u8]) -> Bool {
 // Whether `receive_patch` can be used for these changes against a snapshot that's kept, and is
 // likely to be quicker than rebuilding the whole state.
 pub fn History.can_patch(self, base: Sequence, changes: [u8]) -> Bool {
-  is_patchable(@size) and changes.size <= @size / 8 and @nearest_whole(base) == @newest
+  is_patchable(@size) and changes.size <= @size / 12 and @nearest_whole(base) == @newest
 }
 
 // Adds the update's state as the newest snapshot.

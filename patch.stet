@@ -1,8 +1,8 @@
 // The groups in which a new state may differ from the current one, copied out side by side. A patch
 // can be checked before it's applied, and applying it touches nothing else in the state.
 
-import masks
 import ./groups { Saved, group_at, group_size, groups_per_page, padded, page_size, set_group }
+import ./listing { Listing }
 
 pub data Patch {
   numbers: List<u32> = [],
@@ -23,36 +23,37 @@ pub inline fn Patch.add(edit self, number: u32, before: [u8], after: [u8]) {
   @after.extend(after)
 }
 
-// Returns none if more than `limit` groups differ. A short last group is padded with zeros.
-pub simd fn between(base: [u8], state: [u8], limit: Int) -> Patch? {
-  require base.size == state.size
+// `base` is padded with zeros to whole pages, and `state` isn't. Returns none if more than `limit`
+// groups differ.
+pub fn between(base: [u8], state: [u8], limit: Int) -> Patch? {
+  require base.size == state.size.round_up(page_size)
 
-  var patch = Patch {}
-  whole_size = state.size - state.size % page_size
-  for from in 0..whole_size by page_size {
-    patch.add_page(base[from..from + page_size], state[from..from + page_size], from)
-    if patch.changed.size > limit { return none }
-  }
-
-  if whole_size < state.size {
-    last_base = padded<page_size>(base[whole_size..])
-    patch.add_page(last_base, padded<page_size>(state[whole_size..]), whole_size)
-  }
-
-  if patch.changed.size > limit { none } else { patch }
+  var pages = List.filled(listing.mask_count(state.size), u64(0))
+  count = try find_changed_groups(base, state, limit, edit pages)
+  listed = Listing.of(pages, count)
+  before = listed.bytes_in(base)
+  after = listed.bytes_in(state)
+  Patch { numbers: take listed.numbers, before, after, changed: List.filled_by(count, i => u32(i)) }
 }
 
-inline fn Patch.add_page(edit self, base: [u8], state: [u8], from: Int) {
-  require base.size == page_size, state.size == page_size
+// Writes each page's group mask, and returns the number of groups.
+simd fn find_changed_groups(base: [u8], state: [u8], limit: Int, edit pages: [u64]) -> Size? {
+  require base.size == state.size.round_up(page_size), pages.size * page_size >= base.size
 
-  var byte_masks = [u8(0); page_size / 8]
-  groups.compare_page(base, state, edit byte_masks)
-  var left = groups.changed_groups(byte_masks)
-  while left != 0 {
-    at = masks.first_set_bit(left) * group_size
-    left = masks.clear_first_set_bit(left)
-    @add(u32((from + at) / group_size), group_at(base, at), group_at(state, at))
+  var count: Size = 0
+  for page in 0..base.size / page_size {
+    (from, to) = (page * page_size, (page + 1) * page_size)
+    pages[page] = if to <= state.size {
+      groups.differing_groups(base[from..to], state[from..to])
+    } else {
+      groups.differing_groups(base[from..to], padded<page_size>(state[from..]))
+    }
+
+    count += pages[page].count_ones()
+    if count > limit { return none }
   }
+
+  count
 }
 
 // `just_changed` has a bit for each group that the last patch changed, and is left with this one's.

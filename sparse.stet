@@ -1,27 +1,17 @@
 // Turns the changes that delta.stet describes into a patch, without visiting the rest of the state.
-//
-// A page usually has a few changed groups, and a loop over them would mispredict its end every
-// time. So each page is taken apart with a fixed amount of work, into lists that run on from one
-// page to the next. The groups are then handled in long loops, four to a vector.
+// As in listing.stet, each page is given a fixed amount of work. Bytes are then spread over four
+// groups at a time.
 
 import masks
 import ./groups { Saved, group_at, group_size, groups_per_page, page_size, set_group }
+import ./listing { Listing, batch, groups_per_vector, spare_groups, vector_size }
 import ./patch { Patch }
-
-// This many of a page's groups are handled whether or not it has them. Any more take a loop.
-const batch = 12
-
-const vector_size = 64
-const groups_per_vector = vector_size / group_size
 
 // A page's masks and bytes, and a vector more.
 const page_room = 8 + 2 * groups_per_page + page_size + vector_size
 
 // Bytes are copied this many at a time, which is usually enough for a page.
 const stride = 32
-
-// A patch leaves room for this many reverted groups, to save growing its lists for the first few.
-const spare_groups = 16
 
 // A patch that's being made. Its `after` is the base, until the new bytes are spread over it.
 pub type Draft {
@@ -39,7 +29,7 @@ pub type Draft {
 // Starts a patch to `state`, which has `size` bytes and is padded to whole pages. Returns none if
 // the changes are cut short, have bytes left over, or reach past the end.
 pub fn Draft.of(changes: [u8], state: [u8], size: Size) -> Draft? {
-  var pages = List.filled(size.ceil_div(page_size).round_up(8), u64(0))
+  var pages = List.filled(listing.mask_count(size), u64(0))
   var byte_masks = List.filled(changes.size + page_room, u8(0))
   var values = List<u8>()
   values.reserve_exact(stride + changes.size + page_room)
@@ -48,26 +38,23 @@ pub fn Draft.of(changes: [u8], state: [u8], size: Size) -> Draft? {
   values.grow_by(page_room, 0)
   count = try split_pages(size, edit values, edit pages, edit byte_masks)
 
-  var firsts = List.filled(pages.size, u32(0))
-  var numbers = List.filled(count + groups_per_page, u32(0))
-  list_groups(pages, edit firsts, edit numbers)
+  listed = Listing.of(pages, count)
 
   // If any group reaches past the end, the last one does.
   if count > 0 {
     last_mask = byte_masks.load_le16(2 * (count - 1))
-    if Int(numbers[count - 1]) * group_size + last_mask.bit_width() > size { return none }
+    if Int(listed.numbers[count - 1]) * group_size + last_mask.bit_width() > size { return none }
   }
 
   // The last vector is filled up with a group in which nothing changes.
-  numbers.truncate(count.round_up(groups_per_vector))
-  numbers[count..].fill(0)
-  byte_masks.truncate(2 * numbers.size)
+  byte_masks.truncate(2 * listed.numbers.size)
   byte_masks[2 * count..].fill(0)
 
-  before = bytes_of(state, numbers)
+  before = listed.bytes_in(state)
   var after = List<u8>()
   after.reserve_exact(before.size + spare_groups * group_size)
   after.extend(before)
+  Listing { numbers, firsts } = take listed
   Draft { pages, firsts, byte_masks, values, patch: Patch { numbers, before, after } }
 }
 
@@ -136,67 +123,6 @@ simd fn split_pages(
   }
 
   if at == end { masks_end / 2 } else { none }
-}
-
-// Lists the groups that the pages' masks select, and notes where each page's start. It leaves junk
-// after them.
-simd fn list_groups(pages: [u64], edit firsts: [u32], edit numbers: [u32]) {
-  require pages.size % 8 == 0, firsts.size == pages.size
-
-  var count: Size = 0
-  var lanes = [u8(0); 128]
-  for from in 0..pages.size by 8 {
-    // Eight pages side by side each give up their lowest bit in turn.
-    var left = [u64(0); 8], found = [[u64(0); 8]; 2]
-    for k in 0..8 { left[k] = pages[from + k] }
-    for turn in 0..batch {
-      for k in 0..8 {
-        found[turn / 8][k] |= u64(left[k].trailing_zeros()) <<% (8 * (turn % 8))
-      }
-
-      for k in 0..8 { left[k] &= left[k] -% 1 }
-    }
-
-    var mixed = [u64(0); 16]
-    for k in 0..16 { mixed[k] = found[k % 2][k / 2] }
-    for k in 0..16 { lanes.store_le64(8 * k, mixed[k]) }
-    var page = from
-    while page < from + 8 {
-      var bits = pages[page]
-      start = u32.wrap(page * groups_per_page)
-      edit out = numbers[count..count + groups_per_page]
-      firsts[page] = u32.wrap(count)
-      count += bits.count_ones()
-      for k in 0..16 { out[k] = start | u32(lanes[16 * (page & 7) + k]) }
-      if bits.count_ones() > batch {
-        for k in 0..bits.count_ones() {
-          out[k] = start | u32(masks.first_set_bit(bits))
-          bits = masks.clear_first_set_bit(bits)
-        }
-      }
-
-      page += 1
-    }
-  }
-}
-
-simd fn bytes_of(state: [u8], numbers: [u32]) -> List<u8> {
-  var bytes = List<u8>()
-  bytes.reserve_exact(numbers.size * group_size + spare_groups * group_size)
-  for i in 0..numbers.size / groups_per_vector {
-    var row = [u8(0); vector_size]
-    for k in 0..groups_per_vector {
-      set_group(
-        edit row,
-        k * group_size,
-        group_at(state, Int(numbers[groups_per_vector * i + k]) * group_size),
-      )
-    }
-
-    bytes.extend(row)
-  }
-
-  bytes
 }
 
 // Takes the base back by a step, as `groups.restore` would.
