@@ -29,10 +29,18 @@ fn product(a: u32, b: u32) -> u32 {
 
 // The buckets hold whole groups, so a weight here is a polynomial in x^128, and not in x. That
 // has the same remainders, because squaring a polynomial of bits just doubles its exponents.
-fn make_weights() -> [u32; groups_per_span] {
-  var powers = [one; groups_per_span]
-  for distance in 1..powers.size { powers[distance] = times_x(powers[distance - 1]) }
-  powers
+fn make_weights() -> [[BucketAt; 4]; groups_per_span] {
+  var buckets: [[BucketAt; 4]; groups_per_span] = [[0; 4]; groups_per_span], weight = one
+  for distance in 0..groups_per_span {
+    for part in 0..4 {
+      buckets[distance][part] =
+        u16(Int(u8.wrap(weight >> (8 * part))) * row_size + part * group_size)
+    }
+
+    weight = times_x(weight)
+  }
+
+  buckets
 }
 
 // Item n moves a remainder past 2^n spans of zeros.
@@ -51,12 +59,13 @@ const span_powers = make_span_powers()
 // Returns the bits that this patch flips in the CRC-32C of a state of this size.
 pub fn difference(patch: Patch, size: Size) -> u32 {
   group_count = size.ceil_div(group_size)
-  var total: u32 = 0, rest = patch.changed[..]
-  while rest.first() is some(first) {
-    spans_after = (group_count - 1 - patch.numbers[first]) / groups_per_span
-    (sum, count) = span_difference(patch, group_count - 1 - spans_after * groups_per_span, rest)
+  var total: u32 = 0, done: Size = 0
+  while done < patch.numbers.size {
+    spans_after = (group_count - 1 - patch.numbers[done]) / groups_per_span
+    last = group_count - 1 - spans_after * groups_per_span
+    (sum, count) = span_difference(patch.numbers[done..], patch.flips[done * group_size..], last)
     total ^= past_spans(sum, spans_after)
-    rest = rest[count..]
+    done += count
   }
 
   // The weights counted the zeros that pad the last group.
@@ -77,26 +86,23 @@ fn past_spans(sum: u32, spans: Int) -> u32 {
 const row_size = 4 * group_size
 
 type Buckets = [u8; 256 * row_size]
+type BucketAt = u16 where it <= 256 * row_size - group_size
 
 // Adds up the changed groups until one is outside the span that ends with `last`, and counts them.
-simd fn span_difference(patch: Patch, last: Size, changed: [u32]) -> (u32, Size) {
-  require patch.before.size == patch.numbers.size * group_size,
-    patch.after.size == patch.before.size
+simd fn span_difference(numbers: [u32], flips: [u8], last: Size) -> (u32, Size) {
+  require flips.size == numbers.size * group_size
 
-  var buckets: Buckets = [0; 256 * row_size], count = changed.size
-  for j, i in changed {
-    distance = last - patch.numbers[i]
+  var buckets: Buckets = [0; 256 * row_size], count = numbers.size
+  for i, number in numbers {
+    distance = last - number
     if not (0 <= distance < groups_per_span) {
-      count = j
+      count = i
       break
     }
 
-    from = Int(i) * group_size
-    flipped = groups.flipped(group_at(patch.before, from), group_at(patch.after, from))
-    weight = weights[distance]
-    for part in 0..4 {
-      at = Int(u8.wrap(weight >> (8 * part))) * row_size + part * group_size
-      for k in 0..group_size { buckets[at + k] ^= flipped[k] }
+    bits = group_at(flips, i * group_size)
+    for at in weights[distance] {
+      for k in 0..group_size { buckets[at + k] ^= bits[k] }
     }
   }
 

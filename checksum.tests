@@ -10,7 +10,7 @@ fn expect_right_difference(size: Int, numbers: [Int]) {
     (at, end) = (number * group_size, min((number + 1) * group_size, size))
     saved = group_at(state, at)
     state[at..end].copy_from(noise(end - at, at + 2))
-    changes.add(u32(number), saved, group_at(state, at))
+    changes.add(u32(number), groups.flipped(saved, group_at(state, at)))
   }
 
   expect before ^ difference(changes, size) == crc.crc32c(0, state[..size])

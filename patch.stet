@@ -1,26 +1,20 @@
-// The groups in which a new state may differ from the current one, copied out side by side. A patch
-// can be checked before it's applied, and applying it touches nothing else in the state.
+// The groups in which a new state differs from the current one. A patch can be checked before it's
+// applied, and applying it touches nothing else in the state.
 
-import ./groups { Saved, group_at, group_size, groups_per_page, padded, page_size, set_group }
+import ./groups {
+  Group, Saved, group_at, group_size, groups_per_page, padded, page_size, set_group,
+}
 import ./listing { Listing }
 
-pub data Patch {
-  numbers: List<u32> = [],
-  // The bytes of those groups.
-  before: List<u8> = [],
-  after: List<u8> = [],
-  // The positions in those lists of the groups that do differ. No two have the same number.
-  changed: List<u32> = [],
-}
+// No number is there twice. `flips` has 16 bytes for each, with the bits that change.
+pub data Patch { numbers: List<u32> = [], flips: List<u8> = [] }
 
 // What undoes a patch. The first `repeats` of the groups were also changed by the patch before it.
 pub data Undo { saved: List<Saved> = [], repeats: Size = 0 }
 
-pub inline fn Patch.add(edit self, number: u32, before: [u8], after: [u8]) {
-  @changed.push(u32(@numbers.size))
+pub fn Patch.add(edit self, number: u32, flips: Group) {
   @numbers.push(number)
-  @before.extend(before)
-  @after.extend(after)
+  @flips.extend(flips)
 }
 
 // `base` is padded with zeros to whole pages, and `state` isn't. Returns none if more than `limit`
@@ -31,9 +25,13 @@ pub fn between(base: [u8], state: [u8], limit: Int) -> Patch? {
   var pages = List.filled(listing.mask_count(state.size), u64(0))
   count = try find_changed_groups(base, state, limit, edit pages)
   listed = Listing.of(pages, count)
-  before = listed.bytes_in(base)
-  after = listed.bytes_in(state)
-  Patch { numbers: take listed.numbers, before, after, changed: List.filled_by(count, i => u32(i)) }
+  var flips = listed.bytes_in(base)
+  for i, byte in listed.bytes_in(state) { flips[i] ^= byte }
+
+  var numbers = take listed.numbers
+  numbers.truncate(count)
+  flips.truncate(count * group_size)
+  Patch { numbers, flips }
 }
 
 // Writes each page's group mask, and returns the number of groups.
@@ -58,31 +56,34 @@ simd fn find_changed_groups(base: [u8], state: [u8], limit: Int, edit pages: [u6
 
 // `just_changed` has a bit for each group that the last patch changed, and is left with this one's.
 pub simd fn Patch.apply(take self, edit state: [u8], edit just_changed: List<u64>) -> Undo {
-  require @before.size == @numbers.size * group_size, @after.size == @before.size
-  require state.size == just_changed.size * page_size
+  require @flips.size == @numbers.size * group_size, state.size == just_changed.size * page_size
 
   var now_changed = List.filled(just_changed.size, u64(0))
   var saved = List<Saved>(), new_count: Size = 0
-  saved.reserve_exact(@changed.size)
-  for j in 0..@changed.size {
-    invariant new_count <= j
+  saved.reserve_exact(@numbers.size)
+  for i in 0..@numbers.size {
+    invariant new_count <= i
 
-    i = Int(@changed[j])
     number = @numbers[i]
     (page, bit) = (number / groups_per_page, u64(1) << (number % groups_per_page))
     now_changed[page] |= bit
-    set_group(edit state, Int(number) * group_size, group_at(@after, i * group_size))
-    saved.push(Saved { number, bytes: group_at(@before, i * group_size) })
+    bytes = group_at(state, Int(number) * group_size)
+    set_group(
+      edit state,
+      Int(number) * group_size,
+      groups.flipped(bytes, group_at(@flips, i * group_size)),
+    )
+    saved.push(Saved { number, bytes })
 
     // The part of the list that's been read is reused, to note the groups that aren't repeats.
-    @changed[new_count] = u32.wrap(j)
+    @numbers[new_count] = u32.wrap(i)
     new_count += Int(just_changed[page] & bit == 0)
   }
 
   var repeats = saved.size
-  for j in reverse @changed[..new_count] {
+  for i in reverse @numbers[..new_count] {
     repeats -= 1
-    saved.swap(j, repeats)
+    saved.swap(i, repeats)
   }
 
   just_changed = now_changed

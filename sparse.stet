@@ -2,7 +2,6 @@
 // As in listing.stet, each page is given a fixed amount of work. Bytes are then spread over four
 // groups at a time.
 
-import masks
 import ./groups { Saved, group_at, group_size, groups_per_page, page_size, set_group }
 import ./listing { Listing, batch, groups_per_vector, spare_groups, vector_size }
 import ./patch { Patch }
@@ -13,15 +12,17 @@ const page_room = 8 + 2 * groups_per_page + page_size + vector_size
 // Bytes are copied this many at a time, which is usually enough for a page.
 const stride = 32
 
-// A patch that's being made. Its `after` is the base, until the new bytes are spread over it.
+// A patch that's being made, as the groups that the changes name.
 pub type Draft {
-  // Each page's group mask, and the position in the patch of its first group.
+  // Each page's group mask, and their groups in one list.
   pages: List<u64>,
-  firsts: List<u32>,
+  listed: Listing,
+  // The bytes of those groups, now and in the base.
+  current: List<u8>,
+  base: List<u8>,
   // The byte masks of all the pages, and all their new bytes, with junk after them.
   byte_masks: List<u8>,
   values: List<u8>,
-  patch: Patch,
   // Groups that have changed since the base, but that the changes leave as they were in it.
   reverted: List<Saved> = [],
 }
@@ -50,12 +51,8 @@ pub fn Draft.of(changes: [u8], state: [u8], size: Size) -> Draft? {
   byte_masks.truncate(2 * listed.numbers.size)
   byte_masks[2 * count..].fill(0)
 
-  before = listed.bytes_in(state)
-  var after = List<u8>()
-  after.reserve_exact(before.size + spare_groups * group_size)
-  after.extend(before)
-  Listing { numbers, firsts } = take listed
-  Draft { pages, firsts, byte_masks, values, patch: Patch { numbers, before, after } }
+  current = listed.bytes_in(state)
+  Draft { pages, listed, base: copy current, current, byte_masks, values }
 }
 
 fn make_batch_bits() -> [[u64; 4]; groups_per_page + 1] {
@@ -129,7 +126,7 @@ simd fn split_pages(
 pub fn Draft.undo(edit self, saved: [Saved]) {
   var rest = saved
   loop {
-    left = restore_listed(@pages, @firsts, rest, edit @patch.after)
+    left = restore_listed(@pages, @listed.firsts, rest, edit @base)
     if left == 0 { return }
     @reverted.push(rest[left - 1])
     rest = rest[..left - 1]
@@ -154,77 +151,114 @@ simd fn restore_listed(pages: [u64], firsts: [u32], saved: [Saved], edit bytes: 
 }
 
 pub fn Draft.finish(take self, state: [u8]) -> Patch {
-  var patch = take @patch
-  patch.changed = List.filled(patch.numbers.size + spare_groups, 0)
-  count = spread(@byte_masks, @values, patch.before, edit patch.after, edit patch.changed)
-  patch.changed.truncate(count)
+  var patch = Patch { numbers: take @listed.numbers, flips: take @current }
+  count = spread(@byte_masks, @values, @base, edit patch.numbers, edit patch.flips)
+  patch.numbers.truncate(count)
+  patch.flips.truncate(count * group_size)
 
   // If a group was undone more than once, the last time gave its bytes in the base.
   for group in reverse @reverted {
     edit listed = @pages[group.number / groups_per_page]
     bit = u64(1) << (group.number % groups_per_page)
     now = group_at(state, Int(group.number) * group_size)
-    if listed & bit == 0 and now != group.bytes { patch.add(group.number, now, group.bytes) }
+    if listed & bit == 0 and now != group.bytes {
+      patch.add(group.number, groups.flipped(now, group.bytes))
+    }
+
     listed |= bit
   }
 
   patch
 }
 
-// For each mask of four groups, the ones that it selects.
-fn make_selections() -> [[u32; 4]; 16] {
-  var lists = [[u32(0); 4]; 16]
-  for mask in 0..16 {
-    for k in reverse 0..4 {
-      lists[mask][(mask & ((1 << k) - 1)).count_ones()] |= u32(k * ((mask >> k) & 1))
+// A bit for each group of a vector.
+type GroupSet = u8 where it < 16
+
+// For each set, a shuffle of `n` bytes that moves those of their four quarters to the front.
+fn make_selections<n>() -> [[u8; n]; 16] {
+  var shuffles = [[u8(0); n]; 16]
+  for set in 0..16 {
+    var to = 0
+    for from in 0..n {
+      if (set >> (4 * from / n)) & 1 == 1 {
+        shuffles[set][to] = u8(from)
+        to += 1
+      }
     }
   }
 
-  lists
+  shuffles
 }
 
-const selections = make_selections()
+fn make_group_sets() -> [GroupSet; 256] {
+  var sets: [GroupSet; 256] = [0; 256]
+  for halves in 0..256 {
+    for k in 0..8 { sets[halves] |= u8((halves >> k) & 1) << (k / 2) }
+  }
 
-// Spreads the values over `after`, lists the groups that then differ from `before`, and counts
-// them.
+  sets
+}
+
+const group_selections = make_selections<vector_size>()
+const number_selections = make_selections<16>()
+
+// Given a bit for each half of a group, this has the groups with either bit.
+const group_sets = make_group_sets()
+
+// Spreads the values over the base. `bytes` starts with the current bytes of each numbered group.
+// The groups that change are moved to the front of both lists, as their flipped bits, and counted.
 simd fn spread(
   byte_masks: [u8],
   values: [u8],
-  before: [u8],
-  edit after: [u8],
-  edit changed: [u32],
+  base: [u8],
+  edit numbers: [u32],
+  edit bytes: [u8],
 ) -> Size {
-  require after.size == 8 * byte_masks.size, before.size == after.size
-  require changed.size >= after.size / group_size
+  require byte_masks.size == 2 * numbers.size, bytes.size == group_size * numbers.size
+  require base.size == bytes.size
 
   var at: Size = 0, count: Size = 0
-  for i in 0..byte_masks.size / 8 {
+  for i in 0..numbers.size / groups_per_vector {
     invariant count <= groups_per_vector * i
 
     mask = byte_masks.load_le64(8 * i)
     from = i * vector_size
-    gathered = values[at..at + vector_size]
-    shuffle = spread_shuffle(mask)
-    var row = [u8(0); vector_size], moved = [u8(0); vector_size], now = [u8(0); vector_size]
-    for k in 0..vector_size { row[k] = gathered[k] }
-    for k in 0..vector_size { moved[k] = row[shuffle[k] & 63] }
-    for k in 0..vector_size { now[k] = after[from + k] }
-    for k in 0..vector_size {
-      now[k] = if (mask >> k) & 1 == 1 { moved[k] } else { now[k] }
-    }
-
-    for k in 0..vector_size { after[from + k] = now[k] }
+    moved = shuffled(values[at..at + vector_size], spread_shuffle(mask))
     at += mask.count_ones()
 
-    differing = nonzero_quarters(masks.bitmask_x64(k => now[k] != before[from + k]))
-    for k in 0..4 {
-      changed[count + k] = selections[differing][k] +% u32.wrap(4 * i)
+    var flips = [u8(0); vector_size], halves: u8 = 0
+    for k in 0..vector_size { flips[k] = base[from + k] }
+    for k in 0..vector_size {
+      flips[k] = if (mask >> k) & 1 == 1 { moved[k] } else { flips[k] }
     }
 
-    count += differing.count_ones()
+    for k in 0..vector_size { flips[k] ^= bytes[from + k] }
+    for k in 0..8 {
+      halves |= if flips.load_le64(8 * k) != 0 { u8(1) << k } else { 0 }
+    }
+
+    changed = group_sets[halves]
+
+    var four = [u8(0); 16]
+    for k in 0..4 { four.store_le32(4 * k, numbers[4 * i + k]) }
+    kept_numbers = shuffled(four, number_selections[changed])
+    kept_flips = shuffled(flips, group_selections[changed])
+    for k in 0..4 { numbers[count + k] = kept_numbers.load_le32(4 * k) }
+    for k in 0..vector_size { bytes[count * group_size + k] = kept_flips[k] }
+    count += changed.count_ones()
   }
 
   count
+}
+
+inline fn shuffled<n>(bytes: [u8], shuffle: [u8; n]) -> [u8; n] {
+  require bytes.size == n
+
+  var row = [u8(0); n], order = [u8(0); n], moved = [u8(0); n]
+  for k in 0..n { row[k] = bytes[k] }
+  for k in 0..n { order[k] = shuffle[k] }
+  for k in 0..n { moved[k] = row[order[k] & u8(n - 1)] }
+  moved
 }
 
 // Gives each selected lane the count of those before it, which is where its byte was gathered to.
@@ -244,11 +278,4 @@ inline fn spread_shuffle(mask: u64) -> [u8; vector_size] {
   }
 
   counts
-}
-
-// Returns a bit for each 16 bits that aren't all 0.
-inline fn nonzero_quarters(bits: u64) -> u64 {
-  low: u64 = 0x7fff_7fff_7fff_7fff
-  tops = (((bits & low) + low) | bits) & ~low
-  (tops *% 0x2000_4000_8001) >> 60
 }
