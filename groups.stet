@@ -40,6 +40,11 @@ pub inline fn padded<n>(bytes: [u8]) -> [u8; n] {
   whole
 }
 
+// Three saved groups take less than a line of the cache.
+pub fn prefetch_saved(saved: [Saved], count: Size) {
+  for i in 0..count by 3 { saved.prefetch(i) }
+}
+
 // Puts the saved bytes back. If a group was saved twice, the one that's earlier in the list wins.
 pub simd fn restore(edit state: [u8], saved: [Saved]) {
   for group in reverse saved {

@@ -166,8 +166,9 @@ pub fn History.patch_in(edit self, sequence: Sequence, state: [u8]) -> Bool {
 
   if state.size != @size or not is_patchable(@size) { return false }
   changes = patch.between(@state, state, most_saved(@size)) else return false
+  room = changes.room_to_undo()
   new_crc = @crc ^ checksum.difference(changes, @size)
-  @apply(sequence, changes, new_crc)
+  @apply(sequence, changes, new_crc, room)
   true
 }
 
@@ -179,18 +180,27 @@ pub fn History.can_patch(self, base: Sequence, changes: [u8]) -> Bool {
 
 // Adds the update's state as the newest snapshot.
 pub fn History.receive_patch(edit self, base: Sequence, update: Update) fails Refusal {
+  // The steps were written several updates ago, and can be on their way while the changes are read.
+  @walk_back(@newest, base, saved => groups.prefetch_saved(saved, saved.size))
   var draft = Draft.of(update.body, @state, @size) else fail :malformed
   @walk_back(@newest, base, saved => draft.undo(saved))
   changes = draft.finish(@state)
+  room = changes.room_to_undo()
   new_crc = @crc ^ checksum.difference(changes, @size)
   if not update.matches_crc(new_crc, @size) { fail :bad_checksum }
-  @apply(update.header.sequence, changes, new_crc)
+  @apply(update.header.sequence, changes, new_crc, room)
 }
 
-fn History.apply(edit self, sequence: Sequence, take changes: Patch, new_crc: u32) {
+fn History.apply(
+  edit self,
+  sequence: Sequence,
+  take changes: Patch,
+  new_crc: u32,
+  take room: List<Saved>,
+) {
   @crc = new_crc
   @just_changed.grow_to(@state.size / page_size, 0)
-  _ = @add_slot(sequence, :undo(changes.apply(edit @state, edit @just_changed)))
+  _ = @add_slot(sequence, :undo(changes.apply(edit @state, edit @just_changed, room)))
 }
 
 pub fn History.copy_in(

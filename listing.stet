@@ -13,8 +13,8 @@ pub const batch = 12
 pub const vector_size = 64
 pub const groups_per_vector = vector_size / group_size
 
-// Lists are made with room for this many more groups, so that adding a few doesn't move them.
-pub const spare_groups = 16
+// A copy of some groups has room for this many more, so that adding a few doesn't move it.
+const spare_groups = 16
 
 // The number of masks to make for a state, since they're read eight at a time.
 pub fn mask_count(size: Size) -> Int { size.ceil_div(groups.page_size).round_up(8) }

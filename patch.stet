@@ -54,13 +54,26 @@ simd fn find_changed_groups(base: [u8], state: [u8], limit: Int, edit pages: [u6
   count
 }
 
+// Returns an empty list for `apply` to fill. Its memory has seldom been used lately, so it's
+// fetched while the caller works out the checksum.
+pub fn Patch.room_to_undo(self) -> List<Saved> {
+  var room = List<Saved>()
+  room.reserve_exact(@numbers.size)
+  groups.prefetch_saved(room, @numbers.size)
+  room
+}
+
 // `just_changed` has a bit for each group that the last patch changed, and is left with this one's.
-pub simd fn Patch.apply(take self, edit state: [u8], edit just_changed: List<u64>) -> Undo {
+pub simd fn Patch.apply(
+  take self,
+  edit state: [u8],
+  edit just_changed: List<u64>,
+  take room: List<Saved> = [],
+) -> Undo {
   require @flips.size == @numbers.size * group_size, state.size == just_changed.size * page_size
 
   var now_changed = List.filled(just_changed.size, u64(0))
-  var saved = List<Saved>(), new_count: Size = 0
-  saved.reserve_exact(@numbers.size)
+  var saved = room, new_count: Size = 0
   for i in 0..@numbers.size {
     invariant new_count <= i
 

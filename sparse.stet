@@ -3,7 +3,7 @@
 // groups at a time.
 
 import ./groups { Saved, group_at, group_size, groups_per_page, page_size, set_group }
-import ./listing { Listing, batch, groups_per_vector, spare_groups, vector_size }
+import ./listing { Listing, batch, groups_per_vector, vector_size }
 import ./patch { Patch }
 
 // A page's masks and bytes, and a vector more.
@@ -51,6 +51,9 @@ pub fn Draft.of(changes: [u8], state: [u8], size: Size) -> Draft? {
   byte_masks.truncate(2 * listed.numbers.size)
   byte_masks[2 * count..].fill(0)
 
+  // Groups that haven't changed for a while come from main memory. A prefetch doesn't wait for its
+  // answer, so asking for all of them first has many more on their way at once.
+  for number in listed.numbers { state.prefetch(Int(number) * group_size) }
   current = listed.bytes_in(state)
   Draft { pages, listed, base: copy current, current, byte_masks, values }
 }
