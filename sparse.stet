@@ -226,7 +226,7 @@ simd fn spread(
 
     mask = byte_masks.load_le64(8 * i)
     from = i * vector_size
-    moved = shuffled(values[at..at + vector_size], spread_shuffle(mask))
+    moved = spread_groups(values[at..at + vector_size], mask)
     at += mask.count_ones()
 
     var flips = [u8(0); vector_size], halves: u8 = 0
@@ -245,8 +245,8 @@ simd fn spread(
     var four = [u8(0); 16]
     for k in 0..4 { four.store_le32(4 * k, numbers[4 * i + k]) }
     kept_numbers = shuffled(four, number_selections[changed])
-    kept_flips = shuffled(flips, group_selections[changed])
     for k in 0..4 { numbers[count + k] = kept_numbers.load_le32(4 * k) }
+    kept_flips = shuffled(flips, group_selections[changed])
     for k in 0..vector_size { bytes[count * group_size + k] = kept_flips[k] }
     count += changed.count_ones()
   }
@@ -264,21 +264,32 @@ inline fn shuffled<n>(bytes: [u8], shuffle: [u8; n]) -> [u8; n] {
   moved
 }
 
-// Gives each selected lane the count of those before it, which is where its byte was gathered to.
-inline fn spread_shuffle(mask: u64) -> [u8; vector_size] {
-  var counts = [u8(0); vector_size]
-  for k in 0..vector_size {
-    counts[k] = if ((mask <<% 1) >> k) & 1 == 1 { 1 } else { 0 }
+// Moves bytes from the start of `gathered` into the lanes that the mask selects, and leaves junk in
+// the rest. Each group is shuffled within its own 16 bytes, which is all that AVX2 does quickly.
+inline fn spread_groups(gathered: [u8], mask: u64) -> [u8; vector_size] {
+  require gathered.size == vector_size
+
+  var rows = [u8(0); vector_size], counts = [u8(0); vector_size], moved = [u8(0); vector_size]
+  for k in 0..groups_per_vector {
+    earlier = (mask & ((u64(1) << (group_size * k)) - 1)).count_ones()
+    set_group(edit rows, k * group_size, group_at(gathered, earlier))
   }
 
-  for step in 0..6 {
+  // A lane's byte comes after one for each selected lane before it in its group.
+  after_selected = (mask <<% 1) & 0xfffe_fffe_fffe_fffe
+  for k in 0..vector_size {
+    counts[k] = if (after_selected >> k) & 1 == 1 { 1 } else { 0 }
+  }
+
+  for step in 0..4 {
     var earlier = [u8(0); vector_size]
     for k in 0..vector_size {
-      earlier[k] = if k >= 1 << step { counts[k - (1 << step)] } else { 0 }
+      earlier[k] = if k % 16 >= 1 << step { counts[k - (1 << step)] } else { 0 }
     }
 
     for k in 0..vector_size { counts[k] +%= earlier[k] }
   }
 
-  counts
+  for k in 0..vector_size { moved[k] = rows[k / 16 * 16 + (counts[k] & 15)] }
+  moved
 }
