@@ -13,6 +13,7 @@ import crc
 import ./checksum
 import ./delta
 import ./groups { Saved, group_size, page_size }
+import ./listing
 import ./patch { Patch, Undo }
 import ./sparse { Draft }
 import ./wire { Refusal, Sequence, Update }
@@ -41,8 +42,11 @@ pub type History {
   state: List<u8> = [],
   size: Size = 0,
   pub readonly crc: u32 = 0,
-  // A bit for each group, which is only set if the group changed in the last step.
+  // A bit for each group that changed in the last step. If the snapshot before the newest is whole,
+  // it's only a guess, and no step is ever undone past that one.
   just_changed: List<u64> = [],
+  // About how many groups changed in the last `capacity` steps, not counting repeats.
+  churn: Int = 0,
 } where slots.size >= 1
 
 pub spec fn History.is_sound(self) -> Bool {
@@ -51,7 +55,8 @@ pub spec fn History.is_sound(self) -> Bool {
     and @slot(@newest).content == :undo(Undo {})
     and @state.size == padded_size(@size)
     and @crc == crc.crc32c(0, @newest_state())
-    and @just_changed.size <= @size.ceil_div(page_size)
+    and @just_changed.size == mask_count(@size)
+    and 0 <= @churn <= @capacity() * (1 << 28)
     and every i in 0..@slots.size { @slots[i] == Slot {} or @is_sound_slot(i) }
 }
 
@@ -148,24 +153,44 @@ fn History.walk_back(self, from: Link, to: Link, restore: fn([Saved])) {
 
 // Copying a small state is quicker than keeping track of its groups, and those of a huge one would
 // outgrow the 32 bits that count their bytes.
-fn is_patchable(size: Int) -> Bool { 8 << 10 <= size <= 1 << 31 }
+fn is_patchable(size: Int) -> Bool { 16 << 10 <= size <= 1 << 31 }
 
 fn padded_size(size: Size) -> Int {
   if is_patchable(size) { size.round_up(page_size) } else { size }
 }
 
+fn mask_count(size: Size) -> Int {
+  if is_patchable(size) { listing.mask_count(size) } else { 0 }
+}
+
 // Where more than an eighth of a state's groups change, it's quicker to copy all of it.
 fn most_saved(size: Int) -> Int { size / (8 * group_size) }
 
-// Adds `state` as the newest snapshot and returns true, if it's little different from the last.
+// Undoing many steps is only quick if they mostly change the same groups. While they don't, states
+// are kept whole, so that rebuilding one never costs more than a few copies of it.
+fn History.is_steady(self) -> Bool { @churn <= 2 * @size / group_size }
+
+fn History.note_churn(edit self, count: Size) { @churn += count - @churn.ceil_div(@slots.size) }
+
+// Adds `state` as the newest snapshot and returns true, if it's worth keeping as a step. Otherwise
+// the caller has to add it whole.
 pub fn History.patch_in(edit self, sequence: Sequence, state: [u8]) -> Bool {
   require sequence > @newest
 
-  tested claim if result { @newest_state() == state } else { identical(self, old self) }
   tested claim if (old self).is_sound() { @is_sound() and @keeps_recent(old self, sequence) }
+  tested claim if result { @newest_state() == state } else { @newest == old @newest }
 
   if state.size != @size or not is_patchable(@size) { return false }
-  changes = patch.between(@state, state, most_saved(@size)) else return false
+  pages = patch.group_masks(@state, state, most_saved(@size)) else return false
+  if not @is_steady() {
+    var count = 0
+    for i, bits in pages { count += (bits & ~@just_changed[i]).count_ones() }
+    @note_churn(count)
+    @just_changed = pages
+    return false
+  }
+
+  changes = Patch.between(@state, state, pages)
   room = changes.room_to_undo()
   new_crc = @crc ^ checksum.difference(changes, @size)
   @apply(sequence, changes, new_crc, room)
@@ -175,7 +200,10 @@ pub fn History.patch_in(edit self, sequence: Sequence, state: [u8]) -> Bool {
 // Whether `receive_patch` can be used for these changes against a snapshot that's kept, and is
 // likely to be quicker than rebuilding the whole state.
 pub fn History.can_patch(self, base: Sequence, changes: [u8]) -> Bool {
-  is_patchable(@size) and changes.size <= @size / 12 and @nearest_whole(base) == @newest
+  is_patchable(@size)
+    and @is_steady()
+    and changes.size <= @size / 12
+    and @nearest_whole(base) == @newest
 }
 
 // Adds the update's state as the newest snapshot.
@@ -199,8 +227,9 @@ fn History.apply(
   take room: List<Saved>,
 ) {
   @crc = new_crc
-  @just_changed.grow_to(@state.size / page_size, 0)
-  _ = @add_slot(sequence, :undo(changes.apply(edit @state, edit @just_changed, room)))
+  undo = changes.apply(edit @state, edit @just_changed, room)
+  @note_churn(undo.saved.size - undo.repeats)
+  _ = @add_slot(sequence, :undo(undo))
 }
 
 pub fn History.copy_in(
@@ -224,10 +253,13 @@ pub fn History.swap_in(edit self, sequence: Sequence, edit buffer: List<u8>, buf
     @is_sound() and @keeps_recent(old self, sequence)
   }
 
+  if buffer.size != @size {
+    (@just_changed, @churn) = (List.filled(mask_count(buffer.size), 0), 0)
+  }
+
   (@size, @crc) = (buffer.size, buffer_crc)
   buffer.reserve_exact(padded_size(@size) - @size)
   buffer.grow_to(padded_size(@size), 0)
-  @just_changed.clear()
   buffer = @add_slot(sequence, :whole(replace(edit @state, buffer.take())))
 }
 
@@ -265,7 +297,10 @@ fn History.unlink(edit self, take dropped: Slot) -> List<u8> {
     }
     :undo(step) => {
       if dropped.older != 0 and edit @slot(dropped.older).content is :undo(undo) {
-        undo.saved.extend(step.saved[step.repeats..])
+        // Doubling the list's memory would waste most of it.
+        more = step.saved[step.repeats..]
+        undo.saved.reserve_exact((undo.saved.size + more.size).round_up(128) - undo.saved.size)
+        undo.saved.extend(more)
         if undo.saved.size > 4 * most_saved(dropped.size) {
           @slot(dropped.older).content = :whole(@rebuilt(dropped.older))
         }

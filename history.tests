@@ -14,9 +14,9 @@ test "a snapshot is kept until one that's a whole history newer takes its slot" 
 
 // Each state differs from the last in a byte that always changes, and some that seldom do.
 fn state_number(n: Int) -> List<u8> {
-  var state = List.filled(8203, u8(0))
+  var state = List.filled(16_403, u8(0))
   state[0] = u8.wrap(n)
-  for k in 1..=10 * n { state[k * 37 % 8203] ^= u8.wrap(k) }
+  for k in 1..=20 * n { state[k * 37 % 16_403] ^= u8.wrap(k) }
   state
 }
 
@@ -32,6 +32,24 @@ test "a snapshot that's never replaced outlives the steps after it, and stays sm
   for n in 4..60 by 2 {
     history.add(n, is_whole: n == whole_at)
     for kept in [1, 3, n] { expect history.get(kept) == state_number(kept) }
-    expect history.slots.all(slot => slot.content is not :undo(undo) or undo.saved.size <= 256)
+    expect history.slots.all(slot => slot.content is not :undo(undo) or undo.saved.size <= 512)
   }
+}
+
+test "states are kept whole while their changes are scattered, and as steps again afterward" {
+  var history = History(64), state = List.filled(16 << 10, u8(0)), published = List<List<u8>>()
+  var patched = List<Bool>()
+  for n in 1..=120 {
+    for k in 0..100 {
+      state[((if n <= 60 { 100 * n } else { 0 }) + k) * 16 % state.size] ^= u8(n)
+    }
+
+    published.push(state)
+    patched.push(history.patch_in(n, state))
+    var buffer = copy state
+    if not patched[n - 1] { history.swap_in(n, edit buffer, crc.crc32c(0, state)) }
+  }
+
+  expect patched[1..20].all(is_step => is_step) and not patched[30..60].has(true) and patched[119]
+  for n in 57..=120 { expect history.get(n) == published[n - 1] }
 }

@@ -17,13 +17,18 @@ pub fn Patch.add(edit self, number: u32, flips: Group) {
   @flips.extend(flips)
 }
 
-// `base` is padded with zeros to whole pages, and `state` isn't. Returns none if more than `limit`
-// groups differ.
-pub fn between(base: [u8], state: [u8], limit: Int) -> Patch? {
+// Returns each page's group mask, or none if more than `limit` groups differ. `base` is padded with
+// zeros to whole pages, and `state` isn't.
+pub fn group_masks(base: [u8], state: [u8], limit: Int) -> List<u64>? {
   require base.size == state.size.round_up(page_size)
 
   var pages = List.filled(listing.mask_count(state.size), u64(0))
-  count = try find_changed_groups(base, state, limit, edit pages)
+  if find_changed_groups(base, state, limit, edit pages) { pages } else { none }
+}
+
+// Makes the patch between two states, from what `group_masks` returned for them.
+pub fn Patch.between(base: [u8], state: [u8], pages: [u64]) -> Patch {
+  count = pages.sum(bits => bits.count_ones())
   listed = Listing.of(pages, count)
   var flips = listed.bytes_in(base)
   for i, byte in listed.bytes_in(state) { flips[i] ^= byte }
@@ -34,8 +39,7 @@ pub fn between(base: [u8], state: [u8], limit: Int) -> Patch? {
   Patch { numbers, flips }
 }
 
-// Writes each page's group mask, and returns the number of groups.
-simd fn find_changed_groups(base: [u8], state: [u8], limit: Int, edit pages: [u64]) -> Size? {
+simd fn find_changed_groups(base: [u8], state: [u8], limit: Int, edit pages: [u64]) -> Bool {
   require base.size == state.size.round_up(page_size), pages.size * page_size >= base.size
 
   var count: Size = 0
@@ -48,10 +52,10 @@ simd fn find_changed_groups(base: [u8], state: [u8], limit: Int, edit pages: [u6
     }
 
     count += pages[page].count_ones()
-    if count > limit { return none }
+    if count > limit { return false }
   }
 
-  count
+  true
 }
 
 // Returns an empty list for `apply` to fill. Its memory has seldom been used lately, so it's
@@ -70,7 +74,7 @@ pub simd fn Patch.apply(
   edit just_changed: List<u64>,
   take room: List<Saved> = [],
 ) -> Undo {
-  require @flips.size == @numbers.size * group_size, state.size == just_changed.size * page_size
+  require @flips.size == @numbers.size * group_size, state.size <= just_changed.size * page_size
 
   var now_changed = List.filled(just_changed.size, u64(0))
   var saved = room, new_count: Size = 0

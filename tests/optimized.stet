@@ -43,7 +43,7 @@ fn main() {
   send_first_and_last_bytes((64 << 20) + 1001)
 
   for seed in 0..1000 {
-    compare_with_plain(seed, size: 17 * seed, history: 1 + seed % 9, ticks: 60)
+    compare_with_plain(seed, size: 33 * seed, history: 1 + seed % 9, ticks: 60)
   }
 
   for size in [20_000, 128 << 10, 300_001] {
