@@ -57,7 +57,8 @@ pub fn Sender.new(stream: Stream) -> Sender {
 
 // Keeps a copy of `state`, as the one that updates will carry from now on.
 pub fn Sender.publish(edit self, state: [u8]) {
-  tested claim @sequence == (old @sequence else 0) + 1
+  claim @sequence == (old @sequence else 0) + 1
+  claim @snapshots.newest_state().size == state.size
   tested claim @sequence is some(newest) and @snapshots.get(newest) is some(kept) and kept == state
 
   sequence = (@sequence else 0) + 1
@@ -74,20 +75,19 @@ pub fn Sender.publish(edit self, state: [u8]) {
 pub fn Sender.update_for(self, peer: Peer) -> List<u8>? {
   tested claim never panics
   claim terminates
-  tested claim (result is none) == (@sequence is none or @sequence == peer.acknowledged(@stream))
+  claim (result is none) == (@sequence is none or @sequence == peer.acknowledged(@stream))
 
   // The packet, as a receiver will read it, names no base but the one that was acknowledged.
-  tested claim if result is some(packet) {
+  claim if result is some(packet) {
     wire.try_read_update(packet) is some(sent)
       and sent.header.sequence == @sequence
       and (sent.header.base is none or sent.header.base == peer.acknowledged(@stream))
   }
 
   // It's never larger than a full snapshot.
-  tested claim if result is some(packet) {
+  claim if result is some(packet) {
     @sequence is some(newest)
-      and @snapshots.get(newest) is some(kept)
-      and packet.size <= 9 + leb128.encoding(newest).size + kept.size
+      and packet.size <= 9 + leb128.encoding(newest).size + @snapshots.newest_state().size
   }
 
   sequence = try @sequence
@@ -168,15 +168,18 @@ pub fn Receiver.receive(edit self, packet: [u8]) -> ignorable Outcome fails Refu
   tested claim never panics
   claim terminates
 
-  // It only moves forward, and only to the state that the packet's number and checksum describe.
-  tested claim if succeeds and result == :applied {
+  // It only moves forward, and only to the packet's number.
+  claim if succeeds and result == :applied {
     wire.try_read_update(packet) is some(sent)
       and @sequence == sent.header.sequence
       and sent.header.sequence > (old @sequence else 0)
-      and @state() is some(state)
-      and sent.matches(state)
   } else {
     @sequence == old @sequence and identical(@snapshots, old @snapshots)
+  }
+
+  // The state that it applies has the packet's checksum.
+  tested claim if succeeds and result == :applied {
+    wire.try_read_update(packet) is some(sent) and @state() is some(state) and sent.matches(state)
   }
 
   // A sound full snapshot that's newer is always applied.

@@ -61,6 +61,8 @@ pub fn difference(patch: Patch, size: Size) -> u32 {
   group_count = size.ceil_div(group_size)
   var total: u32 = 0, done: Size = 0
   while done < patch.numbers.size {
+    decreases patch.numbers.size - done
+
     spans_after = (group_count - 1 - patch.numbers[done]) / groups_per_span
     last = group_count - 1 - spans_after * groups_per_span
     (sum, count) = span_difference(patch.numbers[done..], patch.flips[done * group_size..], last)
@@ -91,6 +93,9 @@ type BucketAt = u16 where it <= 256 * row_size - group_size
 // Adds up the changed groups until one is outside the span that ends with `last`, and counts them.
 simd fn span_difference(numbers: [u32], flips: [u8], last: Size) -> (u32, Size) {
   require flips.size == numbers.size * group_size
+  require numbers.size > 0 and 0 <= last - numbers[0] < groups_per_span
+
+  claim 1 <= result.1 <= numbers.size
 
   var buckets: Buckets = [0; 256 * row_size], count = numbers.size
   for i, number in numbers {

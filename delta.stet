@@ -63,7 +63,7 @@ const buffer_size = 4096
 pub simd fn pack(base: [u8], state: [u8], limit: Int, edit out: List<u8>) -> Bool {
   require base.size == state.size
 
-  tested claim if result { out.size < limit and out.starts_with(old out) } else { out == old out }
+  claim if result { out.size < limit and out.starts_with(old out) } else { out == old out }
 
   pack_pages(state, limit, edit out, (from, page, edit byte_masks) => {
     if from + page_size <= base.size {
@@ -79,7 +79,7 @@ pub simd fn pack(base: [u8], state: [u8], limit: Int, edit out: List<u8>) -> Boo
 pub simd fn pack_masked(all_masks: [u8], state: [u8], limit: Int, edit out: List<u8>) -> Bool {
   require all_masks.size == state.size.round_up(page_size) / 8
 
-  tested claim if result { out.size < limit and out.starts_with(old out) } else { out == old out }
+  claim if result { out.size < limit and out.starts_with(old out) } else { out == old out }
 
   pack_pages(state, limit, edit out, (from, _, edit byte_masks) => {
     byte_masks.copy_from(all_masks[from / 8..from / 8 + page_size / 8])

@@ -109,7 +109,7 @@ pub fn History.with_snapshot<T: Owned>(self, sequence: Sequence, use: fn([u8]) -
 
 // Does `delta.pack` from a snapshot that's kept to the newest, which has to be of the same size.
 pub fn History.pack_since(self, base: Sequence, limit: Int, edit out: List<u8>) -> Bool {
-  tested claim if result { out.size < limit and out.starts_with(old out) } else { out == old out }
+  claim if result { out.size < limit and out.starts_with(old out) } else { out == old out }
 
   from = @nearest_whole(base)
   if from == base {
@@ -123,17 +123,21 @@ pub fn History.pack_since(self, base: Sequence, limit: Int, edit out: List<u8>) 
 }
 
 // The first snapshot from this one on that's kept whole.
-fn History.nearest_whole(self, sequence: Int) -> Int {
-  var at = sequence
-  while at != @newest and @slot(at).content is :undo(_) { at = @slot(at).newer }
-  at
+fn History.nearest_whole(self, sequence: Link) -> Link {
+  var at: Link = sequence
+  for _ in @slots {
+    if at == @newest or @slot(at).content is :whole(_) { return at }
+    at = @slot(at).newer
+  }
+
+  panic("the slots' links go round in a circle")
 }
 
-fn History.whole(self, sequence: Int) -> [u8] {
+fn History.whole(self, sequence: Link) -> [u8] {
   if @slot(sequence).content is :whole(state) { state[..] } else { @state[..] }
 }
 
-fn History.rebuilt(self, sequence: Int) -> List<u8> {
+fn History.rebuilt(self, sequence: Link) -> List<u8> {
   from = @nearest_whole(sequence)
   var state = copy @whole(from)
   @walk_back(from, sequence, saved => groups.restore(edit state, saved))
@@ -144,11 +148,14 @@ fn History.rebuilt(self, sequence: Int) -> List<u8> {
 // between.
 fn History.walk_back(self, from: Link, to: Link, restore: fn([Saved])) {
   var at = from
-  while at != to {
+  for _ in @slots {
+    if at == to { return }
     at = @slot(at).older
     :undo(undo) = @slot(at).content else panic("there's a whole snapshot in between")
     restore(undo.saved[(if at == to { 0 } else { undo.repeats })..])
   }
+
+  panic("the slots' links go round in a circle")
 }
 
 // Copying a small state is quicker than keeping track of its groups, and those of a huge one would

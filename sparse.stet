@@ -129,6 +129,8 @@ simd fn split_pages(
 pub fn Draft.undo(edit self, saved: [Saved]) {
   var rest = saved
   loop {
+    decreases rest.size
+
     left = restore_listed(@pages, @listed.firsts, rest, edit @base)
     if left == 0 { return }
     @reverted.push(rest[left - 1])

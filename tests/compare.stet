@@ -96,7 +96,7 @@ fn Run.compare_update(self, age: Int) {
   }
 
   full = @plain_packet(0)
-  changes = if age < @sender.stream.history { @plain_packet(age) } else { full }
+  changes = if age < @sender.stream.history { @plain_packet(age) } else { copy full }
   if @sender.update_for(peer) != (if changes.size < full.size { changes } else { full }) {
     panic("the update from {age} before state {@published.size} differs")
   }
