@@ -28,7 +28,7 @@ pub data Listing {
 
 // `count` is the number of bits that are set in the masks.
 pub simd fn Listing.of(pages: [u64], count: Size) -> Listing {
-  require pages.size % 8 == 0
+  require pages.size % 8 == 0, pages.size <= 1 << 24, count <= 1 << 30
 
   var numbers = List.filled(count + groups_per_page, u32(0))
   var firsts = List.filled(pages.size, u32(0)), end: Size = 0
@@ -36,8 +36,8 @@ pub simd fn Listing.of(pages: [u64], count: Size) -> Listing {
     found = lowest_bits(pages[from..from + 8])
     for k in 0..8 {
       var bits = pages[from + k]
-      start = u32.wrap((from + k) * groups_per_page)
-      firsts[from + k] = u32.wrap(end)
+      start = u32((from + k) * groups_per_page)
+      firsts[from + k] = u32(end)
       edit out = numbers[end..end + groups_per_page]
       end += bits.count_ones()
       for i in 0..16 { out[i] = start | u32(found[16 * k + i]) }

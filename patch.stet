@@ -75,6 +75,7 @@ pub simd fn Patch.apply(
   take room: List<Saved> = [],
 ) -> Undo {
   require @flips.size == @numbers.size * group_size, state.size <= just_changed.size * page_size
+  require @numbers.size <= u32.max_value()
 
   var now_changed = List.filled(just_changed.size, u64(0))
   var saved = room, new_count: Size = 0
@@ -93,7 +94,7 @@ pub simd fn Patch.apply(
     saved.push(Saved { number, bytes })
 
     // The part of the list that's been read is reused, to note the groups that aren't repeats.
-    @numbers[new_count] = u32.wrap(i)
+    @numbers[new_count] = u32(i)
     new_count += Int(just_changed[page] & bit == 0)
   }
 

@@ -155,22 +155,20 @@ simd fn restore_listed(pages: [u64], firsts: [u32], saved: [Saved], edit bytes: 
   0
 }
 
+// Returns the patch, once every step since the base has been undone.
 pub fn Draft.finish(take self, state: [u8]) -> Patch {
   var patch = Patch { numbers: take @listed.numbers, flips: take @current }
   count = spread(@byte_masks, @values, @base, edit patch.numbers, edit patch.flips)
   patch.numbers.truncate(count)
   patch.flips.truncate(count * group_size)
 
-  // If a group was undone more than once, the last time gave its bytes in the base.
-  for group in reverse @reverted {
-    edit listed = @pages[group.number / groups_per_page]
-    bit = u64(1) << (group.number % groups_per_page)
+  // The checksum is quickest on groups that are in order. The sort is stable, and if a group was
+  // undone more than once, the last time gave its bytes in the base.
+  @reverted.sort_by_int(group => Int(group.number))
+  for i, group in @reverted {
+    if @reverted.get(i + 1)?.number == group.number { continue }
     now = group_at(state, Int(group.number) * group_size)
-    if listed & bit == 0 and now != group.bytes {
-      patch.add(group.number, groups.flipped(now, group.bytes))
-    }
-
-    listed |= bit
+    if now != group.bytes { patch.add(group.number, groups.flipped(now, group.bytes)) }
   }
 
   patch
@@ -289,6 +287,7 @@ inline fn spread_groups(gathered: [u8], mask: u64) -> [u8; vector_size] {
       earlier[k] = if k % 16 >= 1 << step { counts[k - (1 << step)] } else { 0 }
     }
 
+    // No count is over 15, so this never wraps.
     for k in 0..vector_size { counts[k] +%= earlier[k] }
   }
 

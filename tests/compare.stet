@@ -78,12 +78,19 @@ fn Run.next_state(edit self, size: Int, is_calm: Bool) -> List<u8> {
   state
 }
 
-// The newest state, as changes since `age` states ago if it had the same size then.
-fn Run.plain_packet(self, age: Int) -> List<u8> {
+// The newest state, as changes since `age` states ago if it had the same size then. They also name
+// up to `extra` bytes that didn't change, which no sender does, but which a receiver accepts.
+fn Run.plain_packet(self, age: Int, extra: Int = 0) -> List<u8> {
   sequence = @published.size
   state = @published[sequence - 1]
   if age > 0 and @published.get(sequence - 1 - age) is some(base) and base.size == state.size {
-    return plain_update(id, sequence, age, state, plain_changes(base, state))
+    var unlike = copy base
+    for k in 0..min(extra, state.size) {
+      at = (sequence + 997 * k) % state.size
+      unlike[at] = ~state[at]
+    }
+
+    return plain_update(id, sequence, age, state, plain_changes(unlike, state))
   }
 
   plain_update(id, sequence, 0, state, state)
@@ -112,7 +119,7 @@ fn Run.deliver(edit self) {
     else => sequence - (@rng.choice(kept) else sequence)
   }
 
-  packet = @plain_packet(age)
+  packet = @plain_packet(age, extra: if @rng.below(5) == 0 { @rng.below(40) } else { 0 })
   if @rng.below(3) == 0 { @compare_receive(damaged(packet, edit @rng)) }
   @compare_receive(packet)
 }

@@ -37,10 +37,27 @@ fn send_first_and_last_bytes(size: Int) {
   send_changes(base, state, size.ceil_div(128) + 2 * 3)
 }
 
+// Half of some scattered bytes go back to what they were in the base, in a state of many spans.
+fn send_reverted_bytes() {
+  stream = Stream { id: 1, history: 8 }
+  var sender = Sender(stream), peer = Peer(), receiver = Receiver(stream), state = pattern(16 << 20)
+  for tick in 0..6 {
+    for k in 0..50_000 {
+      if k % 2 == 0 or k % 6 == tick { state[k * 331] ^= 1 }
+    }
+
+    sender.publish(state)
+    receiver.receive(sender.update_for(peer) else panic("there's no update"))
+    if not (receiver.state() is some(held) and held == state) { panic("the states differ") }
+    if tick == 0 { sender.acknowledge(edit peer, receiver.acknowledgment()) }
+  }
+}
+
 fn main() {
   send_every_mask()
   for size in 17..=3072 { send_first_and_last_bytes(size) }
   send_first_and_last_bytes((64 << 20) + 1001)
+  send_reverted_bytes()
 
   for seed in 0..1000 {
     compare_with_plain(seed, size: 33 * seed, history: 1 + seed % 9, ticks: 60)
