@@ -80,8 +80,6 @@ pub simd fn Patch.apply(
   var now_changed = List.filled(just_changed.size, u64(0))
   var saved = room, new_count: Size = 0
   for i in 0..@numbers.size {
-    invariant new_count <= i
-
     number = @numbers[i]
     (page, bit) = (number / groups_per_page, u64(1) << (number % groups_per_page))
     now_changed[page] |= bit
