@@ -30,6 +30,8 @@ pub type Draft {
 // Starts a patch to `state`, which has `size` bytes and is padded to whole pages. Returns none if
 // the changes are cut short, have bytes left over, or reach past the end.
 pub fn Draft.of(changes: [u8], state: [u8], size: Size) -> Draft? {
+  require state.size == size.round_up(page_size)
+
   var pages = List.filled(listing.mask_count(size), u64(0))
   var byte_masks = List.filled(changes.size + page_room, u8(0))
   var values = List<u8>()

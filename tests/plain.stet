@@ -7,6 +7,8 @@ import leb128
 import random
 
 pub fn plain_changes(base: [u8], state: [u8]) -> List<u8> {
+  require base.size == state.size
+
   var out = List<u8>()
   for page in 0..state.size by 1024 {
     var group_bits = List<Bool>(), byte_bits = List<Bool>(), values = List<u8>()
