@@ -207,3 +207,13 @@ test "a receiver takes the largest sequence numbers" {
     expect receiver.holds(state_number(n)) and receiver.sequence == last - 3 + n
   }
 }
+
+// The checksum is right for the state's own bytes. The larger state is patched in place.
+test "a change just past the end is refused, and leaves the state as it was" {
+  base = noise(each(1001, 16_385), 1)
+  var receiver = Receiver(stream)
+  receiver.receive(plain_update(7, 1, 0, base, base))
+  changes = plain_changes(base + [0], base + [1])
+  expect receiver.receive(plain_update(7, 2, 1, base, changes)) fails :malformed
+  expect receiver.holds(base) and receiver.sequence == 1
+}

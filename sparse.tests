@@ -71,3 +71,13 @@ test "a change past the end is refused, even if an empty group follows it" {
     expect patched(base, base, changes) == plain_applied(base, changes)
   }
 }
+
+test "the last byte may change, and no byte after it" {
+  size = each(1, 15, 16, 17, 40, 127, 1000, 1025, 2047)
+  (base, longer) = (List.filled(size, u8(0)), List.filled(size.round_up(128), u8(0)))
+  for at in size - 1..longer.size {
+    state = List.filled_by(longer.size, i => u8(Int(i == at)))
+    expected = if at < size { copy state[..size] } else { none }
+    expect patched(base, base, plain_changes(longer, state)) == expected
+  }
+}
