@@ -4,6 +4,7 @@
 SPEC.md is silent on these, so each has a working answer that the owner may change.
 - **May the block change size?** Yes. Changes are only sent against a snapshot of the same size, so a new size costs full snapshots until one of them is acknowledged.
 - **Who catches damaged or stray packets?** The package does, since it promises an exact state. Each message names its stream and carries a checksum. Stopping a deliberate forger is left to the transport.
+- **Is an acknowledgment that goes backward late, or from a restarted receiver?** The sender can't tell. If the newest state has been acknowledged, it assumes a restart, since otherwise that receiver would keep an old state until the next `publish`, against rule 7. So on an idle stream, a late acknowledgment costs needless updates until the next one arrives.
 
 ## Rules that must always hold
 1. When my receiver accepts an update, it has the state that the sender published, byte for byte.
@@ -18,8 +19,8 @@ SPEC.md is silent on these, so each has a working answer that the owner may chan
 - When changes and a full snapshot are the same size, the full snapshot is sent.
 - The base is the newest snapshot that was acknowledged. Older ones aren't searched for a closer match.
 - Publishing the same bytes again makes a new state, whose update is just a header and empty masks.
-- An acknowledgment that's older than one already received is ignored. One that asks for a full snapshot always counts, so a late copy of it costs full snapshots until the next acknowledgment arrives.
+- An acknowledgment that's older than one already received is ignored, unless that one was of the newest state. Then the older one is the base, until another arrives or a state is published. One that asks for a full snapshot always counts, so a late copy of it costs full snapshots until the next acknowledgment arrives.
 - A receiver asks for a full snapshot until its first update is applied, and again from `:missing_base` until the next is.
 - The checksum needs the rebuilt state, so it isn't tested for an update that's stale or lacks its base. A damaged header may therefore be reported as one of those.
-- A new Receiver remembers nothing, so a late full snapshot that was meant for its predecessor can be its first state. It catches up once the sender publishes again.
+- A new Receiver remembers nothing, so a late full snapshot that was meant for its predecessor can be its first state.
 - Whole snapshots' buffers are reused, and don't shrink when the state does. A call may also allocate working memory, which it frees before it returns.

@@ -36,7 +36,7 @@ demo/main.stet does the same for three players on slow and lossy links. Build it
 | Call | What it does |
 |-|-|
 | `sender.publish(state)` | Copies in the next state. |
-| `sender.update_for(peer)` | Returns that receiver's packet, or none if it has acknowledged the newest state or nothing is published. |
+| `sender.update_for(peer)` | Returns that receiver's packet, or none if its last acknowledgment was of the newest state or nothing is published. |
 | `sender.acknowledge(edit peer, packet)` | Records what that receiver holds. |
 | `receiver.receive(packet)` | Returns `:applied`, `:stale` or `:missing_base`. The last two need no action. |
 | `receiver.state()`, `receiver.sequence` | The newest state that was applied, and its number. Both are none at first. |

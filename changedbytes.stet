@@ -28,9 +28,13 @@ pub data Stream {
 }
 
 // What a sender knows about one receiver. Keep one with each connection.
-pub type Peer { known: Acknowledgment? }
+pub type Peer {
+  known: Acknowledgment?,
+  // What the last acknowledgment to arrive named, which may be older than `known`.
+  last_heard: Sequence?,
+}
 
-pub fn Peer.new() -> Peer { Peer { known: none } }
+pub fn Peer.new() -> Peer { Peer { known: none, last_heard: none } }
 
 // The newest state of this stream that the receiver is known to hold.
 fn Peer.acknowledged(self, stream: Stream) -> Sequence? {
@@ -70,18 +74,26 @@ pub fn Sender.publish(edit self, state: [u8]) {
   @sequence = sequence
 }
 
+// The state that this peer's next update starts from. An acknowledgment that goes backward is
+// usually just late, but it may come from a receiver that has restarted. With no newer state to
+// send, nothing else would ever find that out, so then it's believed.
+fn Sender.start_for(self, peer: Peer) -> Sequence? {
+  newest = try peer.acknowledged(@stream)
+  if newest == @sequence { peer.last_heard } else { newest }
+}
+
 // Returns the packet that brings this receiver to the newest state. It's none if nothing has been
-// published, or if the receiver has already acknowledged that state.
+// published, or if the receiver's last acknowledgment was of that state.
 pub fn Sender.update_for(self, peer: Peer) -> List<u8>? {
   tested claim never panics
   claim terminates
-  claim (result is none) == (@sequence is none or @sequence == peer.acknowledged(@stream))
+  claim (result is none) == (@sequence is none or @sequence == @start_for(peer))
 
   // The packet, as a receiver will read it, names no base but the one that was acknowledged.
   claim if result is some(packet) {
     wire.try_read_update(packet) is some(sent)
       and sent.header.sequence == @sequence
-      and (sent.header.base is none or sent.header.base == peer.acknowledged(@stream))
+      and (sent.header.base is none or sent.header.base == @start_for(peer))
   }
 
   // It's never larger than a full snapshot.
@@ -91,7 +103,7 @@ pub fn Sender.update_for(self, peer: Peer) -> List<u8>? {
   }
 
   sequence = try @sequence
-  acknowledged = peer.acknowledged(@stream)
+  acknowledged = @start_for(peer)
   if acknowledged == sequence { return none }
 
   state = @snapshots.newest_state()
@@ -115,18 +127,22 @@ pub fn Sender.acknowledge(self, edit peer: Peer, packet: [u8]) fails Refusal {
 
   // A peer only learns what a sound acknowledgment says, and only of a state that was published.
   claim if fails { peer == old peer }
-  claim peer == old peer or peer.known == wire.try_read_acknowledgment(packet)
-  claim peer == old peer or (peer.acknowledged(@stream) else 0) <= (@sequence else 0)
+  claim if succeeds {
+    wire.try_read_acknowledgment(packet) is some(heard)
+      and heard.stream == @stream.id
+      and (heard.sequence else 0) <= (@sequence else 0)
+      and peer.last_heard == heard.sequence
+      and (peer.known == old peer.known or peer.known == heard)
+  }
 
   acknowledgment = wire.read_acknowledgment(packet)
   if acknowledgment.stream != @stream.id { fail :other_stream }
-  if acknowledgment.sequence is some(sequence) {
-    if sequence > (@sequence else 0) { fail :never_published }
+  if (acknowledgment.sequence else 0) > (@sequence else 0) { fail :never_published }
+  peer.last_heard = acknowledgment.sequence
 
-    // A late acknowledgment isn't an error, but a newer snapshot makes a better base.
-    if sequence < (peer.acknowledged(@stream) else 0) { return }
-  }
-
+  // A late acknowledgment isn't an error, but a newer snapshot makes a better base.
+  newest = peer.acknowledged(@stream) else 0
+  if acknowledgment.sequence is some(sequence) and sequence < newest { return }
   peer.known = acknowledgment
 }
 

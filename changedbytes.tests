@@ -46,6 +46,19 @@ test "each receiver's base is the newest snapshot that it acknowledged" {
   expect sender.base_for(Peer()) is none
 }
 
+test "a late acknowledgment is only believed while there's no newer state to send" {
+  var sender = sender_at(3), peer = Peer()
+  for sequence in [3, 2] { sender.acknowledge(edit peer, acknowledgment_of(sequence)) }
+  expect sender.base_for(peer) == 2
+
+  var reassured = copy peer
+  sender.acknowledge(edit reassured, acknowledgment_of(3))
+  expect sender.update_for(reassured) is none
+
+  sender.publish(state_number(4))
+  expect sender.base_for(peer) == 3
+}
+
 test "an acknowledgment that's older than the history gets a full snapshot" {
   sender = sender_at(9)
   var peer = Peer()

@@ -32,6 +32,7 @@ data Link {
   acknowledgments: List<SentAcknowledgment> = [],
   // What the sender has been told, and what the receiver should hold.
   acknowledged: Int = 0,
+  last_heard: Int = 0,
   held: Int = 0,
   is_lost: Bool = false,
   has_restarted: Bool = false,
@@ -58,17 +59,18 @@ fn World.send(edit self, who: Who) {
   edit link = @links[Int(who)]
   sequence = @published.size
   update = @sender.update_for(link.peer)
-  expect (update is none) == (link.acknowledged == sequence)
+  expect (update is none) == (link.last_heard == sequence)
   packet = update else return
 
   state = @published[sequence - 1]
-  age = sequence - link.acknowledged
+  start = if link.acknowledged == sequence { link.last_heard } else { link.acknowledged }
+  age = sequence - start
   var rest = copy state, base: Int? = none
-  if link.acknowledged > 0 and age < @sender.stream.history {
-    base_state = @published[link.acknowledged - 1]
+  if start > 0 and age < @sender.stream.history {
+    base_state = @published[start - 1]
     if base_state.size == state.size {
       changes = concat([[u8(age)], plain_changes(base_state, state)])
-      if changes.size < state.size { (rest, base) = (changes, link.acknowledged) }
+      if changes.size < state.size { (rest, base) = (changes, start) }
     }
   }
 
@@ -105,6 +107,7 @@ fn World.deliver_acknowledgment(edit self, who: Who, back: Int) {
   edit link = @links[Int(who)]
   sent = link.acknowledgments.get(link.acknowledgments.size - 1 - back) else return
   @sender.acknowledge(edit link.peer, sent.packet)
+  link.last_heard = sent.sequence
   link.acknowledged = if sent.sequence == 0 { 0 } else { max(link.acknowledged, sent.sequence) }
 }
 
@@ -131,17 +134,40 @@ fn World.run(edit self, step: Step) {
   }
 }
 
-// With one new state and two clean round trips, everybody has to be up to date.
+// After two clean round trips, everybody has to be up to date, and the sender has to fall quiet.
+// That mustn't depend on whether anything new is published.
 fn World.expect_recovery(edit self) {
-  @run(:publish(2))
-  for who in [Who.ann, :bo, :ann, :bo] {
+  for is_publishing in [false, true] {
+    if is_publishing { @run(:publish(2)) }
+    var world = copy self
+    for who in [Who.ann, :bo, :ann, :bo] { world.round_trip(who) }
+    for link in world.links {
+      expect link.held == @published.size and world.sender.update_for(link.peer) is none
+    }
+  }
+}
+
+fn World.round_trip(edit self, who: Who) {
+  if @sender.update_for(@links[Int(who)].peer) is not none {
     @run(:send(who))
     @run(:deliver(who, 0))
-    @run(:acknowledge(who))
-    @run(:deliver_acknowledgment(who, 0))
   }
 
-  for link in @links { expect link.held == @published.size }
+  @run(:acknowledge(who))
+  @run(:deliver_acknowledgment(who, 0))
+}
+
+test "a restarted receiver that starts from a late snapshot catches up with an idle sender" {
+  var world = World(each(1, 4))
+  for _ in 0..2 {
+    world.run(:publish(2))
+    world.round_trip(:ann)
+  }
+
+  world.run(:restart(:ann))
+  world.run(:deliver(:ann, 1))
+  expect world.links[0].held == 2
+  world.expect_recovery()
 }
 
 test "any order of steps keeps the rules" (history: History, steps: List<Step>) {
