@@ -20,7 +20,7 @@ SPEC.md is silent on these, so each has a working answer that the owner may chan
 - The base is the newest snapshot that was acknowledged. Older ones aren't searched for a closer match.
 - Publishing the same bytes again makes a new state, whose update is just a header and empty masks.
 - An acknowledgment that's older than one already received is ignored, unless that one was of the newest state. Then the older one is the base, until another arrives or a state is published. One that asks for a full snapshot always counts, so a late copy of it costs full snapshots until the next acknowledgment arrives.
-- A receiver asks for a full snapshot until its first update is applied, and again from `:missing_base` until the next is.
+- A receiver asks for a full snapshot until its first update is applied, and again from `:missing_base` until the next is, or until it gets a full snapshot of the state that it holds.
 - The checksum needs the rebuilt state, so it isn't tested for an update that's stale or lacks its base. A damaged header may therefore be reported as one of those.
 - A new Receiver remembers nothing, so a late full snapshot that was meant for its predecessor can be its first state.
 - Whole snapshots' buffers are reused, and don't shrink when the state does. A call may also allocate working memory, which it frees before it returns.

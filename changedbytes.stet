@@ -210,6 +210,9 @@ pub fn Receiver.receive(edit self, packet: [u8]) -> ignorable Outcome fails Refu
   update = wire.read_update(packet)
   if update.header.stream != @stream.id { fail :other_stream }
   sequence = update.header.sequence
+
+  // If a damaged header made it ask for a snapshot, the answer may be the state that it holds.
+  if sequence == @sequence and update.header.base is none { @needs_snapshot = false }
   if sequence <= (@sequence else 0) { return :stale }
 
   if update.header.base is some(base) {

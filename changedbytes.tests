@@ -163,6 +163,17 @@ test "a receiver that lacks the base asks for a full snapshot" {
   expect sender.base_for(peer) == 3
 }
 
+test "a sender falls quiet after a damaged header has made a receiver ask for a snapshot" {
+  var peer = Peer(), receiver = Receiver(stream)
+  sender = sender_at(2)
+  _ = exchange(sender, edit peer, edit receiver)
+  expect receiver.receive(plain_update(7, 66, 1, [], [])) == :missing_base
+  sender.acknowledge(edit peer, receiver.acknowledgment())
+
+  expect exchange(sender, edit peer, edit receiver) == :stale
+  expect sender.update_for(peer) is none and receiver.holds(state_number(2))
+}
+
 test "an update from another stream is refused" {
   var receiver = Receiver(stream)
   expect receiver.receive(sender_at(1, Stream { id: 8 }).packet_for(Peer())) fails :other_stream

@@ -3,7 +3,7 @@
 
 import changedbytes { Peer, Receiver, Sender, Stream }
 import random
-import ./plain { disturbed, noise, plain_changes }
+import ./plain { disturbed, noise, plain_changes, plain_update }
 
 type Who = ann | bo
 type History = Int where 1 <= it <= 6
@@ -19,6 +19,8 @@ type Step =
   | acknowledge(Who)
   | deliver_acknowledgment(Who, u8)
   | restart(Who)
+  // A packet whose header is damaged, so that it names a base which nobody has.
+  | deliver_stray(Who)
 
 data SentUpdate { packet: List<u8>, sequence: Int, base: Int? }
 
@@ -93,7 +95,7 @@ fn World.deliver(edit self, who: Who, back: Int) {
       expect link.has_restarted and update.base is not none
       link.is_lost = true
     }
-    :stale => {}
+    :stale => if update.sequence == link.held and update.base is none { link.is_lost = false }
   }
 }
 
@@ -124,6 +126,11 @@ fn World.run(edit self, step: Step) {
       edit link = @links[Int(who)]
       link.receiver = Receiver(@sender.stream)
       (link.held, link.is_lost, link.has_restarted) = (0, false, true)
+    }
+    :deliver_stray(who) => {
+      edit link = @links[Int(who)]
+      expect link.receiver.receive(plain_update(1, seed + 64, 1, [], [])) == :missing_base
+      link.is_lost = true
     }
   }
 

@@ -116,6 +116,7 @@ pub fn PlainReceiver.receive(edit self, packet: [u8]) -> Outcome fails Refusal {
   age = (if packet[4] == 1 { 0 } else { positive_number(packet, edit at) }) else fail :malformed
   if age >= sequence { fail :malformed }
   if packet.load_le32(5) != @stream.id { fail :other_stream }
+  if sequence == @sequence and age == 0 { @needs_snapshot = false }
   if sequence <= @sequence { return :stale }
 
   var state = copy packet[at..]
