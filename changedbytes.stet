@@ -125,14 +125,19 @@ pub fn Sender.acknowledge(self, edit peer: Peer, packet: [u8]) fails Refusal {
   claim never panics
   claim terminates
 
-  // A peer only learns what a sound acknowledgment says, and only of a state that was published.
-  claim if fails { peer == old peer }
-  claim if succeeds {
-    wire.try_read_acknowledgment(packet) is some(heard)
+  // It takes every sound acknowledgment of a state that was published, and nothing else.
+  claim succeeds
+    == (wire.try_read_acknowledgment(packet) is some(heard)
       and heard.stream == @stream.id
-      and (heard.sequence else 0) <= (@sequence else 0)
-      and peer.last_heard == heard.sequence
-      and (peer.known == old peer.known or peer.known == heard)
+      and (heard.sequence else 0) <= (@sequence else 0))
+  claim if fails { peer == old peer }
+
+  // The peer then knows of the newer state, or of none if a full snapshot was asked for.
+  claim if succeeds and wire.try_read_acknowledgment(packet) is some(heard) {
+    known = (old peer).acknowledged(@stream) else 0
+    peer.last_heard == heard.sequence
+      and (peer.acknowledged(@stream) else 0)
+        == if heard.sequence is some(sequence) { max(sequence, known) } else { 0 }
   }
 
   acknowledgment = wire.read_acknowledgment(packet)
@@ -193,6 +198,18 @@ pub fn Receiver.receive(edit self, packet: [u8]) -> ignorable Outcome fails Refu
     @sequence == old @sequence and identical(@snapshots, old @snapshots)
   }
 
+  // It starts to ask for a full snapshot when it lacks a base, and stops once it has a state again.
+  claim @needs_snapshot
+    == if fails {
+      old @needs_snapshot
+    } else {
+      match result {
+        :applied => false
+        :missing_base => true
+        :stale => old @needs_snapshot and not @is_own_snapshot(packet)
+      }
+    }
+
   // The state that it applies has the packet's checksum.
   tested claim if succeeds and result == :applied {
     wire.try_read_update(packet) is some(sent) and @state() is some(state) and sent.matches(state)
@@ -247,6 +264,12 @@ pub fn Receiver.receive(edit self, packet: [u8]) -> ignorable Outcome fails Refu
   :applied
 }
 
+spec fn Receiver.is_own_snapshot(self, packet: [u8]) -> Bool {
+  wire.try_read_update(packet) is some(sent)
+    and sent.header.base is none
+    and sent.header.sequence == @sequence
+}
+
 // Returns the CRC-32C of a state, if it's the one that the update was made from.
 fn checked_crc(update: Update, state: [u8]) -> u32 fails Refusal {
   state_crc = crc.crc32c(0, state)
@@ -257,6 +280,13 @@ fn checked_crc(update: Update, state: [u8]) -> u32 fails Refusal {
 // Returns the packet that tells the sender what this receiver holds. Any one of them may be lost,
 // so send them regularly, and not just when an update is applied.
 pub fn Receiver.acknowledgment(self) -> List<u8> {
+  claim never panics
+
+  // As a sender will read it, it names the state that's held, unless it asks for a full snapshot.
+  claim wire.try_read_acknowledgment(result) is some(heard)
+    and heard.stream == @stream.id
+    and heard.sequence == if @needs_snapshot { none } else { @sequence }
+
   sequence = if @needs_snapshot { none } else { @sequence }
   wire.write_acknowledgment(Acknowledgment { stream: @stream.id, sequence })
 }

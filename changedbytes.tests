@@ -94,6 +94,16 @@ test "the smaller packet is sent, and the full snapshot in a tie" {
   expect (sender.base_for(peer) is none) == (full_size <= changes_size)
 }
 
+test "acknowledgments count on both sides of each step in their size" {
+  var sender = Sender(stream), peer = Peer(), receiver = Receiver(stream)
+  for sequence in 1..=16_385 {
+    sender.publish([])
+    if sequence.bit_width() == (sequence + 2).bit_width() and sequence % 128 > 1 { continue }
+    expect exchange(sender, edit peer, edit receiver) == :applied
+    expect sender.update_for(peer) is none
+  }
+}
+
 test "an acknowledgment of something else is refused" {
   sender = sender_at(2)
   var peer = Peer()
