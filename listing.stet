@@ -5,6 +5,7 @@
 // list.
 
 import masks
+import ./bits { bits_from, byte_of, rank }
 import ./groups { group_at, group_size, groups_per_page, set_group }
 
 // This many of a page's groups are handled whether or not it has them. Any more take a loop.
@@ -26,27 +27,77 @@ pub data Listing {
   firsts: List<u32>,
 }
 
+pub spec fn is_listed(pages: [u64], number: Int) -> Bool {
+  0 <= number < groups_per_page * pages.size
+    and has_bit(pages[number / groups_per_page], number % groups_per_page)
+}
+
+// How many of the groups before this one are listed.
+pub spec fn position(pages: [u64], number: Int) -> Int {
+  decreases number
+  claim 0 <= result <= max(number, 0)
+
+  if number <= 0 {
+    0
+  } else {
+    position(pages, number - 1) + Int(is_listed(pages, number - 1))
+  }
+}
+
+pub spec fn listed_count(pages: [u64]) -> Int { position(pages, groups_per_page * pages.size) }
+
+// The first `count` numbers are those of the first `count` listed groups.
+pub spec fn starts_list(numbers: [u32], pages: [u64], count: Int) -> Bool {
+  count <= numbers.size and every i in 0..count {
+    is_listed(pages, numbers[i]) and position(pages, numbers[i]) == i
+  }
+}
+
+pub spec fn has_firsts(firsts: [u32], pages: [u64]) -> Bool {
+  firsts.size == pages.size
+    and every page in 0..pages.size { firsts[page] == position(pages, groups_per_page * page) }
+}
+
 // `count` is the number of bits that are set in the masks.
 pub simd fn Listing.of(pages: [u64], count: Size) -> Listing {
   require pages.size % 8 == 0, pages.size <= 1 << 24, count <= 1 << 30
 
+  proved require count == listed_count(pages)
+  claim never panics
+  claim result.numbers.size == count.round_up(groups_per_vector)
+  claim starts_list(result.numbers, pages, count) and has_firsts(result.firsts, pages)
+  claim every i in count..result.numbers.size { result.numbers[i] == 0 }
+
   var numbers = List.filled(count + groups_per_page, u32(0))
   var firsts = List.filled(pages.size, u32(0)), end: Size = 0
   for from in 0..pages.size by 8 {
+    invariant end == position(pages, groups_per_page * from) and starts_list(numbers, pages, end)
+    invariant every page in 0..from { firsts[page] == position(pages, groups_per_page * page) }
+
     found = lowest_bits(pages[from..from + 8])
     for k in 0..8 {
-      var bits = pages[from + k]
-      start = u32((from + k) * groups_per_page)
-      firsts[from + k] = u32(end)
-      edit out = numbers[end..end + groups_per_page]
-      end += bits.count_ones()
-      for i in 0..16 { out[i] = start | u32(found[16 * k + i]) }
-      if bits.count_ones() > batch {
-        for i in 0..bits.count_ones() {
-          out[i] = start | u32(masks.first_set_bit(bits))
-          bits = masks.clear_first_set_bit(bits)
-        }
+      invariant end == position(pages, groups_per_page * (from + k))
+      invariant starts_list(numbers, pages, end)
+      invariant every page in 0..from + k {
+        firsts[page] == position(pages, groups_per_page * page)
       }
+
+      proof page_positions(pages, from + k)
+      mask = pages[from + k]
+      firsts[from + k] = u32(end)
+      list_page(
+        from + k,
+        mask,
+        found[16 * k..16 * k + 16],
+        edit numbers[end..end + groups_per_page],
+      )
+      prove every i in end..end + mask.count_ones() {
+        is_listed(pages, numbers[i]) and position(pages, numbers[i]) == i
+      } by {
+        nth_bit_has_rank(mask, i - end)
+      }
+
+      end += mask.count_ones()
     }
   }
 
@@ -55,34 +106,122 @@ pub simd fn Listing.of(pages: [u64], count: Size) -> Listing {
   Listing { numbers, firsts }
 }
 
+// Writes the numbers of a page's groups, and junk after them.
+inline fn list_page(page: Size, mask: u64, found: [u8], edit out: [u32]) {
+  require page < 1 << 24, found.size == 16, out.size == groups_per_page
+
+  proved require every i in 0..batch { found[i] == nth_bit(mask, i) }
+  claim every i in 0..mask.count_ones() { out[i] == page * groups_per_page + nth_bit(mask, i) }
+
+  start = u32(page * groups_per_page)
+  prove every i in 0..mask.count_ones() { nth_bit(mask, i) < 64 } by { nth_bit_has_rank(mask, i) }
+  for i in 0..16 { out[i] = start | u32(found[i]) }
+  if mask.count_ones() > batch {
+    var left = mask
+    for i in 0..mask.count_ones() {
+      invariant left == cleared(mask, i)
+      invariant every j in 0..i { out[j] == start + nth_bit(mask, j) }
+
+      prove nth_bit(mask, i) < 64
+      out[i] = start | u32(masks.first_set_bit(left))
+      left = masks.clear_first_set_bit(left)
+    }
+  }
+}
+
 // Returns 16 bytes for each of eight masks, which start with the positions of a batch of its bits.
 inline fn lowest_bits(pages: [u64]) -> [u8; 8 * 16] {
   require pages.size == 8
+
+  claim every k in 0..8 {
+    every i in 0..batch { result[16 * k + i] == nth_bit(pages[k], i) }
+  }
 
   // The masks are side by side in a vector, and each gives up its lowest bit in every turn.
   var left = [u64(0); 8], found = [[u64(0); 8]; 2]
   for k in 0..8 { left[k] = pages[k] }
   for turn in 0..batch {
-    for k in 0..8 {
-      found[turn / 8][k] |= u64(left[k].trailing_zeros()) <<% (8 * (turn % 8))
+    invariant every k in 0..8 { left[k] == cleared(pages[k], turn) }
+    invariant every k in 0..8 {
+      every i in 0..16 {
+        byte_of(found[i / 8][k], i % 8) == if i < turn { nth_bit(pages[k], i) } else { 0 }
+      }
     }
 
-    for k in 0..8 { left[k] &= left[k] -% 1 }
+    note_lowest_bits(left, turn % 8, edit found[turn / 8])
+    clear_lowest_bits(edit left)
   }
 
   var paired = [u64(0); 16], bytes = [u8(0); 8 * 16]
   for k in 0..16 { paired[k] = found[k % 2][k / 2] }
-  for k in 0..16 { bytes.store_le64(8 * k, paired[k]) }
+  for k in 0..16 {
+    invariant every at in 0..8 * k { bytes[at] == byte_of(paired[at / 8], at % 8) }
+
+    bytes.store_le64(8 * k, paired[k])
+    proof bits.bytes_of_le64(bytes, 8 * k)
+  }
+
   bytes
+}
+
+inline fn note_lowest_bits(left: [u64; 8], at: Int, edit found: [u64; 8]) {
+  require 0 <= at < 8
+
+  proved require every k in 0..8 { byte_of(found[k], at) == 0 }
+  claim every k in 0..8 {
+    every i in 0..8 {
+      byte_of(found[k], i)
+        == if i == at { masks.first_set_bit(left[k]) } else { Int(byte_of((old found)[k], i)) }
+    }
+  }
+
+  for k in 0..8 {
+    invariant every j in k..8 { found[j] == (old found)[j] }
+    invariant every j in 0..k {
+      every i in 0..8 {
+        byte_of(found[j], i)
+          == if i == at { masks.first_set_bit(left[j]) } else { Int(byte_of((old found)[j], i)) }
+      }
+    }
+
+    proof bits.sets_byte(found[k], at, u64(left[k].trailing_zeros()))
+    found[k] |= u64(left[k].trailing_zeros()) <<% (8 * at)
+  }
+}
+
+inline fn clear_lowest_bits(edit left: [u64; 8]) {
+  claim every k in 0..8 { left[k] == masks.clear_first_set_bit((old left)[k]) }
+
+  for k in 0..8 { left[k] &= left[k] -% 1 }
 }
 
 // Copies out the listed groups of a state. A short last group is padded with zeros.
 pub simd fn Listing.bytes_in(self, state: [u8]) -> List<u8> {
+  proved require @numbers.size % groups_per_vector == 0
+  proved require every i in 0..@numbers.size { @numbers[i] * group_size <= state.size }
+  claim never panics
+  claim result.size == @numbers.size * group_size
+  claim every at in 0..result.size {
+    result[at] == (state.get(@numbers[at / group_size] * group_size + at % group_size) else 0)
+  }
+
   var bytes = List<u8>()
   bytes.reserve_exact((@numbers.size + spare_groups) * group_size)
   for i in 0..@numbers.size / groups_per_vector {
+    invariant bytes.size == i * vector_size
+    invariant every at in 0..bytes.size {
+      bytes[at] == (state.get(@numbers[at / group_size] * group_size + at % group_size) else 0)
+    }
+
     var row = [u8(0); vector_size]
     for k in 0..groups_per_vector {
+      invariant every at in 0..k * group_size {
+        row[at]
+          == (state.get(
+            @numbers[groups_per_vector * i + at / group_size] * group_size + at % group_size
+          ) else 0)
+      }
+
       from = Int(@numbers[groups_per_vector * i + k]) * group_size
       group = if from + group_size <= state.size {
         group_at(state, from)
@@ -97,4 +236,85 @@ pub simd fn Listing.bytes_in(self, state: [u8]) -> List<u8> {
   }
 
   bytes
+}
+
+// A mask without its `n` lowest set bits.
+spec fn cleared(word: u64, n: Int) -> u64 {
+  decreases n
+
+  if n <= 0 { word } else { masks.clear_first_set_bit(cleared(word, n - 1)) }
+}
+
+spec fn nth_bit(word: u64, n: Int) -> Int {
+  opaque
+
+  claim 0 <= result <= 64 and result == masks.first_set_bit(cleared(word, n))
+
+  masks.first_set_bit(cleared(word, n))
+}
+
+proof fn nth_bit_has_rank(word: u64, n: Int) {
+  require 0 <= n < word.count_ones()
+  decreases n
+  claim has_bit(word, nth_bit(word, n)) and rank(word, nth_bit(word, n)) == n
+  claim cleared(word, n + 1) == bits_from(word, nth_bit(word, n) + 1)
+
+  if n == 0 {
+    bits.no_bits_visited(word)
+    bits.next_bit(word, 0)
+  } else {
+    nth_bit_has_rank(word, n - 1)
+    bits.next_bit(word, nth_bit(word, n - 1) + 1)
+  }
+}
+
+pub proof fn position_grows(pages: [u64], a: Int, b: Int) {
+  require 0 <= a <= b
+  decreases b
+  claim position(pages, a) + Int(a < b and is_listed(pages, a)) <= position(pages, b)
+
+  if a < b { position_grows(pages, a, b - 1) }
+}
+
+pub proof fn position_in_page(pages: [u64], page: Int, k: Int) {
+  require 0 <= page < pages.size, 0 <= k <= groups_per_page
+  decreases k
+  claim position(pages, groups_per_page * page + k)
+    == position(pages, groups_per_page * page) + rank(pages[page], k)
+
+  if k > 0 { position_in_page(pages, page, k - 1) }
+}
+
+pub proof fn page_positions(pages: [u64], page: Int) {
+  spec first = groups_per_page * page
+
+  require 0 <= page < pages.size
+
+  claim every number in first..first + groups_per_page {
+    position(pages, number) == position(pages, first) + rank(pages[page], number - first)
+  }
+
+  claim position(pages, first + groups_per_page)
+    == position(pages, first) + pages[page].count_ones()
+  claim position(pages, first + groups_per_page) <= listed_count(pages)
+
+  prove every number in first..first + groups_per_page {
+    position(pages, number) == position(pages, first) + rank(pages[page], number - first)
+  } by {
+    position_in_page(pages, page, number - first)
+  }
+
+  position_in_page(pages, page, groups_per_page)
+  bits.ranks_64(pages[page])
+  position_grows(pages, first + groups_per_page, groups_per_page * pages.size)
+}
+
+// A listed group is at its position, and nowhere else.
+pub proof fn finds_listed(numbers: [u32], pages: [u64], number: Int) {
+  require starts_list(numbers, pages, listed_count(pages)), is_listed(pages, number)
+  claim position(pages, number) < listed_count(pages) and numbers[position(pages, number)] == number
+
+  position_grows(pages, number, groups_per_page * pages.size)
+  found = numbers[position(pages, number)]
+  position_grows(pages, min(number, found), max(number, found))
 }
