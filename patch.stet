@@ -2,15 +2,67 @@
 // applied, and applying it touches nothing else in the state.
 
 import ./groups {
-  Group, Saved, group_at, group_size, groups_per_page, padded, page_size, set_group,
+  Group, Saved, differs, group_at, group_size, groups_per_page, padded, pads, page_size, saved_byte,
+  set_group,
 }
-import ./listing { Listing }
+import ./listing { Listing, is_listed }
 
 // No number is there twice. `flips` has 16 bytes for each, with the bits that change.
 pub data Patch { numbers: List<u32> = [], flips: List<u8> = [] }
 
 // What undoes a patch. The first `repeats` of the groups were also changed by the patch before it.
 pub data Undo { saved: List<Saved> = [], repeats: Size = 0 }
+
+// It only names groups of a state of this size, and each of them once.
+pub spec fn Patch.fits(self, size: Int) -> Bool {
+  @flips.size == @numbers.size * group_size
+    and are_distinct(@numbers)
+    and every i in 0..@numbers.size { @numbers[i] * group_size < size }
+}
+
+pub spec fn are_distinct(numbers: [u32]) -> Bool {
+  every j in 0..numbers.size {
+    every i in 0..j { numbers[i] != numbers[j] }
+  }
+}
+
+// The bits of one byte that the first `n` groups flip.
+pub spec fn Patch.flip_at(self, at: Int, n: Int) -> u8 {
+  decreases n
+
+  if n <= 0 { return 0 }
+  if @numbers.get(n - 1) is some(number) and at >= 0 and number == at / group_size {
+    return @flip_at(at, n - 1) ^ (@flips.get((n - 1) * group_size + at % group_size) else 0)
+  }
+
+  @flip_at(at, n - 1)
+}
+
+pub spec fn Patch.applied(self, state: [u8]) -> [u8] {
+  opaque
+
+  claim result.size == state.size
+  claim every at in 0..state.size { result[at] == state[at] ^ @flip_at(at, @numbers.size) }
+
+  range_list(0, state.size).map(at => state[at] ^ @flip_at(at, @numbers.size))
+}
+
+// Each of its groups differs between two states, by the bits that it flips.
+pub spec fn Patch.has_flips(self, base: [u8], state: [u8]) -> Bool {
+  @flips.size == @numbers.size * group_size
+    and (every i in 0..@numbers.size { differs(base, state, @numbers[i]) })
+    and every at in 0..@flips.size {
+      from = @numbers[at / group_size] * group_size + at % group_size
+      @flips[at] == (base.get(from) else 0) ^ (state.get(from) else 0)
+    }
+}
+
+// The masks have a bit for just the groups that differ.
+pub spec fn lists_changes(pages: [u64], base: [u8], state: [u8]) -> Bool {
+  every number in 0..groups_per_page * pages.size {
+    is_listed(pages, number) == differs(base, state, number)
+  }
+}
 
 pub fn Patch.add(edit self, number: u32, flips: Group) {
   @numbers.push(number)
@@ -22,32 +74,82 @@ pub fn Patch.add(edit self, number: u32, flips: Group) {
 pub fn group_masks(base: [u8], state: [u8], limit: Int) -> List<u64>? {
   require base.size == state.size.round_up(page_size)
 
+  claim never panics
+  claim if result is some(pages) {
+    pages.size == listing.mask_count(state.size) and lists_changes(pages, base, state)
+  }
+
   var pages = List.filled(listing.mask_count(state.size), u64(0))
   if find_changed_groups(base, state, limit, edit pages) { pages } else { none }
 }
 
 // Makes the patch between two states, from what `group_masks` returned for them.
 pub fn Patch.between(base: [u8], state: [u8], pages: [u64]) -> Patch {
-  count = pages.sum(bits => bits.count_ones())
+  proved require base.size == state.size.round_up(page_size), state.size <= 1 << 31
+  proved require pages.size == listing.mask_count(state.size), lists_changes(pages, base, state)
+  proved require every at in state.size..base.size { base[at] == 0 }
+  claim never panics
+  claim result.fits(state.size) and pads(result.applied(base), state)
+
+  var count = 0
+  for page, mask in pages {
+    invariant count == listing.position(pages, groups_per_page * page)
+
+    proof listing.page_positions(pages, page)
+    count += mask.count_ones()
+  }
+
   listed = Listing.of(pages, count)
+  prove every i in 0..count { differs(base, state, listed.numbers[i]) }
+  prove every i in 0..count { listed.numbers[i] * group_size < state.size }
   var flips = listed.bytes_in(base)
-  for i, byte in listed.bytes_in(state) { flips[i] ^= byte }
+  spec before = flips
+  after = listed.bytes_in(state)
+  for i, byte in after {
+    invariant every at in 0..flips.size {
+      flips[at] == if at < i { before[at] ^ after[at] } else { before[at] }
+    }
+
+    flips[i] ^= byte
+  }
 
   var numbers = take listed.numbers
   numbers.truncate(count)
   flips.truncate(count * group_size)
-  Patch { numbers, flips }
+  patch = Patch { numbers, flips }
+  prove every number in 0..base.size / group_size {
+    if differs(base, state, number) {
+      any i in 0..count { patch.numbers[i] == number }
+    }
+  } by {
+    listing.finds_listed(patch.numbers, pages, number)
+  }
+
+  proof makes_state(patch, base, state)
+  patch
 }
 
 simd fn find_changed_groups(base: [u8], state: [u8], limit: Int, edit pages: [u64]) -> Bool {
   require base.size == state.size.round_up(page_size), pages.size * page_size >= base.size
 
+  proved require every page in 0..pages.size { pages[page] == 0 }
+  claim never panics
+  claim if result { lists_changes(pages, base, state) }
+
   var count: Size = 0
   for page in 0..base.size / page_size {
+    invariant count <= groups_per_page * page
+    invariant every later in page..pages.size { pages[later] == 0 }
+    invariant every number in 0..groups_per_page * page {
+      is_listed(pages, number) == differs(base, state, number)
+    }
+
     (from, to) = (page * page_size, (page + 1) * page_size)
     pages[page] = if to <= state.size {
+      proof differs_in_page(base, state, page, base[from..to], state[from..to])
       groups.differing_groups(base[from..to], state[from..to])
     } else {
+      proof differs_in_page(base, state, page, base[from..to], padded<page_size>(state[from..]))
       groups.differing_groups(base[from..to], padded<page_size>(state[from..]))
     }
 
@@ -61,6 +163,9 @@ simd fn find_changed_groups(base: [u8], state: [u8], limit: Int, edit pages: [u6
 // Returns an empty list for `apply` to fill. Its memory has seldom been used lately, so it's
 // fetched while the caller works out the checksum.
 pub fn Patch.room_to_undo(self) -> List<Saved> {
+  claim never panics
+  claim result.size == 0
+
   var room = List<Saved>()
   room.reserve_exact(@numbers.size)
   groups.prefetch_saved(room, @numbers.size)
@@ -77,11 +182,51 @@ pub simd fn Patch.apply(
   require @flips.size == @numbers.size * group_size, state.size <= just_changed.size * page_size
   require @numbers.size <= u32.max_value()
 
+  proved require @fits(state.size), state.size % group_size == 0, room.size == 0
+  claim never panics
+  claim state == @applied(old state) and groups.restored(state, result.saved) == old state
+  claim groups.are_within(result.saved, state.size) and result.repeats <= result.saved.size
+  claim result.saved.size == @numbers.size and just_changed.size == (old just_changed).size
+  claim every at in 0..state.size {
+    if is_listed(just_changed, at / group_size) { saved_byte(result.saved, at) is not none }
+  }
+
+  claim every at in 0..state.size {
+    if saved_byte(result.saved[..result.repeats], at) is not none {
+      is_listed(old just_changed, at / group_size)
+    }
+  }
+
+  spec patch = self
   var now_changed = List.filled(just_changed.size, u64(0))
   var saved = room, new_count: Size = 0
   for i in 0..@numbers.size {
+    invariant saved.size == i and new_count <= i and @numbers.size == patch.numbers.size
+    invariant now_changed.size == just_changed.size
+    invariant every j in i..@numbers.size { @numbers[j] == patch.numbers[j] }
+    invariant every at in 0..state.size { state[at] == (old state)[at] ^ patch.flip_at(at, i) }
+    invariant every j in 0..i {
+      saved[j].number == patch.numbers[j] and is_from(saved[j], old state)
+    }
+
+    invariant every g in 0..state.size / group_size {
+      if is_listed(now_changed, g) {
+        any j in 0..i { saved[j].number == g }
+      }
+    }
+
+    invariant has_new_groups(@numbers, new_count, saved, i, just_changed)
+
     number = @numbers[i]
     (page, bit) = (number / groups_per_page, u64(1) << (number % groups_per_page))
+    proof lists_one_more(now_changed, number)
+    prove (just_changed[page] & bit != 0) == is_listed(just_changed, number)
+    prove every at in number * group_size..(number + 1) * group_size {
+      patch.flip_at(at, i) == 0
+    } by {
+      flips_once(patch, at, i)
+    }
+
     now_changed[page] |= bit
     bytes = group_at(state, Int(number) * group_size)
     set_group(
@@ -96,12 +241,138 @@ pub simd fn Patch.apply(
     new_count += Int(just_changed[page] & bit == 0)
   }
 
-  var repeats = saved.size
-  for i in reverse @numbers[..new_count] {
-    repeats -= 1
-    saved.swap(i, repeats)
+  spec in_order = saved
+  repeats = put_repeats_first(edit saved, @numbers[..new_count], proof_only(just_changed))
+  prove every j in 0..saved.size { in_order.has(saved[j]) and saved.has(in_order[j]) }
+  prove every at in 0..state.size {
+    (saved_byte(saved, at) else state[at]) == (old state)[at]
+      and (if is_listed(now_changed, at / group_size) { saved_byte(saved, at) is not none })
+  } by {
+    groups.saved_is_listed(saved, at)
+    flips_once(patch, at, patch.numbers.size)
+  }
+
+  prove every at in 0..state.size {
+    if saved_byte(saved[..repeats], at) is not none { is_listed(just_changed, at / group_size) }
+  } by {
+    groups.saved_is_listed(saved[..repeats], at)
   }
 
   just_changed = now_changed
   Undo { saved, repeats }
+}
+
+// Moves the groups at these places to the end of the list, and returns how many come before them.
+inline fn put_repeats_first(
+  edit saved: [Saved],
+  places: [u32],
+  just_changed: ProofOnly<List<u64>>,
+) -> Size {
+  proved require has_new_groups(places, places.size, saved, saved.size, just_changed)
+  claim is_permutation(saved, old saved) and result <= saved.size
+  claim every i in 0..result { is_listed(just_changed, saved[i].number) }
+
+  var repeats = saved.size
+  for left, i in reverse places {
+    invariant is_permutation(saved, old saved)
+    invariant has_new_groups(places, left, saved, repeats, just_changed)
+
+    repeats -= 1
+    saved.swap(i, repeats)
+  }
+
+  repeats
+}
+
+// The first `count` places are in order, and have each group before `end` that isn't a repeat.
+spec fn has_new_groups(
+  places: [u32],
+  count: Int,
+  saved: [Saved],
+  end: Int,
+  just_changed: [u64],
+) -> Bool {
+  0 <= count <= places.size
+    and 0 <= end <= saved.size
+    and (every j in 0..count {
+      places[j] < end and every i in 0..j { places[i] < places[j] }
+    })
+    and every at in 0..end {
+      is_listed(just_changed, saved[at].number) or any j in 0..count { places[j] == at }
+    }
+}
+
+spec fn is_from(group: Saved, state: [u8]) -> Bool {
+  (group.number + 1) * group_size <= state.size
+    and every k in 0..group_size { group.bytes[k] == state[group.number * group_size + k] }
+}
+
+proof fn lists_one_more(pages: [u64], number: u32) {
+  spec page = number / groups_per_page
+
+  require page < pages.size
+
+  claim every other in 0..groups_per_page * pages.size {
+    is_listed(
+      pages.with_item_at(page, pages[page] | (u64(1) <<% (number % groups_per_page))),
+      other,
+    ) == (other == number or is_listed(pages, other))
+  }
+}
+
+proof fn differs_in_page(base: [u8], state: [u8], page: Int, base_page: [u8], state_page: [u8]) {
+  require 0 <= page, base_page.size == page_size, state_page.size == page_size
+  require every at in 0..page_size {
+    base_page[at] == (base.get(page * page_size + at) else 0)
+      and state_page[at] == (state.get(page * page_size + at) else 0)
+  }
+
+  claim every number in page * groups_per_page..(page + 1) * groups_per_page {
+    differs(base, state, number) == differs(base_page, state_page, number % groups_per_page)
+  }
+
+  prove every at in page * page_size..(page + 1) * page_size {
+    base_page[at - page * page_size] == (base.get(at) else 0)
+      and state_page[at - page * page_size] == (state.get(at) else 0)
+  }
+}
+
+pub proof fn flips_once(patch: Patch, at: Int, n: Int) {
+  require 0 <= at, 0 <= n <= patch.numbers.size, are_distinct(patch.numbers)
+  require patch.flips.size == patch.numbers.size * group_size
+  decreases n
+  claim patch.flip_at(at, n) == 0 or any i in 0..n { patch.numbers[i] == at / group_size }
+  claim every i in 0..n {
+    if patch.numbers[i] == at / group_size {
+      patch.flip_at(at, n) == patch.flips[i * group_size + at % group_size]
+    }
+  }
+
+  if n > 0 { flips_once(patch, at, n - 1) }
+}
+
+// A patch that has every group that differs turns one state into the other.
+pub proof fn makes_state(patch: Patch, base: [u8], state: [u8]) {
+  require base.size >= state.size, base.size % group_size == 0
+  require every at in state.size..base.size { base[at] == 0 }
+  require are_distinct(patch.numbers), patch.has_flips(base, state)
+  require every number in 0..base.size / group_size {
+    if differs(base, state, number) {
+      any i in 0..patch.numbers.size { patch.numbers[i] == number }
+    }
+  }
+
+  claim patch.fits(state.size) and pads(patch.applied(base), state)
+
+  prove every at in 0..base.size { patch.applied(base)[at] == (state.get(at) else 0) } by {
+    flips_once(patch, at, patch.numbers.size)
+    prove differs(base, state, at / group_size) or base[at] == (state.get(at) else 0)
+  }
+}
+
+pub proof fn has_few_groups(patch: Patch, size: Int) {
+  require 0 <= size, patch.fits(size)
+  claim patch.numbers.size <= size.ceil_div(group_size)
+
+  pigeonhole_in_range(patch.numbers, number => Int(number), 0, size.ceil_div(group_size))
 }
