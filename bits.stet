@@ -10,6 +10,10 @@ pub spec fn rank(word: u64, n: Int) -> Int {
   if n <= 0 { 0 } else { rank(word, n - 1) + Int(has_bit(word, n - 1)) }
 }
 
+pub spec fn byte_at(bytes: [u8], at: Int) -> u8 {
+  if 0 <= at < bytes.size { bytes[at] } else { 0 }
+}
+
 // Masks start at the lowest bit of their first byte.
 pub spec fn bit_at(bytes: [u8], at: Int) -> Bool {
   0 <= at < 8 * bytes.size and has_bit(bytes[at / 8], at % 8)
@@ -131,4 +135,11 @@ pub proof fn sets_byte(word: u64, at: Int, byte: u64) {
   claim every i in 0..8 {
     byte_of(word | (byte <<% (8 * at)), i) == if i == at { u8(byte) } else { byte_of(word, i) }
   }
+}
+
+pub proof fn bit_of_byte(word: u64, k: Int) {
+  require 0 <= k < 64
+  claim has_bit(word, k) == has_bit(byte_of(word, k / 8), k % 8)
+
+  unfold byte_of(word, k / 8)
 }

@@ -1,7 +1,7 @@
 // States are compared, saved and sent in groups of 16 bytes, which is the width of a shuffle.
 
 import masks
-import ./bits { bit_at }
+import ./bits { bit_at, byte_at }
 
 pub const group_size = 16
 pub const groups_per_page = 64
@@ -37,7 +37,7 @@ pub spec fn are_within(saved: [Saved], size: Int) -> Bool {
 
 pub spec fn differs(base: [u8], state: [u8], number: Int) -> Bool {
   any at in number * group_size..(number + 1) * group_size {
-    (base.get(at) else 0) != (state.get(at) else 0)
+    byte_at(base, at) != byte_at(state, at)
   }
 }
 
@@ -50,7 +50,7 @@ pub spec fn marks_changes(byte_masks: [u8], base: [u8], state: [u8]) -> Bool {
 
 // `whole` is `state`, and then zeros.
 pub spec fn pads(whole: [u8], state: [u8]) -> Bool {
-  whole.size >= state.size and every at in 0..whole.size { whole[at] == (state.get(at) else 0) }
+  whole.size >= state.size and every at in 0..whole.size { whole[at] == byte_at(state, at) }
 }
 
 pub proof fn saved_join(a: [Saved], b: [Saved], at: Int) {

@@ -5,7 +5,7 @@
 // list.
 
 import masks
-import ./bits { bits_from, byte_of, rank }
+import ./bits { bits_from, byte_at, byte_of, rank }
 import ./groups { group_at, group_size, groups_per_page, set_group }
 
 // This many of a page's groups are handled whether or not it has them. Any more take a loop.
@@ -202,7 +202,7 @@ pub simd fn Listing.bytes_in(self, state: [u8]) -> List<u8> {
   claim never panics
   claim result.size == @numbers.size * group_size
   claim every at in 0..result.size {
-    result[at] == (state.get(@numbers[at / group_size] * group_size + at % group_size) else 0)
+    result[at] == byte_at(state, @numbers[at / group_size] * group_size + at % group_size)
   }
 
   var bytes = List<u8>()
@@ -210,16 +210,16 @@ pub simd fn Listing.bytes_in(self, state: [u8]) -> List<u8> {
   for i in 0..@numbers.size / groups_per_vector {
     invariant bytes.size == i * vector_size
     invariant every at in 0..bytes.size {
-      bytes[at] == (state.get(@numbers[at / group_size] * group_size + at % group_size) else 0)
+      bytes[at] == byte_at(state, @numbers[at / group_size] * group_size + at % group_size)
     }
 
     var row = [u8(0); vector_size]
     for k in 0..groups_per_vector {
       invariant every at in 0..k * group_size {
-        row[at]
-          == (state.get(
-            @numbers[groups_per_vector * i + at / group_size] * group_size + at % group_size
-          ) else 0)
+        row[at] == byte_at(
+          state,
+          @numbers[groups_per_vector * i + at / group_size] * group_size + at % group_size,
+        )
       }
 
       from = Int(@numbers[groups_per_vector * i + k]) * group_size

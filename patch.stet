@@ -1,6 +1,7 @@
 // The groups in which a new state differs from the current one. A patch can be checked before it's
 // applied, and applying it touches nothing else in the state.
 
+import ./bits { byte_at }
 import ./groups {
   Group, Saved, differs, group_at, group_size, groups_per_page, padded, pads, page_size, saved_byte,
   set_group,
@@ -32,7 +33,7 @@ pub spec fn Patch.flip_at(self, at: Int, n: Int) -> u8 {
 
   if n <= 0 { return 0 }
   if @numbers.get(n - 1) is some(number) and at >= 0 and number == at / group_size {
-    return @flip_at(at, n - 1) ^ (@flips.get((n - 1) * group_size + at % group_size) else 0)
+    return @flip_at(at, n - 1) ^ byte_at(@flips, (n - 1) * group_size + at % group_size)
   }
 
   @flip_at(at, n - 1)
@@ -53,7 +54,7 @@ pub spec fn Patch.has_flips(self, base: [u8], state: [u8]) -> Bool {
     and (every i in 0..@numbers.size { differs(base, state, @numbers[i]) })
     and every at in 0..@flips.size {
       from = @numbers[at / group_size] * group_size + at % group_size
-      @flips[at] == (base.get(from) else 0) ^ (state.get(from) else 0)
+      @flips[at] == byte_at(base, from) ^ byte_at(state, from)
     }
 }
 
@@ -323,8 +324,8 @@ proof fn lists_one_more(pages: [u64], number: u32) {
 proof fn differs_in_page(base: [u8], state: [u8], page: Int, base_page: [u8], state_page: [u8]) {
   require 0 <= page, base_page.size == page_size, state_page.size == page_size
   require every at in 0..page_size {
-    base_page[at] == (base.get(page * page_size + at) else 0)
-      and state_page[at] == (state.get(page * page_size + at) else 0)
+    base_page[at] == byte_at(base, page * page_size + at)
+      and state_page[at] == byte_at(state, page * page_size + at)
   }
 
   claim every number in page * groups_per_page..(page + 1) * groups_per_page {
@@ -332,8 +333,8 @@ proof fn differs_in_page(base: [u8], state: [u8], page: Int, base_page: [u8], st
   }
 
   prove every at in page * page_size..(page + 1) * page_size {
-    base_page[at - page * page_size] == (base.get(at) else 0)
-      and state_page[at - page * page_size] == (state.get(at) else 0)
+    base_page[at - page * page_size] == byte_at(base, at)
+      and state_page[at - page * page_size] == byte_at(state, at)
   }
 }
 
@@ -364,9 +365,9 @@ pub proof fn makes_state(patch: Patch, base: [u8], state: [u8]) {
 
   claim patch.fits(state.size) and pads(patch.applied(base), state)
 
-  prove every at in 0..base.size { patch.applied(base)[at] == (state.get(at) else 0) } by {
+  prove every at in 0..base.size { patch.applied(base)[at] == byte_at(state, at) } by {
     flips_once(patch, at, patch.numbers.size)
-    prove differs(base, state, at / group_size) or base[at] == (state.get(at) else 0)
+    prove differs(base, state, at / group_size) or base[at] == byte_at(state, at)
   }
 }
 
