@@ -19,6 +19,22 @@ pub spec fn bit_at(bytes: [u8], at: Int) -> Bool {
   0 <= at < 8 * bytes.size and has_bit(bytes[at / 8], at % 8)
 }
 
+// The number of set bits among the `n` that start at byte `at`.
+pub spec fn ones(bytes: [u8], at: Int, n: Int) -> Int {
+  decreases n
+  claim 0 <= result <= max(n, 0)
+
+  if n <= 0 { 0 } else { ones(bytes, at, n - 1) + Int(bit_at(bytes, 8 * at + n - 1)) }
+}
+
+pub spec fn mask_at(bytes: [u8], at: Int) -> u16 {
+  opaque
+
+  claim result == byte_at(bytes, at) + 256 * byte_at(bytes, at + 1)
+
+  u16(byte_at(bytes, at) + 256 * byte_at(bytes, at + 1))
+}
+
 pub spec fn byte_of(word: u64, k: Int) -> u8 {
   opaque
 
@@ -142,4 +158,91 @@ pub proof fn bit_of_byte(word: u64, k: Int) {
   claim has_bit(word, k) == has_bit(byte_of(word, k / 8), k % 8)
 
   unfold byte_of(word, k / 8)
+}
+
+pub proof fn ones_grow(bytes: [u8], at: Int, a: Int, b: Int) {
+  require 0 <= a <= b
+  decreases b
+  claim ones(bytes, at, a) <= ones(bytes, at, b) <= ones(bytes, at, a) + b - a
+
+  if a < b { ones_grow(bytes, at, a, b - 1) }
+}
+
+// The `n` bits after the first `skipped` bytes are those of a word.
+pub proof fn ones_of_word(bytes: [u8], at: Int, skipped: Int, word: u64, n: Int) {
+  require skipped >= 0, n >= 0
+  require every k in 0..n { has_bit(word, k) == bit_at(bytes, 8 * (at + skipped) + k) }
+  decreases n
+  claim ones(bytes, at, 8 * skipped + n) == ones(bytes, at, 8 * skipped) + rank(word, n)
+
+  if n > 0 {
+    ones_of_word(bytes, at, skipped, word, n - 1)
+    prove has_bit(word, n - 1) == bit_at(bytes, 8 * (at + skipped) + n - 1)
+  }
+}
+
+proof fn bits_of_pair(low: u8, high: u8, k: Int) {
+  require 0 <= k < 16
+  claim has_bit(u64(low + 256 * high), k)
+    == if k < 8 { has_bit(low, k) } else { has_bit(high, k - 8) }
+}
+
+pub proof fn bits_of_mask(bytes: [u8], at: Int) {
+  require at >= 0
+  claim every k in 0..16 { has_bit(mask_at(bytes, at), k) == bit_at(bytes, 8 * at + k) }
+  claim if at + 2 <= bytes.size { mask_at(bytes, at) == bytes.load_le16(at) }
+
+  prove every k in 0..16 { has_bit(mask_at(bytes, at), k) == bit_at(bytes, 8 * at + k) } by {
+    bits_of_pair(byte_at(bytes, at), byte_at(bytes, at + 1), k)
+  }
+}
+
+// The mask that comes after `n` others.
+pub proof fn ones_of_mask(bytes: [u8], at: Int, n: Int) {
+  spec mask = mask_at(bytes, at + 2 * n)
+
+  require n >= 0, at >= 0
+
+  claim every k in 0..16 {
+    ones(bytes, at, 16 * n + k) == ones(bytes, at, 16 * n) + rank(mask, k)
+      and has_bit(mask, k) == bit_at(bytes, 8 * at + 16 * n + k)
+  }
+
+  claim ones(bytes, at, 16 * n + 16) == ones(bytes, at, 16 * n) + mask.count_ones()
+
+  bits_of_mask(bytes, at + 2 * n)
+  prove every k in 0..16 {
+    ones(bytes, at, 16 * n + k) == ones(bytes, at, 16 * n) + rank(mask, k)
+  } by {
+    ones_of_word(bytes, at, 2 * n, mask, k)
+  }
+
+  ones_of_word(bytes, at, 2 * n, mask, 16)
+  ranks_16(mask)
+}
+
+pub proof fn highest_bit(mask: u16) {
+  claim 0 <= mask.bit_width() <= 16 and (mask.bit_width() == 0) == (mask == 0)
+  claim mask == 0 or has_bit(mask, mask.bit_width() - 1)
+  claim every k in mask.bit_width()..16 { not has_bit(mask, k) }
+}
+
+// A mask of 16 bits, as two of 8.
+pub proof fn rank_of_halves(mask: u16, k: Int) {
+  spec (low, high) = (u8.wrap(mask), u8(mask >> 8))
+
+  require 0 <= k < 16
+
+  claim has_bit(mask, k) == if k < 8 { has_bit(low, k) } else { has_bit(high, k - 8) }
+  claim rank(mask, k)
+    == if k < 8 { ones_below(low, k) } else { low.count_ones() + ones_below(high, k - 8) }
+  claim if has_bit(mask, k) {
+    if k < 8 { ones_below(low, k) < low.count_ones() } else { ones_below(high, k - 8) < 8 }
+  }
+
+  rank_counts_ones(mask, k)
+}
+
+pub spec fn ones_below(mask: u8, k: Int) -> Int {
+  if 0 <= k < 8 { (mask & u8((1 << k) - 1)).count_ones() } else { 0 }
 }

@@ -8,6 +8,8 @@
 // Masks start at the lowest bit of their first byte.
 
 import masks
+import ./bits { bit_at, bits_from, byte_at, byte_of, ones, rank }
+import ./format
 import ./groups { group_size, groups_per_page, padded, page_size }
 
 // The most that a page's masks and bytes can take.
@@ -178,64 +180,183 @@ inline fn gather_group(group: [u8], mask: u16, edit out: [u8]) {
 pub simd fn unpack(base: [u8], changes: [u8], edit state: [u8]) -> Bool {
   require base.size == state.size
 
+  claim never panics
+  claim result == format.are_valid(changes, base.size)
+  claim if result { state == format.applied(base, changes) }
+
   whole_size = state.size - state.size % page_size
   var at: Size = 0
-  for from in 0..whole_size by page_size {
+  proof unfold format.page_start(changes, base.size, 0)
+  for number in 0..whole_size / page_size {
+    invariant at == format.page_start(changes, base.size, number) and at <= changes.size
+    invariant every i in 0..number * page_size {
+      state[i] == (format.new_byte(changes, base.size, i) else base[i])
+    }
+
+    proof unfold format.page_start(changes, base.size, number + 1)
+    proof format.pages_are_in_order(changes, base.size, number + 1, base.size.ceil_div(page_size))
+
     // Copying a page at a time means that it's still in the cache when it's patched.
+    from = number * page_size
     edit page = state[from..from + page_size]
     page.copy_from(base[from..from + page_size])
-    at += unpack_page(changes[at..], page_size, edit page) else return false
+    at = unpack_page(changes, at, page_size, edit page) else return false
   }
 
   if whole_size < state.size {
     rest = base[whole_size..]
     var page = padded<page_size>(rest)
-    at += unpack_page(changes[at..], rest.size, edit page) else return false
+    proof unfold format.page_start(changes, base.size, whole_size / page_size + 1)
+    at = unpack_page(changes, at, rest.size, edit page) else return false
     state[whole_size..].copy_from(page[..rest.size])
   }
 
   at == changes.size
 }
 
-// Patches a page that holds `used` bytes of the block, and returns how much of `changes` it read.
-inline fn unpack_page(changes: [u8], used: Int, edit page: [u8]) -> Size? {
+// Patches a page that holds `used` bytes of the block, from the changes at `start`. Returns where
+// they end.
+inline fn unpack_page(changes: [u8], start: Size, used: Int, edit page: [u8]) -> Size? {
   require 1 <= used <= page_size, page.size == page_size
 
-  mask_size = group_mask_size(used)
-  var groups = (try changes.slice(0, mask_size)).load_le64_padded()
-  var mask_at: Int = mask_size, at = mask_size + 2 * groups.count_ones()
-  while groups != 0 {
-    from = masks.first_set_bit(groups) * group_size
-    groups = masks.clear_first_set_bit(groups)
-    mask = try changes.le16(mask_at)
-    mask_at += 2
-    if used < page_size and from + mask.bit_width() > used { return none }
+  spec width = used.ceil_div(128)
+  spec end = format.page_end(changes, start, width)
 
-    edit group = page[from..from + group_size]
-    if at + group_size <= changes.size {
-      spread_group(changes[at..at + group_size], mask, edit group)
+  claim result
+    == if end <= changes.size and format.page_fits(changes, start, width, used) {
+      Size(end)
     } else {
-      // A whole vector would reach past the end of the packet.
-      spread_group(padded<group_size>(try changes.slice(at, changes.size)), mask, edit group)
+      none
     }
 
-    at += mask.count_ones()
+  claim if result is not none {
+    every i in 0..page_size {
+      page[i] == (format.page_byte(changes, start, width, i) else (old page)[i])
+    }
   }
 
+  mask_size = group_mask_size(used)
+  var left = (try changes.slice(start, start + mask_size)).load_le64_padded()
+  var mask_at: Int = start + mask_size, at = start + mask_size + 2 * left.count_ones()
+
+  spec word = left
+  spec var done = 0
+  proof {
+    loads_group_mask(changes, start, width)
+    format.counts_groups(word, changes, start, width)
+    format.skips_groups(word, changes, start, width)
+    bits.no_bits_visited(word)
+  }
+
+  while left != 0 {
+    invariant 0 <= done <= 64 and left == bits_from(word, done)
+    invariant mask_at == start + width + 2 * rank(word, done)
+    invariant at
+      == format.values_at(changes, start, width)
+        + ones(changes, start + width, 16 * rank(word, done))
+    invariant every i in 0..16 * done {
+      page[i] == (format.page_byte(changes, start, width, i) else (old page)[i])
+    }
+
+    invariant every i in 16 * done..page_size { page[i] == (old page)[i] }
+    invariant every group in 0..done { 16 * group <= used or not has_bit(word, group) }
+    invariant every i in used..16 * done { format.page_byte(changes, start, width, i) is none }
+    decreases 64 - done
+
+    proof bits.next_bit(word, done)
+    spec next = masks.first_set_bit(left)
+    proof {
+      format.reads_group(word, changes, start, width, next)
+      format.group_fits(word, changes, start, width, next, used)
+      bits.bits_of_mask(changes, mask_at)
+    }
+
+    from = masks.first_set_bit(left) * group_size
+    left = masks.clear_first_set_bit(left)
+    mask = try changes.le16(mask_at)
+    prove mask == format.byte_mask(word, changes, start, width, next)
+    mask_at += 2
+    if used < page_size and from + mask.bit_width() > used { return none }
+    if at > changes.size { return none }
+
+    spec before = page
+    spread_from(changes, at, mask, edit page[from..from + group_size])
+    prove every i in from..from + group_size {
+      page[i] == (format.page_byte(changes, start, width, i) else before[i])
+    }
+
+    prove every i in 16 * done..from { format.page_byte(changes, start, width, i) is none }
+    at += mask.count_ones()
+    spec done = next + 1
+  }
+
+  proof bits.next_bit(word, done)
+  prove every i in 16 * done..page_size { format.page_byte(changes, start, width, i) is none }
   if at <= changes.size { at } else { none }
+}
+
+proof fn loads_group_mask(changes: [u8], at: Int, width: Int) {
+  spec word = changes[at..at + width].load_le64_padded()
+
+  require 0 <= at, 1 <= width <= 8, at + width <= changes.size
+
+  claim format.is_group_mask(word, changes, at, width)
+
+  prove every k in 0..64 {
+    has_bit(word, k) == format.names_group(changes, at, width, k)
+  } by {
+    bits.bit_of_byte(word, k)
+    unfold byte_of(word, k / 8)
+  }
+}
+
+inline fn spread_from(changes: [u8], at: Size, mask: u16, edit group: [u8]) {
+  require at <= changes.size, group.size == group_size
+
+  claim every k in 0..group_size {
+    group[k] == if has_bit(mask, k) { byte_at(changes, at + rank(mask, k)) } else { (old group)[k] }
+  }
+
+  if at + group_size <= changes.size {
+    spread_group(changes[at..at + group_size], mask, edit group)
+  } else {
+    // A whole vector would reach past the end of the packet.
+    spread_group(padded<group_size>(changes[at..]), mask, edit group)
+  }
 }
 
 // Moves bytes from the start of `gathered` into the lanes of `group` that the mask selects.
 inline fn spread_group(gathered: [u8], mask: u16, edit group: [u8]) {
   require gathered.size == group_size, group.size == group_size
 
+  claim every k in 0..group_size {
+    group[k] == if has_bit(mask, k) { gathered[rank(mask, k)] } else { (old group)[k] }
+  }
+
   low = u8.wrap(mask)
   var shuffle = [u8(0); 16], row = [u8(0); 16], spread = [u8(0); 16]
   shuffle.store_le64(0, spread_shuffles[low])
   shuffle.store_le64(8, spread_shuffles[mask >> 8] + u64(low.count_ones()) * one_in_each_lane)
+  prove every k in 0..16 { shuffle[k] == rank(mask, k) } by {
+    bits.rank_of_halves(mask, k)
+    bits.bytes_of_le64(shuffle, 0)
+    bits.bytes_of_le64(shuffle, 8)
+    spreads_half(low, k % 8, 0)
+    spreads_half(u8(mask >> 8), k % 8, u8(low.count_ones()))
+  }
+
   for k in 0..16 { row[k] = gathered[k] }
   for k in 0..16 { spread[k] = row[shuffle[k] & 15] }
   for k in 0..16 {
     group[k] = if (mask >> k) & 1 == 1 { spread[k] } else { group[k] }
   }
+}
+
+proof fn spreads_half(mask: u8, k: Int, before: u8) {
+  require 0 <= k < 8, before <= 8
+  claim spread_shuffles[mask] <= 7 * one_in_each_lane
+  claim byte_of(spread_shuffles[mask] + before * one_in_each_lane, k)
+    == before + bits.ones_below(mask, k)
+
+  unfold byte_of(spread_shuffles[mask] + before * one_in_each_lane, k)
 }
