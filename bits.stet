@@ -244,5 +244,27 @@ pub proof fn rank_of_halves(mask: u16, k: Int) {
 }
 
 pub spec fn ones_below(mask: u8, k: Int) -> Int {
+  opaque
+
+  claim 0 <= result < 8
+
   if 0 <= k < 8 { (mask & u8((1 << k) - 1)).count_ones() } else { 0 }
+}
+
+pub proof fn same_word(a: u64, b: u64) {
+  require every k in 0..64 { has_bit(a, k) == has_bit(b, k) }
+  claim a == b
+}
+
+pub proof fn same_bits(a: [u8], b: [u8]) {
+  require a.size == b.size, every at in 0..8 * a.size { bit_at(a, at) == bit_at(b, at) }
+  claim a == b
+
+  prove every i in 0..a.size { a[i] == b[i] } by {
+    prove every k in 0..8 { has_bit(a[i], k) == has_bit(b[i], k) } by {
+      prove bit_at(a, 8 * i + k) == bit_at(b, 8 * i + k)
+    }
+
+    same_word(a[i], b[i])
+  }
 }

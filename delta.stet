@@ -9,6 +9,7 @@
 
 import masks
 import ./bits { bit_at, bits_from, byte_at, byte_of, ones, rank }
+import ./encoding { masks_of, pages_of, values_of, window }
 import ./format
 import ./groups { group_size, groups_per_page, padded, page_size }
 
@@ -65,15 +66,10 @@ const buffer_size = 4096
 pub simd fn pack(base: [u8], state: [u8], limit: Int, edit out: List<u8>) -> Bool {
   require base.size == state.size
 
-  claim if result { out.size < limit and out.starts_with(old out) } else { out == old out }
+  claim never panics
+  claim is_appended(old out, encoding.changes_between(base, state), limit, out, result)
 
-  pack_pages(state, limit, edit out, (from, page, edit byte_masks) => {
-    if from + page_size <= base.size {
-      groups.compare_page(base[from..from + page_size], page, edit byte_masks)
-    } else {
-      groups.compare_page(padded<page_size>(base[from..]), page, edit byte_masks)
-    }
-  })
+  pack_pages(:compared_with(base), state, limit, edit out)
 }
 
 // As `pack`, for a caller that already knows which bytes changed. It has the byte masks of every
@@ -81,37 +77,114 @@ pub simd fn pack(base: [u8], state: [u8], limit: Int, edit out: List<u8>) -> Boo
 pub simd fn pack_masked(all_masks: [u8], state: [u8], limit: Int, edit out: List<u8>) -> Bool {
   require all_masks.size == state.size.round_up(page_size) / 8
 
-  claim if result { out.size < limit and out.starts_with(old out) } else { out == old out }
+  claim never panics
+  claim is_appended(
+    old out,
+    pages_of(all_masks, state, state.size.ceil_div(page_size)),
+    limit,
+    out,
+    result,
+  )
 
-  pack_pages(state, limit, edit out, (from, _, edit byte_masks) => {
-    byte_masks.copy_from(all_masks[from / 8..from / 8 + page_size / 8])
-  })
+  pack_pages(:known(all_masks), state, limit, edit out)
 }
 
-inline fn pack_pages(
-  state: [u8],
-  limit: Int,
-  edit out: List<u8>,
-  find_masks: fn(Int, [u8], edit [u8; page_size / 8]),
-) -> Bool {
+pub spec fn is_appended(before: [u8], changes: [u8], limit: Int, after: [u8], fits: Bool) -> Bool {
+  fits == (before.size + changes.size < limit)
+    and after == if fits { before + changes } else { before }
+}
+
+// Where the byte masks come from.
+type Source = compared_with([u8]) | known([u8])
+
+spec fn Source.all_masks(self, state: [u8]) -> [u8] {
+  match self {
+    :compared_with(base) => encoding.changed_bytes(base, state)
+    :known(all_masks) => all_masks
+  }
+}
+
+spec fn Source.suits(self, state: [u8]) -> Bool {
+  match self {
+    :compared_with(base) => base.size == state.size
+    :known(all_masks) => all_masks.size == state.size.round_up(page_size) / 8
+  }
+}
+
+inline fn Source.find_masks(
+  self,
+  from: Size,
+  page: [u8],
+  state: ProofOnly<List<u8>>,
+  edit byte_masks: [u8; page_size / 8],
+) {
+  proved require @suits(state), from % page_size == 0, from < state.size
+  proved require page == window(state, from, page_size)
+  claim byte_masks == window(@all_masks(state), from / 8, page_size / 8)
+
+  match self {
+    :compared_with(base) => {
+      if from + page_size <= base.size {
+        groups.compare_page(base[from..from + page_size], page, edit byte_masks)
+      } else {
+        groups.compare_page(padded<page_size>(base[from..]), page, edit byte_masks)
+      }
+
+      proof {
+        encoding.shows_changes(base, state)
+        prove every i in 0..page_size {
+          bit_at(byte_masks, i) == bit_at(@all_masks(state), from + i)
+        }
+
+        bits.same_bits(byte_masks, window(@all_masks(state), from / 8, page_size / 8))
+      }
+    }
+    :known(all_masks) => byte_masks.copy_from(all_masks[from / 8..from / 8 + page_size / 8])
+  }
+}
+
+inline fn pack_pages(source: Source, state: [u8], limit: Int, edit out: List<u8>) -> Bool {
+  spec changed = source.all_masks(state)
+
+  proved require source.suits(state)
+  claim is_appended(
+    old out,
+    pages_of(changed, state, state.size.ceil_div(page_size)),
+    limit,
+    out,
+    result,
+  )
+
   start = out.size
   var buffer = [u8(0); buffer_size + page_room], byte_masks = [u8(0); page_size / 8]
   var at: Size = 0, from = 0
+  proof unfold pages_of(changed, state, 0)
   while from < state.size and out.size + at < limit {
     invariant from % page_size == 0 and at <= buffer_size + page_room
+    invariant 0 <= from < state.size + page_size and out.starts_with(old out)
+    invariant out + buffer[..at] == old out + pages_of(changed, state, from / page_size)
 
     if at > buffer_size {
       out.extend(buffer[..at])
       at = 0
     }
 
+    spec (done, pending) = (pages_of(changed, state, from / page_size), buffer[..at])
+    spec width = format.mask_size(state.size, from / page_size)
+    spec next =
+      encoding.page_of(window(changed, from / 8, 128), window(state, from, page_size), width)
+    prove out + pending == old out + done
+    prove pages_of(changed, state, from / page_size + 1) == done + next by {
+      unfold pages_of(changed, state, from / page_size + 1)
+    }
+
     if from + page_size <= state.size {
       page = state[from..from + page_size]
-      find_masks(from, page, edit byte_masks)
+      source.find_masks(from, page, proof_only(state), edit byte_masks)
       at += pack_page(byte_masks, page, 8, edit buffer[at..at + page_room])
     } else {
       page = padded<page_size>(state[from..])
-      find_masks(from, page, edit byte_masks)
+      source.find_masks(from, page, proof_only(state), edit byte_masks)
       at += pack_page(
         byte_masks,
         page,
@@ -120,9 +193,11 @@ inline fn pack_pages(
       )
     }
 
+    prove buffer[..at] == pending + next
     from += page_size
   }
 
+  proof encoding.pages_grow(changed, state, from / page_size, state.size.ceil_div(page_size))
   fits = out.size + at < limit
   if fits { out.extend(buffer[..at]) } else { out.truncate(start) }
   fits
@@ -137,42 +212,148 @@ inline fn pack_page(
 ) -> Int {
   require byte_masks.size == page_size / 8, state.size == page_size, out.size == page_room
 
+  claim 0 <= result <= page_room
+  claim out[..result] == encoding.page_of(byte_masks, state, mask_size)
+
   var left = groups.changed_groups(byte_masks)
   out.store_le64(0, left)
 
   var mask_at: Int = mask_size, at = mask_size + 2 * left.count_ones()
+  spec (word, values_at) = (left, at)
+  spec var done = 0
+  proof {
+    is_group_mask(word, byte_masks)
+    bits.bytes_of_le64(out, 0)
+    bits.no_bits_visited(word)
+    unfold masks_of(byte_masks, 0)
+  }
+
   while left != 0 {
     invariant 0 <= mask_at and mask_at + 2 * left.count_ones() <= 8 + 2 * groups_per_page
     invariant 0 <= at and at + group_size * left.count_ones() <= page_room
+    invariant 0 <= done <= 64 and left == bits_from(word, done)
+    invariant every k in 0..mask_size { out[k] == byte_of(word, k) }
+    invariant mask_at == mask_size + 2 * rank(word, done) and mask_at <= values_at <= at
+    invariant holds(out, mask_size, mask_at, masks_of(byte_masks, done))
+    invariant holds(out, values_at, at, values_of(byte_masks, state, 16 * done))
 
+    proof bits.next_bit(word, done)
     group = masks.first_set_bit(left)
     left = masks.clear_first_set_bit(left)
     mask = byte_masks.load_le16(2 * group)
+    proof {
+      encoding.skips_groups(byte_masks, state, done, group)
+      bits.bits_of_mask(byte_masks, 2 * group)
+      bits.ranks_16(mask)
+      encoding.more_values(byte_masks, state, group, 16)
+      unfold masks_of(byte_masks, group + 1)
+    }
+
     out.store_le16(mask_at, mask)
+    prove out[mask_at] == byte_masks[2 * group] and out[mask_at + 1] == byte_masks[2 * group + 1]
     mask_at += 2
+    prove holds(out, mask_size, mask_at, masks_of(byte_masks, group + 1))
 
     from = group * group_size
     gather_group(state[from..from + group_size], mask, edit out[at..at + group_size])
     at += mask.count_ones()
+    spec done = group + 1
+  }
+
+  proof {
+    bits.next_bit(word, done)
+    encoding.skips_groups(byte_masks, state, done, 64)
+    unfold encoding.page_of(byte_masks, state, mask_size)
   }
 
   at
+}
+
+spec fn holds(out: [u8], from: Int, to: Int, part: [u8]) -> Bool {
+  0 <= from
+    and to == from + part.size
+    and to <= out.size
+    and every i in from..to { out[i] == part[i - from] }
+}
+
+proof fn is_group_mask(word: u64, byte_masks: [u8]) {
+  require byte_masks.size == page_size / 8
+  require every group in 0..64 {
+    has_bit(word, group) == (byte_masks.load_le16(2 * group) != 0)
+  }
+
+  claim every group in 0..64 {
+    has_bit(word, group) == (bits.mask_at(byte_masks, 2 * group) != 0)
+  }
+
+  claim word == encoding.group_mask(byte_masks, 64)
+
+  prove every group in 0..64 {
+    has_bit(word, group) == (bits.mask_at(byte_masks, 2 * group) != 0)
+  } by {
+    bits.bits_of_mask(byte_masks, 2 * group)
+  }
+
+  encoding.shows_groups(byte_masks, 64)
+  bits.same_word(word, encoding.group_mask(byte_masks, 64))
 }
 
 // Writes the bytes that the mask selects at the start of `out`, and may leave junk after them.
 inline fn gather_group(group: [u8], mask: u16, edit out: [u8]) {
   require group.size == group_size, out.size == group_size
 
+  claim every k in 0..group_size { not has_bit(mask, k) or out[rank(mask, k)] == group[k] }
+
   low = u8.wrap(mask)
   var shuffle = [u8(0); 16], row = [u8(0); 16], gathered = [u8(0); 16]
   shuffle.store_le64(0, gather_shuffles[low])
   shuffle.store_le64(8, high_gather_shuffles[mask >> 8])
+  proof {
+    bits.bytes_of_le64(shuffle, 0)
+    bits.bytes_of_le64(shuffle, 8)
+  }
+
   for k in 0..16 { row[k] = group[k] }
   for k in 0..16 { gathered[k] = row[shuffle[k] & 15] }
 
+  prove every k in 0..8 {
+    not has_bit(low, k) or gathered[bits.ones_below(low, k)] == group[k]
+  } by {
+    gathers_half(low, k)
+    prove shuffle[bits.ones_below(low, k)] & 15 == k
+  }
+
+  prove every k in 0..8 {
+    not has_bit(u8(mask >> 8), k) or gathered[8 + bits.ones_below(u8(mask >> 8), k)] == group[8 + k]
+  } by {
+    gathers_half(u8(mask >> 8), k)
+    prove shuffle[8 + bits.ones_below(u8(mask >> 8), k)] & 15 == 8 + k
+  }
+
   // The second half goes over the junk at the end of the first.
   out.store_le64(0, gathered.load_le64(0))
+  prove every k in 0..8 { out[k] == gathered[k] }
   out.store_le64(low.count_ones(), gathered.load_le64(8))
+  prove every k in 0..8 { out[low.count_ones() + k] == gathered[8 + k] }
+  prove every k in 0..group_size { not has_bit(mask, k) or out[rank(mask, k)] == group[k] } by {
+    bits.rank_of_halves(mask, k)
+    if k < 8 {
+      prove gathered[bits.ones_below(low, k)] == group[k]
+    } else {
+      prove gathered[8 + bits.ones_below(u8(mask >> 8), k - 8)] == group[k]
+    }
+  }
+}
+
+proof fn gathers_half(mask: u8, k: Int) {
+  require 0 <= k < 8
+  claim if has_bit(mask, k) {
+    byte_of(gather_shuffles[mask], bits.ones_below(mask, k)) == k
+      and byte_of(high_gather_shuffles[mask], bits.ones_below(mask, k)) == 8 + k
+  }
+
+  unfold byte_of(gather_shuffles[mask], bits.ones_below(mask, k))
+  unfold byte_of(high_gather_shuffles[mask], bits.ones_below(mask, k))
 }
 
 // Writes `base` with the changes applied to `state`. Returns false, and leaves junk there, if the
