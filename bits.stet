@@ -164,6 +164,9 @@ pub proof fn ones_grow(bytes: [u8], at: Int, a: Int, b: Int) {
   require 0 <= a <= b
   decreases b
   claim ones(bytes, at, a) <= ones(bytes, at, b) <= ones(bytes, at, a) + b - a
+  claim if every i in 8 * at + a..8 * at + b { not bit_at(bytes, i) } {
+    ones(bytes, at, a) == ones(bytes, at, b)
+  }
 
   if a < b { ones_grow(bytes, at, a, b - 1) }
 }
@@ -267,4 +270,32 @@ pub proof fn same_bits(a: [u8], b: [u8]) {
 
     same_word(a[i], b[i])
   }
+}
+
+// The `n` bits after the first `skipped` bytes are a copy of others.
+pub proof fn ones_of_copy(bytes: [u8], skipped: Int, original: [u8], at: Int, n: Int) {
+  require skipped >= 0, at >= 0, n >= 0
+  require every i in 0..n.ceil_div(8) { byte_at(bytes, skipped + i) == byte_at(original, at + i) }
+  decreases n
+  claim ones(bytes, 0, 8 * skipped + n) == ones(bytes, 0, 8 * skipped) + ones(original, at, n)
+
+  if n > 0 {
+    ones_of_copy(bytes, skipped, original, at, n - 1)
+    prove byte_at(bytes, skipped + (n - 1) / 8) == byte_at(original, at + (n - 1) / 8)
+    prove bit_at(bytes, 8 * skipped + n - 1) == bit_at(original, 8 * at + n - 1)
+  }
+}
+
+// The word that comes after `n` others.
+pub proof fn ones_of_le64(bytes: [u8], n: Int, k: Int) {
+  spec word = bytes.load_le64(8 * n)
+
+  require 0 <= n, 8 * n + 8 <= bytes.size, 0 <= k <= 64
+
+  claim ones(bytes, 0, 64 * n + k) == ones(bytes, 0, 64 * n) + rank(word, k)
+  claim rank(word, k) == (word & u64((1 << k) - 1)).count_ones()
+
+  bits_of_le64(bytes, 8 * n)
+  ones_of_word(bytes, 0, 8 * n, word, k)
+  rank_counts_ones(word, k)
 }

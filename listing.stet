@@ -58,15 +58,21 @@ pub spec fn has_firsts(firsts: [u32], pages: [u64]) -> Bool {
     and every page in 0..pages.size { firsts[page] == position(pages, groups_per_page * page) }
 }
 
+pub spec fn Listing.lists(self, pages: [u64]) -> Bool {
+  count = listed_count(pages)
+  @numbers.size == count.round_up(groups_per_vector)
+    and starts_list(@numbers, pages, count)
+    and has_firsts(@firsts, pages)
+    and every i in count..@numbers.size { @numbers[i] == 0 }
+}
+
 // `count` is the number of bits that are set in the masks.
 pub simd fn Listing.of(pages: [u64], count: Size) -> Listing {
   require pages.size % 8 == 0, pages.size <= 1 << 24, count <= 1 << 30
 
   proved require count == listed_count(pages)
   claim never panics
-  claim result.numbers.size == count.round_up(groups_per_vector)
-  claim starts_list(result.numbers, pages, count) and has_firsts(result.firsts, pages)
-  claim every i in count..result.numbers.size { result.numbers[i] == 0 }
+  claim result.lists(pages)
 
   var numbers = List.filled(count + groups_per_page, u32(0))
   var firsts = List.filled(pages.size, u32(0)), end: Size = 0

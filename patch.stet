@@ -66,6 +66,8 @@ pub spec fn lists_changes(pages: [u64], base: [u8], state: [u8]) -> Bool {
 }
 
 pub fn Patch.add(edit self, number: u32, flips: Group) {
+  claim @numbers == old @numbers + [number] and @flips == old @flips + flips
+
   @numbers.push(number)
   @flips.extend(flips)
 }
