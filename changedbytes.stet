@@ -5,7 +5,6 @@ pub module
 
 import crc
 import leb128
-import ./delta
 import ./history { History }
 import ./wire { Acknowledgment, Header, Update }
 
@@ -243,9 +242,7 @@ pub fn Receiver.receive(edit self, packet: [u8]) -> ignorable Outcome fails Refu
     } else {
       @spare.truncate(size)
       @spare.grow_to(size, 0)
-      if not @snapshots.with_snapshot(base, kept => delta.unpack(kept, update.body, edit @spare)) {
-        fail :malformed
-      }
+      if not @snapshots.unpack_onto(base, update.body, edit @spare) { fail :malformed }
 
       state_crc = checked_crc(update, @spare)
       if not @snapshots.patch_in(sequence, @spare) {

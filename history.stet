@@ -9,10 +9,15 @@
 // change in one step also changed in the step before, and undoing that one overwrites them anyway.
 // So they are kept apart, and skipped in every step but the last to be undone.
 
+part proofs/history
+
 import crc
+import ./bits
 import ./checksum
 import ./delta
-import ./groups { Saved, group_size, page_size }
+import ./encoding
+import ./format
+import ./groups { Saved, group_size, page_size, saved_byte }
 import ./listing
 import ./patch { Patch, Undo }
 import ./sparse { Draft }
@@ -33,6 +38,8 @@ type Slot {
   newer: Link = 0,
   size: Size = 0,
   content: Content = :undo(Undo {}),
+  // The snapshot that its content stands for, padded.
+  state: ProofOnly<List<u8>> = proof_only([]),
 }
 
 pub type History {
@@ -46,37 +53,63 @@ pub type History {
   // it's only a guess, and no step is ever undone past that one.
   just_changed: List<u64> = [],
   // About how many groups changed in the last `capacity` steps, not counting repeats.
-  churn: Int = 0,
+  churn: Size = 0,
 } where slots.size >= 1
 
+// What every method relies on, and leaves true.
 pub spec fn History.is_sound(self) -> Bool {
-  @slot(@newest).sequence == @newest
-    and @slot(@newest).size == @size
-    and @slot(@newest).content == :undo(Undo {})
-    and @state.size == padded_size(@size)
-    and @crc == crc.crc32c(0, @newest_state())
-    and @just_changed.size == mask_count(@size)
-    and 0 <= @churn <= @capacity() * (1 << 28)
-    and every i in 0..@slots.size { @slots[i] == Slot {} or @is_sound_slot(i) }
+  @is_intact() and knows_last_step(@slots, @newest, @just_changed)
 }
 
-spec fn History.is_sound_slot(self, i: Int) -> Bool {
-  slot = @slots[i]
-  (older, newer) = (@slot(slot.older), @slot(slot.newer))
-  slot.older < slot.sequence <= @newest
-    and slot.sequence % @slots.size == i
-    and (slot.older == 0 or (older.sequence == slot.older and older.newer == slot.sequence))
-    and (slot.sequence == @newest
-      or (newer.sequence == slot.newer and newer.older == slot.sequence))
-    and match slot.content {
-      :whole(state) => state.size == padded_size(slot.size)
-      :undo(undo) => undo.repeats <= undo.saved.size
-        and (slot.sequence == @newest or slot.size == newer.size)
-        and undo.saved.all(group => group.number < slot.size.ceil_div(group_size))
+// What's true even between a `patch_in` that returns false and adding that state whole.
+pub spec fn History.is_intact(self) -> Bool {
+  are_linked(@slots, @newest)
+    and is_padded(@state, @size)
+    and @crc == crc.crc32c_of(0, @state[..@size])
+    and @just_changed.size == mask_count(@size)
+    and if @newest == 0 {
+      @size == 0
+    } else {
+      is_kept(@slots, @newest)
+        and slot_in(@slots, @newest).state == @state
+        and slot_in(@slots, @newest).size == @size
     }
 }
 
+// The state that was added with this number, if it's still kept. `get` is proved to return it.
+pub spec fn History.snapshot(self, sequence: Int) -> [u8]? {
+  opaque
+
+  slot = slot_in(@slots, sequence)
+  if is_kept(@slots, sequence) { slot.state[..min(slot.size, slot.state.size)] } else { none }
+}
+
+// This is `before` with one more state, and without the snapshot whose slot that took.
+pub spec fn History.follows(self, before: History, sequence: Int, state: [u8]) -> Bool {
+  @is_sound()
+    and @capacity() == before.capacity()
+    and @newest == sequence
+    and @newest_state() == state
+    and @snapshot(sequence) == state
+    and every other: Sequence {
+      other == sequence
+        or @snapshot(other)
+          == if other % @capacity() == sequence % @capacity() {
+            none
+          } else {
+            before.snapshot(other)
+          }
+    }
+}
+
+pub spec fn History.has_snapshots_of(self, other: History) -> Bool {
+  identical(self, History { ..other, just_changed: @just_changed, churn: @churn })
+}
+
 pub fn History.new(capacity: Capacity) -> History {
+  claim result.is_sound() and result.capacity() == capacity and result.newest == 0
+  claim every sequence: Sequence { result.snapshot(sequence) is none }
+
   History { slots: List.filled(capacity, Slot {}) }
 }
 
@@ -88,28 +121,72 @@ pub fn History.newest_state(self) -> [u8] { @state[..@size] }
 
 // Returns none if the snapshot isn't kept.
 pub fn History.size_of(self, sequence: Sequence) -> Size? {
+  proved require @is_sound()
+  claim never panics
+  claim if @snapshot(sequence) is some(state) {
+    result is some(size) and size == state.size
+  } else {
+    result is none
+  }
+
+  proof unfold @snapshot(sequence)
+  proof if is_kept(@slots, sequence) { reads_slot(@slots, @newest, sequence) }
   slot = @slot(sequence)
   if slot.sequence == sequence { slot.size } else { none }
 }
 
 // Returns a copy of a snapshot.
 pub fn History.get(self, sequence: Sequence) -> List<u8>? {
+  proved require @is_sound()
+  claim never panics
+  claim result == @snapshot(sequence)
+
+  proof unfold @snapshot(sequence)
   size = try @size_of(sequence)
   var state = @rebuilt(sequence)
   state.truncate(size)
   state
 }
 
-// Lends `use` a snapshot that's kept, and only makes a copy if it has to be rebuilt.
-pub fn History.with_snapshot<T: Owned>(self, sequence: Sequence, use: fn([u8]) -> T) -> T {
-  size = @slot(sequence).size
-  if @nearest_whole(sequence) == sequence { return use(@whole(sequence)[..size]) }
-  use(@rebuilt(sequence)[..size])
+// Does `delta.unpack` on a snapshot that's kept, and only makes a copy if it has to be rebuilt.
+pub fn History.unpack_onto(self, base: Sequence, changes: [u8], edit state: [u8]) -> Bool {
+  spec kept = @snapshot(base) else []
+
+  proved require @is_sound(), @snapshot(base) is not none, kept.size == state.size
+  claim never panics
+  claim result == format.are_valid(changes, kept.size)
+  claim if result { state == format.applied(kept, changes) }
+
+  proof {
+    unfold @snapshot(base)
+    reads_slot(@slots, @newest, base)
+  }
+
+  if @nearest_whole(base) == base {
+    return delta.unpack(@whole(base)[..state.size], changes, edit state)
+  }
+
+  delta.unpack(@rebuilt(base)[..state.size], changes, edit state)
 }
 
 // Does `delta.pack` from a snapshot that's kept to the newest, which has to be of the same size.
 pub fn History.pack_since(self, base: Sequence, limit: Int, edit out: List<u8>) -> Bool {
-  claim if result { out.size < limit and out.starts_with(old out) } else { out == old out }
+  spec kept = @snapshot(base) else []
+
+  proved require @is_sound(), @snapshot(base) is not none, kept.size == @newest_state().size
+  claim never panics
+  claim delta.is_appended(
+    old out,
+    encoding.changes_between(kept, @newest_state()),
+    limit,
+    out,
+    result,
+  )
+
+  proof {
+    unfold @snapshot(base)
+    reads_slot(@slots, @newest, base)
+  }
 
   from = @nearest_whole(base)
   if from == base {
@@ -118,44 +195,89 @@ pub fn History.pack_since(self, base: Sequence, limit: Int, edit out: List<u8>) 
 
   var byte_masks = List.filled(@state.size / 8, u8(0))
   if from != @newest { groups.compare_pages(@whole(from), @state, edit byte_masks) }
-  @walk_back(from, base, saved => groups.compare_saved(saved, @state, edit byte_masks))
+
+  var at = from
+  spec var state = slot_in(@slots, from).state
+  proof starts_walk(@slots, from, base)
+  while at != base {
+    invariant is_on_way(@slots, state, at, base) and groups.marks_changes(byte_masks, state, @state)
+    decreases at
+
+    proof walks_back(@slots, @newest, state, at, base)
+    at = @slot(at).older
+    groups.compare_saved(@step(at, base), @state, edit byte_masks)
+    spec state = groups.restored(state, step_in(@slots, at, base))
+  }
+
+  proof {
+    ends_walk(@slots, state, base)
+    unfold is_padded(state, @size)
+    unfold is_padded(@state, @size)
+    encoding.shows_changes(kept, @newest_state())
+    bits.same_bits(byte_masks, encoding.changed_bytes(kept, @newest_state()))
+  }
+
   delta.pack_masked(byte_masks, @newest_state(), limit, edit out)
 }
 
 // The first snapshot from this one on that's kept whole.
 fn History.nearest_whole(self, sequence: Link) -> Link {
+  proved require @is_intact(), is_kept(@slots, sequence)
+  claim never panics
+  claim terminates
+  claim is_kept(@slots, result) and undoes(@slots, result, sequence)
+  claim result == @newest or slot_in(@slots, result).content is :whole(_)
+  claim slot_in(@slots, result).size == slot_in(@slots, sequence).size
+  claim is_padded(slot_in(@slots, result).state, slot_in(@slots, sequence).size)
+  claim result == sequence or is_patchable(slot_in(@slots, sequence).size)
+
   var at: Link = sequence
-  for _ in @slots {
+  loop {
+    invariant sequence <= at and is_kept(@slots, at) and undoes(@slots, at, sequence)
+    invariant slot_in(@slots, at).size == slot_in(@slots, sequence).size
+    invariant at == sequence or is_patchable(slot_in(@slots, sequence).size)
+    decreases max(@newest - at, 0)
+
+    proof reads_slot(@slots, @newest, at)
     if at == @newest or @slot(at).content is :whole(_) { return at }
     at = @slot(at).newer
   }
-
-  panic("the slots' links go round in a circle")
 }
 
 fn History.whole(self, sequence: Link) -> [u8] {
+  proved require @is_intact(), is_kept(@slots, sequence)
+  proved require sequence == @newest or slot_in(@slots, sequence).content is :whole(_)
+  claim result == slot_in(@slots, sequence).state
+
+  proof reads_slot(@slots, @newest, sequence)
   if @slot(sequence).content is :whole(state) { state[..] } else { @state[..] }
 }
 
 fn History.rebuilt(self, sequence: Link) -> List<u8> {
-  from = @nearest_whole(sequence)
-  var state = copy @whole(from)
-  @walk_back(from, sequence, saved => groups.restore(edit state, saved))
+  proved require @is_intact(), is_kept(@slots, sequence)
+  claim never panics
+  claim result == slot_in(@slots, sequence).state
+
+  var at = @nearest_whole(sequence)
+  var state = copy @whole(at)
+  proof starts_walk(@slots, at, sequence)
+  while at != sequence {
+    invariant is_on_way(@slots, state, at, sequence)
+    decreases at
+
+    proof walks_back(@slots, @newest, state, at, sequence)
+    at = @slot(at).older
+    groups.restore(edit state, @step(at, sequence))
+  }
+
+  proof ends_walk(@slots, state, sequence)
   state
 }
 
-// Passes `restore` the groups that take one snapshot back to an older one, with no whole one
-// between.
-fn History.walk_back(self, from: Link, to: Link, restore: fn([Saved])) {
-  var at = from
-  for _ in @slots {
-    if at == to { return }
-    at = @slot(at).older
-    :undo(undo) = @slot(at).content else panic("there's a whole snapshot in between")
-    restore(undo.saved[(if at == to { 0 } else { undo.repeats })..])
-  }
-
-  panic("the slots' links go round in a circle")
+// The groups that take the snapshot after this one back to it, on the way to `to`.
+inline fn History.step(self, sequence: Link, to: Link) -> [Saved] {
+  :undo(undo) = @slot(sequence).content else panic("there's a whole snapshot in between")
+  undo.saved[(if sequence == to { 0 } else { undo.repeats })..]
 }
 
 // Copying a small state is quicker than keeping track of its groups, and those of a huge one would
@@ -177,53 +299,172 @@ fn most_saved(size: Int) -> Int { size / (8 * group_size) }
 // are kept whole, so that rebuilding one never costs more than a few copies of it.
 fn History.is_steady(self) -> Bool { @churn <= 2 * @size / group_size }
 
-fn History.note_churn(edit self, count: Size) { @churn += count - @churn.ceil_div(@slots.size) }
+// It stops at a figure that's far past steady, which takes a history of half a billion snapshots.
+fn History.note_churn(edit self, count: Size) {
+  @churn = min(@churn + count - @churn.ceil_div(@slots.size), 1 << 56)
+}
 
 // Adds `state` as the newest snapshot and returns true, if it's worth keeping as a step. Otherwise
 // the caller has to add it whole.
 pub fn History.patch_in(edit self, sequence: Sequence, state: [u8]) -> Bool {
   require sequence > @newest
 
-  tested claim if (old self).is_sound() { @is_sound() and @keeps_recent(old self, sequence) }
-  tested claim if result { @newest_state() == state } else { @newest == old @newest }
+  proved require @is_sound()
+  claim never panics
+  claim if result {
+    @follows(old self, sequence, state)
+  } else {
+    @is_intact() and @has_snapshots_of(old self)
+  }
 
   if state.size != @size or not is_patchable(@size) { return false }
   pages = patch.group_masks(@state, state, most_saved(@size)) else return false
   if not @is_steady() {
     var count = 0
-    for i, bits in pages { count += (bits & ~@just_changed[i]).count_ones() }
+    for i, mask in pages { count += (mask & ~@just_changed[i]).count_ones() }
     @note_churn(count)
     @just_changed = pages
     return false
   }
 
+  proof unfold is_padded(@state, @size)
   changes = Patch.between(@state, state, pages)
   room = changes.room_to_undo()
-  new_crc = @crc ^ checksum.difference(changes, @size)
-  @apply(sequence, changes, new_crc, room)
+  new_crc = @crc_after(changes, proof_only(state))
+  @apply(sequence, changes, new_crc, room, proof_only(state))
   true
 }
 
 // Whether `receive_patch` can be used for these changes against a snapshot that's kept, and is
 // likely to be quicker than rebuilding the whole state.
 pub fn History.can_patch(self, base: Sequence, changes: [u8]) -> Bool {
+  proved require @is_sound(), @snapshot(base) is not none
+  claim never panics
+  claim if result { @has_steps_since(base) }
+
+  proof unfold @snapshot(base)
   is_patchable(@size)
     and @is_steady()
     and changes.size <= @size / 12
     and @nearest_whole(base) == @newest
 }
 
+pub spec fn History.has_steps_since(self, base: Sequence) -> Bool {
+  is_patchable(@size)
+    and is_kept(@slots, base)
+    and undoes(@slots, @newest, base)
+    and slot_in(@slots, base).size == @size
+}
+
 // Adds the update's state as the newest snapshot.
 pub fn History.receive_patch(edit self, base: Sequence, update: Update) fails Refusal {
+  spec kept = (old self).snapshot(base) else []
+  spec state = format.applied(kept, update.body)
+
+  proved require @is_sound(), @has_steps_since(base), update.header.sequence > @newest
+  claim never panics
+  claim if not format.are_valid(update.body, kept.size) {
+    fails :malformed
+  } else if not update.is_of(state) {
+    fails :bad_checksum
+  } else {
+    succeeds and @follows(old self, update.header.sequence, state)
+  }
+
+  claim if fails { identical(self, old self) }
+
+  proof {
+    unfold @snapshot(base)
+    reads_slot(@slots, @newest, base)
+  }
+
+  prove kept == slot_in(@slots, base).state[..@size]
+
   // The steps were written several updates ago, and can be on their way while the changes are read.
-  @walk_back(@newest, base, saved => groups.prefetch_saved(saved, saved.size))
+  @prefetch_steps(base)
   var draft = Draft.of(update.body, @state, @size) else fail :malformed
-  @walk_back(@newest, base, saved => draft.undo(saved))
+  @undo_steps(base, edit draft)
+  proof {
+    unfold is_padded(@state, @size)
+    unfold is_padded(slot_in(@slots, base).state, @size)
+  }
+
+  prove draft.new_state() == state
   changes = draft.finish(@state)
   room = changes.room_to_undo()
-  new_crc = @crc ^ checksum.difference(changes, @size)
+  new_crc = @crc_after(changes, proof_only(state))
   if not update.matches_crc(new_crc, @size) { fail :bad_checksum }
-  @apply(update.header.sequence, changes, new_crc, room)
+  @apply(update.header.sequence, changes, new_crc, room, proof_only(state))
+}
+
+fn History.prefetch_steps(self, base: Sequence) {
+  proved require @is_sound(), @has_steps_since(base)
+  claim never panics
+
+  var at = @newest
+  spec var state = @state
+  proof starts_walk(@slots, at, base)
+  while at != base {
+    invariant is_on_way(@slots, state, at, base)
+    decreases at
+
+    proof walks_back(@slots, @newest, state, at, base)
+    at = @slot(at).older
+    saved = @step(at, base)
+    groups.prefetch_saved(saved, saved.size)
+    spec state = groups.restored(state, saved)
+  }
+}
+
+fn History.undo_steps(self, base: Sequence, edit draft: Draft) {
+  proved require @is_sound(),
+    @has_steps_since(base),
+    draft.state == @state,
+    draft.base_state() == @state
+  claim never panics
+  claim draft.changes == old draft.changes
+    and draft.state == @state
+    and draft.size == old draft.size
+  claim draft.base_state() == slot_in(@slots, base).state
+
+  var at = @newest
+  proof starts_walk(@slots, at, base)
+  while at != base {
+    invariant draft.changes == old draft.changes
+      and draft.state == @state
+      and draft.size == old draft.size
+    invariant is_on_way(@slots, draft.base_state(), at, base)
+    decreases at
+
+    proof walks_back(@slots, @newest, draft.base_state(), at, base)
+    at = @slot(at).older
+    draft.undo(@step(at, base))
+  }
+
+  proof ends_walk(@slots, draft.base_state(), base)
+}
+
+// The patch turns the newest snapshot into `state`.
+spec fn History.leads_to(self, changes: Patch, state: [u8]) -> Bool {
+  @is_sound()
+    and is_patchable(@size)
+    and state.size == @size
+    and changes.fits(@size)
+    and groups.pads(changes.applied(@state), state)
+}
+
+fn History.crc_after(self, changes: Patch, state: ProofOnly<List<u8>>) -> u32 {
+  proved require @leads_to(changes, state)
+  claim never panics
+  claim result == crc.crc32c_of(0, state)
+
+  proof {
+    unfold is_padded(@state, @size)
+    checksum.difference_is_right(changes, @state, @size)
+  }
+
+  prove changes.applied(@state)[..@size] == state
+  @crc ^ checksum.difference(changes, @size)
 }
 
 fn History.apply(
@@ -232,11 +473,23 @@ fn History.apply(
   take changes: Patch,
   new_crc: u32,
   take room: List<Saved>,
+  state: ProofOnly<List<u8>>,
 ) {
+  proved require @leads_to(changes, state),
+    sequence > @newest,
+    new_crc == crc.crc32c_of(0, state),
+    room.size == 0
+  claim never panics
+  claim @follows(old self, sequence, state)
+
+  proof patch.has_few_groups(changes, @size)
   @crc = new_crc
   undo = changes.apply(edit @state, edit @just_changed, room)
   @note_churn(undo.saved.size - undo.repeats)
+  prove @state[..@size] == state
+  proof can_add_step(old self, self, undo)
   _ = @add_slot(sequence, :undo(undo))
+  proof adds_snapshot(old self, self, sequence, state)
 }
 
 pub fn History.copy_in(
@@ -246,6 +499,10 @@ pub fn History.copy_in(
   state_crc: u32,
   edit spare: List<u8>,
 ) {
+  proved require @is_intact(), sequence > @newest, state_crc == crc.crc32c_of(0, state)
+  claim never panics
+  claim @follows(old self, sequence, state)
+
   spare.clear()
   spare.extend(state)
   @swap_in(sequence, edit spare, state_crc)
@@ -255,10 +512,9 @@ pub fn History.copy_in(
 pub fn History.swap_in(edit self, sequence: Sequence, edit buffer: List<u8>, buffer_crc: u32) {
   require sequence > @newest
 
-  tested claim if (old self).is_sound() { @get(sequence) == old buffer }
-  tested claim if (old self).is_sound() and buffer_crc == crc.crc32c(0, old buffer) {
-    @is_sound() and @keeps_recent(old self, sequence)
-  }
+  proved require @is_intact(), buffer_crc == crc.crc32c_of(0, buffer)
+  claim never panics
+  claim @follows(old self, sequence, old buffer)
 
   if buffer.size != @size {
     (@just_changed, @churn) = (List.filled(mask_count(buffer.size), 0), 0)
@@ -267,53 +523,113 @@ pub fn History.swap_in(edit self, sequence: Sequence, edit buffer: List<u8>, buf
   (@size, @crc) = (buffer.size, buffer_crc)
   buffer.reserve_exact(padded_size(@size) - @size)
   buffer.grow_to(padded_size(@size), 0)
-  buffer = @add_slot(sequence, :whole(replace(edit @state, buffer.take())))
-}
+  previous = Content.whole(replace(edit @state, buffer.take()))
+  prove @state[..@size] == old buffer
+  proof {
+    unfold is_padded(@state, @size)
+    unfold is_step(previous, old @state, old @size, @state, @size)
+    older = slot_in(@slots, slot_in(@slots, @newest).older)
+    whole_has_all(older.content, previous, @just_changed, older.state.size)
+    whole_has_all(previous, previous, @just_changed, @state.size)
+  }
 
-// Nothing recent is lost.
-spec fn History.keeps_recent(self, before: History, sequence: Int) -> Bool {
-  every other in max(sequence - @capacity() + 1, 1)..sequence { @get(other) == before.get(other) }
+  buffer = @add_slot(sequence, previous)
+  proof adds_snapshot(old self, self, sequence, old buffer)
 }
 
 // Gives the new state a slot, and keeps the one before it as `previous`. Returns the memory of a
 // whole snapshot, if one was dropped.
 fn History.add_slot(edit self, sequence: Sequence, take previous: Content) -> List<u8> {
+  proved require @is_ready_for(previous), sequence > @newest
+  claim never panics
+  claim @is_sound() and @newest == sequence and keeps_others(@slots, old @slots, sequence)
+  claim @state == old @state and @size == old @size
+
+  fresh = Slot { sequence, older: @newest, size: @size, state: proof_only(@state) }
+  spec (slots, newest, content, added) = (@slots, @newest, previous, fresh)
   if @newest != 0 {
     edit slot = @slot(@newest)
     (slot.content, slot.newer) = (previous, sequence)
   }
 
-  dropped = replace(edit @slot(sequence), Slot { sequence, older: @newest, size: @size })
+  prove @slots == linked_on(slots, newest, content, sequence)
+  dropped = replace(edit @slot(sequence), fresh)
   @newest = sequence
-  if dropped.sequence == 0 { [] } else { @unlink(dropped) }
+  heir = if dropped.sequence == 0 { 0 } else { dropped.older }
+  proof can_unlink(@slots, slots, newest, content, added)
+  spare = if dropped.sequence == 0 { [] } else { @unlink(dropped) }
+  proof {
+    prove has_added(@slots, slots, newest, content, added) by {
+      unfold has_added(@slots, slots, newest, content, added)
+    }
+
+    adds_slot(@slots, slots, newest, content, added, @just_changed)
+    if heir != 0 { moves_slot(@slots, slots, newest, content, added, heir) }
+  }
+
+  if heir != 0 { @limit_step(heir) }
+  spare
 }
 
 // After missed updates, a dropped snapshot may not be the oldest. The one before it then takes over
 // whatever it needs to be rebuilt.
 fn History.unlink(edit self, take dropped: Slot) -> List<u8> {
-  @slot(dropped.newer).older = dropped.older
-  if dropped.older != 0 { @slot(dropped.older).newer = dropped.newer }
+  proved require dropped.sequence != 0
+  proved require dropped.older == 0
+    or can_merge(slot_in(@slots, dropped.older).content, dropped.content)
+  claim never panics
+  claim is_unlinked(old @slots, @slots, dropped)
+    and identical(self, History { ..old self, slots: @slots })
 
-  match take dropped.content {
+  @slot(dropped.newer).older = dropped.older
+  if dropped.older == 0 {
+    :whole(whole) = take dropped.content else return []
+    return whole
+  }
+
+  edit heir = @slot(dropped.older)
+  heir.newer = dropped.newer
+  merge(edit heir.content, take dropped.content)
+}
+
+// Returns the dropped snapshot's memory, if it's whole and isn't needed.
+fn merge(edit content: Content, take dropped: Content) -> List<u8> {
+  proved require can_merge(content, dropped)
+  claim never panics
+  claim is_merged(content, old content, dropped)
+
+  match take dropped {
     :whole(whole) => {
-      if dropped.older == 0 { return whole }
-      :undo(undo) = @slot(dropped.older).content else return whole
+      :undo(undo) = content else return whole
       var state = whole
       groups.restore(edit state, undo.saved)
-      @slot(dropped.older).content = :whole(state)
+      content = :whole(state)
     }
     :undo(step) => {
-      if dropped.older != 0 and edit @slot(dropped.older).content is :undo(undo) {
+      if edit content is :undo(undo) {
         // Doubling the list's memory would waste most of it.
         more = step.saved[step.repeats..]
         undo.saved.reserve_exact((undo.saved.size + more.size).round_up(128) - undo.saved.size)
         undo.saved.extend(more)
-        if undo.saved.size > 4 * most_saved(dropped.size) {
-          @slot(dropped.older).content = :whole(@rebuilt(dropped.older))
-        }
       }
     }
   }
 
   []
+}
+
+// A step that has taken over from too many others is replaced by the whole snapshot.
+fn History.limit_step(edit self, sequence: Link) {
+  proved require @is_sound(), is_kept(@slots, sequence), sequence != @newest
+  claim never panics
+  claim @is_sound()
+    and identical(self, History { ..old self, slots: @slots })
+    and @slots.size == (old @slots).size
+  claim every i in 0..@slots.size { is_same_snapshot(@slots[i], (old @slots)[i]) }
+
+  slot = @slot(sequence)
+  if slot.content is :undo(undo) and undo.saved.size > 4 * most_saved(slot.size) {
+    @slot(sequence).content = :whole(@rebuilt(sequence))
+    proof makes_whole(@slots, old @slots, @newest, sequence, @just_changed)
+  }
 }

@@ -96,6 +96,11 @@ pub fn Update.matches_crc(self, state_crc: u32, size: Size) -> Bool {
   crc.crc32c(state_checksum(state_crc, size), @checked_fields) == @checksum
 }
 
+// The same for any state that a claim can name.
+pub spec fn Update.is_of(self, state: [u8]) -> Bool {
+  state.size <= 1 << 56 and @matches_crc(crc.crc32c_of(0, state), state.size)
+}
+
 pub fn Update.matches(self, state: [u8]) -> Bool { @matches_crc(crc.crc32c(0, state), state.size) }
 
 pub fn write_acknowledgment(acknowledgment: Acknowledgment) -> List<u8> {
