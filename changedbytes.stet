@@ -5,6 +5,8 @@ pub module
 
 import crc
 import leb128
+import ./encoding
+import ./format
 import ./history { History }
 import ./wire { Acknowledgment, Header, Update }
 
@@ -50,41 +52,83 @@ pub type Sender {
   spare: List<u8>,
 }
   claim @snapshots.capacity() == @stream.history
-  tested claim @snapshots.is_sound() and @snapshots.newest == (@sequence else 0)
-  tested claim if @sequence is some(sequence) { @snapshots.get(sequence) is not none }
+  claim @snapshots.is_sound() and @snapshots.newest == (@sequence else 0)
+  claim @sequence is none
+    or @newest_checksum == wire.state_checksum(@snapshots.crc, @snapshots.newest_state().size)
+
+  // It keeps just the last `history` states.
+  claim every number: Sequence {
+    (@snapshots.snapshot(number) is not none)
+      == (0 <= (@sequence else 0) - number < @stream.history)
+  }
+
+// The state that was published with this number, if it's still kept.
+pub spec fn Sender.snapshot(self, sequence: Int) -> [u8]? { @snapshots.snapshot(sequence) }
 
 pub fn Sender.new(stream: Stream) -> Sender {
+  claim result.stream == stream and result.sequence is none
+
   snapshots = History(stream.history)
   Sender { stream, sequence: none, snapshots, newest_checksum: 0, spare: [] }
 }
 
 // Keeps a copy of `state`, as the one that updates will carry from now on.
 pub fn Sender.publish(edit self, state: [u8]) {
-  claim @sequence == (old @sequence else 0) + 1
-  claim @snapshots.newest_state().size == state.size
-  tested claim @sequence is some(newest) and @snapshots.get(newest) is some(kept) and kept == state
+  claim never panics except [has_no_more_numbers]
+  claim terminates
+  claim @sequence == (old @sequence else 0) + 1 and @stream == old @stream
+  claim @sequence is some(newest) and @snapshot(newest) == state
 
-  sequence = (@sequence else 0) + 1
-  if not @snapshots.patch_in(sequence, state) {
-    @snapshots.copy_in(sequence, state, crc.crc32c(0, state), edit @spare)
+  // Any other snapshot that's kept is as it was.
+  claim every number: Sequence {
+    number == @sequence
+      or @snapshot(number) is none
+      or @snapshot(number) == (old self).snapshot(number)
   }
 
+  sequence = (@sequence else 0).checked_add(1) else has_no_more_numbers()
+  if not @snapshots.patch_in(sequence, state) {
+    spec unpatched = @snapshots
+    @snapshots.copy_in(sequence, state, crc.crc32c(0, state), edit @spare)
+    proof history.follows_same(old @snapshots, unpatched, @snapshots, sequence, state)
+  }
+
+  proof history.keeps_recent(old @snapshots, @snapshots, sequence, state)
   @newest_checksum = wire.state_checksum(@snapshots.crc, state.size)
   @sequence = sequence
 }
+
+fn has_no_more_numbers() -> never { panic("a stream can't have 2^63 states") }
 
 // The state that this peer's next update starts from. An acknowledgment that goes backward is
 // usually just late, but it may come from a receiver that has restarted. With no newer state to
 // send, nothing else would ever find that out, so then it's believed.
 fn Sender.start_for(self, peer: Peer) -> Sequence? {
+  // It's always one that was acknowledged, and the newest of those if there's a newer state to
+  // send.
+  claim result == peer.acknowledged(@stream)
+    or (result == peer.last_heard and peer.acknowledged(@stream) == @sequence)
+  claim (result is some(start) and start == @sequence)
+    == (@sequence is some(last) and peer.acknowledged(@stream) == last and peer.last_heard == last)
+
   newest = try peer.acknowledged(@stream)
   if newest == @sequence { peer.last_heard } else { newest }
+}
+
+// The changes that this peer has to be sent, if any: those from a snapshot that's still kept, when
+// they and its age take fewer bytes than the state.
+spec fn Sender.changes_for(self, peer: Peer) -> [u8]? {
+  (newest, start) = (try @sequence, try @start_for(peer))
+  (state, base) = (try @snapshot(newest), try @snapshot(start))
+  if start >= newest or base.size != state.size { return none }
+  changes = encoding.changes_between(base, state)
+  if leb128.encoding(newest - start).size + changes.size < state.size { changes } else { none }
 }
 
 // Returns the packet that brings this receiver to the newest state. It's none if nothing has been
 // published, or if the receiver's last acknowledgment was of that state.
 pub fn Sender.update_for(self, peer: Peer) -> List<u8>? {
-  tested claim never panics
+  claim never panics
   claim terminates
   claim (result is none) == (@sequence is none or @sequence == @start_for(peer))
 
@@ -93,6 +137,17 @@ pub fn Sender.update_for(self, peer: Peer) -> List<u8>? {
     wire.try_read_update(packet) is some(sent)
       and sent.header.sequence == @sequence
       and (sent.header.base is none or sent.header.base == @start_for(peer))
+  }
+
+  // It has the newest state's checksum, and its changes whenever they're smaller, or else all of
+  // it.
+  claim if result is some(packet) {
+    wire.try_read_update(packet) is some(sent)
+      and @snapshot(sent.header.sequence) is some(state)
+      and sent.header.stream == @stream.id
+      and sent.is_of(state)
+      and (sent.header.base is none) == (@changes_for(peer) is none)
+      and sent.body == (@changes_for(peer) else state)
   }
 
   // It's never larger than a full snapshot.
@@ -106,6 +161,7 @@ pub fn Sender.update_for(self, peer: Peer) -> List<u8>? {
   if acknowledged == sequence { return none }
 
   state = @snapshots.newest_state()
+  proof history.keeps_newest(@snapshots)
   header = Header { stream: @stream.id, sequence, base: none }
   if acknowledged is some(base) and base < sequence and @snapshots.size_of(base) == state.size {
     var changes = wire.write_header(Header { ..header, base }, @newest_checksum)
@@ -170,23 +226,66 @@ pub type Receiver {
   spare: List<u8>,
 }
   claim @snapshots.capacity() == @stream.history
-  tested claim @snapshots.is_sound() and @snapshots.newest == (@sequence else 0)
+  claim @snapshots.is_sound() and @snapshots.newest == (@sequence else 0)
   claim every pub method { (@sequence else 0) >= (old @sequence else 0) }
 
+// The state that was applied with this number, if it's still kept.
+pub spec fn Receiver.snapshot(self, sequence: Int) -> [u8]? { @snapshots.snapshot(sequence) }
+
 pub fn Receiver.new(stream: Stream) -> Receiver {
+  claim result.stream == stream and result.sequence is none
+  claim every number: Sequence { result.snapshot(number) is none }
+
   snapshots = History(stream.history)
   Receiver { stream, sequence: none, snapshots, needs_snapshot: false, spare: [] }
 }
 
 // The state from the newest update that was applied.
 pub fn Receiver.state(self) -> [u8]? {
+  claim never panics
+  claim (result is none) == (@sequence is none)
+  claim if @sequence is some(newest) { result == @snapshot(newest) }
+
+  proof history.keeps_newest(@snapshots)
   if @sequence is none { none } else { @snapshots.newest_state() }
+}
+
+// The state that an update describes. It's none if the base isn't kept, or the changes are
+// malformed.
+spec fn Receiver.state_in(self, update: Update) -> [u8]? {
+  number = update.header.base else return update.body
+  base = try @snapshot(number)
+  if format.are_valid(update.body, base.size) { format.applied(base, update.body) } else { none }
+}
+
+spec fn Receiver.outcome_of(self, packet: [u8]) -> Outcome fails Refusal {
+  update = wire.try_read_update(packet) else fail :malformed
+  if update.header.stream != @stream.id { fail :other_stream }
+  if update.header.sequence <= (@sequence else 0) { return :stale }
+  if update.header.base is some(base) and @snapshot(base) is none { return :missing_base }
+  state = @state_in(update) else fail :malformed
+  if update.is_of(state) { :applied } else { fail :bad_checksum }
 }
 
 // Takes in a packet that the sender made with `update_for`.
 pub fn Receiver.receive(edit self, packet: [u8]) -> ignorable Outcome fails Refusal {
-  tested claim never panics
+  claim never panics
   claim terminates
+  claim @stream == old @stream
+
+  // Every packet gets the answer that the format gives it, whichever way its changes are applied.
+  claim if (old self).outcome_of(packet) returns outcome { succeeds and result == outcome }
+  claim if (old self).outcome_of(packet) fails refusal { fails refusal }
+
+  // It then holds the state that the packet describes. No other snapshot changes, and only one
+  // that's at least `history` states older can be lost.
+  claim if succeeds and result == :applied and wire.try_read_update(packet) is some(sent) {
+    @snapshot(sent.header.sequence) == (old self).state_in(sent) and every number: Sequence {
+      number == sent.header.sequence
+        or @snapshot(number) == (old self).snapshot(number)
+        or (@snapshot(number) is none and number <= sent.header.sequence - @stream.history)
+    }
+  }
 
   // It only moves forward, and only to the packet's number.
   claim if succeeds and result == :applied {
@@ -210,12 +309,12 @@ pub fn Receiver.receive(edit self, packet: [u8]) -> ignorable Outcome fails Refu
     }
 
   // The state that it applies has the packet's checksum.
-  tested claim if succeeds and result == :applied {
+  claim if succeeds and result == :applied {
     wire.try_read_update(packet) is some(sent) and @state() is some(state) and sent.matches(state)
   }
 
   // A sound full snapshot that's newer is always applied.
-  tested claim if wire.try_read_update(packet) is some(sent)
+  claim if wire.try_read_update(packet) is some(sent)
       and sent.header.base is none
       and sent.header.stream == @stream.id
       and sent.header.sequence > (old @sequence else 0)
@@ -246,16 +345,21 @@ pub fn Receiver.receive(edit self, packet: [u8]) -> ignorable Outcome fails Refu
 
       state_crc = checked_crc(update, @spare)
       if not @snapshots.patch_in(sequence, @spare) {
+        spec (unpatched, state) = (@snapshots, @spare)
         @snapshots.swap_in(sequence, edit @spare, state_crc)
+        proof history.follows_same(old @snapshots, unpatched, @snapshots, sequence, state)
       }
     }
   } else {
     state_crc = checked_crc(update, update.body)
     if not @snapshots.patch_in(sequence, update.body) {
+      spec unpatched = @snapshots
       @snapshots.copy_in(sequence, update.body, state_crc, edit @spare)
+      proof history.follows_same(old @snapshots, unpatched, @snapshots, sequence, update.body)
     }
   }
 
+  proof history.keeps_recent(old @snapshots, @snapshots, sequence, @snapshots.newest_state())
   @sequence = sequence
   @needs_snapshot = false
   :applied

@@ -106,6 +106,46 @@ pub spec fn History.has_snapshots_of(self, other: History) -> Bool {
   identical(self, History { ..other, just_changed: @just_changed, churn: @churn })
 }
 
+pub proof fn follows_same(
+  before: History,
+  same: History,
+  after: History,
+  sequence: Int,
+  state: [u8],
+) {
+  require same.has_snapshots_of(before), after.follows(same, sequence, state)
+  claim after.follows(before, sequence, state)
+
+  prove every other: Sequence { same.snapshot(other) == before.snapshot(other) } by {
+    unfold same.snapshot(other)
+    unfold before.snapshot(other)
+  }
+}
+
+pub proof fn keeps_newest(history: History) {
+  require history.is_sound()
+  claim history.newest == 0 or history.snapshot(history.newest) == history.newest_state()
+
+  unfold history.snapshot(history.newest)
+}
+
+// Nothing recent is lost, and the snapshot that's a whole history older goes.
+pub proof fn keeps_recent(before: History, after: History, sequence: Sequence, state: [u8]) {
+  require before.is_sound(), before.newest < sequence, after.follows(before, sequence, state)
+  claim every other: Sequence {
+    if other > sequence - after.capacity() and other != sequence {
+      after.snapshot(other) == before.snapshot(other)
+    }
+  }
+
+  claim sequence <= after.capacity() or after.snapshot(sequence - after.capacity()) is none
+
+  prove every other: Sequence { other < sequence or before.snapshot(other) is none } by {
+    unfold before.snapshot(other)
+    if is_kept(before.slots, other) { reads_slot(before.slots, before.newest, other) }
+  }
+}
+
 pub fn History.new(capacity: Capacity) -> History {
   claim result.is_sound() and result.capacity() == capacity and result.newest == 0
   claim every sequence: Sequence { result.snapshot(sequence) is none }

@@ -53,6 +53,11 @@ pub fn state_checksum(state_crc: u32, size: Size) -> u32 {
 
 // Returns the start of an update, for the caller to append its body to.
 pub fn write_header(header: Header, state_sum: u32) -> List<u8> {
+  claim result.size
+    == sequence_at
+      + leb128.encoding(header.sequence).size
+      + if header.base is some(base) { leb128.encoding(header.sequence - base).size } else { 0 }
+
   kind = if header.base is none { snapshot_kind } else { changes_kind }
   var packet = start_packet(kind, header.stream, u64(header.sequence))
   if header.base is some(base) { leb128.put(edit packet, u64(header.sequence - base)) }
@@ -61,6 +66,8 @@ pub fn write_header(header: Header, state_sum: u32) -> List<u8> {
 }
 
 pub fn snapshot_size(sequence: Sequence, state_size: Size) -> Int {
+  claim result == sequence_at + leb128.encoding(sequence).size + state_size
+
   sequence_at + sequence.bit_width().ceil_div(7) + state_size
 }
 
