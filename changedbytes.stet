@@ -3,6 +3,8 @@
 
 pub module
 
+part laws
+
 import crc
 import leb128
 import ./encoding
