@@ -72,21 +72,11 @@ proof fn one_more_bit(word: u64, n: Int) {
 pub proof fn ranks_64(word: u64) {
   claim rank(word, 64) == word.count_ones()
   claim every k in 0..64 { rank(word, k) + Int(has_bit(word, k)) <= word.count_ones() }
-
-  rank_counts_ones(word, 64)
-  prove every k in 0..64 { rank(word, k) + Int(has_bit(word, k)) <= rank(word, 64) } by {
-    rank_grows(word, k, 64)
-  }
 }
 
 pub proof fn ranks_16(mask: u16) {
   claim rank(mask, 16) == mask.count_ones()
   claim every k in 0..16 { rank(mask, k) + Int(has_bit(mask, k)) <= mask.count_ones() }
-
-  rank_counts_ones(mask, 16)
-  prove every k in 0..16 { rank(mask, k) + Int(has_bit(mask, k)) <= rank(mask, 16) } by {
-    rank_grows(mask, k, 16)
-  }
 }
 
 // What's left of a mask once a loop has visited its bits below `from`.
@@ -95,11 +85,7 @@ pub spec fn bits_from(word: u64, from: Int) -> u64 {
   if 0 <= from < 64 { word & (u64.max_value() <<% from) } else { 0 }
 }
 
-pub proof fn no_bits_visited(word: u64) {
-  claim bits_from(word, 0) == word
-
-  unfold bits_from(word, 0)
-}
+pub proof fn no_bits_visited(word: u64) { claim bits_from(word, 0) == word }
 
 // One turn of such a loop.
 pub proof fn next_bit(word: u64, from: Int) {
@@ -119,10 +105,6 @@ pub proof fn next_bit(word: u64, from: Int) {
       and rank(word, from) < word.count_ones()
   }
 
-  unfold bits_from(word, from)
-  unfold bits_from(word, next + 1)
-  prove from <= next
-  prove every k in from..next { not has_bit(word, k) }
   rank_grows(word, from, next)
   ranks_64(word)
   if left != 0 {
@@ -156,8 +138,6 @@ pub proof fn sets_byte(word: u64, at: Int, byte: u64) {
 pub proof fn bit_of_byte(word: u64, k: Int) {
   require 0 <= k < 64
   claim has_bit(word, k) == has_bit(byte_of(word, k / 8), k % 8)
-
-  unfold byte_of(word, k / 8)
 }
 
 pub proof fn ones_grow(bytes: [u8], at: Int, a: Int, b: Int) {
@@ -178,26 +158,13 @@ pub proof fn ones_of_word(bytes: [u8], at: Int, skipped: Int, word: u64, n: Int)
   decreases n
   claim ones(bytes, at, 8 * skipped + n) == ones(bytes, at, 8 * skipped) + rank(word, n)
 
-  if n > 0 {
-    ones_of_word(bytes, at, skipped, word, n - 1)
-    prove has_bit(word, n - 1) == bit_at(bytes, 8 * (at + skipped) + n - 1)
-  }
-}
-
-proof fn bits_of_pair(low: u8, high: u8, k: Int) {
-  require 0 <= k < 16
-  claim has_bit(u64(low + 256 * high), k)
-    == if k < 8 { has_bit(low, k) } else { has_bit(high, k - 8) }
+  if n > 0 { ones_of_word(bytes, at, skipped, word, n - 1) }
 }
 
 pub proof fn bits_of_mask(bytes: [u8], at: Int) {
   require at >= 0
   claim every k in 0..16 { has_bit(mask_at(bytes, at), k) == bit_at(bytes, 8 * at + k) }
   claim if at + 2 <= bytes.size { mask_at(bytes, at) == bytes.load_le16(at) }
-
-  prove every k in 0..16 { has_bit(mask_at(bytes, at), k) == bit_at(bytes, 8 * at + k) } by {
-    bits_of_pair(byte_at(bytes, at), byte_at(bytes, at + 1), k)
-  }
 }
 
 // The mask that comes after `n` others.
@@ -212,13 +179,6 @@ pub proof fn ones_of_mask(bytes: [u8], at: Int, n: Int) {
   }
 
   claim ones(bytes, at, 16 * n + 16) == ones(bytes, at, 16 * n) + mask.count_ones()
-
-  bits_of_mask(bytes, at + 2 * n)
-  prove every k in 0..16 {
-    ones(bytes, at, 16 * n + k) == ones(bytes, at, 16 * n) + rank(mask, k)
-  } by {
-    ones_of_word(bytes, at, 2 * n, mask, k)
-  }
 
   ones_of_word(bytes, at, 2 * n, mask, 16)
   ranks_16(mask)
@@ -264,11 +224,7 @@ pub proof fn same_bits(a: [u8], b: [u8]) {
   claim a == b
 
   prove every i in 0..a.size { a[i] == b[i] } by {
-    prove every k in 0..8 { has_bit(a[i], k) == has_bit(b[i], k) } by {
-      prove bit_at(a, 8 * i + k) == bit_at(b, 8 * i + k)
-    }
-
-    same_word(a[i], b[i])
+    prove every k in 0..8 { has_bit(a[i], k) == has_bit(b[i], k) }
   }
 }
 
@@ -279,11 +235,7 @@ pub proof fn ones_of_copy(bytes: [u8], skipped: Int, original: [u8], at: Int, n:
   decreases n
   claim ones(bytes, 0, 8 * skipped + n) == ones(bytes, 0, 8 * skipped) + ones(original, at, n)
 
-  if n > 0 {
-    ones_of_copy(bytes, skipped, original, at, n - 1)
-    prove byte_at(bytes, skipped + (n - 1) / 8) == byte_at(original, at + (n - 1) / 8)
-    prove bit_at(bytes, 8 * skipped + n - 1) == bit_at(original, 8 * at + n - 1)
-  }
+  if n > 0 { ones_of_copy(bytes, skipped, original, at, n - 1) }
 }
 
 // The word that comes after `n` others.
@@ -296,6 +248,5 @@ pub proof fn ones_of_le64(bytes: [u8], n: Int, k: Int) {
   claim rank(word, k) == (word & u64((1 << k) - 1)).count_ones()
 
   bits_of_le64(bytes, 8 * n)
-  ones_of_word(bytes, 0, 8 * n, word, k)
   rank_counts_ones(word, k)
 }

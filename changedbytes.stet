@@ -90,9 +90,7 @@ pub fn Sender.publish(edit self, state: [u8]) {
 
   sequence = (@sequence else 0).checked_add(1) else has_no_more_numbers()
   if not @snapshots.patch_in(sequence, state) {
-    spec unpatched = @snapshots
     @snapshots.copy_in(sequence, state, crc.crc32c(0, state), edit @spare)
-    proof history.follows_same(old @snapshots, unpatched, @snapshots, sequence, state)
   }
 
   proof history.keeps_recent(old @snapshots, @snapshots, sequence, state)
@@ -248,7 +246,6 @@ pub fn Receiver.state(self) -> [u8]? {
   claim (result is none) == (@sequence is none)
   claim if @sequence is some(newest) { result == @snapshot(newest) }
 
-  proof history.keeps_newest(@snapshots)
   if @sequence is none { none } else { @snapshots.newest_state() }
 }
 

@@ -29,14 +29,10 @@ fn product(a: u32, b: u32) -> u32 {
   claim result == weighted(b, a, 1, 32)
 
   var sum: u32 = 0
-  proof unfold weighted(b, a, 1, 0)
   for bit in 0..32 {
     invariant sum == weighted(b, a, 1, bit)
 
-    proof {
-      shift_once(sum, 0)
-      unfold weighted(b, a, 1, bit + 1)
-    }
+    proof { shift_once(sum, 0) }
 
     sum = times_x(sum) ^ (((b >> bit) & 1) * a)
   }
@@ -53,17 +49,12 @@ type Weights { buckets: [[BucketAt; 4]; groups_per_span] }
 // has the same remainders, because squaring a polynomial of bits just doubles its exponents.
 fn make_weights() -> Weights {
   var buckets: [[BucketAt; 4]; groups_per_span] = [[0; 4]; groups_per_span], weight = one
-  proof shift_once(one, 0)
   for distance in 0..groups_per_span {
     invariant weight == shift(one, distance)
-    invariant every d in 0..distance { are_buckets_of(buckets[d], shift(one, d)) }
 
-    proof shift_once(one, distance)
     for part in 0..4 {
-      invariant every d in 0..distance { are_buckets_of(buckets[d], shift(one, d)) }
       invariant every p in 0..part { buckets[distance][p] == bucket_at(weight, p) }
 
-      proof unfold bits.byte_of(weight, part)
       buckets[distance][part] =
         u16(Int(u8.wrap(weight >> (8 * part))) * row_size + part * group_size)
     }
@@ -80,7 +71,6 @@ type SpanPowers { powers: [u32; 32] }
 
 fn make_span_powers() -> SpanPowers {
   var power = times_x(one)
-  proof shift_once(one, 0)
   for n in 0..(8 * group_size * groups_per_span).trailing_zeros() {
     invariant power == shift(one, 1 << n)
 
@@ -92,7 +82,6 @@ fn make_span_powers() -> SpanPowers {
   for n in 1..powers.size {
     invariant every k in 0..n { powers[k] == shift(one, 128 * groups_per_span * (1 << k)) }
 
-    proof squares_power(128 * groups_per_span * (1 << (n - 1)))
     powers[n] = product(powers[n - 1], powers[n - 1])
   }
 
@@ -110,9 +99,7 @@ pub fn difference(patch: Patch, size: Size) -> u32 {
 
   group_count = size.ceil_div(group_size)
   var total: u32 = 0, done: Size = 0
-  proof unfold effect(patch.numbers, patch.flips, 0, 0, group_count - 1)
   while done < patch.numbers.size {
-    invariant done <= patch.numbers.size
     invariant total == effect(patch.numbers, patch.flips, 0, done, group_count - 1)
     decreases patch.numbers.size - done
 
@@ -164,8 +151,6 @@ pub proof fn difference_is_right(patch: Patch, state: [u8], size: Int) {
   padded_crc(after, size, count)
   change = remainder(state, 0, size) ^ remainder(after, 0, size)
   shift_xor(remainder(state, 0, size), remainder(after, 0, size), padding)
-  prove effect(patch.numbers, patch.flips, 0, patch.numbers.size, count - 1)
-    == shift(change, padding)
   unshift_undoes(change, padding, padding)
   shift_once(change, 0)
 }
@@ -176,7 +161,6 @@ fn past_spans(sum: u32, spans: Int) -> u32 {
   claim result == shift(sum, 128 * groups_per_span * spans)
 
   var moved = sum
-  proof shift_once(sum, 0)
   prove spans.bit_width() <= 16 and spans & ((1 << spans.bit_width()) - 1) == spans
   for n in 0..spans.bit_width() {
     invariant moved == shift(sum, 128 * groups_per_span * (spans & ((1 << n) - 1)))
@@ -223,17 +207,13 @@ simd fn span_difference(numbers: [u32], flips: [u8], last: Size) -> (u32, Size) 
 
     group = group_at(flips, i * group_size)
     spec before = buckets
-    prove are_buckets_of(weights.buckets[distance], shift(one, distance))
     for part, at in weights.buckets[distance] {
-      invariant is_added(before, buckets, shift(one, distance), group, part)
-
       spec during = buckets
       add_group(group, at, edit buckets)
       proof adds_part(before, during, buckets, shift(one, distance), group, part)
     }
 
     proof adds_to_message(before, buckets, distance, group, flips, i * group_size)
-    proof unfold effect(numbers, flips, 0, i + 1, last)
   }
 
   sums = sums_by_bit(edit buckets)
@@ -262,10 +242,6 @@ inline fn sums_by_bit(edit buckets: Buckets) -> [u8; 32 * group_size] {
 
   // Each pass settles two bits of every byte, and leaves a quarter as many rows.
   for pass in 0..4 {
-    invariant every at in 0..512 {
-      at / 16 % 8 >= 2 * pass or sums[at] == message(old buckets)[at]
-    }
-
     invariant every column in 0..row_size {
       every bit in 2 * pass..8 {
         bit_sum(old buckets, column, bit, 256)
@@ -276,11 +252,6 @@ inline fn sums_by_bit(edit buckets: Buckets) -> [u8; 32 * group_size] {
     spec before = buckets
     var odd = [u8(0); row_size], upper = [u8(0); row_size]
     fold_rows(64 >> (2 * pass), edit buckets, edit odd, edit upper)
-    prove 4 * (64 >> (2 * pass)) == 256 >> (2 * pass) and 64 >> (2 * pass) == 256 >> (2 * pass + 2)
-    prove every column in 0..row_size {
-      odd[column] == bit_sum(old buckets, column, 2 * pass, 256)
-        and upper[column] == bit_sum(old buckets, column, 2 * pass + 1, 256)
-    }
 
     for part in 0..4 {
       invariant every at in 0..512 {
@@ -322,18 +293,9 @@ inline fn fold_rows(
   while at < rows * row_size {
     invariant at % row_size == 0 and 0 <= at <= rows * row_size
     invariant every i in at..buckets.size { buckets[i] == (old buckets)[i] }
-    invariant every i in 0..at {
-      buckets[i] == sum_of_four(old buckets, i / row_size, i % row_size)
-    }
-
-    invariant every k in 0..row_size {
-      odd[k] == bit_sum(old buckets, k, 0, at / 16)
-        and upper[k] == bit_sum(old buckets, k, 1, at / 16)
-    }
 
     var total = [u8(0); row_size]
     for k in 0..row_size {
-      invariant every j in 0..k { total[j] == sum_of_four(old buckets, at / row_size, j) }
       invariant every j in 0..row_size {
         odd[j] == bit_sum(old buckets, j, 0, at / 16 + (if j < k { 4 } else { 0 }))
           and upper[j] == bit_sum(old buckets, j, 1, at / 16 + (if j < k { 4 } else { 0 }))

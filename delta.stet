@@ -158,24 +158,13 @@ inline fn pack_pages(source: Source, state: [u8], limit: Int, edit out: List<u8>
   start = out.size
   var buffer = [u8(0); buffer_size + page_room], byte_masks = [u8(0); page_size / 8]
   var at: Size = 0, from = 0
-  proof unfold pages_of(changed, state, 0)
   while from < state.size and out.size + at < limit {
     invariant from % page_size == 0 and at <= buffer_size + page_room
-    invariant 0 <= from < state.size + page_size and out.starts_with(old out)
     invariant out + buffer[..at] == old out + pages_of(changed, state, from / page_size)
 
     if at > buffer_size {
       out.extend(buffer[..at])
       at = 0
-    }
-
-    spec (done, pending) = (pages_of(changed, state, from / page_size), buffer[..at])
-    spec width = format.mask_size(state.size, from / page_size)
-    spec next =
-      encoding.page_of(window(changed, from / 8, 128), window(state, from, page_size), width)
-    prove out + pending == old out + done
-    prove pages_of(changed, state, from / page_size + 1) == done + next by {
-      unfold pages_of(changed, state, from / page_size + 1)
     }
 
     if from + page_size <= state.size {
@@ -193,7 +182,6 @@ inline fn pack_pages(source: Source, state: [u8], limit: Int, edit out: List<u8>
       )
     }
 
-    prove buffer[..at] == pending + next
     from += page_size
   }
 
@@ -290,8 +278,6 @@ proof fn is_group_mask(word: u64, byte_masks: [u8]) {
 
   prove every group in 0..64 {
     has_bit(word, group) == (bits.mask_at(byte_masks, 2 * group) != 0)
-  } by {
-    bits.bits_of_mask(byte_masks, 2 * group)
   }
 
   encoding.shows_groups(byte_masks, 64)
@@ -326,22 +312,14 @@ inline fn gather_group(group: [u8], mask: u16, edit out: [u8]) {
   prove every k in 0..8 {
     not has_bit(u8(mask >> 8), k) or gathered[8 + bits.ones_below(u8(mask >> 8), k)] == group[8 + k]
   } by {
-    gathers_half(u8(mask >> 8), k)
     prove shuffle[8 + bits.ones_below(u8(mask >> 8), k)] & 15 == 8 + k
   }
 
   // The second half goes over the junk at the end of the first.
   out.store_le64(0, gathered.load_le64(0))
-  prove every k in 0..8 { out[k] == gathered[k] }
   out.store_le64(low.count_ones(), gathered.load_le64(8))
-  prove every k in 0..8 { out[low.count_ones() + k] == gathered[8 + k] }
   prove every k in 0..group_size { not has_bit(mask, k) or out[rank(mask, k)] == group[k] } by {
     bits.rank_of_halves(mask, k)
-    if k < 8 {
-      prove gathered[bits.ones_below(low, k)] == group[k]
-    } else {
-      prove gathered[8 + bits.ones_below(u8(mask >> 8), k - 8)] == group[k]
-    }
   }
 }
 
@@ -353,7 +331,6 @@ proof fn gathers_half(mask: u8, k: Int) {
   }
 
   unfold byte_of(gather_shuffles[mask], bits.ones_below(mask, k))
-  unfold byte_of(high_gather_shuffles[mask], bits.ones_below(mask, k))
 }
 
 // Writes `base` with the changes applied to `state`. Returns false, and leaves junk there, if the
@@ -367,14 +344,12 @@ pub simd fn unpack(base: [u8], changes: [u8], edit state: [u8]) -> Bool {
 
   whole_size = state.size - state.size % page_size
   var at: Size = 0
-  proof unfold format.page_start(changes, base.size, 0)
   for number in 0..whole_size / page_size {
     invariant at == format.page_start(changes, base.size, number) and at <= changes.size
     invariant every i in 0..number * page_size {
       state[i] == (format.new_byte(changes, base.size, i) else base[i])
     }
 
-    proof unfold format.page_start(changes, base.size, number + 1)
     proof format.pages_are_in_order(changes, base.size, number + 1, base.size.ceil_div(page_size))
 
     // Copying a page at a time means that it's still in the cache when it's patched.
@@ -387,7 +362,6 @@ pub simd fn unpack(base: [u8], changes: [u8], edit state: [u8]) -> Bool {
   if whole_size < state.size {
     rest = base[whole_size..]
     var page = padded<page_size>(rest)
-    proof unfold format.page_start(changes, base.size, whole_size / page_size + 1)
     at = unpack_page(changes, at, rest.size, edit page) else return false
     state[whole_size..].copy_from(page[..rest.size])
   }
@@ -426,7 +400,6 @@ inline fn unpack_page(changes: [u8], start: Size, used: Int, edit page: [u8]) ->
     loads_group_mask(changes, start, width)
     format.counts_groups(word, changes, start, width)
     format.skips_groups(word, changes, start, width)
-    bits.no_bits_visited(word)
   }
 
   while left != 0 {
@@ -449,7 +422,6 @@ inline fn unpack_page(changes: [u8], start: Size, used: Int, edit page: [u8]) ->
     proof {
       format.reads_group(word, changes, start, width, next)
       format.group_fits(word, changes, start, width, next, used)
-      bits.bits_of_mask(changes, mask_at)
     }
 
     from = masks.first_set_bit(left) * group_size
@@ -466,13 +438,11 @@ inline fn unpack_page(changes: [u8], start: Size, used: Int, edit page: [u8]) ->
       page[i] == (format.page_byte(changes, start, width, i) else before[i])
     }
 
-    prove every i in 16 * done..from { format.page_byte(changes, start, width, i) is none }
     at += mask.count_ones()
     spec done = next + 1
   }
 
   proof bits.next_bit(word, done)
-  prove every i in 16 * done..page_size { format.page_byte(changes, start, width, i) is none }
   if at <= changes.size { at } else { none }
 }
 
@@ -485,9 +455,6 @@ proof fn loads_group_mask(changes: [u8], at: Int, width: Int) {
 
   prove every k in 0..64 {
     has_bit(word, k) == format.names_group(changes, at, width, k)
-  } by {
-    bits.bit_of_byte(word, k)
-    unfold byte_of(word, k / 8)
   }
 }
 
@@ -518,26 +485,11 @@ inline fn spread_group(gathered: [u8], mask: u16, edit group: [u8]) {
   var shuffle = [u8(0); 16], row = [u8(0); 16], spread = [u8(0); 16]
   shuffle.store_le64(0, spread_shuffles[low])
   shuffle.store_le64(8, spread_shuffles[mask >> 8] + u64(low.count_ones()) * one_in_each_lane)
-  prove every k in 0..16 { shuffle[k] == rank(mask, k) } by {
-    bits.rank_of_halves(mask, k)
-    bits.bytes_of_le64(shuffle, 0)
-    bits.bytes_of_le64(shuffle, 8)
-    spreads_half(low, k % 8, 0)
-    spreads_half(u8(mask >> 8), k % 8, u8(low.count_ones()))
-  }
+  prove every k in 0..16 { shuffle[k] == rank(mask, k) }
 
   for k in 0..16 { row[k] = gathered[k] }
   for k in 0..16 { spread[k] = row[shuffle[k] & 15] }
   for k in 0..16 {
     group[k] = if (mask >> k) & 1 == 1 { spread[k] } else { group[k] }
   }
-}
-
-proof fn spreads_half(mask: u8, k: Int, before: u8) {
-  require 0 <= k < 8, before <= 8
-  claim spread_shuffles[mask] <= 7 * one_in_each_lane
-  claim byte_of(spread_shuffles[mask] + before * one_in_each_lane, k)
-    == before + bits.ones_below(mask, k)
-
-  unfold byte_of(spread_shuffles[mask] + before * one_in_each_lane, k)
 }

@@ -108,7 +108,6 @@ pub proof fn shows_changes(base: [u8], state: [u8]) {
     bit_at(changed, at) == (byte_at(base, at) != byte_at(state, at))
   }
 
-  unfold changed_bytes(base, state)
   prove every at in 0..8 * changed.size {
     bit_at(changed, at) == (byte_at(base, at) != byte_at(state, at))
   } by {
@@ -132,11 +131,7 @@ pub proof fn shows_groups(changed: [u8], n: Int) {
     has_bit(group_mask(changed, n), group) == (group < n and mask_at(changed, 2 * group) != 0)
   }
 
-  unfold group_mask(changed, n)
-  if n > 0 {
-    shows_groups(changed, n - 1)
-    set_bit_if(group_mask(changed, n - 1), n - 1, mask_at(changed, 2 * (n - 1)) != 0)
-  }
+  if n > 0 { shows_groups(changed, n - 1) }
 }
 
 // What one more group adds to a page's values.
@@ -161,8 +156,6 @@ pub proof fn more_values(changed: [u8], page: [u8], group: Int, n: Int) {
   if n > 0 {
     more_values(changed, page, group, n - 1)
     bits.bits_of_mask(changed, 2 * group)
-    prove has_bit(mask, n - 1) == bit_at(changed, 16 * group + n - 1)
-    unfold values_of(changed, page, 16 * group + n)
   }
 }
 
@@ -175,9 +168,7 @@ pub proof fn skips_groups(changed: [u8], page: [u8], from: Int, to: Int) {
 
   if from < to {
     skips_groups(changed, page, from, to - 1)
-    unfold masks_of(changed, to)
     more_values(changed, page, to - 1, 16)
-    bits.ranks_16(0)
   }
 }
 
@@ -186,10 +177,7 @@ pub proof fn pages_grow(changed: [u8], state: [u8], a: Int, b: Int) {
   decreases b
   claim pages_of(changed, state, a).size <= pages_of(changed, state, b).size
 
-  if a < b {
-    pages_grow(changed, state, a, b - 1)
-    unfold pages_of(changed, state, b)
-  }
+  if a < b { pages_grow(changed, state, a, b - 1) }
 }
 
 proof fn values_read_back(changed: [u8], page: [u8], i: Int, n: Int) {
@@ -198,7 +186,6 @@ proof fn values_read_back(changed: [u8], page: [u8], i: Int, n: Int) {
   claim ones(changed, 0, i) < ones(changed, 0, n)
   claim byte_at(values_of(changed, page, n), ones(changed, 0, i)) == byte_at(page, i)
 
-  unfold values_of(changed, page, n)
   if i < n - 1 { values_read_back(changed, page, i, n - 1) }
 }
 
@@ -217,10 +204,8 @@ proof fn masks_read_back(changed: [u8], changes: [u8], at: Int, n: Int) {
     }
   }
 
-  unfold masks_of(changed, n)
   if n > 0 {
     earlier = masks_of(changed, n - 1)
-    prove every k in 0..earlier.size { earlier[k] == masks_of(changed, n)[k] }
     masks_read_back(changed, changes, at, n - 1)
     shows_groups(changed, 64)
     bits.ones_of_mask(changed, 0, n - 1)
@@ -228,7 +213,6 @@ proof fn masks_read_back(changed: [u8], changes: [u8], at: Int, n: Int) {
     if has_bit(word, n - 1) {
       prove changes[at + earlier.size] == masks_of(changed, n)[earlier.size]
       prove changes[at + earlier.size + 1] == masks_of(changed, n)[earlier.size + 1]
-      prove mask_at(changes, at + 2 * rank(word, n - 1)) == mask_at(changed, 2 * (n - 1))
     }
   }
 }
@@ -236,9 +220,6 @@ proof fn masks_read_back(changed: [u8], changes: [u8], at: Int, n: Int) {
 proof fn appears_in_parts(bytes: [u8], a: [u8], b: [u8], at: Int) {
   require appears_at(bytes, a + b, at)
   claim appears_at(bytes, a, at) and appears_at(bytes, b, at + a.size)
-
-  prove every k in 0..a.size { a[k] == (a + b)[k] }
-  prove every k in 0..b.size { b[k] == (a + b)[a.size + k] }
 }
 
 proof fn page_reads_back(changed: [u8], page: [u8], used: Int, changes: [u8], at: Int) {
@@ -257,10 +238,7 @@ proof fn page_reads_back(changed: [u8], page: [u8], used: Int, changes: [u8], at
   word = group_mask(changed, 64)
   head = range_list(0, width).map(k => byte_of(word, k))
   (byte_masks, values) = (masks_of(changed, 64), values_of(changed, page, 1024))
-  unfold page_of(changed, page, width)
-  prove page_of(changed, page, width) == head + byte_masks + values
   appears_in_parts(changes, head + byte_masks, values, at)
-  appears_in_parts(changes, head, byte_masks, at)
   shows_groups(changed, 64)
   prove every group in 0..64 { 16 * group < used or not has_bit(word, group) } by {
     bits.bits_of_mask(changed, 2 * group)
@@ -317,21 +295,12 @@ proof fn pages_read_back(changed: [u8], state: [u8], changes: [u8], n: Int) {
     )
   }
 
-  unfold pages_of(changed, state, n)
-  unfold format.page_start(changes, size, n)
   if n > 0 {
     (from, width) = (1024 * (n - 1), format.mask_size(size, n - 1))
     (page_changed, page) = (window(changed, from / 8, 128), window(state, from, 1024))
     earlier = pages_of(changed, state, n - 1)
-    appears_in_parts(changes, earlier, page_of(page_changed, page, width), 0)
     pages_read_back(changed, state, changes, n - 1)
     prove every i in 0..1024 { bit_at(page_changed, i) == bit_at(changed, from + i) }
     page_reads_back(page_changed, page, min(size - from, 1024), changes, earlier.size)
-    prove every at in from..from + 1024 {
-      format.new_byte(changes, size, at)
-        == if bit_at(changed, at) { byte_at(state, at) } else { none }
-    } by {
-      prove bit_at(page_changed, at % 1024) == bit_at(changed, at)
-    }
   }
 }

@@ -78,10 +78,7 @@ pub proof fn pages_are_in_order(changes: [u8], size: Int, a: Int, b: Int) {
   decreases b
   claim page_start(changes, size, a) <= page_start(changes, size, b)
 
-  if a < b {
-    pages_are_in_order(changes, size, a, b - 1)
-    unfold page_start(changes, size, b)
-  }
+  if a < b { pages_are_in_order(changes, size, a, b - 1) }
 }
 
 // A page's group mask, as a word.
@@ -133,17 +130,6 @@ pub proof fn reads_group(word: u64, changes: [u8], at: Int, width: Int, group: I
     bits.ones_of_word(changes, at, 0, word, group)
     bits.ones_grow(changes, at + width, 16 * bits.rank(word, group) + 16, 16 * word.count_ones())
   }
-
-  prove every i in 16 * group..16 * group + 16 {
-    page_byte(changes, at, width, i)
-      == if has_bit(word, group) and has_bit(mask, i % 16) {
-        byte_at(changes, values_at(changes, at, width) + before + bits.rank(mask, i % 16))
-      } else {
-        none
-      }
-  } by {
-    unfold page_byte(changes, at, width, i)
-  }
 }
 
 // The test that code makes of a group, to see that it doesn't reach past the end.
@@ -168,11 +154,5 @@ pub proof fn skips_groups(word: u64, changes: [u8], at: Int, width: Int) {
   require is_group_mask(word, changes, at, width)
   claim every i in 0..1024 {
     has_bit(word, i / 16) or page_byte(changes, at, width, i) is none
-  }
-
-  prove every i in 0..1024 {
-    has_bit(word, i / 16) or page_byte(changes, at, width, i) is none
-  } by {
-    unfold page_byte(changes, at, width, i)
   }
 }

@@ -57,12 +57,7 @@ pub proof fn saved_join(a: [Saved], b: [Saved], at: Int) {
   decreases a.size
   claim saved_byte(a + b, at) == (saved_byte(a, at) else saved_byte(b, at))
 
-  if a.size > 0 {
-    saved_join(a[1..], b, at)
-    prove (a + b)[1..] == a[1..] + b
-  } else {
-    prove a + b == b
-  }
+  if a.size > 0 { saved_join(a[1..], b, at) }
 }
 
 pub proof fn saved_is_listed(saved: [Saved], at: Int) {
@@ -83,17 +78,7 @@ pub proof fn mask_shows_change(byte_masks: [u8], base: [u8], state: [u8], number
   require marks_changes(byte_masks, base, state), 0 <= number < state.size / group_size
   claim (byte_masks.load_le16(2 * number) != 0) == differs(base, state, number)
 
-  mask = byte_masks.load_le16(2 * number)
   bits.bits_of_le16(byte_masks, 2 * number)
-  prove every at in number * group_size..(number + 1) * group_size {
-    has_bit(mask, at - number * group_size) == (base[at] != state[at])
-  }
-
-  if mask != 0 {
-    first = masks.first_set_bit(mask)
-    prove first < 16 and has_bit(mask, first)
-    prove base[number * group_size + first] != state[number * group_size + first]
-  }
 }
 
 pub inline fn group_at(state: [u8], at: Int) -> Group {
@@ -146,12 +131,7 @@ pub simd fn restore(edit state: [u8], saved: [Saved]) {
   claim never panics
   claim state == restored(old state, saved)
 
-  for i, group in reverse saved {
-    invariant every at in 0..state.size {
-      state[at] == (saved_byte(saved[i..], at) else (old state)[at])
-    }
-
-    prove saved[i..][1..] == saved[i + 1..]
+  for group in reverse saved {
     set_group(edit state, Int(group.number) * group_size, group.bytes)
   }
 }
@@ -166,7 +146,6 @@ pub inline fn compare_page(base: [u8], state: [u8], edit byte_masks: [u8]) {
     invariant every at in 0..64 * i { bit_at(byte_masks, at) == (base[at] != state[at]) }
 
     byte_masks.store_le64(8 * i, masks.bitmask_x64(k => base[64 * i + k] != state[64 * i + k]))
-    proof bits.bits_of_le64(byte_masks, 8 * i)
   }
 }
 
@@ -177,8 +156,6 @@ pub simd fn compare_pages(base: [u8], state: [u8], edit byte_masks: [u8]) {
   claim marks_changes(byte_masks, base, state)
 
   for page in 0..state.size / page_size {
-    invariant every at in 0..page * page_size { bit_at(byte_masks, at) == (base[at] != state[at]) }
-
     compare_page(
       base.chunk(page, page_size),
       state.chunk(page, page_size),
@@ -202,20 +179,9 @@ pub simd fn compare_saved(saved: [Saved], state: [u8], edit byte_masks: [u8]) {
       }
   }
 
-  for i, group in reverse saved {
-    invariant every at in 0..state.size {
-      bit_at(byte_masks, at)
-        == if saved_byte(saved[i..], at) is some(byte) {
-          byte != state[at]
-        } else {
-          bit_at(old byte_masks, at)
-        }
-    }
-
-    prove saved[i..][1..] == saved[i + 1..]
+  for group in reverse saved {
     now = group_at(state, Int(group.number) * group_size)
     byte_masks.store_le16(2 * Int(group.number), masks.bitmask_x16(k => now[k] != group.bytes[k]))
-    proof bits.bits_of_le16(byte_masks, 2 * Int(group.number))
   }
 }
 

@@ -115,18 +115,11 @@ pub proof fn follows_same(
 ) {
   require same.has_snapshots_of(before), after.follows(same, sequence, state)
   claim after.follows(before, sequence, state)
-
-  prove every other: Sequence { same.snapshot(other) == before.snapshot(other) } by {
-    unfold same.snapshot(other)
-    unfold before.snapshot(other)
-  }
 }
 
 pub proof fn keeps_newest(history: History) {
   require history.is_sound()
   claim history.newest == 0 or history.snapshot(history.newest) == history.newest_state()
-
-  unfold history.snapshot(history.newest)
 }
 
 // Nothing recent is lost, and the snapshot that's a whole history older goes.
@@ -139,11 +132,6 @@ pub proof fn keeps_recent(before: History, after: History, sequence: Sequence, s
   }
 
   claim sequence <= after.capacity() or after.snapshot(sequence - after.capacity()) is none
-
-  prove every other: Sequence { other < sequence or before.snapshot(other) is none } by {
-    unfold before.snapshot(other)
-    if is_kept(before.slots, other) { reads_slot(before.slots, before.newest, other) }
-  }
 }
 
 pub fn History.new(capacity: Capacity) -> History {
@@ -169,8 +157,6 @@ pub fn History.size_of(self, sequence: Sequence) -> Size? {
     result is none
   }
 
-  proof unfold @snapshot(sequence)
-  proof if is_kept(@slots, sequence) { reads_slot(@slots, @newest, sequence) }
   slot = @slot(sequence)
   if slot.sequence == sequence { slot.size } else { none }
 }
@@ -181,7 +167,6 @@ pub fn History.get(self, sequence: Sequence) -> List<u8>? {
   claim never panics
   claim result == @snapshot(sequence)
 
-  proof unfold @snapshot(sequence)
   size = try @size_of(sequence)
   var state = @rebuilt(sequence)
   state.truncate(size)
@@ -196,11 +181,6 @@ pub fn History.unpack_onto(self, base: Sequence, changes: [u8], edit state: [u8]
   claim never panics
   claim result == format.are_valid(changes, kept.size)
   claim if result { state == format.applied(kept, changes) }
-
-  proof {
-    unfold @snapshot(base)
-    reads_slot(@slots, @newest, base)
-  }
 
   if @nearest_whole(base) == base {
     return delta.unpack(@whole(base)[..state.size], changes, edit state)
@@ -223,10 +203,7 @@ pub fn History.pack_since(self, base: Sequence, limit: Int, edit out: List<u8>) 
     result,
   )
 
-  proof {
-    unfold @snapshot(base)
-    reads_slot(@slots, @newest, base)
-  }
+  proof { reads_slot(@slots, @newest, base) }
 
   from = @nearest_whole(base)
   if from == base {
@@ -273,9 +250,6 @@ fn History.nearest_whole(self, sequence: Link) -> Link {
 
   var at: Link = sequence
   loop {
-    invariant sequence <= at and is_kept(@slots, at) and undoes(@slots, at, sequence)
-    invariant slot_in(@slots, at).size == slot_in(@slots, sequence).size
-    invariant at == sequence or is_patchable(slot_in(@slots, sequence).size)
     decreases max(@newest - at, 0)
 
     proof reads_slot(@slots, @newest, at)
@@ -367,7 +341,6 @@ pub fn History.patch_in(edit self, sequence: Sequence, state: [u8]) -> Bool {
     return false
   }
 
-  proof unfold is_padded(@state, @size)
   changes = Patch.between(@state, state, pages)
   room = changes.room_to_undo()
   new_crc = @crc_after(changes, proof_only(state))
@@ -382,7 +355,6 @@ pub fn History.can_patch(self, base: Sequence, changes: [u8]) -> Bool {
   claim never panics
   claim if result { @has_steps_since(base) }
 
-  proof unfold @snapshot(base)
   is_patchable(@size)
     and @is_steady()
     and changes.size <= @size / 12
@@ -413,23 +385,13 @@ pub fn History.receive_patch(edit self, base: Sequence, update: Update) fails Re
 
   claim if fails { identical(self, old self) }
 
-  proof {
-    unfold @snapshot(base)
-    reads_slot(@slots, @newest, base)
-  }
-
-  prove kept == slot_in(@slots, base).state[..@size]
+  proof { reads_slot(@slots, @newest, base) }
 
   // The steps were written several updates ago, and can be on their way while the changes are read.
   @prefetch_steps(base)
   var draft = Draft.of(update.body, @state, @size) else fail :malformed
   @undo_steps(base, edit draft)
-  proof {
-    unfold is_padded(@state, @size)
-    unfold is_padded(slot_in(@slots, base).state, @size)
-  }
 
-  prove draft.new_state() == state
   changes = draft.finish(@state)
   room = changes.room_to_undo()
   new_crc = @crc_after(changes, proof_only(state))
@@ -443,9 +405,7 @@ fn History.prefetch_steps(self, base: Sequence) {
 
   var at = @newest
   spec var state = @state
-  proof starts_walk(@slots, at, base)
   while at != base {
-    invariant is_on_way(@slots, state, at, base)
     decreases at
 
     proof walks_back(@slots, @newest, state, at, base)
@@ -498,10 +458,7 @@ fn History.crc_after(self, changes: Patch, state: ProofOnly<List<u8>>) -> u32 {
   claim never panics
   claim result == crc.crc32c_of(0, state)
 
-  proof {
-    unfold is_padded(@state, @size)
-    checksum.difference_is_right(changes, @state, @size)
-  }
+  proof { checksum.difference_is_right(changes, @state, @size) }
 
   prove changes.applied(@state)[..@size] == state
   @crc ^ checksum.difference(changes, @size)
@@ -529,7 +486,6 @@ fn History.apply(
   prove @state[..@size] == state
   proof can_add_step(old self, self, undo)
   _ = @add_slot(sequence, :undo(undo))
-  proof adds_snapshot(old self, self, sequence, state)
 }
 
 pub fn History.copy_in(
@@ -564,17 +520,8 @@ pub fn History.swap_in(edit self, sequence: Sequence, edit buffer: List<u8>, buf
   buffer.reserve_exact(padded_size(@size) - @size)
   buffer.grow_to(padded_size(@size), 0)
   previous = Content.whole(replace(edit @state, buffer.take()))
-  prove @state[..@size] == old buffer
-  proof {
-    unfold is_padded(@state, @size)
-    unfold is_step(previous, old @state, old @size, @state, @size)
-    older = slot_in(@slots, slot_in(@slots, @newest).older)
-    whole_has_all(older.content, previous, @just_changed, older.state.size)
-    whole_has_all(previous, previous, @just_changed, @state.size)
-  }
 
   buffer = @add_slot(sequence, previous)
-  proof adds_snapshot(old self, self, sequence, old buffer)
 }
 
 // Gives the new state a slot, and keeps the one before it as `previous`. Returns the memory of a
@@ -599,12 +546,7 @@ fn History.add_slot(edit self, sequence: Sequence, take previous: Content) -> Li
   proof can_unlink(@slots, slots, newest, content, added)
   spare = if dropped.sequence == 0 { [] } else { @unlink(dropped) }
   proof {
-    prove has_added(@slots, slots, newest, content, added) by {
-      unfold has_added(@slots, slots, newest, content, added)
-    }
-
     adds_slot(@slots, slots, newest, content, added, @just_changed)
-    if heir != 0 { moves_slot(@slots, slots, newest, content, added, heir) }
   }
 
   if heir != 0 { @limit_step(heir) }

@@ -136,16 +136,13 @@ fn round_trip(
 
   proof history.keeps_newest(receiver.snapshots)
   if sender.update_for(peer) is some(packet) {
-    prove is_genuine(packet, sender.stream, published)
     spec (was, sent) = (receiver, wire.try_read_update(packet) else never)
     proof if sent.header.base is some(base) {
       encoding.changes_rebuild_state(published[base - 1], published[sent.header.sequence - 1])
     }
 
     outcome = receiver.receive(packet)
-    prove holds_only(receiver, published)
     prove outcome == :missing_base or receiver.sequence == sender.sequence
-    prove if is_understood(sender, peer, was) { not receiver.needs_snapshot }
   }
 
   sender.acknowledge(edit peer, receiver.acknowledgment())

@@ -164,7 +164,6 @@ inline fn lowest_bits(pages: [u64]) -> [u8; 8 * 16] {
     invariant every at in 0..8 * k { bytes[at] == byte_of(paired[at / 8], at % 8) }
 
     bytes.store_le64(8 * k, paired[k])
-    proof bits.bytes_of_le64(bytes, 8 * k)
   }
 
   bytes
@@ -182,14 +181,6 @@ inline fn note_lowest_bits(left: [u64; 8], at: Int, edit found: [u64; 8]) {
   }
 
   for k in 0..8 {
-    invariant every j in k..8 { found[j] == (old found)[j] }
-    invariant every j in 0..k {
-      every i in 0..8 {
-        byte_of(found[j], i)
-          == if i == at { masks.first_set_bit(left[j]) } else { Int(byte_of((old found)[j], i)) }
-      }
-    }
-
     proof bits.sets_byte(found[k], at, u64(left[k].trailing_zeros()))
     found[k] |= u64(left[k].trailing_zeros()) <<% (8 * at)
   }
@@ -214,11 +205,6 @@ pub simd fn Listing.bytes_in(self, state: [u8]) -> List<u8> {
   var bytes = List<u8>()
   bytes.reserve_exact((@numbers.size + spare_groups) * group_size)
   for i in 0..@numbers.size / groups_per_vector {
-    invariant bytes.size == i * vector_size
-    invariant every at in 0..bytes.size {
-      bytes[at] == byte_at(state, @numbers[at / group_size] * group_size + at % group_size)
-    }
-
     var row = [u8(0); vector_size]
     for k in 0..groups_per_vector {
       invariant every at in 0..k * group_size {
@@ -304,14 +290,7 @@ pub proof fn page_positions(pages: [u64], page: Int) {
     == position(pages, first) + pages[page].count_ones()
   claim position(pages, first + groups_per_page) <= listed_count(pages)
 
-  prove every number in first..first + groups_per_page {
-    position(pages, number) == position(pages, first) + rank(pages[page], number - first)
-  } by {
-    position_in_page(pages, page, number - first)
-  }
-
   position_in_page(pages, page, groups_per_page)
-  bits.ranks_64(pages[page])
   position_grows(pages, first + groups_per_page, groups_per_page * pages.size)
 }
 
@@ -321,6 +300,4 @@ pub proof fn finds_listed(numbers: [u32], pages: [u64], number: Int) {
   claim position(pages, number) < listed_count(pages) and numbers[position(pages, number)] == number
 
   position_grows(pages, number, groups_per_page * pages.size)
-  found = numbers[position(pages, number)]
-  position_grows(pages, min(number, found), max(number, found))
 }

@@ -104,17 +104,9 @@ pub fn Patch.between(base: [u8], state: [u8], pages: [u64]) -> Patch {
 
   listed = Listing.of(pages, count)
   prove every i in 0..count { differs(base, state, listed.numbers[i]) }
-  prove every i in 0..count { listed.numbers[i] * group_size < state.size }
   var flips = listed.bytes_in(base)
-  spec before = flips
   after = listed.bytes_in(state)
-  for i, byte in after {
-    invariant every at in 0..flips.size {
-      flips[at] == if at < i { before[at] ^ after[at] } else { before[at] }
-    }
-
-    flips[i] ^= byte
-  }
+  for i, byte in after { flips[i] ^= byte }
 
   var numbers = take listed.numbers
   numbers.truncate(count)
@@ -141,8 +133,6 @@ simd fn find_changed_groups(base: [u8], state: [u8], limit: Int, edit pages: [u6
 
   var count: Size = 0
   for page in 0..base.size / page_size {
-    invariant count <= groups_per_page * page
-    invariant every later in page..pages.size { pages[later] == 0 }
     invariant every number in 0..groups_per_page * page {
       is_listed(pages, number) == differs(base, state, number)
     }
@@ -205,7 +195,6 @@ pub simd fn Patch.apply(
   var saved = room, new_count: Size = 0
   for i in 0..@numbers.size {
     invariant saved.size == i and new_count <= i and @numbers.size == patch.numbers.size
-    invariant now_changed.size == just_changed.size
     invariant every j in i..@numbers.size { @numbers[j] == patch.numbers[j] }
     invariant every at in 0..state.size { state[at] == (old state)[at] ^ patch.flip_at(at, i) }
     invariant every j in 0..i {
@@ -218,12 +207,8 @@ pub simd fn Patch.apply(
       }
     }
 
-    invariant has_new_groups(@numbers, new_count, saved, i, just_changed)
-
     number = @numbers[i]
     (page, bit) = (number / groups_per_page, u64(1) << (number % groups_per_page))
-    proof lists_one_more(now_changed, number)
-    prove (just_changed[page] & bit != 0) == is_listed(just_changed, number)
     prove every at in number * group_size..(number + 1) * group_size {
       patch.flip_at(at, i) == 0
     } by {
@@ -244,21 +229,13 @@ pub simd fn Patch.apply(
     new_count += Int(just_changed[page] & bit == 0)
   }
 
-  spec in_order = saved
   repeats = put_repeats_first(edit saved, @numbers[..new_count], proof_only(just_changed))
-  prove every j in 0..saved.size { in_order.has(saved[j]) and saved.has(in_order[j]) }
   prove every at in 0..state.size {
     (saved_byte(saved, at) else state[at]) == (old state)[at]
       and (if is_listed(now_changed, at / group_size) { saved_byte(saved, at) is not none })
   } by {
     groups.saved_is_listed(saved, at)
     flips_once(patch, at, patch.numbers.size)
-  }
-
-  prove every at in 0..state.size {
-    if saved_byte(saved[..repeats], at) is not none { is_listed(just_changed, at / group_size) }
-  } by {
-    groups.saved_is_listed(saved[..repeats], at)
   }
 
   just_changed = now_changed
@@ -277,7 +254,6 @@ inline fn put_repeats_first(
 
   var repeats = saved.size
   for left, i in reverse places {
-    invariant is_permutation(saved, old saved)
     invariant has_new_groups(places, left, saved, repeats, just_changed)
 
     repeats -= 1
@@ -310,19 +286,6 @@ spec fn is_from(group: Saved, state: [u8]) -> Bool {
     and every k in 0..group_size { group.bytes[k] == state[group.number * group_size + k] }
 }
 
-proof fn lists_one_more(pages: [u64], number: u32) {
-  spec page = number / groups_per_page
-
-  require page < pages.size
-
-  claim every other in 0..groups_per_page * pages.size {
-    is_listed(
-      pages.with_item_at(page, pages[page] | (u64(1) <<% (number % groups_per_page))),
-      other,
-    ) == (other == number or is_listed(pages, other))
-  }
-}
-
 proof fn differs_in_page(base: [u8], state: [u8], page: Int, base_page: [u8], state_page: [u8]) {
   require 0 <= page, base_page.size == page_size, state_page.size == page_size
   require every at in 0..page_size {
@@ -332,11 +295,6 @@ proof fn differs_in_page(base: [u8], state: [u8], page: Int, base_page: [u8], st
 
   claim every number in page * groups_per_page..(page + 1) * groups_per_page {
     differs(base, state, number) == differs(base_page, state_page, number % groups_per_page)
-  }
-
-  prove every at in page * page_size..(page + 1) * page_size {
-    base_page[at - page * page_size] == byte_at(base, at)
-      and state_page[at - page * page_size] == byte_at(state, at)
   }
 }
 

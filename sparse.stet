@@ -96,7 +96,6 @@ pub fn Draft.of(changes: [u8], state: [u8], size: Size) -> Draft? {
 
   // If any group reaches past the end, the last one does.
   if count > 0 {
-    proof bits.bits_of_mask(byte_masks, 2 * (count - 1))
     last_mask = byte_masks.load_le16(2 * (count - 1))
     if Int(listed.numbers[count - 1]) * group_size + last_mask.bit_width() > size { return none }
   }
@@ -109,15 +108,9 @@ pub fn Draft.of(changes: [u8], state: [u8], size: Size) -> Draft? {
     lists_changes(pages, byte_masks, values, changes, size, size.ceil_div(page_size))
     counts_masks(pages, changes, size, size.ceil_div(page_size))
     bits.ones_grow(byte_masks, 0, 16 * count, 8 * byte_masks.size)
-    prove are_split(pages, byte_masks, values, changes, size) by {
-      unfold are_split(pages, byte_masks, values, changes, size)
-    }
+    prove are_split(pages, byte_masks, values, changes, size)
 
-    prove every i in 0..listed.numbers.size {
-      (listed.numbers[i] + 1) * group_size <= state.size
-    } by {
-      if count > 0 { prove is_listed(pages, listed.numbers[0]) }
-    }
+    prove every i in 0..listed.numbers.size { (listed.numbers[i] + 1) * group_size <= state.size }
   }
 
   // Groups that haven't changed for a while come from main memory. A prefetch doesn't wait for its
@@ -137,7 +130,6 @@ pub fn Draft.of(changes: [u8], state: [u8], size: Size) -> Draft? {
   }
 
   prove every at in 0..state.size { draft.base_byte(at) == state[at] } by {
-    unfold draft.base_byte(at)
     if is_listed(draft.pages, at / group_size) {
       listing.finds_listed(draft.listed.numbers, draft.pages, at / group_size)
     }
@@ -270,14 +262,10 @@ inline fn copy_masks(found: [u8], count: Int, edit out: [u8]) -> Size {
   }
 
   for k in batch..count {
-    invariant 0 <= total <= group_size * k
     invariant total == ones(found, 0, 16 * min(count, k))
       and every i in 0..2 * k { out[i] == found[i] }
 
-    proof {
-      bits.ones_of_mask(found, 0, k)
-      bits.bits_of_mask(found, 2 * k)
-    }
+    proof { bits.ones_of_mask(found, 0, k) }
 
     mask = found.load_le16(2 * k)
     out.store_le16(2 * k, mask)
@@ -306,13 +294,6 @@ pub fn Draft.undo(edit self, saved: [Saved]) {
 
   var end = saved.size
   loop {
-    invariant 0 <= end <= saved.size and @base.size == @current.size
-    invariant groups.are_within(@reverted, @state.size)
-    invariant every i in 0..@reverted.size { not is_listed(@pages, @reverted[i].number) }
-    invariant every lane in group_size * listing.listed_count(@pages)..@base.size {
-      @base[lane] == @current[lane]
-    }
-
     invariant every at in 0..@state.size {
       @base_byte(at) == (saved_byte(saved[end..], at) else (old self).base_byte(at))
     }
@@ -324,9 +305,7 @@ pub fn Draft.undo(edit self, saved: [Saved]) {
     prove every at in 0..@state.size {
       @base_byte(at) == (saved_byte(saved[left..], at) else (old self).base_byte(at))
     } by {
-      unfold @base_byte(at)
       unfold before.base_byte(at)
-      prove saved[left..] == saved[..end][left..] + saved[end..]
       groups.saved_join(saved[..end][left..], saved[end..], at)
       groups.saved_is_listed(saved[..end][left..], at)
     }
@@ -340,7 +319,6 @@ pub fn Draft.undo(edit self, saved: [Saved]) {
     } by {
       unfold @base_byte(at)
       unfold during.base_byte(at)
-      prove saved[end..][1..] == saved[left..]
       last_saved_stays(during.reverted, saved[end], at, during.reverted.size)
     }
   }
@@ -386,7 +364,6 @@ pub fn Draft.finish(take self, state: [u8]) -> Patch {
   claim result.fits(@size) and groups.pads(result.applied(state), @new_state())
 
   spec (draft, target) = (self, @new_state())
-  proof unfold are_split(@pages, @byte_masks, @values, @changes, @size)
   var patch = Patch { numbers: take @listed.numbers, flips: take @current }
   count = spread(@byte_masks, @values, @base, edit patch.numbers, edit patch.flips)
   patch.numbers.truncate(count)
@@ -457,10 +434,7 @@ fn add_reverted(
       }
     }
 
-    spec before = patch
     if now != group.bytes { patch.add(group.number, groups.flipped(now, group.bytes)) }
-    proof adds_change(before, patch, state, target, pages, group.number)
-    proof skips_unsaved(patch, state, target, pages, reverted, i + 1)
   }
 }
 
@@ -473,14 +447,6 @@ fn sort_stably(edit saved: [Saved]) {
 
   spec before = saved
   saved.sort_by_int(group => Int(group.number))
-  prove every j in 0..saved.size { saved.has(before[j]) and before.has(saved[j]) }
-  prove every j in 0..saved.size {
-    every i in 0..saved.size {
-      if is_last(saved, i) and is_last(before, j) and saved[i].number == before[j].number {
-        saved[i] == before[j]
-      }
-    }
-  }
 
   prove every at: Size {
     last_saved(saved, at, saved.size) == last_saved(before, at, saved.size)
@@ -631,14 +597,6 @@ inline fn groups_with_flips(flips: [u8; vector_size]) -> GroupSet {
   }
 
   proof joins_halves(halves)
-  prove every k in 0..groups_per_vector {
-    has_bit(group_sets[halves], k) == has_flip(flips, k)
-  } by {
-    word_is_zero(flips, 16 * k)
-    word_is_zero(flips, 16 * k + 8)
-    prove has_bit(halves, 2 * k) == (flips.load_le64(16 * k) != 0)
-    prove has_bit(halves, 2 * k + 1) == (flips.load_le64(16 * k + 8) != 0)
-  }
 
   group_sets[halves]
 }
@@ -680,8 +638,6 @@ inline fn keep_groups(bytes: [u8; vector_size], set: GroupSet, edit out: [u8]) {
   moved = shuffled(bytes, group_selections[set])
   prove every at in 0..group_size * set.count_ones() {
     moved[at] == bytes[group_size * pick(set, at / group_size) + at % group_size]
-  } by {
-    selects_groups(set, at)
   }
 
   for k in 0..vector_size { out[k] = moved[k] }
@@ -719,7 +675,6 @@ inline fn spread_groups(gathered: [u8], mask: u64) -> [u8; vector_size] {
 
   counts = ranks_in_groups(mask)
   for k in 0..vector_size { moved[k] = rows[k / 16 * 16 + (counts[k] & 15)] }
-  prove every k in 0..vector_size { counts[k] & 15 == counts[k] }
   moved
 }
 
@@ -740,8 +695,6 @@ inline fn ranks_in_groups(mask: u64) -> [u8; vector_size] {
   }
 
   for step in 0..4 {
-    invariant are_counts(counts, mask, 1 << step)
-
     var earlier = [u8(0); vector_size]
     for k in 0..vector_size {
       earlier[k] = if k % 16 >= 1 << step { counts[k - (1 << step)] } else { 0 }

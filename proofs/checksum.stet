@@ -92,10 +92,6 @@ proof fn regroup_bytes(a: u8, b: u8, c: u8) { claim (a ^ b) ^ c == a ^ (b ^ c) }
 proof fn shift_once(a: u32, n: Int) {
   require n >= 0
   claim shift(a, 0) == a and shift(a, n + 1) == times_x(shift(a, n))
-
-  unfold shift(a, 0)
-  unfold shift(a, n)
-  unfold shift(a, n + 1)
 }
 
 proof fn shift_xor(a: u32, b: u32, n: Int) {
@@ -108,8 +104,6 @@ proof fn shift_xor(a: u32, b: u32, n: Int) {
 proof fn shift_add(a: u32, m: Int, n: Int) {
   require m >= 0, n >= 0
   claim shift(shift(a, m), n) == shift(a, m + n)
-
-  crc.shift_bits_add(a, polynomial, m, n)
 }
 
 proof fn unshift_undoes(a: u32, m: Int, n: Int) {
@@ -119,7 +113,6 @@ proof fn unshift_undoes(a: u32, m: Int, n: Int) {
 
   if n > 0 {
     unshift_undoes(a, m, n - 1)
-    shift_once(a, m - n)
     over_undoes_times(shift(a, m - n))
   }
 }
@@ -132,13 +125,10 @@ proof fn register_is_remainder(start: u32, bytes: [u8], n: Int) {
   claim crc.Crc.register_after(start, polynomial, bytes, n)
     == shift(start, 8 * n) ^ remainder(bytes, 0, n)
 
-  unfold remainder(bytes, 0, n)
-  shift_once(start, 0)
   if n > 0 {
     register_is_remainder(start, bytes, n - 1)
     (a, b) = (shift(start, 8 * (n - 1)), remainder(bytes, 0, n - 1))
     regroup(a, b, bytes[n - 1], 0)
-    unfold shift(a ^ (b ^ u32(bytes[n - 1])), 8)
     shift_xor(a, b ^ u32(bytes[n - 1]), 8)
     shift_add(start, 8 * (n - 1), 8)
   }
@@ -150,10 +140,7 @@ proof fn remainder_splits(bytes: [u8], from: Int, m: Int, n: Int) {
   claim remainder(bytes, from, m + n)
     == shift(remainder(bytes, from, m), 8 * n) ^ remainder(bytes, from + m, n)
 
-  unfold remainder(bytes, from + m, n)
-  shift_once(remainder(bytes, from, m), 0)
   if n > 0 {
-    unfold remainder(bytes, from, m + n)
     remainder_splits(bytes, from, m, n - 1)
     (a, b) = (shift(remainder(bytes, from, m), 8 * (n - 1)), remainder(bytes, from + m, n - 1))
     byte = u32(byte_at(bytes, from + m + n - 1))
@@ -182,9 +169,6 @@ proof fn remainder_adds(
   claim remainder(after, from, n)
     == remainder(before, from, n) ^ (if is_flipped { remainder(flips, at, n) } else { 0 })
 
-  unfold remainder(before, from, n)
-  unfold remainder(after, from, n)
-  unfold remainder(flips, at, n)
   if n > 0 {
     remainder_adds(before, after, from, flips, at, is_flipped, n - 1)
     a = remainder(before, from, n - 1) ^ u32(byte_at(before, from + n - 1))
@@ -198,7 +182,6 @@ proof fn remainder_adds(
     prove byte_at(after, from + n - 1)
       == byte_at(before, from + n - 1) ^ (if is_flipped { byte_at(flips, at + n - 1) } else { 0 })
     shift_xor(a, b, 8)
-    cases is_flipped
   }
 }
 
@@ -207,8 +190,6 @@ proof fn remainder_is_same(a: [u8], from: Int, b: [u8], at: Int, n: Int) {
   decreases n
   claim remainder(a, from, n) == remainder(b, at, n)
 
-  unfold remainder(a, from, n)
-  unfold remainder(b, at, n)
   if n > 0 { remainder_is_same(a, from, b, at, n - 1) }
 }
 
@@ -217,8 +198,6 @@ proof fn remainder_of_zeros(bytes: [u8], from: Int, n: Int) {
   decreases n
   claim remainder(bytes, from, n) == 0
 
-  unfold remainder(bytes, from, n)
-  shift_xor(0, 0, 8)
   if n > 0 { remainder_of_zeros(bytes, from, n - 1) }
 }
 
@@ -261,10 +240,7 @@ proof fn flips_one_group(before: [u8], after: [u8], number: Int, flips: [u8], at
       ^ (if number < n { shift(remainder(flips, at, 16), 128 * (n - 1 - number)) } else { 0 })
 
   group = remainder(flips, at, 16)
-  if n == 0 {
-    unfold remainder(before, 0, 0)
-    unfold remainder(after, 0, 0)
-  } else {
+  if n == 0 {} else {
     flips_one_group(before, after, number, flips, at, n - 1)
     so_far = if number < n - 1 { shift(group, 128 * (n - 2 - number)) } else { u32(0) }
     next_group(before, after, n - 1, flips, at, number == n - 1, so_far)
@@ -291,7 +267,6 @@ proof fn patch_has_effect(patch: Patch, state: [u8], count: Int, n: Int) {
     == remainder(state, 0, 16 * count) ^ effect(patch.numbers, patch.flips, 0, n, count - 1)
 
   after = partly_applied(patch, state, n)
-  unfold effect(patch.numbers, patch.flips, 0, n, count - 1)
   if n == 0 {
     prove after == state
   } else {
@@ -302,13 +277,11 @@ proof fn patch_has_effect(patch: Patch, state: [u8], count: Int, n: Int) {
       after[at]
         == before[at] ^ (if is_hit { byte_at(patch.flips, 16 * (n - 1) + at % 16) } else { 0 })
     } by {
-      unfold patch.flip_at(at, n)
       regroup_bytes(
         state[at],
         patch.flip_at(at, n - 1),
         byte_at(patch.flips, 16 * (n - 1) + at % 16),
       )
-      cases at / 16 == patch.numbers[n - 1]
     }
 
     flips_one_group(before, after, patch.numbers[n - 1], patch.flips, 16 * (n - 1), count)
@@ -360,9 +333,6 @@ proof fn weighted_xor(weight: u32, a: u32, b: u32, step: Int, n: Int) {
   claim weighted(weight, a ^ b, step, n)
     == weighted(weight, a, step, n) ^ weighted(weight, b, step, n)
 
-  unfold weighted(weight, a ^ b, step, n)
-  unfold weighted(weight, a, step, n)
-  unfold weighted(weight, b, step, n)
   if n > 0 {
     weighted_xor(weight, a, b, step, n - 1)
     shift_xor(weighted(weight, a, step, n - 1), weighted(weight, b, step, n - 1), step)
@@ -374,9 +344,6 @@ proof fn weights_xor(v: u32, w: u32, a: u32, step: Int, n: Int) {
   decreases n
   claim weighted(v ^ w, a, step, n) == weighted(v, a, step, n) ^ weighted(w, a, step, n)
 
-  unfold weighted(v ^ w, a, step, n)
-  unfold weighted(v, a, step, n)
-  unfold weighted(w, a, step, n)
   if n > 0 {
     weights_xor(v, w, a, step, n - 1)
     shift_xor(weighted(v, a, step, n - 1), weighted(w, a, step, n - 1), step)
@@ -389,8 +356,6 @@ proof fn weighted_shifts(weight: u32, a: u32, amount: Int, step: Int, n: Int) {
   decreases n
   claim weighted(weight, shift(a, amount), step, n) == shift(weighted(weight, a, step, n), amount)
 
-  unfold weighted(weight, shift(a, amount), step, n)
-  unfold weighted(weight, a, step, n)
   shift_xor(0, 0, amount)
   if n > 0 {
     weighted_shifts(weight, a, amount, step, n - 1)
@@ -407,9 +372,7 @@ proof fn weighted_twice(weight: u32, a: u32, step: Int, n: Int) {
   decreases n
   claim weighted(weight, weighted(weight, a, step, n), step, n) == weighted(weight, a, 2 * step, n)
 
-  unfold weighted(weight, weighted(weight, a, step, n), step, n)
   unfold weighted(weight, a, step, n)
-  unfold weighted(weight, a, 2 * step, n)
   if n > 0 {
     earlier = weighted(weight, a, step, n - 1)
     twice = weighted(weight, earlier, step, n - 1)
@@ -426,18 +389,7 @@ proof fn weighted_one(weight: u32, n: Int) {
   decreases n
   claim weighted(weight, one, 1, n) == weight <<% (32 - n) and shift(one, n - 1) == one >> (n - 1)
 
-  unfold weighted(weight, one, 1, n)
-  shift_once(weighted(weight, one, 1, n - 1), 0)
-  if n > 1 {
-    weighted_one(weight, n - 1)
-    shift_once(one, n - 2)
-    prove times_x(one >> (n - 2)) == one >> (n - 1)
-    prove times_x(weight <<% (33 - n)) ^ (if has_bit(weight, n - 1) { one } else { 0 })
-      == weight <<% (32 - n)
-  } else {
-    unfold weighted(weight, one, 1, 0)
-    shift_once(one, 0)
-  }
+  if n > 1 { weighted_one(weight, n - 1) }
 }
 
 // The CRC's polynomial is x^32, as a remainder. Only the top `n` bits of `a` may be set.
@@ -446,17 +398,11 @@ proof fn polynomial_at_x(a: u32, n: Int) {
   decreases n
   claim weighted(polynomial, a, 1, 32) == shift(a, 32)
 
-  crc.low_zeros_after_shift(a, n)
-  weighted_xor(polynomial, 0, 0, 1, 32)
-  shift_xor(0, 0, 32)
   if n > 0 {
     (top, rest) = (a & one, a <<% 1)
     polynomial_at_x(rest, n - 1)
     crc.top_bit_splits(a, polynomial)
-    prove a == top ^ shift(rest, 1) by { unfold shift(rest, 1) }
     weighted_one(polynomial, 32)
-    shift_once(one, 31)
-    prove weighted(polynomial, top, 1, 32) == shift(top, 32)
     weighted_xor(polynomial, top, shift(rest, 1), 1, 32)
     weighted_shifts(polynomial, rest, 1, 1, 32)
     shift_xor(top, shift(rest, 1), 32)
@@ -489,18 +435,13 @@ proof fn weighted_drops_bit(weight: u32, a: u32, step: Int, n: Int) {
   claim weighted(weight, a, step, n + 1)
     == weighted(weight >> 1, a, step, n) ^ (if has_bit(weight, 0) { shift(a, step * n) } else { 0 })
 
-  unfold weighted(weight, a, step, n + 1)
-  unfold weighted(weight >> 1, a, step, n)
   shift_xor(0, 0, step)
   shift_once(a, 0)
   if n > 0 {
     weighted_drops_bit(weight, a, step, n - 1)
     prove has_bit(weight >> 1, n - 1) == has_bit(weight, n)
-    prove step * (n - 1) >= 0 and step * (n - 1) + step == step * n
     shift_xor(weighted(weight >> 1, a, step, n - 1), shift(a, step * (n - 1)), step)
     shift_add(a, step * (n - 1), step)
-  } else {
-    unfold weighted(weight, a, step, 0)
   }
 }
 
@@ -509,7 +450,6 @@ proof fn weighted_by_one(a: u32, step: Int, n: Int) {
   decreases n
   claim weighted(one, a, step, n) == if n == 32 { a } else { 0 }
 
-  unfold weighted(one, a, step, n)
   shift_xor(0, 0, step)
   if n > 0 { weighted_by_one(a, step, n - 1) }
 }
@@ -521,8 +461,6 @@ proof fn weighted_by_power(a: u32, step: Int, n: Int) {
   claim weighted(shift(one, n), a, step, 32) == shift(a, step * n)
 
   if n == 0 {
-    shift_once(one, 0)
-    shift_once(a, 0)
     weighted_by_one(a, step, 32)
   } else {
     weight = shift(one, n - 1)
@@ -533,9 +471,6 @@ proof fn weighted_by_power(a: u32, step: Int, n: Int) {
     weights_xor(weight >> 1, polynomial, a, step, 32)
     polynomial_at_step(a, step)
     weighted_drops_bit(weight, a, step, 32)
-    unfold weighted(weight, a, step, 33)
-    prove not has_bit(weight, 32)
-    prove step * (n - 1) >= 0 and step * (n - 1) + step == step * n
     shift_add(a, step * (n - 1), step)
   }
 }
@@ -555,9 +490,7 @@ proof fn past_more_spans(sum: u32, spans: Int, n: Int) {
     }
 
   prove spans & ((1 << (n + 1)) - 1)
-      == (spans & ((1 << n) - 1)) + (if (spans >> n) & 1 == 1 { 1 << n } else { 0 }) by {
-    cases n
-  }
+    == (spans & ((1 << n) - 1)) + (if (spans >> n) & 1 == 1 { 1 << n } else { 0 })
 
   weighted_by_power(shift(sum, done), 1, more)
   shift_add(sum, done, more)
@@ -604,7 +537,6 @@ proof fn empty_bit_sum(buckets: [u8], column: Int, bit: Int, rows: Int) {
   decreases rows
   claim bit_sum(buckets, column, bit, rows) == 0
 
-  unfold bit_sum(buckets, column, bit, rows)
   if rows > 0 { empty_bit_sum(buckets, column, bit, rows - 1) }
 }
 
@@ -631,11 +563,7 @@ proof fn flips_by_weight(before: [u8], after: [u8], weight: u32, flips: [u8], at
   claim remainder(after, 0, 16 * n)
     == remainder(before, 0, 16 * n) ^ weighted(weight, remainder(flips, at, 16), 128, n)
 
-  unfold weighted(weight, remainder(flips, at, 16), 128, n)
-  if n == 0 {
-    unfold remainder(before, 0, 0)
-    unfold remainder(after, 0, 0)
-  } else {
+  if n == 0 {} else {
     flips_by_weight(before, after, weight, flips, at, n - 1)
     so_far = weighted(weight, remainder(flips, at, 16), 128, n - 1)
     next_group(before, after, n - 1, flips, at, has_bit(weight, n - 1), so_far)
@@ -663,11 +591,6 @@ proof fn adds_part(before: [u8], during: [u8], after: [u8], weight: u32, group: 
   }
 
   claim is_added(before, after, weight, group, part + 1)
-
-  prove every i in 0..after.size {
-    (at <= i < at + group_size)
-      == (i % row_size / group_size == part and i / row_size == bits.byte_of(weight, part))
-  }
 }
 
 proof fn adds_to_message(
@@ -725,12 +648,7 @@ proof fn four_more_rows(buckets: [u8], row: Int, column: Int, bit: Int) {
     }
 
   unfold bit_sum(buckets, column, bit, 4 * row + 4)
-  unfold bit_sum(buckets, column, bit, 4 * row + 3)
-  unfold bit_sum(buckets, column, bit, 4 * row + 2)
   unfold bit_sum(buckets, column, bit, 4 * row + 1)
-  bits_of_row(u8(row), 0, bit)
-  bits_of_row(u8(row), 1, bit)
-  bits_of_row(u8(row), 2, bit)
   bits_of_row(u8(row), 3, bit)
 }
 
@@ -754,11 +672,8 @@ proof fn folded_bit_sum(before: [u8], after: [u8], column: Int, bit: Int, rows: 
   claim bit_sum(after, column, bit, rows) == bit_sum(before, column, bit + 2, 4 * rows)
 
   unfold bit_sum(after, column, bit, rows)
-  if rows == 0 {
-    unfold bit_sum(before, column, bit + 2, 0)
-  } else {
+  if rows == 0 {} else {
     folded_bit_sum(before, after, column, bit, rows - 1)
     four_more_rows(before, rows - 1, column, bit + 2)
-    prove after[(rows - 1) * row_size + column] == sum_of_four(before, rows - 1, column)
   }
 }

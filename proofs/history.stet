@@ -123,8 +123,6 @@ proof fn finds_slot(slots: [Slot], newest: Int, sequence: Int) {
   claim if is_kept(slots, sequence) { is_linked(slots, newest, sequence) }
   claim slot_in(slots, sequence).sequence == 0
     or slot_in(slots, sequence).sequence % slots.size == sequence % slots.size
-
-  unfold are_linked(slots, newest)
 }
 
 proof fn reads_slot(slots: [Slot], newest: Int, sequence: Int) {
@@ -142,27 +140,16 @@ proof fn reads_slot(slots: [Slot], newest: Int, sequence: Int) {
       and newer.size == slot.size
       and is_patchable(slot.size)
   }
-
-  finds_slot(slots, newest, sequence)
-  finds_slot(slots, newest, slot.newer)
-  newer = slot_in(slots, slot.newer)
-  unfold is_linked(slots, newest, sequence)
-  unfold is_linked(slots, newest, slot.newer)
-  unfold is_step(slot.content, slot.state, slot.size, newer.state, newer.size)
 }
 
 proof fn starts_walk(slots: [Slot], from: Int, to: Int) {
   require is_kept(slots, from), undoes(slots, from, to)
   claim is_on_way(slots, slot_in(slots, from).state, from, to)
-
-  unfold is_on_way(slots, slot_in(slots, from).state, from, to)
 }
 
 proof fn ends_walk(slots: [Slot], state: [u8], at: Int) {
   require is_on_way(slots, state, at, at)
   claim state == slot_in(slots, at).state
-
-  unfold is_on_way(slots, state, at, at)
 }
 
 proof fn walks_back(slots: [Slot], newest: Int, state: [u8], at: Int, to: Int) {
@@ -179,22 +166,16 @@ proof fn walks_back(slots: [Slot], newest: Int, state: [u8], at: Int, to: Int) {
 
   (slot, next) = (slot_in(slots, older), slot_in(slots, at))
   unfold is_on_way(slots, state, at, to)
-  unfold is_on_way(slots, groups.restored(state, saved), older, to)
   finds_slot(slots, newest, at)
   finds_slot(slots, newest, older)
-  unfold is_linked(slots, newest, at)
-  unfold is_linked(slots, newest, older)
   unfold is_step(slot.content, slot.state, slot.size, next.state, next.size)
-  unfold has_repeats(slot.content, next.content, slot.state.size)
   if slot.content is :undo(undo) {
     (repeats, rest) = (undo.saved[..undo.repeats], undo.saved[undo.repeats..])
-    prove repeats + rest == undo.saved
     prove every i in 0..state.size {
       groups.restored(state, saved)[i] == slot.state[i]
         or (older != to and is_repeat(slot.content, i))
     } by {
       groups.saved_join(repeats, rest, i)
-      prove slot.state[i] == groups.restored(next.state, undo.saved)[i]
     }
   }
 }
@@ -226,23 +207,9 @@ proof fn merges_steps(merged: Content, older: Slot, dropped: Slot, newer: Slot) 
 
   claim every at: Size { not is_repeat(merged, at) or is_repeat(older.content, at) }
 
-  unfold is_merged(merged, older.content, dropped.content)
-  unfold is_step(older.content, older.state, older.size, dropped.state, dropped.size)
-  unfold is_step(dropped.content, dropped.state, dropped.size, newer.state, newer.size)
-  unfold is_step(merged, older.state, older.size, newer.state, newer.size)
-  unfold has_repeats(older.content, dropped.content, older.state.size)
   if older.content is :undo(undo) and dropped.content is :undo(step) and merged is :undo(both) {
     (repeats, rest) = (step.saved[..step.repeats], step.saved[step.repeats..])
     prove repeats + rest == step.saved and both.saved[..both.repeats] == undo.saved[..undo.repeats]
-    prove every at in 0..older.state.size {
-      saved_byte(both.saved, at) == (saved_byte(undo.saved, at) else saved_byte(step.saved, at))
-    } by {
-      groups.saved_join(repeats, rest, at)
-      groups.saved_join(undo.saved, rest, at)
-      prove not is_repeat(dropped.content, at) or overwrites(older.content, at)
-    }
-
-    prove groups.restored(newer.state, both.saved) == older.state
   }
 }
 
@@ -384,37 +351,12 @@ proof fn moves_slot(
     now.newer == was.newer and now.content == was.content
   }
 
-  unfold has_added(after, slots, newest, previous, added)
-  unfold pending(slots, newest, previous, added, gone)
-  unfold pending(slots, newest, previous, added, sequence)
   finds_slot(slots, newest, added.sequence)
   if gone != 0 { links_pending(slots, newest, previous, added, gone) }
   if sequence != added.sequence { links_pending(slots, newest, previous, added, sequence) }
   linked = linked_on(slots, newest, previous, added.sequence)
   prove slot_in(linked, added.sequence).sequence == gone
-  prove gone == 0 or slot_in(linked, added.sequence) == dropped
   prove linked.with_item_at(added.sequence % slots.size, added)[sequence % slots.size] == was
-  if gone != 0 {
-    prove (sequence % slots.size == dropped.newer % slots.size) == (sequence == dropped.newer)
-    prove dropped.older == 0
-      or (sequence % slots.size == dropped.older % slots.size) == (sequence == dropped.older)
-  }
-}
-
-proof fn keeps_repeats(
-  content: Content,
-  merged: Content,
-  next: Content,
-  merged_next: Content,
-  size: Size,
-) {
-  require has_repeats(content, next, size)
-  require every at in 0..size { not overwrites(content, at) or overwrites(merged, at) }
-  require every at in 0..size { not is_repeat(merged_next, at) or is_repeat(next, at) }
-  claim has_repeats(merged, merged_next, size)
-
-  unfold has_repeats(content, next, size)
-  unfold has_repeats(merged, merged_next, size)
 }
 
 proof fn whole_has_all(content: Content, next: Content, just_changed: [u64], size: Int) {
@@ -423,9 +365,6 @@ proof fn whole_has_all(content: Content, next: Content, just_changed: [u64], siz
   }
 
   claim if next is :whole(_) { has_repeats(content, next, size) }
-
-  unfold has_repeats(content, next, size)
-  unfold has_changed(content, just_changed, size)
 }
 
 proof fn links_slot(
@@ -452,12 +391,9 @@ proof fn links_slot(
   merged = slot_in(after, dropped.older).content
   moves_slot(after, slots, newest, previous, added, sequence)
   finds_slot(slots, newest, 0)
-  unfold pending(slots, newest, previous, added, added.sequence)
   if newest != 0 {
     links_pending(slots, newest, previous, added, newest)
-    prove pending(slots, newest, previous, added, newest).newer == added.sequence by {
-      unfold pending(slots, newest, previous, added, newest)
-    }
+    prove pending(slots, newest, previous, added, newest).newer == added.sequence
   }
 
   if gone != 0 { links_pending(slots, newest, previous, added, gone) }
@@ -477,26 +413,13 @@ proof fn links_slot(
 
   if sequence != added.sequence {
     newer = slot_in(after, now.newer)
-    was = pending(slots, newest, previous, added, sequence)
     prove now.newer > sequence
       and now.newer != gone
       and (now.newer == added.sequence or is_kept(slots, now.newer))
     moves_slot(after, slots, newest, previous, added, now.newer)
     prove newer.sequence == now.newer and newer.older == sequence
     prove is_step(now.content, now.state, now.size, newer.state, newer.size)
-    prove has_repeats(now.content, newer.content, now.state.size) by {
-      whole_has_all(now.content, newer.content, [], now.state.size)
-      if gone != 0 and sequence == dropped.older {
-        if merged is :undo(_) {
-          keeps_repeats(dropped.content, merged, next.content, next.content, now.state.size)
-        }
-      } else if gone != 0 and now.newer == dropped.older {
-        keeps_repeats(was.content, was.content, heir.content, merged, now.state.size)
-      }
-    }
   }
-
-  unfold is_linked(after, added.sequence, sequence)
 }
 
 // `after` has the snapshots of `before`, but for the one in this slot.
@@ -533,41 +456,25 @@ proof fn adds_slot(
   moves_slot(after, slots, newest, previous, added, added.sequence)
   unfold pending(slots, newest, previous, added, added.sequence)
   finds_slot(slots, newest, added.sequence)
-  prove keeps_others(after, slots, added.sequence) by {
-    unfold has_added(after, slots, newest, previous, added)
-  }
 
   prove every i in 0..after.size {
     sequence = after[i].sequence
     sequence == 0 or (sequence % after.size == i and is_linked(after, added.sequence, sequence))
   } by {
-    finds_slot(slots, newest, i)
-    prove i % slots.size == i
     if after[i].sequence != 0 {
       links_slot(after, slots, newest, previous, added, after[i].sequence)
     }
   }
 
-  unfold are_linked(after, added.sequence)
-
   if newest != 0 {
     last = pending(slots, newest, previous, added, newest)
-    unfold pending(slots, newest, previous, added, newest)
     links_pending(slots, newest, previous, added, newest)
     if gone != 0 { links_pending(slots, newest, previous, added, gone) }
-    if gone != newest {
-      moves_slot(after, slots, newest, previous, added, newest)
-      prove slot_in(after, added.sequence).older == newest
-        and slot_in(after, newest).content == previous
-    } else if last.older != 0 {
+    if gone != newest {} else if last.older != 0 {
       (heir, merged) =
         (pending(slots, newest, previous, added, last.older), slot_in(after, last.older).content)
       links_pending(slots, newest, previous, added, last.older)
-      moves_slot(after, slots, newest, previous, added, last.older)
       merges_steps(merged, heir, last, added)
-      unfold is_step(merged, heir.state, heir.size, added.state, added.size)
-      unfold has_changed(previous, just_changed, added.state.size)
-      unfold has_changed(merged, just_changed, added.state.size)
     }
   }
 }
@@ -593,22 +500,14 @@ proof fn makes_whole(
   claim are_linked(after, newest) and knows_last_step(after, newest, just_changed)
 
   finds_slot(slots, newest, sequence)
-  whole_has_all(content, content, just_changed, slot_in(slots, newest).state.size)
   prove every i in 0..after.size {
     after[i].sequence == 0
       or (after[i].sequence % after.size == i and is_linked(after, newest, after[i].sequence))
   } by {
     (now, newer) = (after[i], slot_in(after, after[i].newer))
-    finds_slot(slots, newest, i)
-    prove i % slots.size == i
-    finds_slot(slots, newest, now.sequence)
-    unfold is_linked(slots, newest, now.sequence)
-    unfold is_linked(after, newest, now.sequence)
     unfold is_step(content, now.state, now.size, newer.state, newer.size)
     whole_has_all(now.content, newer.content, just_changed, now.state.size)
   }
-
-  unfold are_linked(after, newest)
 }
 
 spec fn can_merge(content: Content, dropped: Content) -> Bool {
@@ -635,20 +534,10 @@ proof fn can_unlink(after: [Slot], slots: [Slot], newest: Link, previous: Conten
 
   finds_slot(slots, newest, added.sequence)
   if dropped.sequence != 0 and dropped.older != 0 {
-    heir = pending(slots, newest, previous, added, dropped.older)
-    next = pending(slots, newest, previous, added, dropped.newer)
     links_pending(slots, newest, previous, added, dropped.sequence)
-    prove dropped == pending(slots, newest, previous, added, dropped.sequence) by {
-      unfold pending(slots, newest, previous, added, dropped.sequence)
-    }
+    prove dropped == pending(slots, newest, previous, added, dropped.sequence)
 
     links_pending(slots, newest, previous, added, dropped.older)
-    prove heir == slot_in(after, dropped.older) by {
-      unfold pending(slots, newest, previous, added, dropped.older)
-    }
-
-    unfold is_step(heir.content, heir.state, heir.size, dropped.state, dropped.size)
-    unfold is_step(dropped.content, dropped.state, dropped.size, next.state, next.size)
   }
 }
 
@@ -685,34 +574,8 @@ proof fn can_add_step(before: History, after: History, undo: Undo) {
   claim is_step(previous, last.state, last.size, after.state, after.size)
   claim last.older == 0 or has_repeats(older.content, previous, older.state.size)
 
-  unfold is_padded(after.state, after.size)
-  unfold has_changed(previous, after.just_changed, after.state.size)
-  unfold is_step(previous, last.state, last.size, after.state, after.size)
   if last.older != 0 {
     finds_slot(before.slots, before.newest, before.newest)
     unfold is_linked(before.slots, before.newest, before.newest)
-    reads_slot(before.slots, before.newest, last.older)
-    unfold has_changed(older.content, before.just_changed, last.state.size)
-    unfold has_repeats(older.content, previous, older.state.size)
-  }
-}
-
-proof fn adds_snapshot(before: History, after: History, sequence: Sequence, state: [u8]) {
-  require after.is_sound(), after.newest == sequence, after.state[..after.size] == state
-  require keeps_others(after.slots, before.slots, sequence)
-  claim after.follows(before, sequence, state)
-
-  unfold after.snapshot(sequence)
-  prove every other: Sequence {
-    other == sequence
-      or after.snapshot(other)
-        == if other % after.capacity() == sequence % after.capacity() {
-          none
-        } else {
-          before.snapshot(other)
-        }
-  } by {
-    unfold after.snapshot(other)
-    unfold before.snapshot(other)
   }
 }

@@ -109,10 +109,6 @@ spec fn last_saved(saved: [Saved], at: Int, n: Int) -> u8? {
   last_saved(saved, at, n - 1)
 }
 
-spec fn is_last(saved: [Saved], i: Int) -> Bool {
-  0 <= i < saved.size and every j in i + 1..saved.size { saved[j].number != saved[i].number }
-}
-
 // The bits that flip in each listed group.
 spec fn all_flips(byte_masks: [u8], values: [u8], base: [u8], current: [u8]) -> [u8] {
   opaque
@@ -178,20 +174,9 @@ spec fn pick(set: u8, t: Int) -> Int {
   if t < (set & 7).count_ones() { 2 } else { 3 }
 }
 
-proof fn selects_groups(set: GroupSet, at: Int) {
-  require 0 <= at < group_size * set.count_ones()
-  claim group_selections[set][at] & 63 == group_size * pick(set, at / group_size) + at % group_size
-
-  unfold pick(set, at / group_size)
-  cases set
-}
-
 proof fn selects_numbers(set: GroupSet, at: Int) {
   require 0 <= at < 4 * set.count_ones()
   claim number_selections[set][at] & 15 == 4 * pick(set, at / 4) + at % 4
-
-  unfold pick(set, at / 4)
-  cases set
 }
 
 proof fn joins_halves(halves: u8) {
@@ -203,8 +188,6 @@ proof fn joins_halves(halves: u8) {
 proof fn batch_has_bits(count: Int, k: Int) {
   require 0 <= count <= groups_per_page, 0 <= k < 3
   claim batch_bits[count][k] == u64((1 << (16 * min(max(count - 4 * k, 0), 4))) - 1)
-
-  cases k
 }
 
 proof fn keeps_four_more(flips: [u8], from: Int, set: GroupSet) {
@@ -216,19 +199,6 @@ proof fn keeps_four_more(flips: [u8], from: Int, set: GroupSet) {
   claim every t in 0..after.size {
     after[t] == if t < before.size { before[t] } else { from + pick(set, t - before.size) }
   }
-
-  prove has_bit(set, 0) == has_flip(flips, from) and has_bit(set, 1) == has_flip(flips, from + 1)
-  prove has_bit(set, 2) == has_flip(flips, from + 2)
-    and has_bit(set, 3) == has_flip(flips, from + 3)
-  unfold kept(flips, from + 4)
-  unfold kept(flips, from + 3)
-  unfold kept(flips, from + 2)
-  unfold kept(flips, from + 1)
-  unfold pick(set, 0)
-  unfold pick(set, 1)
-  unfold pick(set, 2)
-  unfold pick(set, 3)
-  cases set
 }
 
 proof fn keeps_flipped(flips: [u8], n: Int) {
@@ -244,12 +214,7 @@ proof fn keeps_flipped(flips: [u8], n: Int) {
     not has_flip(flips, group) or any t in 0..places.size { places[t] == group }
   }
 
-  unfold kept(flips, n)
-  if n > 0 {
-    keeps_flipped(flips, n - 1)
-    prove every t in 0..kept(flips, n - 1).size { kept(flips, n - 1)[t] == places[t] }
-    if has_flip(flips, n - 1) { prove places[places.size - 1] == n - 1 }
-  }
+  if n > 0 { keeps_flipped(flips, n - 1) }
 }
 
 proof fn counts_masks(pages: [u64], changes: [u8], size: Int, n: Int) {
@@ -258,12 +223,10 @@ proof fn counts_masks(pages: [u64], changes: [u8], size: Int, n: Int) {
   claim all_masks(changes, size, min(n, size.ceil_div(page_size))).size
     == 2 * position(pages, groups_per_page * n)
 
-  unfold all_masks(changes, size, n)
   if n > 0 {
     counts_masks(pages, changes, size, n - 1)
     listing.page_positions(pages, n - 1)
     if n <= size.ceil_div(page_size) {
-      unfold is_mask_of(pages[n - 1], changes, size, n - 1)
       format.counts_groups(
         pages[n - 1],
         changes,
@@ -272,14 +235,6 @@ proof fn counts_masks(pages: [u64], changes: [u8], size: Int, n: Int) {
       )
     }
   }
-}
-
-proof fn begins_in_parts(bytes: [u8], a: [u8], b: [u8]) {
-  require begins(bytes, a + b)
-  claim begins(bytes, a) and every i in 0..b.size { bytes[a.size + i] == b[i] }
-
-  prove every i in 0..a.size { a[i] == (a + b)[i] }
-  prove every i in 0..b.size { b[i] == (a + b)[a.size + i] }
 }
 
 // One byte of a page, whose masks and values were copied to the lists.
@@ -311,8 +266,6 @@ proof fn lists_byte(
 
   group = at % page_size / group_size
   lane = 16 * rank(word, group) + at % 16
-  unfold listed_byte(pages, byte_masks, values, at)
-  unfold format.page_byte(changes, start, width, at % page_size)
   prove is_listed(pages, at / group_size) == has_bit(word, group)
   if has_bit(word, group) {
     listing.position_in_page(pages, page, group)
@@ -346,32 +299,15 @@ proof fn lists_changes(
     listed_byte(pages, byte_masks, values, at) == format.new_byte(changes, size, at)
   }
 
-  unfold all_masks(changes, size, n)
-  unfold all_values(changes, size, n)
   if n > 0 {
     (start, width, word) =
       (format.page_start(changes, size, n - 1), format.mask_size(size, n - 1), pages[n - 1])
     (from, first) =
       (format.values_at(changes, start, width), position(pages, groups_per_page * (n - 1)))
-    total = format.page_end(changes, start, width) - from
-    unfold is_mask_of(word, changes, size, n - 1)
     format.counts_groups(word, changes, start, width)
-    begins_in_parts(
-      byte_masks,
-      all_masks(changes, size, n - 1),
-      window(changes, start + width, 2 * word.count_ones()),
-    )
-    begins_in_parts(values, all_values(changes, size, n - 1), window(changes, from, total))
     lists_changes(pages, byte_masks, values, changes, size, n - 1)
     counts_masks(pages, changes, size, n - 1)
     listing.page_positions(pages, n - 1)
-    prove every i in 0..2 * word.count_ones() {
-      byte_at(byte_masks, 2 * first + i) == byte_at(changes, start + width + i)
-    }
-
-    prove every i in 0..total {
-      byte_at(values, ones(byte_masks, 0, 16 * first) + i) == byte_at(changes, from + i)
-    }
 
     bits.ones_of_copy(byte_masks, 2 * first, changes, start + width, 16 * word.count_ones())
     prove every at in page_size * (n - 1)..page_size * n {
@@ -419,36 +355,25 @@ proof fn last_group_decides(
     not is_listed(pages, number) or number <= last
   } by {
     listing.position_grows(pages, number, groups_per_page * pages.size)
-    if count > 0 { listing.position_grows(pages, last, number) }
   }
 
   prove last < groups_per_page * page_count
   bits.highest_bit(mask)
   if count > 0 { bits.bits_of_mask(byte_masks, 2 * (count - 1)) }
   if used != 0 {
-    unfold is_mask_of(pages[page], changes, size, page)
     prove every group in 0..64 {
       format.names_group(changes, start, width, group) == is_listed(pages, 64 * page + group)
     }
 
     if fits {
-      prove every at in size..page_size * page_count {
-        format.new_byte(changes, size, at) is none
-      } by {
-        unfold listed_byte(pages, byte_masks, values, at)
-        if at / 16 == last { prove not has_bit(mask, at % 16) }
-      }
+      prove every at in size..page_size * page_count { format.new_byte(changes, size, at) is none }
 
       prove every i in used..page_size { format.page_byte(changes, start, width, i) is none } by {
         prove format.new_byte(changes, size, page_size * page + i) is none
       }
-    } else if mask == 0 {
-      prove format.names_group(changes, start, width, last - 64 * page)
-    } else {
+    } else if mask == 0 {} else {
       at = 16 * last + mask.bit_width() - 1
       unfold listed_byte(pages, byte_masks, values, at)
-      prove format.new_byte(changes, size, at) is not none
-      prove format.page_byte(changes, start, width, at % page_size) is not none
     }
   }
 }
@@ -487,10 +412,6 @@ proof fn reads_group_mask(bytes: [u8], changes: [u8], start: Int, width: Int) {
   claim width < 8 or format.is_group_mask(word, changes, start, width)
 
   bits.bits_of_le64(bytes, stride + start)
-  prove every k in 0..64 { has_bit(word, k) == bit_at(changes, 8 * start + k) }
-  prove every k in 0..64 {
-    has_bit(word & (u64.max_value() >> (64 - 8 * width)), k) == (k < 8 * width and has_bit(word, k))
-  }
 }
 
 proof fn restores_one_more(pages: [u64], saved: [Saved], before: [u8], during: [u8], after: [u8]) {
@@ -508,14 +429,6 @@ proof fn restores_one_more(pages: [u64], saved: [Saved], before: [u8], during: [
 
   number = Int(saved[0].number)
   listing.position_grows(pages, number, groups_per_page * pages.size)
-  prove every i in 1..saved.size { saved[i] == saved[1..][i - 1] }
-  prove every at in 0..page_size * pages.size {
-    not is_listed(pages, at / group_size)
-      or byte_at(after, lane_of(pages, at))
-        == (saved_byte(saved, at) else byte_at(before, lane_of(pages, at)))
-  } by {
-    listing.position_grows(pages, min(number, at / group_size), max(number, at / group_size))
-  }
 }
 
 // Each lane has the count of selected ones among the `reach` before it in its group.
@@ -535,11 +448,6 @@ proof fn doubles_reach(before: [u8], after: [u8], mask: u64, reach: Int) {
   claim are_counts(after, mask, 2 * reach)
 }
 
-proof fn word_is_zero(bytes: [u8], at: Int) {
-  require 0 <= at, at + 8 <= bytes.size
-  claim (bytes.load_le64(at) == 0) == every i in at..at + 8 { bytes[i] == 0 }
-}
-
 proof fn flips_of_vector(flips: [u8], row: [u8], i: Int) {
   require 0 <= i, vector_size * (i + 1) <= flips.size, row.size == vector_size
   require every lane in vector_size * i..vector_size * (i + 1) {
@@ -549,8 +457,6 @@ proof fn flips_of_vector(flips: [u8], row: [u8], i: Int) {
   claim every k in 0..groups_per_vector {
     has_flip(row, k) == has_flip(flips, groups_per_vector * i + k)
   }
-
-  prove every k in 0..vector_size { row[k] == flips[vector_size * i + k] }
 }
 
 // The patch has just the groups that differ, among those that are listed or come before `end`.
@@ -593,17 +499,11 @@ proof fn flips_listed_group(draft: Draft, target: [u8], place: Int) {
       prove lane_of(draft.pages, at) == lane and at < draft.state.size
       unfold listed_byte(draft.pages, draft.byte_masks, draft.values, at)
       unfold draft.base_byte(at)
-      prove draft.base_state()[at] == draft.base[lane]
-      prove byte_at(target, at) == new_lane(draft.byte_masks, draft.values, draft.base, lane)
     }
 
     prove every at in group_size * number..group_size * (number + 1) {
       (flips[group_size * place + at % group_size] != 0)
         == (byte_at(draft.state, at) != byte_at(target, at))
-    }
-  } else {
-    prove every lane in group_size * place..group_size * (place + 1) {
-      not bit_at(draft.byte_masks, lane)
     }
   }
 }
@@ -682,42 +582,4 @@ proof fn skips_unsaved(
   require has_changes(patch, state, target, pages, from)
 
   claim has_changes(patch, state, target, pages, to)
-
-  prove every at in group_size * from..min(group_size * to, state.size) {
-    last_saved(saved, at, saved.size) is none
-  } by {
-    last_saved_is_listed(saved, at, saved.size)
-  }
-
-  prove every number in from..min(to, state.size / group_size) {
-    is_listed(pages, number) or not differs(state, target, number)
-  }
-}
-
-proof fn adds_change(
-  before: Patch,
-  after: Patch,
-  state: [u8],
-  target: [u8],
-  pages: [u64],
-  number: u32,
-) {
-  require has_changes(before, state, target, pages, number), not is_listed(pages, number)
-  require if differs(state, target, number) {
-    after.numbers == before.numbers + [number]
-      and after.flips.size == before.flips.size + group_size
-      and begins(after.flips, before.flips)
-      and every lane in before.flips.size..after.flips.size {
-        at = number * group_size + lane % group_size
-        after.flips[lane] == byte_at(state, at) ^ byte_at(target, at)
-      }
-  } else {
-    after == before
-  }
-
-  claim has_changes(after, state, target, pages, number + 1)
-
-  prove every i in 0..before.numbers.size { before.numbers[i] == after.numbers[i] }
-
-  if differs(state, target, number) { prove after.numbers[before.numbers.size] == number }
 }
