@@ -43,6 +43,15 @@ pub spec fn byte_of(word: u64, k: Int) -> u8 {
   if 0 <= k < 8 { u8.wrap(word >> (8 * k)) } else { 0 }
 }
 
+// `rank`, in a form that proofs by bits can follow.
+pub spec fn ones_below(mask: u8, k: Int) -> Int {
+  opaque
+
+  claim 0 <= result < 8
+
+  if 0 <= k < 8 { (mask & u8((1 << k) - 1)).count_ones() } else { 0 }
+}
+
 pub proof fn rank_grows(word: u64, a: Int, b: Int) {
   require 0 <= a <= b
   decreases b
@@ -204,14 +213,6 @@ pub proof fn rank_of_halves(mask: u16, k: Int) {
   }
 
   rank_counts_ones(mask, k)
-}
-
-pub spec fn ones_below(mask: u8, k: Int) -> Int {
-  opaque
-
-  claim 0 <= result < 8
-
-  if 0 <= k < 8 { (mask & u8((1 << k) - 1)).count_ones() } else { 0 }
 }
 
 pub proof fn same_word(a: u64, b: u64) {

@@ -5,7 +5,10 @@
 //   page just as many as its groups need.
 // - a byte mask of 2 bytes for each of those groups, with a bit for each byte that changed.
 // - the new values of those bytes.
-// Masks start at the lowest bit of their first byte.
+// Masks start at the lowest bit of their first byte. encoding.stet and format.stet say the same for
+// proofs.
+
+part proofs/delta
 
 import masks
 import ./bits { bit_at, bits_from, byte_at, byte_of, ones, rank }
@@ -96,20 +99,6 @@ pub spec fn is_appended(before: [u8], changes: [u8], limit: Int, after: [u8], fi
 
 // Where the byte masks come from.
 type Source = compared_with([u8]) | known([u8])
-
-spec fn Source.all_masks(self, state: [u8]) -> [u8] {
-  match self {
-    :compared_with(base) => encoding.changed_bytes(base, state)
-    :known(all_masks) => all_masks
-  }
-}
-
-spec fn Source.suits(self, state: [u8]) -> Bool {
-  match self {
-    :compared_with(base) => base.size == state.size
-    :known(all_masks) => all_masks.size == state.size.round_up(page_size) / 8
-  }
-}
 
 inline fn Source.find_masks(
   self,
@@ -257,33 +246,6 @@ inline fn pack_page(
   at
 }
 
-spec fn holds(out: [u8], from: Int, to: Int, part: [u8]) -> Bool {
-  0 <= from
-    and to == from + part.size
-    and to <= out.size
-    and every i in from..to { out[i] == part[i - from] }
-}
-
-proof fn is_group_mask(word: u64, byte_masks: [u8]) {
-  require byte_masks.size == page_size / 8
-  require every group in 0..64 {
-    has_bit(word, group) == (byte_masks.load_le16(2 * group) != 0)
-  }
-
-  claim every group in 0..64 {
-    has_bit(word, group) == (bits.mask_at(byte_masks, 2 * group) != 0)
-  }
-
-  claim word == encoding.group_mask(byte_masks, 64)
-
-  prove every group in 0..64 {
-    has_bit(word, group) == (bits.mask_at(byte_masks, 2 * group) != 0)
-  }
-
-  encoding.shows_groups(byte_masks, 64)
-  bits.same_word(word, encoding.group_mask(byte_masks, 64))
-}
-
 // Writes the bytes that the mask selects at the start of `out`, and may leave junk after them.
 inline fn gather_group(group: [u8], mask: u16, edit out: [u8]) {
   require group.size == group_size, out.size == group_size
@@ -321,16 +283,6 @@ inline fn gather_group(group: [u8], mask: u16, edit out: [u8]) {
   prove every k in 0..group_size { not has_bit(mask, k) or out[rank(mask, k)] == group[k] } by {
     bits.rank_of_halves(mask, k)
   }
-}
-
-proof fn gathers_half(mask: u8, k: Int) {
-  require 0 <= k < 8
-  claim if has_bit(mask, k) {
-    byte_of(gather_shuffles[mask], bits.ones_below(mask, k)) == k
-      and byte_of(high_gather_shuffles[mask], bits.ones_below(mask, k)) == 8 + k
-  }
-
-  unfold byte_of(gather_shuffles[mask], bits.ones_below(mask, k))
 }
 
 // Writes `base` with the changes applied to `state`. Returns false, and leaves junk there, if the
@@ -444,18 +396,6 @@ inline fn unpack_page(changes: [u8], start: Size, used: Int, edit page: [u8]) ->
 
   proof bits.next_bit(word, done)
   if at <= changes.size { at } else { none }
-}
-
-proof fn loads_group_mask(changes: [u8], at: Int, width: Int) {
-  spec word = changes[at..at + width].load_le64_padded()
-
-  require 0 <= at, 1 <= width <= 8, at + width <= changes.size
-
-  claim format.is_group_mask(word, changes, at, width)
-
-  prove every k in 0..64 {
-    has_bit(word, k) == format.names_group(changes, at, width, k)
-  }
 }
 
 inline fn spread_from(changes: [u8], at: Size, mask: u16, edit group: [u8]) {

@@ -106,34 +106,6 @@ pub spec fn History.has_snapshots_of(self, other: History) -> Bool {
   identical(self, History { ..other, just_changed: @just_changed, churn: @churn })
 }
 
-pub proof fn follows_same(
-  before: History,
-  same: History,
-  after: History,
-  sequence: Int,
-  state: [u8],
-) {
-  require same.has_snapshots_of(before), after.follows(same, sequence, state)
-  claim after.follows(before, sequence, state)
-}
-
-pub proof fn keeps_newest(history: History) {
-  require history.is_sound()
-  claim history.newest == 0 or history.snapshot(history.newest) == history.newest_state()
-}
-
-// Nothing recent is lost, and the snapshot that's a whole history older goes.
-pub proof fn keeps_recent(before: History, after: History, sequence: Sequence, state: [u8]) {
-  require before.is_sound(), before.newest < sequence, after.follows(before, sequence, state)
-  claim every other: Sequence {
-    if other > sequence - after.capacity() and other != sequence {
-      after.snapshot(other) == before.snapshot(other)
-    }
-  }
-
-  claim sequence <= after.capacity() or after.snapshot(sequence - after.capacity()) is none
-}
-
 pub fn History.new(capacity: Capacity) -> History {
   claim result.is_sound() and result.capacity() == capacity and result.newest == 0
   claim every sequence: Sequence { result.snapshot(sequence) is none }
@@ -313,7 +285,7 @@ fn most_saved(size: Int) -> Int { size / (8 * group_size) }
 // are kept whole, so that rebuilding one never costs more than a few copies of it.
 fn History.is_steady(self) -> Bool { @churn <= 2 * @size / group_size }
 
-// It stops at a figure that's far past steady, which takes a history of half a billion snapshots.
+// The count stops at the largest Size, which is far past steady, so that no history overflows it.
 fn History.note_churn(edit self, count: Size) {
   @churn = min(@churn + count - @churn.ceil_div(@slots.size), 1 << 56)
 }
@@ -442,15 +414,6 @@ fn History.undo_steps(self, base: Sequence, edit draft: Draft) {
   }
 
   proof ends_walk(@slots, draft.base_state(), base)
-}
-
-// The patch turns the newest snapshot into `state`.
-spec fn History.leads_to(self, changes: Patch, state: [u8]) -> Bool {
-  @is_sound()
-    and is_patchable(@size)
-    and state.size == @size
-    and changes.fits(@size)
-    and groups.pads(changes.applied(@state), state)
 }
 
 fn History.crc_after(self, changes: Patch, state: ProofOnly<List<u8>>) -> u32 {

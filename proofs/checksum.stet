@@ -677,3 +677,26 @@ proof fn folded_bit_sum(before: [u8], after: [u8], column: Int, bit: Int, rows: 
     four_more_rows(before, rows - 1, column, bit + 2)
   }
 }
+
+// That is the difference between the CRCs of the two states, if the patch leaves the padding alone.
+pub proof fn difference_is_right(patch: Patch, state: [u8], size: Int) {
+  spec after = patch.applied(state)
+
+  require 0 <= size <= state.size, state.size % group_size == 0, patch.fits(size)
+  require every at in size..state.size { state[at] == 0 and after[at] == 0 }
+
+  claim crc.crc32c_of(0, after[..size])
+    == crc.crc32c_of(0, state[..size]) ^ difference_of(patch, size)
+
+  count = size.ceil_div(group_size)
+  padding = 8 * (count * group_size - size)
+  unfold difference_of(patch, size)
+  patch_has_effect(patch, state, count, patch.numbers.size)
+  prove partly_applied(patch, state, patch.numbers.size) == after
+  padded_crc(state, size, count)
+  padded_crc(after, size, count)
+  change = remainder(state, 0, size) ^ remainder(after, 0, size)
+  shift_xor(remainder(state, 0, size), remainder(after, 0, size), padding)
+  unshift_undoes(change, padding, padding)
+  shift_once(change, 0)
+}

@@ -307,7 +307,7 @@ proof fn links_pending(slots: [Slot], newest: Link, previous: Content, added: Sl
   }
 }
 
-// `after` has a slot added, in place of the snapshot numbered `gone`, or of none if that's 0.
+// `after` has a slot added, in place of any snapshot that was there.
 spec fn has_added(
   after: [Slot],
   slots: [Slot],
@@ -578,4 +578,41 @@ proof fn can_add_step(before: History, after: History, undo: Undo) {
     finds_slot(before.slots, before.newest, before.newest)
     unfold is_linked(before.slots, before.newest, before.newest)
   }
+}
+
+pub proof fn follows_same(
+  before: History,
+  same: History,
+  after: History,
+  sequence: Int,
+  state: [u8],
+) {
+  require same.has_snapshots_of(before), after.follows(same, sequence, state)
+  claim after.follows(before, sequence, state)
+}
+
+pub proof fn keeps_newest(history: History) {
+  require history.is_sound()
+  claim history.newest == 0 or history.snapshot(history.newest) == history.newest_state()
+}
+
+// Nothing recent is lost, and the snapshot that's a whole history older goes.
+pub proof fn keeps_recent(before: History, after: History, sequence: Sequence, state: [u8]) {
+  require before.is_sound(), before.newest < sequence, after.follows(before, sequence, state)
+  claim every other: Sequence {
+    if other > sequence - after.capacity() and other != sequence {
+      after.snapshot(other) == before.snapshot(other)
+    }
+  }
+
+  claim sequence <= after.capacity() or after.snapshot(sequence - after.capacity()) is none
+}
+
+// The patch turns the newest snapshot into `state`.
+spec fn History.leads_to(self, changes: Patch, state: [u8]) -> Bool {
+  @is_sound()
+    and is_patchable(@size)
+    and state.size == @size
+    and changes.fits(@size)
+    and groups.pads(changes.applied(@state), state)
 }
