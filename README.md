@@ -69,16 +69,25 @@ These are from bench/main.stet, on the same machine, with random four-byte field
 | 64 MiB | 1% | 1.5 MB | 9 ms | 5 ms | 5 ms |
 
 ## What's proved
-- An update names no base but the one that its Peer has recorded. A Peer only records what a valid acknowledgment says, for a state that was published.
-- An update is never larger than a full snapshot.
-- A receiver's sequence number never goes down. A packet that's stale, refused or missing its base leaves its state alone.
-- Each end has exactly `history` slots for snapshots.
-- No packet makes `acknowledge` panic or hang. `receive` and `update_for` never hang: a walk along the history is checked on every call to end within its slots.
+These hold for every state, packet and history size, on the vector code that's built. They assume std's claims, and that memory doesn't run out.
+- **Changes rebuild the state byte for byte.** However undamaged updates are lost, repeated or reordered, a receiver refuses none of them, and only ever holds the state that was published with its sequence number. That covers both ways of making changes and both ways of applying them.
+- **No packet makes `receive` or `acknowledge` panic or hang.** Nor do `update_for` and `publish`, until a stream has had 2^63 - 1 states.
+- Every packet is applied, ignored or refused just as the format says. An applied state has the packet's checksum, even where that's worked out from the changed groups alone, and a sound, newer full snapshot is always applied.
+- A receiver's sequence number never goes down. A packet that's stale, refused or missing its base leaves its snapshots alone.
+- An update names no base but one that its Peer was told of, and that's the newest such whenever there's a newer state to send. It has changes just when that base is kept, has the state's size, and gives a smaller packet. It's never larger than a full snapshot.
+- `acknowledge` takes every sound acknowledgment of a published state, and nothing else. An acknowledgment names the state that its receiver holds, or asks for a full snapshot.
+- **A receiver catches up.** After any losses, late packets or restart of its own, two round trips bring it to the newest state and leave the sender quiet, with nothing new published.
+- Each end has exactly `history` slots, and gives back the snapshots that it was given. The sender keeps just the last `history` states. A receiver only loses a snapshot by applying one that's at least `history` newer.
+
+The claims on each call are in changedbytes.stet, and those about both ends are in laws.stet. They describe changes by encoding.stet and format.stet, which share no code with what's built.
+
+Where the proofs stop:
+- A damaged packet that still has the right checksum is applied, as about one random corruption in four billion would be. What's proved of whole runs leaves out such a packet, and a stream id that's reused.
+- The claims read a header, and compare its checksum, with wire.stet's own functions. So the two ends are proved to agree, but the header's layout and what its checksum covers are only tested.
 
 ## What's only tested
-- **That changes rebuild the state byte for byte.** The vector code is compared with a plain version on all 65,536 byte masks, on edge sizes and on generated blocks. Both ends are run beside a plain sender and receiver that keep whole snapshots, with lost, damaged and very old packets. A script does that on the optimized build, with and without AVX-512, and sends it every mask and a 64 MiB block. Another checks every packet and state of the game against a digest. At run time, a CRC-32C of the whole new state backs this up, and misses about one random corruption in four billion.
-- **That no packet makes `receive` panic,** and that `update_for` doesn't.
-- That a receiver only applies a state with the update's checksum. It compares them on every call, but usually works out its own from the last state's and the bytes that changed. That it always applies a newer, undamaged full snapshot of its own stream.
-- That the history gives back the snapshots that it was given, and that storing one never displaces another that's fewer than `history` states older.
-- That changes are sent whenever they're smaller, against the newest acknowledged snapshot.
-- That a receiver acknowledges only what it holds, and catches up after losses, reordering or its own restart. A sender and two receivers are run against a model of the rules.
+- That the packets have the documented bytes, against fixed examples and a plain version that shares nothing with the package. A script checks every packet and state of the game against a digest.
+- That packets with a flipped bit or a lost end aren't applied.
+- That a receiver which hasn't restarted is never sent changes against a base that it lacks. A sender and two receivers are run against a model of the rules.
+- That older snapshots are kept as steps when that's worthwhile, and that those stay small. The figures for time and memory are only measured.
+- That the compiled vector instructions do what the code says. A script runs the optimized build beside the plain version, with and without AVX-512, and sends it every byte mask and a 64 MiB block.
