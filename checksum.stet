@@ -92,7 +92,7 @@ const weights = make_weights()
 const span_powers = make_span_powers()
 
 // Returns the bits that this patch flips in the CRC-32C of a state of this size.
-pub fn difference(patch: Patch, size: Size) -> u32 {
+internal fn difference(patch: Patch, size: Size) -> u32 {
   proved require patch.fits(size), size <= 1 << 31
   claim never panics
   claim result == difference_of(patch, size)

@@ -100,7 +100,7 @@ pub fn prefetch_saved(saved: [Saved], count: Size) {
 }
 
 // Puts the saved bytes back. If a group was saved twice, the one that's earlier in the list wins.
-pub simd fn restore(edit state: [u8], saved: [Saved]) {
+internal simd fn restore(edit state: [u8], saved: [Saved]) {
   proved require are_within(saved, state.size), state.size % group_size == 0
   claim never panics
   claim state == restored(old state, saved)
@@ -139,7 +139,7 @@ pub simd fn compare_pages(base: [u8], state: [u8], edit byte_masks: [u8]) {
 }
 
 // Compares saved groups with a state. If one was saved twice, the earlier in the list wins.
-pub simd fn compare_saved(saved: [Saved], state: [u8], edit byte_masks: [u8]) {
+internal simd fn compare_saved(saved: [Saved], state: [u8], edit byte_masks: [u8]) {
   require byte_masks.size * 8 == state.size
 
   proved require are_within(saved, state.size), state.size % group_size == 0

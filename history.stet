@@ -120,7 +120,7 @@ fn History.slot(self, sequence: Link) -> edit Slot { @slots[sequence % @slots.si
 pub fn History.newest_state(self) -> [u8] { @state[..@size] }
 
 // Returns none if the snapshot isn't kept.
-pub fn History.size_of(self, sequence: Sequence) -> Size? {
+internal fn History.size_of(self, sequence: Sequence) -> Size? {
   proved require @is_sound()
   claim never panics
   claim if @snapshot(sequence) is some(state) {
@@ -134,7 +134,7 @@ pub fn History.size_of(self, sequence: Sequence) -> Size? {
 }
 
 // Returns a copy of a snapshot.
-pub fn History.get(self, sequence: Sequence) -> List<u8>? {
+internal fn History.get(self, sequence: Sequence) -> List<u8>? {
   proved require @is_sound()
   claim never panics
   claim result == @snapshot(sequence)
@@ -146,7 +146,7 @@ pub fn History.get(self, sequence: Sequence) -> List<u8>? {
 }
 
 // Does `delta.unpack` on a snapshot that's kept, and only makes a copy if it has to be rebuilt.
-pub fn History.unpack_onto(self, base: Sequence, changes: [u8], edit state: [u8]) -> Bool {
+internal fn History.unpack_onto(self, base: Sequence, changes: [u8], edit state: [u8]) -> Bool {
   spec kept = @snapshot(base) else []
 
   proved require @is_sound(), @snapshot(base) is not none, kept.size == state.size
@@ -162,7 +162,7 @@ pub fn History.unpack_onto(self, base: Sequence, changes: [u8], edit state: [u8]
 }
 
 // Does `delta.pack` from a snapshot that's kept to the newest, which has to be of the same size.
-pub fn History.pack_since(self, base: Sequence, limit: Int, edit out: List<u8>) -> Bool {
+internal fn History.pack_since(self, base: Sequence, limit: Int, edit out: List<u8>) -> Bool {
   spec kept = @snapshot(base) else []
 
   proved require @is_sound(), @snapshot(base) is not none, kept.size == @newest_state().size
@@ -292,7 +292,7 @@ fn History.note_churn(edit self, count: Size) {
 
 // Adds `state` as the newest snapshot and returns true, if it's worth keeping as a step. Otherwise
 // the caller has to add it whole.
-pub fn History.patch_in(edit self, sequence: Sequence, state: [u8]) -> Bool {
+internal fn History.patch_in(edit self, sequence: Sequence, state: [u8]) -> Bool {
   require sequence > @newest
 
   proved require @is_sound()
@@ -322,7 +322,7 @@ pub fn History.patch_in(edit self, sequence: Sequence, state: [u8]) -> Bool {
 
 // Whether `receive_patch` can be used for these changes against a snapshot that's kept, and is
 // likely to be quicker than rebuilding the whole state.
-pub fn History.can_patch(self, base: Sequence, changes: [u8]) -> Bool {
+internal fn History.can_patch(self, base: Sequence, changes: [u8]) -> Bool {
   proved require @is_sound(), @snapshot(base) is not none
   claim never panics
   claim if result { @has_steps_since(base) }
@@ -341,7 +341,7 @@ pub spec fn History.has_steps_since(self, base: Sequence) -> Bool {
 }
 
 // Adds the update's state as the newest snapshot.
-pub fn History.receive_patch(edit self, base: Sequence, update: Update) fails Refusal {
+internal fn History.receive_patch(edit self, base: Sequence, update: Update) fails Refusal {
   spec kept = (old self).snapshot(base) else []
   spec state = format.applied(kept, update.body)
 
@@ -451,7 +451,7 @@ fn History.apply(
   _ = @add_slot(sequence, :undo(undo))
 }
 
-pub fn History.copy_in(
+internal fn History.copy_in(
   edit self,
   sequence: Sequence,
   state: [u8],
@@ -468,7 +468,7 @@ pub fn History.copy_in(
 }
 
 // Moves `buffer` into the history, and leaves any memory that's freed there for reuse.
-pub fn History.swap_in(edit self, sequence: Sequence, edit buffer: List<u8>, buffer_crc: u32) {
+internal fn History.swap_in(edit self, sequence: Sequence, edit buffer: List<u8>, buffer_crc: u32) {
   require sequence > @newest
 
   proved require @is_intact(), buffer_crc == crc.crc32c_of(0, buffer)

@@ -69,7 +69,7 @@ pub spec fn Listing.lists(self, pages: [u64]) -> Bool {
 }
 
 // `count` is the number of bits that are set in the masks.
-pub simd fn Listing.of(pages: [u64], count: Size) -> Listing {
+internal simd fn Listing.of(pages: [u64], count: Size) -> Listing {
   require pages.size % 8 == 0, pages.size <= 1 << 24, count <= 1 << 30
 
   proved require count == listed_count(pages)
@@ -196,7 +196,7 @@ inline fn clear_lowest_bits(edit left: [u64; 8]) {
 }
 
 // Copies out the listed groups of a state. A short last group is padded with zeros.
-pub simd fn Listing.bytes_in(self, state: [u8]) -> List<u8> {
+internal simd fn Listing.bytes_in(self, state: [u8]) -> List<u8> {
   proved require @numbers.size % groups_per_vector == 0
   proved require every i in 0..@numbers.size { @numbers[i] * group_size <= state.size }
   claim never panics

@@ -89,7 +89,7 @@ pub fn group_masks(base: [u8], state: [u8], limit: Int) -> List<u64>? {
 }
 
 // Makes the patch between two states, from what `group_masks` returned for them.
-pub fn Patch.between(base: [u8], state: [u8], pages: [u64]) -> Patch {
+internal fn Patch.between(base: [u8], state: [u8], pages: [u64]) -> Patch {
   proved require base.size == state.size.round_up(page_size), state.size <= 1 << 31
   proved require pages.size == listing.mask_count(state.size), lists_changes(pages, base, state)
   proved require every at in state.size..base.size { base[at] == 0 }
@@ -168,7 +168,7 @@ pub fn Patch.room_to_undo(self) -> List<Saved> {
 }
 
 // `just_changed` has a bit for each group that the last patch changed, and is left with this one's.
-pub simd fn Patch.apply(
+internal simd fn Patch.apply(
   take self,
   edit state: [u8],
   edit just_changed: List<u64>,

@@ -68,7 +68,7 @@ pub spec fn Draft.new_state(self) -> [u8] { format.applied(@base_state()[..@size
 
 // Starts a patch to `state`, which has `size` bytes and is padded to whole pages. Returns none if
 // the changes are cut short, have bytes left over, or reach past the end.
-pub fn Draft.of(changes: [u8], state: [u8], size: Size) -> Draft? {
+internal fn Draft.of(changes: [u8], state: [u8], size: Size) -> Draft? {
   require state.size == size.round_up(page_size)
 
   proved require size <= 1 << 31
@@ -286,7 +286,7 @@ inline fn move_values(edit bytes: [u8], from: Size, to: Size, total: Size) {
 }
 
 // Takes the base back by a step, as `groups.restore` would.
-pub fn Draft.undo(edit self, saved: [Saved]) {
+internal fn Draft.undo(edit self, saved: [Saved]) {
   proved require groups.are_within(saved, @state.size)
   claim never panics
   claim @changes == old @changes and @state == old @state and @size == old @size
@@ -357,7 +357,7 @@ simd fn restore_listed(pages: [u64], firsts: [u32], saved: [Saved], edit bytes: 
 }
 
 // Returns the patch, once every step since the base has been undone.
-pub fn Draft.finish(take self, state: [u8]) -> Patch {
+internal fn Draft.finish(take self, state: [u8]) -> Patch {
   proved require state == @state,
     every at in @size..state.size { state[at] == 0 and @base_state()[at] == 0 }
   claim never panics
