@@ -142,6 +142,16 @@ pub proof fn sets_byte(word: u64, at: Int, byte: u64) {
   claim every i in 0..8 {
     byte_of(word | (byte <<% (8 * at)), i) == if i == at { u8(byte) } else { byte_of(word, i) }
   }
+
+  // Without these cases, the search is a long one.
+  prove every i in 0..8 {
+    byte_of(word | (byte <<% (8 * at)), i) == if i == at { u8(byte) } else { byte_of(word, i) }
+  } by {
+    unfold byte_of(word, at)
+    unfold byte_of(word, i)
+    unfold byte_of(word | (byte <<% (8 * at)), i)
+    cases at, i
+  }
 }
 
 pub proof fn bit_of_byte(word: u64, k: Int) {

@@ -429,6 +429,8 @@ proof fn polynomial_at_step(a: u32, step: Int) {
   }
 }
 
+proof fn reorder(a: u32, b: u32, c: u32) { claim (a ^ b) ^ c == (a ^ c) ^ b }
+
 proof fn weighted_drops_bit(weight: u32, a: u32, step: Int, n: Int) {
   require step >= 0, 0 <= n <= 32
   decreases n
@@ -437,8 +439,15 @@ proof fn weighted_drops_bit(weight: u32, a: u32, step: Int, n: Int) {
 
   shift_xor(0, 0, step)
   shift_once(a, 0)
+
+  // The last bit of each side is the same, and only has to change places in the sum.
+  unfold weighted(weight, a, step, n + 1)
+  unfold weighted(weight >> 1, a, step, n)
   if n > 0 {
     weighted_drops_bit(weight, a, step, n - 1)
+    prove step * (n - 1) >= 0 and step * (n - 1) + step == step * n
+    reorder(shift(weighted(weight >> 1, a, step, n - 1), step), shift(a, step * n), a)
+    cases has_bit(weight, 0), has_bit(weight, n)
     prove has_bit(weight >> 1, n - 1) == has_bit(weight, n)
     shift_xor(weighted(weight >> 1, a, step, n - 1), shift(a, step * (n - 1)), step)
     shift_add(a, step * (n - 1), step)
