@@ -3,6 +3,7 @@
 
 import changedbytes { Peer, Receiver, Sender, Stream }
 import sim
+import ./plain { plain_changes, plain_update }
 
 data Ends { sender: Sender, peer: Peer, receiver: Receiver }
 
@@ -34,5 +35,72 @@ test "a large state's memory isn't kept for the small states after it" {
     asked = ends.send_fresh(20_000)
     expect asked.by_sender >= 20_000 and asked.by_receiver >= 20_000
     for _ in 0..10 { _ = ends.send_fresh(100) }
+  }
+}
+
+type History = Int where 1 <= it <= 4
+
+// With the last two, older snapshots may be kept as steps.
+table Scale | size: Size {
+  empty     | 0
+  tiny      | 100
+  small     | 4000
+  large     | 17_000
+  largest   | 21_000
+}
+
+type Step = send_fresh(Scale) | send_similar(Scale) | lose(Scale)
+
+// Only its first byte differs from that of the others.
+fn Ends.similar_state(self, size: Int) -> List<u8> {
+  var state = List.filled(size, u8(0))
+  if size > 0 { state[0] = u8.wrap(@sender.sequence else 0) }
+  state
+}
+
+// It claims to follow the snapshot from `age` states ago, and to have this size.
+fn Ends.send_damaged(edit self, age: Int, size: Int) {
+  zeros = List.filled(size, u8(0))
+  packet = plain_update(1, (@sender.sequence else 0) + 1, age, [1], plain_changes(zeros, zeros))
+  expect (@receiver.receive(packet) catch _ { :stale }) != :applied
+}
+
+test "once no snapshot of a size is kept, nor is any memory for one" (
+  history: History,
+  steps: List<Step>,
+  gone: Scale,
+  last: Scale,
+  is_damaged: Bool,
+) {
+  if last.size >= gone.size { return }
+
+  var ends = Ends(history)
+  for step in steps.first_items(12) + [Step.send_fresh(gone)] {
+    match step {
+      :send_fresh(scale) => _ = ends.send_fresh(scale.size)
+      :send_similar(scale) => _ = ends.send(ends.similar_state(scale.size))
+      :lose(scale) => ends.sender.publish(ends.similar_state(scale.size))
+    }
+  }
+
+  for age in 2..2 + history {
+    _ = ends.send(ends.similar_state(last.size))
+    if is_damaged { ends.send_damaged(age, gone.size) }
+  }
+
+  // These pass through every slot, and the spare buffer.
+  for _ in 0..=history {
+    asked = ends.send_fresh(gone.size)
+    expect asked.by_sender >= gone.size and asked.by_receiver >= gone.size
+  }
+}
+
+test "states of one size reuse the same memory" {
+  var ends = Ends(each(1, 4))
+  size = each(4000, 17_000)
+  for _ in 0..6 { _ = ends.send_fresh(size) }
+  for _ in 0..6 {
+    asked = ends.send_fresh(size)
+    expect asked.by_sender < size / 4 and asked.by_receiver < size / 4
   }
 }
