@@ -23,4 +23,4 @@ SPEC.md is silent on these, so each has a working answer that the owner may chan
 - A receiver asks for a full snapshot until its first update is applied, and again from `:missing_base` until the next is, or until it gets a full snapshot of the state that it holds.
 - The checksum needs the rebuilt state, so it isn't tested for an update that's stale or lacks its base. A damaged header may therefore be reported as one of those.
 - A new Receiver remembers nothing, so a late full snapshot that was meant for its predecessor can be its first state.
-- Whole snapshots' buffers are reused, and don't shrink when the state does. A call may also allocate working memory, which it frees before it returns.
+- A snapshot's memory is freed when it leaves the history, except for one spare buffer of the newest state's size. A call may also allocate working memory, which it frees before it returns.

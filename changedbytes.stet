@@ -221,8 +221,8 @@ pub type Receiver {
   pub readonly sequence: Sequence?,
   snapshots: History,
   needs_snapshot: Bool,
-  // A state that isn't patched is rebuilt here, so that one that turns out to be damaged spoils
-  // nothing.
+  // A state that isn't patched is rebuilt in this memory, so that one that turns out to be damaged
+  // spoils nothing.
   spare: List<u8>,
 }
   claim @snapshots.capacity() == @stream.history
@@ -338,16 +338,19 @@ pub fn Receiver.receive(edit self, packet: [u8]) -> ignorable Outcome fails Refu
     if @snapshots.can_patch(base, update.body) {
       @snapshots.receive_patch(base, update)
     } else {
-      @spare.truncate(size)
-      @spare.grow_to(size, 0)
-      if not @snapshots.unpack_onto(base, update.body, edit @spare) { fail :malformed }
+      var buffer = history.reusable(@spare.take(), size)
+      buffer.truncate(size)
+      buffer.grow_to(size, 0)
+      if not @snapshots.unpack_onto(base, update.body, edit buffer) { fail :malformed }
 
-      state_crc = checked_crc(update, @spare)
-      if not @snapshots.patch_in(sequence, @spare) {
-        spec (unpatched, state) = (@snapshots, @spare)
-        @snapshots.swap_in(sequence, edit @spare, state_crc)
+      state_crc = checked_crc(update, buffer)
+      if not @snapshots.patch_in(sequence, buffer) {
+        spec (unpatched, state) = (@snapshots, buffer)
+        @snapshots.swap_in(sequence, edit buffer, state_crc)
         proof history.follows_same(old @snapshots, unpatched, @snapshots, sequence, state)
       }
+
+      @spare = buffer
     }
   } else {
     state_crc = checked_crc(update, update.body)

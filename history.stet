@@ -462,12 +462,20 @@ internal fn History.copy_in(
   claim never panics
   claim @follows(old self, sequence, state)
 
+  spare = reusable(spare.take(), state.size)
   spare.clear()
+  spare.reserve_exact(padded_size(state.size))
   spare.extend(state)
   @swap_in(sequence, edit spare, state_crc)
 }
 
-// Moves `buffer` into the history, and leaves any memory that's freed there for reuse.
+// A list's memory doesn't shrink, so a buffer is only reused for a state that needs as much.
+// Otherwise every one of them would end up as large as the largest state.
+pub fn reusable(take buffer: List<u8>, size: Size) -> List<u8> {
+  if padded_size(buffer.size) == padded_size(size) { buffer } else { [] }
+}
+
+// Moves `buffer` into the history, and leaves any memory that's freed there, if it can be reused.
 internal fn History.swap_in(edit self, sequence: Sequence, edit buffer: List<u8>, buffer_crc: u32) {
   require sequence > @newest
 
@@ -484,7 +492,7 @@ internal fn History.swap_in(edit self, sequence: Sequence, edit buffer: List<u8>
   buffer.grow_to(padded_size(@size), 0)
   previous = Content.whole(replace(edit @state, buffer.take()))
 
-  buffer = @add_slot(sequence, previous)
+  buffer = reusable(@add_slot(sequence, previous), @size)
 }
 
 // Gives the new state a slot, and keeps the one before it as `previous`. Returns the memory of a
