@@ -75,6 +75,7 @@ These hold for every state, packet and history size, on the vector code that's b
 - Every packet is applied, ignored or refused just as the format says. An applied state has the packet's checksum, even where that's worked out from the changed groups alone, and a sound, newer full snapshot is always applied.
 - A receiver's sequence number never goes down. A packet that's stale, refused or missing its base leaves its snapshots alone.
 - An update names no base but one that its Peer was told of, and that's the newest such whenever there's a newer state to send. It has changes just when that base is kept, has the state's size, and gives a smaller packet. It's never larger than a full snapshot.
+- A receiver that hasn't restarted never lacks the base of an undamaged update, if its Peer is given only its acknowledgments.
 - `acknowledge` takes every sound acknowledgment of a published state, and nothing else. An acknowledgment names the state that its receiver holds, or asks for a full snapshot.
 - **A receiver catches up.** After any losses, late packets or restart of its own, two round trips bring it to the newest state and leave the sender quiet, with nothing new published.
 - Each end has exactly `history` slots, and gives back the snapshots that it was given. The sender keeps just the last `history` states. A receiver only loses a snapshot by applying one that's at least `history` newer.
@@ -88,6 +89,5 @@ Where the proofs stop:
 ## What's only tested
 - That the packets have the documented bytes, against fixed examples and a plain version that shares nothing with the package. A script checks every packet and state of the game against a digest.
 - That packets with a flipped bit or a lost end aren't applied.
-- That a receiver which hasn't restarted is never sent changes against a base that it lacks. A sender and two receivers are run against a model of the rules.
-- That older snapshots are kept as steps when that's worthwhile, and that those stay small. The figures for time and memory are only measured.
+- That older snapshots are kept as steps when that's worthwhile, that those stay small, and that a large state's memory is freed once it leaves the history. The figures for time and memory are only measured.
 - That the compiled vector instructions do what the code says. A script runs the optimized build beside the plain version, with and without AVX-512, and sends it every byte mask and a 64 MiB block.

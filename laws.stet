@@ -147,3 +147,66 @@ fn round_trip(
 
   sender.acknowledge(edit peer, receiver.acknowledgment())
 }
+
+// Rule 2, from the receiver's side: unless it restarts, it never lacks the base of an update.
+//
+// A new Peer expects nothing of it. Each call below keeps that, and every packet that's on its way,
+// within what the receiver has held, however late those packets arrive.
+
+// The receiver still has this snapshot, unless no newer update could start from it.
+spec fn has_held(receiver: Receiver, sequence: Sequence?) -> Bool {
+  n = sequence else return true
+  receiver.snapshot(n) is not none or n <= (receiver.sequence else 0) - receiver.stream.history
+}
+
+spec fn expects_held(peer: Peer, receiver: Receiver) -> Bool {
+  has_held(receiver, peer.acknowledged(receiver.stream)) and has_held(receiver, peer.last_heard)
+}
+
+spec fn names_held(acknowledgment: [u8], receiver: Receiver) -> Bool {
+  wire.try_read_acknowledgment(acknowledgment) is not some(heard)
+    or has_held(receiver, heard.sequence)
+}
+
+spec fn starts_from_held(update: [u8], receiver: Receiver) -> Bool {
+  sent = wire.try_read_update(update) else return false
+  base = sent.header.base else return true
+  has_held(receiver, base) and sent.header.sequence - base < receiver.stream.history
+}
+
+internal fn connect(receiver: Receiver) -> Peer {
+  claim expects_held(result, receiver)
+
+  Peer()
+}
+
+internal fn acknowledge_held(receiver: Receiver) -> List<u8> {
+  claim names_held(result, receiver)
+
+  proof history.keeps_newest(receiver.snapshots)
+  receiver.acknowledgment()
+}
+
+internal fn hear_held(sender: Sender, edit peer: Peer, packet: [u8], receiver: Receiver)
+    fails Refusal {
+  proved require receiver.stream == sender.stream
+  proved require expects_held(peer, receiver), names_held(packet, receiver)
+  claim expects_held(peer, receiver)
+
+  sender.acknowledge(edit peer, packet)
+}
+
+internal fn send_from_held(sender: Sender, peer: Peer, receiver: Receiver) -> List<u8>? {
+  proved require receiver.stream == sender.stream, expects_held(peer, receiver)
+  claim if result is some(packet) { starts_from_held(packet, receiver) }
+
+  sender.update_for(peer)
+}
+
+// The first claim is about any packet at all, and keeps the other terms true.
+internal fn deliver_from_held(edit receiver: Receiver, packet: [u8]) -> Outcome fails Refusal {
+  claim every n: Sequence { has_held(receiver, n) or not has_held(old receiver, n) }
+  claim if succeeds and starts_from_held(packet, old receiver) { result != :missing_base }
+
+  receiver.receive(packet)
+}
