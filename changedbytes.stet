@@ -195,6 +195,11 @@ pub fn Sender.acknowledge(self, edit peer: Peer, packet: [u8]) fails Refusal {
         == if heard.sequence is some(sequence) { max(sequence, known) } else { 0 }
   }
 
+  // What it's told gives no base to a sender of any other stream.
+  claim if succeeds {
+    every other: Stream { other.id == @stream.id or peer.acknowledged(other) is none }
+  }
+
   acknowledgment = wire.read_acknowledgment(packet)
   if acknowledgment.stream != @stream.id { fail :other_stream }
   if (acknowledgment.sequence else 0) > (@sequence else 0) { fail :never_published }
