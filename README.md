@@ -73,6 +73,7 @@ These hold for every state, packet and history size, on the vector code that's b
 - **Changes rebuild the state byte for byte.** However undamaged updates are lost, repeated or reordered, a receiver refuses none of them, and only ever holds the state that was published with its sequence number. That covers both ways of making changes and both ways of applying them.
 - **No packet makes `receive` or `acknowledge` panic or hang.** Nor do `update_for` and `publish`, until a stream has had 2^63 - 1 states.
 - Every packet is applied, ignored or refused just as the format says. An applied state has the packet's checksum, even where that's worked out from the changed groups alone, and a sound, newer full snapshot is always applied.
+- Headers and acknowledgments are written and read with the layout that wire.stet gives. An update's checksum covers the whole state, its size and the header's fields, and an acknowledgment's covers all of its fields.
 - A receiver's sequence number never goes down. A packet that's stale, refused or missing its base leaves its snapshots alone.
 - An update names no base but one that its Peer was told of, and that's the newest such whenever there's a newer state to send. It has changes just when that base is kept, has the state's size, and gives a smaller packet. It's never larger than a full snapshot.
 - A receiver that hasn't restarted never lacks the base of an undamaged update, if its Peer is given only its acknowledgments.
@@ -80,14 +81,14 @@ These hold for every state, packet and history size, on the vector code that's b
 - **A receiver catches up.** After any losses, late packets or restart of its own, two round trips bring it to the newest state and leave the sender quiet, with nothing new published.
 - Each end has exactly `history` slots, and gives back the snapshots that it was given. The sender keeps just the last `history` states. A receiver only loses a snapshot by applying one that's at least `history` newer.
 
-The claims on each call are in changedbytes.stet, and those about both ends are in laws.stet. They describe changes by encoding.stet and format.stet, which share no code with what's built.
+The claims on each call are in changedbytes.stet, those about both ends are in laws.stet, and those about headers are in wire.stet. They describe changes by encoding.stet and format.stet, which share no code with what's built.
 
 Where the proofs stop:
 - A damaged packet that still has the right checksum is applied, as about one random corruption in four billion would be. What's proved of whole runs leaves out such a packet, and a stream id that's reused.
-- The claims read a header, and compare its checksum, with wire.stet's own functions. So the two ends are proved to agree, but the header's layout and what its checksum covers are only tested.
+- A header that no sender here would write, such as one with a padded number, is never misread, but the claims don't say whether it's taken or refused.
 
 ## What's only tested
-- That the packets have the documented bytes, against fixed examples and a plain version that shares nothing with the package. A script checks every packet and state of the game against a digest.
+- That the claims describe changes as delta.stet documents them. Whole packets are checked against fixed examples and a plain version that shares nothing with the package. A script checks every packet and state of the game against a digest.
 - That packets with a flipped bit or a lost end aren't applied.
 - That older snapshots are kept as steps when that's worthwhile, that those stay small, and that a large state's memory is freed once it leaves the history. The figures for time and memory are only measured.
 - That the compiled vector instructions do what the code says. A script runs the optimized build beside the plain version, with and without AVX-512, and sends it every byte mask and a 64 MiB block.

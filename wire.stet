@@ -11,6 +11,8 @@
 // then the fields from kind to age. It covers the state and not the body, so it also catches
 // changes that were applied to the wrong base. An acknowledgment's is of its fields alone.
 
+part proofs/wire
+
 import crc
 import leb128
 
@@ -53,6 +55,8 @@ pub fn state_checksum(state_crc: u32, size: Size) -> u32 {
 
 // Returns the start of an update, for the caller to append its body to.
 pub fn write_header(header: Header, state_sum: u32) -> List<u8> {
+  claim result[4..] == header_fields(header)
+  claim result.load_le32(0) == crc.crc32c_of(state_sum, result[4..])
   claim result.size
     == sequence_at
       + leb128.encoding(header.sequence).size
@@ -74,6 +78,20 @@ pub fn snapshot_size(sequence: Sequence, state_size: Size) -> Int {
 // The checksum can't be tested until the state has been rebuilt, so the caller has to ask
 // `matches_crc`.
 pub fn read_update(packet: [u8]) -> Update fails Refusal {
+  claim if succeeds {
+    result.checksum == packet.load_le32(0)
+      and packet[4..] == result.checked_fields + result.body
+      and result.header.stream == packet.load_le32(5)
+      and has_number(packet, 9, result.header.sequence)
+      and if result.header.base is some(base) {
+        packet[4] == 2
+          and has_number(packet, after_number(packet, 9), result.header.sequence - base)
+          and result.body == packet[after_number(packet, after_number(packet, 9))..]
+      } else {
+        packet[4] == 1 and result.body == packet[after_number(packet, 9)..]
+      }
+  }
+
   if packet.size < sequence_at { fail :malformed }
   kind = packet[kind_at]
   if kind != snapshot_kind and kind != changes_kind { fail :malformed }
@@ -110,7 +128,21 @@ pub spec fn Update.is_of(self, state: [u8]) -> Bool {
 
 pub fn Update.matches(self, state: [u8]) -> Bool { @matches_crc(crc.crc32c(0, state), state.size) }
 
+// What the checksum covers, however it was worked out.
+internal proof fn covers_state(update: Update, state: [u8]) {
+  require state.size <= 1 << 56
+  claim update.is_of(state)
+    == (update.checksum
+      == crc.crc32c_of(0, state + u64(state.size).le_bytes() + update.checked_fields))
+
+  continues_crc(state, u64(state.size).le_bytes())
+  continues_crc(state + u64(state.size).le_bytes(), update.checked_fields)
+}
+
 pub fn write_acknowledgment(acknowledgment: Acknowledgment) -> List<u8> {
+  claim result[4..] == fields_of(3, acknowledgment.stream, acknowledgment.sequence else 0)
+  claim result.load_le32(0) == crc.crc32c_of(0, result[4..])
+
   number = u64(acknowledgment.sequence else 0)
   var packet = start_packet(acknowledgment_kind, acknowledgment.stream, number)
   packet.store_le32(0, crc.crc32c(0, packet[kind_at..]))
@@ -118,6 +150,14 @@ pub fn write_acknowledgment(acknowledgment: Acknowledgment) -> List<u8> {
 }
 
 pub fn read_acknowledgment(packet: [u8]) -> Acknowledgment fails Refusal {
+  claim if succeeds {
+    packet.load_le32(0) == crc.crc32c_of(0, packet[4..])
+      and packet[4] == 3
+      and result.stream == packet.load_le32(5)
+      and has_number(packet, 9, result.sequence else 0)
+      and after_number(packet, 9) == packet.size
+  }
+
   if packet.size < sequence_at or packet[kind_at] != acknowledgment_kind { fail :malformed }
   var at = sequence_at
   number = read_number(packet, edit at)
@@ -142,4 +182,25 @@ fn start_packet(kind: u8, stream: u32, number: u64) -> List<u8> {
 fn read_number(packet: [u8], edit at: Int) -> Int fails Refusal {
   number = leb128.read(packet, edit at) else fail :malformed
   Int.of(number) else fail :malformed
+}
+
+// These terms spell out the table at the top for claims, and share none of the code's constants.
+
+// The fields from kind to sequence.
+spec fn fields_of(kind: u8, stream: u32, number: Int) -> [u8] {
+  [kind] + stream.le_bytes() + leb128.encoding(max(number, 0))
+}
+
+spec fn header_fields(header: Header) -> [u8] {
+  base = header.base else return fields_of(1, header.stream, header.sequence)
+  fields_of(2, header.stream, header.sequence) + leb128.encoding(header.sequence - base)
+}
+
+// A reader also takes a number that's padded with zero bits.
+spec fn has_number(packet: [u8], at: Int, number: Int) -> Bool {
+  after_number(packet, at) > at and leb128.first(packet[at..]) == number
+}
+
+spec fn after_number(packet: [u8], at: Int) -> Int {
+  if 0 <= at <= packet.size { at + leb128.end(packet[at..], 0) } else { at }
 }
