@@ -8,7 +8,8 @@ Add it to your program with `stet add PATH/TO/THIS/FOLDER local/changedbytes`.
 import local/changedbytes { Peer, Receiver, Sender, Stream }
 
 fn main() {
-  stream = Stream { id: 1, history: 32 }  // Both ends need the same one.
+  // Each new Sender needs a new id, and its receivers need the same Stream.
+  stream = Stream { id: u32(Random.below(1 << 32)), history: 32 }
   var sender = Sender(stream), peer = Peer()  // Keep one Peer for each receiver.
   var receiver = Receiver(stream)
   var world = List.filled(4096, u8(0))
@@ -45,7 +46,7 @@ demo/main.stet does the same for three players on slow and lossy links. Build it
 `receive` and `acknowledge` fail with a `Refusal` for a packet that's damaged or from another stream. Drop it and carry on.
 
 ## Choosing a stream
-- **`id`.** Give each new Sender a new one, such as a random number, and tell it to receivers when they connect. A restarted sender counts from 1 again, so with its old id, its updates would look stale.
+- **`id`.** Give each new Sender a new one, such as a random number, and tell it to receivers when they connect. A restarted sender counts from 1 again, so with its old id, its updates would look stale, or it would take a receiver's old state for its own.
 - **`history`.** Make it more than the number of states that you publish in a round trip, or every update will be a full snapshot. The sender, however many peers it has, and each receiver keep that many snapshots. Older ones usually take just 20 bytes for each 16-byte group that changed. They're whole copies if the state is under 16 KiB or over 2 GiB, if more than an eighth of its groups change at once, or while the changes keep landing in new places.
 
 The package doesn't split packets to fit a datagram. Its checksum catches accidents and not forgers, so use an authenticated transport on an open network.
