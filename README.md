@@ -43,11 +43,11 @@ demo/main.stet does the same for three players on slow and lossy links. Build it
 | `receiver.state()`, `receiver.sequence` | The newest state that was applied, and its number. Both are none at first. |
 | `receiver.acknowledgment()` | Returns the packet to send back. |
 
-`receive` and `acknowledge` fail with a `Refusal` for a packet that's damaged or from another stream. Drop it and carry on.
+`receive` and `acknowledge` fail with a `Refusal` for a packet that's damaged or from another stream. Drop it and carry on. An update with a damaged header may be reported as `:stale` or `:missing_base` instead.
 
 ## Choosing a stream
 - **`id`.** Give each new Sender a new one, such as a random number, and tell it to receivers when they connect. A restarted sender counts from 1 again, so with its old id, its updates would look stale, or it would take a receiver's old state for its own.
-- **`history`.** Make it more than the number of states that you publish in a round trip, or every update will be a full snapshot. The sender, however many peers it has, and each receiver keep that many snapshots. Older ones usually take just 20 bytes for each 16-byte group that changed. They're whole copies if the state is under 16 KiB or over 2 GiB, if more than an eighth of its groups change at once, or while the changes keep landing in new places.
+- **`history`.** Make it more than the number of states that you publish in a round trip, or every update will be a full snapshot. The sender, however many peers it has, and each receiver keep that many snapshots. Their slots, of about 70 bytes each, are allocated at the start, so put a limit on a `history` that comes from the network. Older snapshots usually take just 20 bytes for each 16-byte group that changed. They're whole copies if the state is under 16 KiB or over 2 GiB, while the changes keep landing in new places, and usually if more than an eighth of its groups change at once.
 
 The package doesn't split packets to fit a datagram. Its checksum catches accidents and not forgers, so use an authenticated transport on an open network.
 
@@ -76,7 +76,7 @@ These hold for every state, packet and history size, on the vector code that's b
 - Every packet is applied, ignored or refused just as the format says. An applied state has the packet's checksum, even where that's worked out from the changed groups alone, and a sound, newer full snapshot is always applied.
 - Headers and acknowledgments are written and read with the layout that wire.stet gives. An update's checksum covers the whole state, its size and the header's fields, and an acknowledgment's covers all of its fields.
 - A receiver's sequence number never goes down. A packet that's stale, refused or missing its base leaves its snapshots alone.
-- An update names no base but one that its Peer was told of, and that's the newest such whenever there's a newer state to send. It has changes just when that base is kept, has the state's size, and gives a smaller packet. It's never larger than a full snapshot.
+- An update names no base but one that its Peer was told of, and whenever there's a newer state to send, that's the newest since a full snapshot was last asked for. It has changes just when that base is kept, has the state's size, and gives a smaller packet. It's never larger than a full snapshot.
 - A receiver that hasn't restarted never lacks the base of an undamaged update, if its Peer is given only its acknowledgments.
 - `acknowledge` takes every sound acknowledgment of a published state, and nothing else. An acknowledgment names the state that its receiver holds, or asks for a full snapshot.
 - **A receiver catches up.** After any losses, late packets or restart of its own, two round trips bring it to the newest state and leave the sender quiet, with nothing new published.
@@ -85,7 +85,7 @@ These hold for every state, packet and history size, on the vector code that's b
 The claims on each call are in changedbytes.stet, those about both ends are in laws.stet, and those about headers are in wire.stet. They describe changes by encoding.stet and format.stet, which share no code with what's built.
 
 Where the proofs stop:
-- A damaged packet that still has the right checksum is applied, as about one random corruption in four billion would be. What's proved of whole runs leaves out such a packet, and a stream id that's reused.
+- A damaged packet that still has the right checksum is applied, as about one random corruption in four billion would be. If your state or its records end with their own CRC-32C, so may a packet that's pieced together from two updates (see NOTES.md). What's proved of whole runs leaves out such a packet, and a stream id that's reused.
 - A header that no sender here would write, such as one with a padded number, is never misread, but the claims don't say whether it's taken or refused.
 
 ## What's only tested
