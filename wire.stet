@@ -135,6 +135,7 @@ internal proof fn covers_state(update: Update, state: [u8]) {
     == (update.checksum
       == crc.crc32c_of(0, state + u64(state.size).le_bytes() + update.checked_fields))
 
+  // The code adds the size, and then the fields, to the state's CRC.
   continues_crc(state, u64(state.size).le_bytes())
   continues_crc(state + u64(state.size).le_bytes(), update.checked_fields)
 }

@@ -4,7 +4,4 @@ part of wire
 
 proof fn continues_crc(first: [u8], second: [u8]) {
   claim crc.crc32c_of(crc.crc32c_of(0, first), second) == crc.crc32c_of(0, first + second)
-
-  crc.register_after_split(~u32(0), 0x82f6_3b78, first + second, first.size, second.size)
-  crc.register_after_prefix(~u32(0), 0x82f6_3b78, first + second, first.size, first.size)
 }
