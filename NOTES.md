@@ -1,29 +1,41 @@
 # Notes
 
 ## Open questions
-SPEC.md is silent on these, so each has a working answer that the owner may change.
-- **May the block change size?** Yes. Changes are only sent against a snapshot of the same size, so a new size costs full snapshots until one of them is acknowledged.
-- **Who catches damaged or stray packets?** The package does, since it promises an exact state. Each message names its stream and carries a checksum. Stopping a deliberate forger is left to the transport.
-- **Is an acknowledgment that goes backward late, or from a restarted receiver?** The sender can't tell. If the newest state has been acknowledged, it assumes a restart, since otherwise that receiver would keep an old state until the next `publish`, against rule 7. So on an idle stream, a late acknowledgment costs needless updates until the next one arrives, and they're full snapshots if it's older than the history. A receiver's own id in each acknowledgment would settle it, but changes the format.
-- **Must the checksum catch a packet that's pieced together from two updates?** It usually does. But all states of one size that end with their own CRC-32C have the same checksum, so one's header with another's body is applied, under the wrong number. That takes a fault in reassembly, which is left to the transport. Another kind of checksum would catch it, but changes the format.
-- **May a damaged header cost a full snapshot?** Yes. A header has no checksum of its own, so one that names an unknown base makes the receiver ask for a snapshot. A second checksum would stop that, for a few more bytes in each update.
-- **Should changes that fail the checksum make a receiver ask for a full snapshot?** They don't, since a refused packet changes nothing. So a receiver whose base is wrong, after a reused id or damage that went unnoticed, refuses updates until that base leaves the sender's history, which on an idle stream is never. Asking would mend that, but each damaged update would then cost a full snapshot.
+- **Does "while packets get through" in rule 10 include acknowledgments?** The working answer is yes. Only an acknowledgment tells the sender that an update is finished, so while none arrive, it repeats that update's pieces, and a newer state only goes out if it fits one packet or half the allowance. Moving on unasked could leave a slow or lossy link with no update ever finished.
 
 ## Rules that must always hold
 1. When my receiver accepts an update, it has the state that the sender published, byte for byte.
 2. An update never depends on a snapshot that its receiver hasn't acknowledged.
-3. I never send more bytes than a full snapshot would take, and I send only the changes whenever that's smaller and the receiver's base is still kept.
+3. No update, before it's cut into pieces, is larger than a full snapshot, and I send only the changes whenever that's smaller and the receiver's base is still kept.
 4. A late or repeated update never moves my receiver backward.
-5. Neither end keeps more snapshots than I allowed, however long the other stays silent.
+5. Neither end keeps more snapshots than I allowed, however long the other stays silent. Beyond those, a sender keeps at most one unfinished update for each connection, and a receiver eight, in memory that follows the bytes that have arrived.
 6. A bad packet never crashes my program, or spoils the state that it already has.
 7. Once packets get through again, my receiver catches up.
+8. No packet in either direction is longer than my limit, and no call gives me more than my allowance.
+9. Pieces of different updates are never joined, even where states end with their own checksum. My receiver only ever holds the state that was published with its number.
+10. However fast I publish, and however small my allowance and history, my receiver keeps reaching newer states while packets get through, and reaches the last one when I stop.
 
 ## Other rules
+- The block may change size. Changes are only sent against a snapshot of the same size, so a new size costs full snapshots until one of them is acknowledged.
+- The package catches damaged and stray packets, since each names its stream and carries a checksum. Stopping a deliberate forger is left to the transport.
 - When changes and a full snapshot are the same size, the full snapshot is sent.
 - The base is the newest snapshot that was acknowledged since a full snapshot was last asked for. Older ones aren't searched for a closer match.
 - Publishing the same bytes again makes a new state, whose update is just a header and empty masks.
-- An acknowledgment that's older than one already received is ignored, unless that one was of the newest state. Then the older one is the base, until another arrives or a state is published. One that asks for a full snapshot always counts, so a late copy of it costs full snapshots until the next acknowledgment arrives.
-- A receiver asks for a full snapshot until its first update is applied, and again from `:missing_base` until the next is, or until it gets a full snapshot of the state that it holds.
-- The checksum needs the rebuilt state, so it isn't tested for an update that's stale or lacks its base. A damaged header may therefore be reported as one of those.
+- An acknowledgment that's older than one already received is ignored, unless that one was of the newest state. Then it may be from a restarted receiver, so the older one is the base, until another arrives or a state is published. On an idle stream, a late one therefore costs needless updates, which are full snapshots if it's older than the history. One that asks for a full snapshot always counts, so a late copy of it costs full snapshots until the next acknowledgment arrives.
+- A receiver asks for a full snapshot until its first update is applied, and again from `:missing_base` until the next is, or until it gets a full snapshot of the state that it holds, or a stale piece of any full snapshot.
+- The checksum needs the rebuilt state, so it isn't tested for an update that's stale or lacks its base. An uncut update's header has no checksum of its own, so a damaged one may be reported as one of those, and cost a full snapshot.
+- Changes that fail the checksum don't make a receiver ask for a full snapshot. So one whose base is wrong, after a reused id or damage that went unnoticed, refuses updates until that base leaves the sender's history, which on an idle stream is never.
+- All states of one size that end with their own CRC-32C have the same checksum. If the transport cuts packets up itself, and joins one's header to another's body, that's applied under the wrong number.
 - A new Receiver remembers nothing, so a late full snapshot that was meant for its predecessor can be its first state.
 - A snapshot's memory is freed when it leaves the history, except for one spare buffer of the newest state's size. A call may also allocate working memory, which it frees before it returns.
+
+### With a packet limit
+- When the newest update fits one packet, or at most half the allowance, all of it goes out in the first call after it's published. One packet is repeated in every call, as it is without a limit.
+- The sender repairs one update at a time. It keeps that one until its state or a newer one is acknowledged, or the receiver turns out to lack its base. A newly published update only takes its place if it has fewer pieces than are still unsent.
+- The sender sends each piece of that update once before repeating any, never resends one that the last acknowledgment to arrive reports, and never gives the same packet twice in a call. An update that's given up and later chosen again starts afresh.
+- A call that carries the newest update only repairs an older one if the last acknowledgment reported an unfinished update. The order of its packets then varies.
+- An acknowledgment reports from the first missing piece on, as far as there's room. Pieces past that aren't repeated until a later one covers them.
+- Until an update is whole, each of its pieces is `:incomplete`, even if its base is missing. A piece that's damaged or from another stream is refused before it's tested for being stale.
+- If a whole update is then refused or lacks its base, its pieces are dropped, and the sender gives it up as soon as there's a newer state.
+- A ninth unfinished update pushes out an earlier one, but never the one that's being repaired.
+- A receiver with no limit refuses pieces as malformed. One with a limit takes pieces of any size.
