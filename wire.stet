@@ -10,8 +10,10 @@
 // An update's checksum is the CRC-32C of the whole state, then its size as 8 little-endian bytes,
 // then the fields from kind to age. It covers the state and not the body, so it also catches
 // changes that were applied to the wrong base. An acknowledgment's is of its fields alone.
+//
+// pieces.stet has the packets that are only sent on a connection with a limit.
 
-part proofs/wire
+part pieces, proofs/wire
 
 import crc
 import leb128
@@ -171,12 +173,17 @@ pub spec fn try_read_acknowledgment(packet: [u8]) -> Acknowledgment? {
   read_acknowledgment(packet) catch _ { return none }
 }
 
-// The checksum is left as 0.
 fn start_packet(kind: u8, stream: u32, number: u64) -> List<u8> {
+  var packet = start_fields(kind, stream)
+  leb128.put(edit packet, number)
+  packet
+}
+
+// The checksum is left as 0.
+inline fn start_fields(kind: u8, stream: u32) -> List<u8> {
   var packet = List.filled(sequence_at, u8(0))
   packet[kind_at] = kind
   packet.store_le32(stream_at, stream)
-  leb128.put(edit packet, number)
   packet
 }
 

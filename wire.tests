@@ -39,3 +39,61 @@ test "numbers that no sender could write are refused" {
   expect read_update(start + [5]) fails :malformed
   expect read_update(start + List.filled(9, u8(0xff)) + [1, 1]) fails :malformed
 }
+
+const header_300 = Header { stream: 7, sequence: 300, base: 295 }
+
+test "a piece has the documented layout" {
+  piece = write_piece(Cut(header_300, 67, 64), List.filled_by(67, i => u8(i)), 2, is_kept: true)
+  expect piece == [0x27, 0x22, 0x0f, 0x84, 4, 7, 0, 0, 0, 0xac, 2, 5, 67, 32, 2, 1, 64, 65, 66]
+}
+
+test "an update's pieces fit the limit, and read back" (
+  header: Header,
+  size: u16,
+  limit: PacketLimit,
+  is_kept: Bool,
+) {
+  update = List.filled_by(1 + Int(size) / 16, i => u8.wrap(i * i))
+  cut = Cut(header, update.size, limit)
+  var joined = List<u8>()
+  for index in 0..cut.count() {
+    packet = write_piece(cut, update, index, is_kept)
+    piece = read_piece(packet)
+    expect packet.size <= limit
+    expect piece.cut == cut and piece.index == index and piece.is_kept == is_kept
+    expect read_update(packet) fails :malformed
+    joined.extend(piece.body)
+  }
+
+  expect joined == update
+}
+
+test "a piece's header takes 32 bytes of the limit, or 48 past four billion states or bytes" {
+  limit = each(64, 1200, 65_507)
+  last = (1 << 32) - 1
+  expect Cut(Header { ..header_300, sequence: last }, last, limit).stride == limit - 32
+  expect Cut(Header { ..header_300, sequence: last + 1 }, last, limit).stride == limit - 48
+  expect Cut(header_300, last + 1, limit).stride == limit - 48
+}
+
+fn sealed(kind: u8, rest: [u8]) -> List<u8> {
+  fields = concat([[kind, 7, 0, 0, 0], rest])
+  concat([crc.crc32c(0, fields).le_bytes(), fields])
+}
+
+test "a piece that no sender could write is refused, even with the right checksum" {
+  expect read_piece(sealed(4, [5, 4, 3, 2, 1, 0, 99])).body == [99]
+  rest: List<u8> = each(
+    [0, 0, 3, 2, 1, 0, 99],     // State 0
+    [5, 5, 3, 2, 1, 0, 99],     // Base 0
+    [5, 4, 0, 2, 0, 0],         // An empty update
+    [5, 4, 3, 0, 1, 0, 99],     // No stride
+    [5, 4, 3, 2, 2, 0],         // Past the last piece
+    [5, 4, 3, 2, 1, 2, 99],     // An unknown flag
+    [5, 4, 3, 2, 1, 0, 99, 0],  // Too long
+    [5, 4, 3, 2, 0, 0, 99],     // Too short
+    [5, 4, 3, 2, 1],
+  )
+
+  expect read_piece(sealed(4, rest)) fails :malformed
+}
