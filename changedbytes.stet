@@ -10,6 +10,7 @@ import leb128
 import ./encoding
 import ./format
 import ./history { History }
+import ./inbox { Inbox }
 import ./wire { Acknowledgment, Header, Update }
 
 // A number of snapshots, which is at least 1.
@@ -18,7 +19,11 @@ pub type Capacity = history.Capacity
 // A sender numbers the states that it publishes from 1.
 pub type Sequence = wire.Sequence
 
-// Why a packet was refused. A refused packet changes nothing.
+// The most bytes that a connection's packets may have, from 64 to 65,507.
+pub type PacketLimit = wire.PacketLimit
+
+// Why a packet was refused. A refused packet changes nothing, except that when a whole update is
+// refused, the pieces that it came in are dropped.
 pub type Refusal = wire.Refusal
 
 // What a sender and its receivers have to agree on.
@@ -219,9 +224,13 @@ pub type Outcome =
   // The receiver doesn't have the update's base, as after a restart. Its acknowledgments now ask
   // for a full snapshot, so the caller needn't do anything.
   | missing_base
+  // The packet is a piece of an update that isn't whole yet. Only a receiver with a limit says
+  // this.
+  | incomplete
 
 pub type Receiver {
   pub readonly stream: Stream,
+  pub readonly limit: PacketLimit?,
   // The number of the state that it holds, or none before the first update is applied.
   pub readonly sequence: Sequence?,
   snapshots: History,
@@ -229,6 +238,7 @@ pub type Receiver {
   // A state that isn't patched is rebuilt in this memory, so that one that turns out to be damaged
   // spoils nothing.
   spare: List<u8>,
+  inbox: Inbox,
 }
   claim @snapshots.capacity() == @stream.history
   claim @snapshots.is_sound() and @snapshots.newest == (@sequence else 0)
@@ -241,8 +251,20 @@ pub fn Receiver.new(stream: Stream) -> Receiver {
   claim result.stream == stream and result.sequence is none
   claim every number: Sequence { result.snapshot(number) is none }
 
-  snapshots = History(stream.history)
-  Receiver { stream, sequence: none, snapshots, needs_snapshot: false, spare: [] }
+  Receiver {
+    stream,
+    limit: none,
+    sequence: none,
+    snapshots: History(stream.history),
+    needs_snapshot: false,
+    spare: [],
+    inbox: Inbox(),
+  }
+}
+
+// A receiver that also takes updates in pieces. Give its Peer the same limit.
+pub fn Receiver.with_limit(stream: Stream, limit: PacketLimit) -> Receiver {
+  Receiver { ..Receiver(stream), limit }
 }
 
 // The state from the newest update that was applied.
@@ -271,8 +293,30 @@ spec fn Receiver.outcome_of(self, packet: [u8]) -> Outcome fails Refusal {
   if update.is_of(state) { :applied } else { fail :bad_checksum }
 }
 
-// Takes in a packet that the sender made with `update_for`.
+// Takes in a packet that the sender made.
 pub fn Receiver.receive(edit self, packet: [u8]) -> ignorable Outcome fails Refusal {
+  if @takes_as_piece(packet) { @receive_piece(packet) } else { @receive_update(packet) }
+}
+
+fn Receiver.takes_as_piece(self, packet: [u8]) -> Bool {
+  @limit is not none and wire.is_piece(packet)
+}
+
+fn Receiver.receive_piece(edit self, packet: [u8]) -> Outcome fails Refusal {
+  piece = wire.read_piece(packet)
+  header = piece.cut.header
+  if header.stream != @stream.id { fail :other_stream }
+  if header.sequence <= (@sequence else 0) {
+    // The sender would repeat this snapshot for as long as it's asked for one.
+    if header.base is none { @needs_snapshot = false }
+    return :stale
+  }
+
+  update = @inbox.add(piece) else return :incomplete
+  @receive_update(update)
+}
+
+fn Receiver.receive_update(edit self, packet: [u8]) -> Outcome fails Refusal {
   claim never panics
   claim terminates
   claim @stream == old @stream
@@ -309,6 +353,7 @@ pub fn Receiver.receive(edit self, packet: [u8]) -> ignorable Outcome fails Refu
         :applied => false
         :missing_base => true
         :stale => old @needs_snapshot and not @is_own_snapshot(packet)
+        :incomplete => old @needs_snapshot
       }
     }
 
@@ -369,6 +414,7 @@ pub fn Receiver.receive(edit self, packet: [u8]) -> ignorable Outcome fails Refu
   proof history.keeps_recent(old @snapshots, @snapshots, sequence, @snapshots.newest_state())
   @sequence = sequence
   @needs_snapshot = false
+  @inbox.drop_stale(sequence)
   :applied
 }
 

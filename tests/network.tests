@@ -96,6 +96,7 @@ fn World.deliver(edit self, who: Who, back: Int) {
       link.is_lost = true
     }
     :stale => if update.sequence == link.held and update.base is none { link.is_lost = false }
+    :incomplete => panic("a whole update was taken for a piece")
   }
 }
 

@@ -82,6 +82,26 @@ pub fn plain_acknowledgment(id: u32, sequence: Int) -> List<u8> {
   concat([crc.crc32c(0, fields).le_bytes(), fields])
 }
 
+// Cuts up an update whose state's number is under four billion.
+pub fn plain_pieces(update: [u8], limit: Int, is_kept: Bool = true) -> List<List<u8>> {
+  var at = 9
+  sequence = leb128.read(update, edit at) else never
+  age = if update[4] == 1 { 0 } else { leb128.read(update, edit at) else never }
+
+  var pieces = List<List<u8>>()
+  for body in update.chunks(limit - 32) {
+    var fields = concat([[4], update[5..9]])
+    for n in [sequence, age, u64(update.size), u64(limit - 32), u64(pieces.size)] {
+      leb128.put(edit fields, n)
+    }
+
+    fields.extend(concat([[u8(is_kept)], body]))
+    pieces.push(concat([crc.crc32c(0, fields).le_bytes(), fields]))
+  }
+
+  pieces
+}
+
 fn positive_number(packet: [u8], edit at: Int) -> Int? {
   number = try Int.of(try leb128.read(packet, edit at))
   if number > 0 { number } else { none }

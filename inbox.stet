@@ -1,0 +1,51 @@
+// The pieces that a receiver has of the updates that aren't whole yet.
+
+import ./wire { Cut, Piece, Sequence }
+
+const most_updates = 8
+
+// Nothing here is sized by what a piece announces.
+type Gathering { cut: Cut, pieces: Map<Int, List<u8>> = Map(), first_missing: Size = 0 }
+
+// The update that the sender is repairing comes first, and is never pushed out. Otherwise the new
+// ones that arrive during a round trip would keep any from being finished.
+pub type Inbox { updates: List<Gathering> }
+
+pub fn Inbox.new() -> Inbox { Inbox { updates: [] } }
+
+// Returns the whole update, if this piece completes it.
+pub fn Inbox.add(edit self, piece: Piece) -> List<u8>? {
+  var at = @updates.find_where(update => update.cut == piece.cut) else @start(piece.cut)
+  if piece.is_kept {
+    @updates.swap(0, at)
+    at = 0
+  }
+
+  @updates[at].add(piece)
+}
+
+// Returns the new update's position.
+fn Inbox.start(edit self, cut: Cut) -> Int {
+  if @updates.size == most_updates { _ = @updates.remove(1) }
+  @updates.push(Gathering { cut })
+  @updates.size - 1
+}
+
+pub fn Inbox.drop_stale(edit self, held: Sequence) {
+  @updates.retain(update => update.cut.header.sequence > held)
+}
+
+fn Gathering.add(edit self, piece: Piece) -> List<u8>? {
+  if @pieces.has(piece.index) { return none }
+  @pieces[piece.index] = copy piece.body
+  while @pieces.has(@first_missing) { @first_missing += 1 }
+  if @first_missing < @cut.count() { return none }
+
+  var whole = List<u8>()
+  whole.reserve_exact(@cut.size)
+  for index in 0..@cut.count() { whole.extend(@pieces[index]) }
+
+  // If the update is refused, nothing says which piece was at fault, so none of them is kept.
+  self = Gathering { cut: @cut }
+  whole
+}
