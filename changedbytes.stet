@@ -11,6 +11,7 @@ import ./encoding
 import ./format
 import ./history { History }
 import ./inbox { Inbox }
+import ./outbox { Choice, Outbox }
 import ./wire { Acknowledgment, Header, Update }
 
 // A number of snapshots, which is at least 1.
@@ -21,6 +22,9 @@ pub type Sequence = wire.Sequence
 
 // The most bytes that a connection's packets may have, from 64 to 65,507.
 pub type PacketLimit = wire.PacketLimit
+
+// The most packets that one call may give, which is at least 1.
+pub type Allowance = outbox.Allowance
 
 // Why a packet was refused. A refused packet changes nothing, except that when a whole update is
 // refused, the pieces that it came in are dropped.
@@ -37,12 +41,19 @@ pub data Stream {
 
 // What a sender knows about one receiver. Keep one with each connection.
 pub type Peer {
+  pub readonly limit: PacketLimit?,
   known: Acknowledgment?,
   // What the last acknowledgment to arrive named, which may be older than `known`.
   last_heard: Sequence?,
+  outbox: Outbox,
 }
 
-pub fn Peer.new() -> Peer { Peer { known: none, last_heard: none } }
+pub fn Peer.new() -> Peer {
+  Peer { limit: none, known: none, last_heard: none, outbox: Outbox() }
+}
+
+// A connection whose packets come from `packets_for`. Give its Receiver the same limit.
+pub fn Peer.with_limit(limit: PacketLimit) -> Peer { Peer { ..Peer(), limit } }
 
 // The newest state of this stream that the receiver is known to hold.
 fn Peer.acknowledged(self, stream: Stream) -> Sequence? {
@@ -133,6 +144,28 @@ spec fn Sender.changes_for(self, peer: Peer) -> [u8]? {
 // Returns the packet that brings this receiver to the newest state. It's none if nothing has been
 // published, or if the receiver's last acknowledgment was of that state.
 pub fn Sender.update_for(self, peer: Peer) -> List<u8>? {
+  require peer.limit is none, "a Peer with a limit gets its packets from packets_for"
+
+  @whole_update(peer)
+}
+
+// Returns this tick's packets for a receiver, which are at most `allowance`. An update that's over
+// the peer's limit goes in pieces. With no limit, it's just the packet from `update_for`.
+pub fn Sender.packets_for(self, edit peer: Peer, allowance: Allowance) -> List<List<u8>> {
+  limit = peer.limit else {
+    update = @whole_update(peer) else return []
+    return [update]
+  }
+
+  sequence = @sequence else return []
+  choice = Choice { stream: @stream.id, sequence, start: @start_for(peer) }
+  peer.outbox.drop_finished(choice)
+  newest = if peer.outbox.needs_update() { @whole_update(peer) } else { none }
+  peer.outbox.packets(newest, limit, allowance)
+}
+
+// The newest update, before it's cut up.
+fn Sender.whole_update(self, peer: Peer) -> List<u8>? {
   claim never panics
   claim terminates
   claim (result is none) == (@sequence is none or @sequence == @start_for(peer))

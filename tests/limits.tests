@@ -1,0 +1,171 @@
+// Examples of connections that have a packet limit.
+
+import changedbytes { Allowance, PacketLimit, Peer, Receiver, Sender, Stream }
+import ./plain { noise, plain_acknowledgment, plain_pieces, plain_update }
+
+data Ends { sender: Sender, peer: Peer, receiver: Receiver }
+
+fn Ends.new(limit: PacketLimit = 1200, history: Int = 32, id: u32 = 7) -> Ends {
+  stream = Stream { id, history }
+  receiver = Receiver.with_limit(stream, limit)
+  Ends { sender: Sender(stream), peer: Peer.with_limit(limit), receiver }
+}
+
+fn Ends.packets(edit self, allowance: Allowance = 16) -> List<List<u8>> {
+  packets = @sender.packets_for(edit @peer, allowance)
+  expect packets.size <= allowance and packets.all(packet => packet.size <= (@peer.limit else 0))
+  packets
+}
+
+fn Ends.publish(edit self, state: [u8], allowance: Allowance = 16) -> List<List<u8>> {
+  @sender.publish(state)
+  @packets(allowance)
+}
+
+fn Ends.deliver(edit self, packets: [List<u8>]) {
+  for packet in packets { @receiver.receive(packet) }
+}
+
+fn Ends.acknowledge(edit self) {
+  acknowledgment = @receiver.acknowledgment()
+  expect acknowledgment.size <= (@receiver.limit else 0)
+  @sender.acknowledge(edit @peer, acknowledgment)
+}
+
+fn Ends.round_trip(edit self, allowance: Allowance = 16) {
+  @deliver(@packets(allowance))
+  @acknowledge()
+}
+
+fn Ends.holds(self, state: [u8]) -> Bool { @receiver.state() == state }
+
+fn zeros(size: Int) -> List<u8> { List.filled(size, u8(0)) }
+
+fn world(tick: Int) -> List<u8> {
+  var state = zeros(131_072)
+  for at in 0..state.size by 256 { state[at] = u8.wrap(tick) }
+  state
+}
+
+test "a snapshot goes in pieces, and small changes go as they would with no limit" {
+  var ends = Ends(), state = zeros(4096)
+  expect ends.packets().is_empty()
+  pieces = ends.publish(state)
+  expect pieces.size == 4 and pieces == plain_pieces(plain_update(7, 1, 0, state, state), 1200)
+  for index in [3, 1, 1, 0] {
+    expect ends.receiver.receive(pieces[index]) == :incomplete
+    expect ends.receiver.state() is none and ends.receiver.sequence is none
+  }
+
+  expect ends.receiver.receive(pieces[2]) == :applied and ends.holds(state)
+  for piece in pieces { expect ends.receiver.receive(piece) == :stale }
+
+  ends.acknowledge()
+  state[100] = 1
+  packets = ends.publish(state)
+  var unlimited = Peer()
+  ends.sender.acknowledge(edit unlimited, plain_acknowledgment(7, 1))
+  expect packets.size == 1 and packets[0].size == 46
+  expect ends.sender.update_for(unlimited) == packets[0]
+  expect ends.sender.packets_for(edit unlimited, 1) == packets
+
+  ends.deliver(packets)
+  ends.acknowledge()
+  expect ends.holds(state) and ends.packets().is_empty()
+}
+
+test "an update is only cut up if it's over the limit" {
+  var exact = Ends(), over = Ends()
+  expect exact.publish(zeros(1190)) == [plain_update(7, 1, 0, zeros(1190), zeros(1190))]
+  expect exact.packets().map(packet => packet.size) == [1200]
+  expect over.publish(zeros(1191)).size == 2
+}
+
+test "limits run from 64 to 65,507, and allowances from 1" {
+  expect PacketLimit.of(63) is none and PacketLimit.of(65_508) is none
+  expect PacketLimit.of(64) == 64 and PacketLimit.of(65_507) == 65_507
+  expect Allowance.of(0) is none
+  var ends = Ends(limit: 65_507)
+  expect ends.publish(world(1), allowance: Int.max_value()).size == 3
+}
+
+test "pieces take turns, and none is given twice in a call" {
+  var ends = Ends(), state = noise(5000, 1)
+  pieces = plain_pieces(plain_update(7, 1, 0, state, state), 1200)
+  ends.sender.publish(state)
+  for turn in [[0, 1, 2], [3, 4, 0], [1, 2, 3], [4, 0, 1]] {
+    expect ends.packets(3) == turn.map(index => pieces[index])
+  }
+
+  expect ends.packets(16).sorted() == pieces.sorted()
+}
+
+test "an update is finished after its state has left the history" {
+  var ends = Ends(history: 1)
+  for tick in 1..=4 {
+    ends.sender.publish(noise(4096, tick))
+    ends.round_trip(allowance: 1)
+  }
+
+  expect ends.receiver.sequence == 1 and ends.holds(noise(4096, 1))
+  for _ in 0..4 { ends.round_trip(allowance: 1) }
+  expect ends.holds(noise(4096, 4)) and ends.packets().is_empty()
+}
+
+test "changes are given up when their receiver restarts" {
+  var ends = Ends()
+  ends.deliver(ends.publish(world(1), allowance: 200))
+  ends.acknowledge()
+  ends.deliver(ends.publish(world(2), allowance: 1))
+  ends.receiver = Receiver.with_limit(ends.sender.stream, 1200)
+  ends.acknowledge()
+  ends.round_trip(allowance: 200)
+  expect ends.holds(world(2)) and ends.packets().is_empty()
+}
+
+test "an unfinished update from one sender isn't continued by the next" {
+  var first = Ends(), second = Ends(id: 8)
+  _ = first.publish(noise(4096, 1), allowance: 1)
+  second.peer = first.peer
+  second.deliver(second.publish(noise(4096, 2)))
+  expect second.holds(noise(4096, 2))
+}
+
+test "changes to one state from two bases aren't joined" {
+  var ends = Ends()
+  ends.deliver(ends.publish(world(1), allowance: 200))
+  ends.acknowledge()
+  var behind = copy ends.peer
+  ends.deliver(ends.publish(world(2)))
+  ends.acknowledge()
+
+  from_2 = ends.publish(world(3))
+  from_1 = ends.sender.packets_for(edit behind, 16)
+  expect from_1.size == 3 and from_2.size == 3
+  for piece in [from_1[0], from_2[1], from_2[2]] {
+    expect ends.receiver.receive(piece) == :incomplete
+  }
+
+  expect ends.receiver.receive(from_2[0]) == :applied
+  expect ends.receiver.sequence == 3 and ends.holds(world(3))
+}
+
+test "a damaged or stray piece is refused, and costs none of the others" {
+  var ends = Ends(), other = Ends(id: 8)
+  pieces = ends.publish(zeros(4096))
+  last = each(0..4)
+  for index, piece in pieces {
+    if index != last { expect ends.receiver.receive(piece) == :incomplete }
+  }
+
+  piece = pieces[last]
+  for size in 0..piece.size { expect ends.receiver.receive(piece[..size]) fails _ }
+  for bit in 0..8 * piece.size {
+    var flipped = copy piece
+    flipped[bit / 8] ^= u8(1) << (bit % 8)
+    expect ends.receiver.receive(flipped) fails _
+  }
+
+  expect ends.receiver.receive(other.publish(zeros(4096))[last]) fails :other_stream
+  expect ends.receiver.receive(piece) == :applied and ends.holds(zeros(4096))
+}
