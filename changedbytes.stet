@@ -238,10 +238,11 @@ pub fn Sender.acknowledge(self, edit peer: Peer, packet: [u8]) fails Refusal {
     every other: Stream { other.id == @stream.id or peer.acknowledged(other) is none }
   }
 
-  acknowledgment = wire.read_acknowledgment(packet)
+  (acknowledgment, report) = wire.read_reply(packet)
   if acknowledgment.stream != @stream.id { fail :other_stream }
   if (acknowledgment.sequence else 0) > (@sequence else 0) { fail :never_published }
   peer.last_heard = acknowledgment.sequence
+  peer.outbox.hear(report)
 
   // A late acknowledgment isn't an error, but a newer snapshot makes a better base.
   newest = peer.acknowledged(@stream) else 0
@@ -475,5 +476,10 @@ pub fn Receiver.acknowledgment(self) -> List<u8> {
     and heard.sequence == if @needs_snapshot { none } else { @sequence }
 
   sequence = if @needs_snapshot { none } else { @sequence }
-  wire.write_acknowledgment(Acknowledgment { stream: @stream.id, sequence })
+  acknowledgment = Acknowledgment { stream: @stream.id, sequence }
+  if @limit is some(limit) and @inbox.report(limit) is some(report) {
+    return wire.write_report(acknowledgment, report, limit)
+  }
+
+  wire.write_acknowledgment(acknowledgment)
 }

@@ -1,6 +1,6 @@
 // Chooses the packets for a connection that has a limit.
 
-import ./wire { Cut, PacketLimit, Sequence }
+import ./wire { Cut, PacketLimit, Report, Sequence }
 
 // The most packets that one call may give.
 pub type Allowance = Int where it >= 1
@@ -20,15 +20,22 @@ pub data Choice { stream: u32, sequence: Sequence, start: Sequence? }
 pub type Outbox {
   // The update that's repaired until it arrives, however many newer states there are by then.
   kept: Transfer?,
+  // From the last acknowledgment to arrive. Earlier ones don't count, since the receiver may have
+  // restarted.
+  report: Report?,
 }
 
-pub fn Outbox.new() -> Outbox { Outbox { kept: none } }
+pub fn Outbox.new() -> Outbox { Outbox { kept: none, report: none } }
+
+pub fn Outbox.hear(edit self, take report: Report?) { @report = report }
 
 // Drops the kept update if the receiver no longer needs it, or can't use it.
 pub fn Outbox.drop_finished(edit self, choice: Choice) {
   kept = @kept else return
   header = kept.cut.header
+  was_turned_down = @report is some(report) and report.cut == kept.cut and report.was_turned_down
   if header.stream != choice.stream
+      or (was_turned_down and header.sequence < choice.sequence)
       or not ((header.base else 0) <= (choice.start else 0) < header.sequence) {
     @kept = none
   }
@@ -49,7 +56,12 @@ pub fn Outbox.packets(
   }
 
   edit kept = @kept else return []
-  indexes = kept.next_indexes(allowance)
+  indexes = if @report is some(report) and report.cut == kept.cut {
+    kept.next_indexes(report, allowance)
+  } else {
+    kept.next_indexes(Report.empty(kept.cut), allowance)
+  }
+
   indexes.map(index => wire.write_piece(kept.cut, kept.update, index, is_kept: true))
 }
 
@@ -58,23 +70,28 @@ fn Transfer.new(take update: List<u8>, limit: PacketLimit) -> Transfer {
   Transfer { cut: Cut(header, update.size, limit), update }
 }
 
-// The pieces that haven't had a turn come first. Those from earlier calls then take turns.
-fn Transfer.next_indexes(edit self, room: Int) -> List<Size> {
+// The pieces that haven't had a turn come first. Those from earlier calls then take turns, but only
+// as far as the report goes, so that each one that gets through is one that the receiver lacked.
+fn Transfer.next_indexes(edit self, report: Report, room: Int) -> List<Size> {
   var indexes = List<Size>()
-  end = @first_unsent
-  @first_unsent = add_indexes(edit indexes, @first_unsent, @cut.count(), room)
+  end = min(@first_unsent, report.end())
+  @first_unsent = add_indexes(edit indexes, @first_unsent, @cut.count(), report, room)
 
   middle = min(@next_repeat, end)
-  @next_repeat = add_indexes(edit indexes, middle, end, room)
-  if indexes.size < room { @next_repeat = add_indexes(edit indexes, 0, middle, room) }
+  @next_repeat = add_indexes(edit indexes, middle, end, report, room)
+  if indexes.size < room {
+    @next_repeat = add_indexes(edit indexes, 0, middle, report, room)
+  }
+
   indexes
 }
 
-// Adds those in a range, until there are `room` in all. Returns where it stopped.
-fn add_indexes(edit indexes: List<Size>, from: Size, to: Size, room: Int) -> Size {
-  var at = from
+// Adds those in a range that aren't reported, until there are `room` in all. Returns where it
+// stopped.
+fn add_indexes(edit indexes: List<Size>, from: Size, to: Size, report: Report, room: Int) -> Size {
+  var at = max(from, report.first_missing)
   while at < to and indexes.size < room {
-    indexes.push(at)
+    if not report.has(at) { indexes.push(at) }
     at += 1
   }
 

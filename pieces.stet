@@ -11,10 +11,22 @@
 //     index      LEB128, counting from 0
 //     kept       1 byte: 1 if the sender keeps this update to repair it, and otherwise 0
 //     body       the update's bytes from `index * stride` on
+//
+// A receiver that has an unfinished update acknowledges with a report, whose fields are:
+//
+//     checksum   4 bytes, little-endian: the CRC-32C of the rest of the report
+//     kind       1 byte: 5
+//     stream     4 bytes, little-endian
+//     held       LEB128: an acknowledgment's sequence field
+//     update     the four fields from sequence to stride, as in that update's pieces
+//     missing    LEB128: the index of the first piece that hasn't arrived
+//     flags      1 byte: 1 if it had no room for later pieces, plus 2 if the update was turned down
+//     arrived    a bit for each piece from the missing one on, lowest first
 
 part of wire
 
 const piece_kind: u8 = 4
+const report_kind: u8 = 5
 
 // The largest is what a UDP datagram can carry.
 pub type PacketLimit = Int where 64 <= it <= 65_507
@@ -26,6 +38,17 @@ type Stride = Int where 1 <= it <= 65_507
 pub data Cut { header: Header, size: Size, stride: Stride } where size >= 1
 
 pub data Piece { cut: Cut, index: Size, is_kept: Bool, body: [u8] }
+
+// The pieces that a receiver has of one update.
+pub data Report {
+  cut: Cut,
+  first_missing: Size,
+  arrived: List<u8>,
+  // Pieces past the end of `arrived` may have arrived too.
+  has_more: Bool,
+  // The update was once whole, but wasn't applied.
+  was_turned_down: Bool,
+}
 
 pub fn Cut.new(header: Header, size: Size, limit: PacketLimit) -> Cut {
   require size >= 1
@@ -67,6 +90,63 @@ pub fn read_piece(packet: [u8]) -> Piece fails Refusal {
   body = packet[at + 1..]
   if kept > 1 or body.size != cut.offset(index + 1) - cut.offset(index) { fail :malformed }
   Piece { cut, index, is_kept: kept == 1, body }
+}
+
+pub fn Report.empty(cut: Cut) -> Report {
+  Report { cut, first_missing: 0, arrived: [], has_more: false, was_turned_down: false }
+}
+
+pub fn Report.has(self, index: Size) -> Bool {
+  bit = index - @first_missing
+  bit < 0 or (bit / 8 < @arrived.size and (@arrived[bit / 8] >> (bit % 8)) & 1 == 1)
+}
+
+// A piece before this one is either reported, or known to have been missing.
+pub fn Report.end(self) -> Size {
+  if @has_more { min(@first_missing + 8 * @arrived.size, @cut.count()) } else { @cut.count() }
+}
+
+// Leaves out the end of the report, if there's no room for it.
+pub fn write_report(
+  acknowledgment: Acknowledgment,
+  report: Report,
+  limit: PacketLimit,
+) -> List<u8> {
+  var packet = start_packet(report_kind, acknowledgment.stream, u64(acknowledgment.sequence else 0))
+  put_cut(edit packet, report.cut)
+  leb128.put(edit packet, u64(report.first_missing))
+
+  room = limit - packet.size - 1
+  has_more = report.has_more or report.arrived.size > room
+  packet.push(u8(has_more) + 2 * u8(report.was_turned_down))
+  packet.extend(report.arrived.first_items(room))
+  packet.store_le32(0, crc.crc32c(0, packet[kind_at..]))
+  packet
+}
+
+// Reads an acknowledgment, with or without a report.
+pub fn read_reply(packet: [u8]) -> (Acknowledgment, Report?) fails Refusal {
+  if packet.size < sequence_at or packet[kind_at] != report_kind {
+    return (read_acknowledgment(packet), none)
+  }
+
+  if crc.crc32c(0, packet[kind_at..]) != packet.load_le32(0) { fail :bad_checksum }
+  var at = sequence_at
+  sequence = Sequence.of(read_number(packet, edit at))
+  cut = read_cut(packet, edit at)
+  first_missing = read_number(packet, edit at)
+  flags = packet.get(at) else fail :malformed
+  if first_missing >= cut.count() or flags > 3 { fail :malformed }
+
+  report = Report {
+    cut,
+    first_missing,
+    arrived: copy packet[at + 1..],
+    has_more: flags % 2 == 1,
+    was_turned_down: flags >= 2,
+  }
+
+  (Acknowledgment { stream: packet.load_le32(stream_at), sequence }, report)
 }
 
 // The fields from sequence to stride.

@@ -170,7 +170,7 @@ pub fn read_acknowledgment(packet: [u8]) -> Acknowledgment fails Refusal {
 }
 
 pub spec fn try_read_acknowledgment(packet: [u8]) -> Acknowledgment? {
-  read_acknowledgment(packet) catch _ { return none }
+  (read_reply(packet) catch _ { return none }).0
 }
 
 fn start_packet(kind: u8, stream: u32, number: u64) -> List<u8> {

@@ -97,3 +97,42 @@ test "a piece that no sender could write is refused, even with the right checksu
 
   expect read_piece(sealed(4, rest)) fails :malformed
 }
+
+const held_9 = Acknowledgment { stream: 7, sequence: 9 }
+
+test "a report has the documented layout" {
+  report = Report { ..Report.empty(Cut(header_300, 1000, 64)), first_missing: 3, arrived: [6, 1] }
+  packet = write_report(held_9, report, 64)
+  expect packet == [0xd9, 0x43, 0x24, 0x62, 5, 7, 0, 0, 0, 9, 0xac, 2, 5, 0xe8, 7, 32, 3, 0, 6, 1]
+  expect read_reply(packet) == (held_9, report)
+  expect List.filled_by(32, i => i).filter(i => report.has(i)) == [0, 1, 2, 4, 5, 11]
+
+  var flipped = copy packet
+  flipped[each(0..20)] ^= u8(1) << each(0..8)
+  expect read_reply(flipped) fails _
+  expect read_reply(packet[..each(0, 9, 10, 18, 19)]) fails _
+}
+
+test "a report is cut short to fit, even with the largest numbers" {
+  last = Int.max_value()
+  cut = Cut(Header { stream: 7, sequence: last, base: 1 }, 1 << 56, 64)
+  acknowledgment = Acknowledgment { stream: 7, sequence: last - 1 }
+  report = Report {
+    cut,
+    first_missing: 1 << 51,
+    arrived: List.filled(each(9, 10), 0xfe),
+    has_more: false,
+    was_turned_down: each(false, true),
+  }
+
+  packet = write_report(acknowledgment, report, 64)
+  fitted = Report { ..report, arrived: List.filled(9, 0xfe), has_more: report.arrived.size > 9 }
+  expect packet.size == 64 and read_reply(packet) == (acknowledgment, fitted)
+  expect fitted.end() == if fitted.has_more { (1 << 51) + 72 } else { 1 << 52 }
+}
+
+test "a report that no receiver could write is refused, even with the right checksum" {
+  expect read_reply(sealed(5, [0, 5, 4, 3, 2, 1, 3])).1 is not none
+  rest: List<u8> = each([0, 5, 4, 3, 2, 2, 3], [0, 5, 4, 3, 2, 1, 4], [0, 5, 4, 3, 2, 1], [0])
+  expect read_reply(sealed(5, rest)) fails :malformed
+}

@@ -169,3 +169,104 @@ test "a damaged or stray piece is refused, and costs none of the others" {
   expect ends.receiver.receive(other.publish(zeros(4096))[last]) fails :other_stream
   expect ends.receiver.receive(piece) == :applied and ends.holds(zeros(4096))
 }
+
+// Loses two of the world's pieces, and acknowledges the rest. Returns the two.
+fn Ends.send_world_but_two(edit self) -> List<List<u8>> {
+  pieces = @publish(world(1), allowance: 200)
+  expect pieces.size == 113 and Set.of(pieces).size == 113
+  for index, piece in pieces {
+    if index is not 4 | 76 { expect @receiver.receive(piece) == :incomplete }
+  }
+
+  @acknowledge()
+  [pieces[4], pieces[76]]
+}
+
+test "only the lost pieces are sent again" {
+  var ends = Ends()
+  lost = ends.send_world_but_two()
+  expect ends.packets(200) == lost
+  ends.deliver(lost)
+  expect ends.holds(world(1))
+}
+
+test "a receiver that restarts partway catches up" {
+  var ends = Ends()
+  _ = ends.send_world_but_two()
+  ends.receiver = Receiver.with_limit(ends.sender.stream, 1200)
+  for _ in 0..2 { ends.round_trip(allowance: 200) }
+  expect ends.holds(world(1)) and ends.packets().is_empty()
+}
+
+test "the last acknowledgment to arrive counts, even if it's late" {
+  var ends = Ends()
+  pieces = ends.publish(noise(4096, 1))
+  ends.deliver(pieces[..1])
+  late = ends.receiver.acknowledgment()
+  ends.deliver(pieces[2..])
+  ends.acknowledge()
+  expect ends.packets() == [pieces[1]]
+  ends.sender.acknowledge(edit ends.peer, late)
+  expect ends.packets().sorted() == pieces[1..].sorted()
+}
+
+test "pieces that a report has no room for wait for a later one" {
+  var ends = Ends(limit: 64)
+  pieces = ends.publish(noise(65_536, 1), allowance: 3000)
+  for index, piece in pieces {
+    if index is not 10 | 300 | 2000 { ends.receiver.receive(piece) }
+  }
+
+  for lost in [[pieces[10], pieces[300]][..], [pieces[2000]][..]] {
+    ends.acknowledge()
+    expect ends.packets(3000) == lost
+    ends.deliver(lost)
+  }
+
+  expect ends.holds(noise(65_536, 1))
+}
+
+test "a 64 KiB state arrives in 64-byte packets, with every third lost each way" {
+  var ends = Ends(limit: 64), sent = each(0..3), state = noise(65_536, 1)
+  ends.sender.publish(state)
+  for tick in 0..100 {
+    for packet in ends.packets(50) {
+      sent += 1
+      if sent % 3 != 0 { ends.receiver.receive(packet) }
+    }
+
+    expect ends.receiver.acknowledgment().size <= 64
+    if tick % 3 != 2 { ends.acknowledge() }
+  }
+
+  expect ends.holds(state) and ends.packets().is_empty()
+}
+
+test "a receiver whose base is wrong catches up once that has left the history" {
+  var ends = Ends(history: 4), impostor = Ends(history: 4)
+  ends.deliver(impostor.publish(noise(131_072, 1), allowance: 200))
+  ends.sender.publish(world(1))
+  ends.acknowledge()
+
+  var refusals = 0
+  for tick in 2..=130 {
+    for packet in ends.publish(world(tick), allowance: 1) {
+      _ = ends.receiver.receive(packet) catch _ { refusals += 1 }
+    }
+
+    ends.acknowledge()
+  }
+
+  expect refusals == 1 and ends.receiver.sequence == 5 and ends.holds(world(5))
+}
+
+test "an update that a bad piece spoiled is sent again, with nothing new published" {
+  var ends = Ends(), state = noise(4096, 1)
+  pieces = ends.publish(state)
+  ends.deliver([plain_pieces(plain_update(7, 1, 0, state, zeros(4096)), 1200)[1]])
+  ends.deliver(pieces[..3])
+  expect ends.receiver.receive(pieces[3]) fails :bad_checksum
+  ends.acknowledge()
+  ends.round_trip()
+  expect ends.holds(state) and ends.packets().is_empty()
+}
