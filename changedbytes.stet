@@ -160,8 +160,8 @@ pub fn Sender.packets_for(self, edit peer: Peer, allowance: Allowance) -> List<L
   sequence = @sequence else return []
   choice = Choice { stream: @stream.id, sequence, start: @start_for(peer) }
   peer.outbox.drop_finished(choice)
-  newest = if peer.outbox.needs_update() { @whole_update(peer) } else { none }
-  peer.outbox.packets(newest, limit, allowance)
+  newest = if peer.outbox.needs_update(choice) { @whole_update(peer) } else { none }
+  peer.outbox.packets(choice, newest, limit, allowance)
 }
 
 // The newest update, before it's cut up.

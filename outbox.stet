@@ -1,5 +1,6 @@
 // Chooses the packets for a connection that has a limit.
 
+import random
 import ./wire { Cut, PacketLimit, Report, Sequence }
 
 // The most packets that one call may give.
@@ -23,9 +24,11 @@ pub type Outbox {
   // From the last acknowledgment to arrive. Earlier ones don't count, since the receiver may have
   // restarted.
   report: Report?,
+  // The last choice that gave an update which was over the limit.
+  last_cut: Choice?,
 }
 
-pub fn Outbox.new() -> Outbox { Outbox { kept: none, report: none } }
+pub fn Outbox.new() -> Outbox { Outbox { kept: none, report: none, last_cut: none } }
 
 pub fn Outbox.hear(edit self, take report: Report?) { @report = report }
 
@@ -41,28 +44,69 @@ pub fn Outbox.drop_finished(edit self, choice: Choice) {
   }
 }
 
-// Whether `packets` has to be given the newest update.
-pub fn Outbox.needs_update(self) -> Bool { @kept is none }
+// Whether `packets` has to be given the newest update. A large one isn't made over and over, just
+// to find that it has to wait.
+pub fn Outbox.needs_update(self, choice: Choice) -> Bool { @kept is none or @last_cut != choice }
 
 pub fn Outbox.packets(
   edit self,
+  choice: Choice,
   take update: List<u8>?,
   limit: PacketLimit,
   allowance: Allowance,
 ) -> List<List<u8>> {
-  if take update is some(newest) {
-    if newest.size <= limit { return [newest] }
-    @kept = Transfer(newest, limit)
+  newest = if take update is some(whole) { @offer(choice, whole, limit, allowance) } else { [] }
+  if newest.is_empty() { return @kept_pieces(allowance) }
+
+  // If the receiver has nothing unfinished, new updates are either arriving whole or not at all.
+  if @report is none { return newest }
+  mixed(newest, @kept_pieces(allowance - newest.size), choice.sequence)
+}
+
+// Either keeps the newest update, or returns all of its packets, or leaves it for later.
+fn Outbox.offer(
+  edit self,
+  choice: Choice,
+  take update: List<u8>,
+  limit: PacketLimit,
+  allowance: Allowance,
+) -> List<List<u8>> {
+  if update.size <= limit { return [update] }
+
+  is_new = not (@last_cut is some(last) and last == Choice { ..choice, start: last.start })
+  @last_cut = choice
+  newest = Transfer(update, limit)
+  count = newest.cut.count()
+
+  // Each update that takes another's place is smaller, so one of them is finished in the end.
+  if @kept is not some(kept) or (is_new and count < kept.cut.count() - kept.first_unsent) {
+    @kept = newest
+    return []
   }
 
+  if not is_new or count > allowance / 2 { return [] }
+  List.filled_by(count, index => wire.write_piece(newest.cut, newest.update, index, is_kept: false))
+}
+
+fn Outbox.kept_pieces(edit self, room: Int) -> List<List<u8>> {
   edit kept = @kept else return []
   indexes = if @report is some(report) and report.cut == kept.cut {
-    kept.next_indexes(report, allowance)
+    kept.next_indexes(report, room)
   } else {
-    kept.next_indexes(Report.empty(kept.cut), allowance)
+    kept.next_indexes(Report.empty(kept.cut), room)
   }
 
   indexes.map(index => wire.write_piece(kept.cut, kept.update, index, is_kept: true))
+}
+
+// A link may lose the same places in every call, as a short queue does. If the repairs always had
+// those, and the newest update had one too, nothing would ever be finished.
+fn mixed(take newest: List<List<u8>>, take repairs: List<List<u8>>, seed: Int) -> List<List<u8>> {
+  var rng = random.new(seed)
+  rest = newest.split_off(rng.below(newest.size + 1))
+  newest.append(repairs)
+  newest.append(rest)
+  newest
 }
 
 fn Transfer.new(take update: List<u8>, limit: PacketLimit) -> Transfer {

@@ -1,6 +1,8 @@
 // Examples of connections that have a packet limit.
 
 import changedbytes { Allowance, PacketLimit, Peer, Receiver, Sender, Stream }
+import crc
+import sim
 import ./plain { noise, plain_acknowledgment, plain_pieces, plain_update }
 
 data Ends { sender: Sender, peer: Peer, receiver: Receiver }
@@ -269,4 +271,58 @@ test "an update that a bad piece spoiled is sent again, with nothing new publish
   ends.acknowledge()
   ends.round_trip()
   expect ends.holds(state) and ends.packets().is_empty()
+}
+
+test "states that end with their own checksum aren't joined" {
+  var ends = Ends(), body = noise(3996, 1)
+  first = concat([body, crc.crc32c(0, body).le_bytes()])
+  body[3000] ^= 1
+  second = concat([body, crc.crc32c(0, body).le_bytes()])
+
+  (of_first, of_second) = (ends.publish(first), ends.publish(second))
+  expect of_first.size == 4 and of_second.size == 4
+  for piece in of_first[..1] + of_second[1..] { expect ends.receiver.receive(piece) == :incomplete }
+  expect ends.receiver.receive(of_second[0]) == :applied
+  expect ends.receiver.sequence == 2 and ends.holds(second)
+}
+
+// The receiver holds the world's first state, and has acknowledged one piece of the second.
+fn Ends.repairing_second_state() -> Ends {
+  var ends = Ends()
+  ends.deliver(ends.publish(world(1), allowance: 200))
+  ends.acknowledge()
+  ends.deliver(ends.publish(world(2))[..1])
+  ends.acknowledge()
+  ends
+}
+
+test "an update that fits half the allowance goes out at once, beside the repairs" {
+  var ends = Ends.repairing_second_state()
+  allowance = each(5, 6, 16)
+  packets = ends.publish(world(3), allowance)
+  expect packets.size == if allowance == 5 { 2 } else { 5 }
+  ends.deliver(packets)
+  expect ends.holds(world(if allowance == 5 { 2 } else { 3 }))
+}
+
+test "an update that fits one packet goes out in every call, even with an allowance of 1" {
+  var ends = Ends.repairing_second_state()
+  packets = ends.publish(world(1), allowance: 1)
+  expect ends.packets(1) == packets
+  ends.deliver(packets)
+  expect ends.receiver.sequence == 3 and ends.holds(world(1))
+}
+
+test "a small update takes the place of one that has far to go" {
+  var ends = Ends()
+  _ = ends.publish(world(1), allowance: 1)
+  ends.sender.publish(noise(3000, 1))
+  for _ in 0..3 { ends.round_trip(allowance: 1) }
+  expect ends.holds(noise(3000, 1)) and ends.packets().is_empty()
+}
+
+test "an update that has to wait isn't made again in every call" {
+  var ends = Ends()
+  for tick in 1..=2 { _ = ends.publish(world(tick), allowance: 1) }
+  expect sim.bytes_allocated(() => _ = ends.packets(1)) < 10_000
 }
