@@ -1,0 +1,127 @@
+// Publishes on every tick, over links that are slow or lossy, to see how well a receiver keeps up.
+
+import changedbytes { Allowance, PacketLimit, Peer, Receiver, Sender, Stream }
+import random
+
+type Loss =
+  | percent(Int)
+  // The packets take turns at this pattern's bytes, and an x loses one.
+  | pattern(Text)
+  // Only this many of a tick's packets get through: the first ones, or the last.
+  | after_first(Int)
+  | before_last(Int)
+
+data Setup {
+  allowance: Allowance,
+  limit: PacketLimit = 1200,
+  history: Int = 32,
+  delay: Int = 0,
+  loss: Loss = :percent(0),
+  seed: Int = 0,
+  // The sizes that the states take turns at.
+  sizes: List<Int> = [131_072],
+  ticks: Int = 1000,
+}
+
+// One direction of a link.
+data Channel {
+  setup: Setup,
+  rng: random.Rng,
+  sent: Int = 0,
+  queue: Deque<List<List<u8>>> = Deque(),
+}
+
+// Takes this tick's packets, and returns those that arrive in it.
+fn Channel.carry(edit self, take packets: List<List<u8>>) -> List<List<u8>> {
+  expect packets.all(packet => packet.size <= @setup.limit)
+  var survivors = List<List<u8>>()
+  for place, packet in packets {
+    @sent += 1
+    is_lost = match @setup.loss {
+      :percent(percent) => @rng.below(100) < percent
+      :pattern(pattern) => pattern[@sent % pattern.size] == 'x'
+      :after_first(count) => place >= count
+      :before_last(count) => place < packets.size - count
+    }
+
+    if not is_lost { survivors.push(packet) }
+  }
+
+  @queue.push_back(survivors)
+  if @queue.size > @setup.delay { @queue.pop_front() else never } else { [] }
+}
+
+fn state_at(tick: Int, setup: Setup) -> List<u8> {
+  var state = List.filled(setup.sizes[tick % setup.sizes.size], u8(0))
+  for at in 0..state.size by 256 { state[at] = u8.wrap(tick) }
+  state
+}
+
+// Returns the tick in which each state was applied. Once publishing stops, the receiver has to
+// reach the last state, and the sender to fall quiet.
+fn play(setup: Setup) -> List<Int> {
+  stream = Stream { id: 1, history: setup.history }
+  var sender = Sender(stream), peer = Peer.with_limit(setup.limit)
+  var receiver = Receiver.with_limit(stream, setup.limit), applied = List<Int>()
+  var down = Channel { setup, rng: random.new(setup.seed) }
+  var up = Channel { setup, rng: random.new(-1 - setup.seed) }
+
+  for tick in 1..=2 * setup.ticks {
+    if tick <= setup.ticks { sender.publish(state_at(tick, setup)) }
+    packets = sender.packets_for(edit peer, setup.allowance)
+    expect packets.size <= setup.allowance
+    if packets.is_empty() and receiver.sequence == setup.ticks { return applied }
+
+    for packet in down.carry(packets) {
+      if receiver.receive(packet) != :applied { continue }
+      expect receiver.state() == state_at(receiver.sequence else never, setup)[..]
+      if tick <= setup.ticks { applied.push(tick) }
+    }
+
+    for packet in up.carry([receiver.acknowledgment()]) { sender.acknowledge(edit peer, packet) }
+  }
+
+  panic("the receiver never caught up")
+}
+
+fn longest_wait(setup: Setup) -> Int {
+  ticks = [0] + play(setup) + [setup.ticks]
+  List.filled_by(ticks.size - 1, i => ticks[i + 1] - ticks[i]).max() else never
+}
+
+test "with an allowance of 1 and a short history, a newer state arrives every 120 ticks" {
+  expect longest_wait(Setup { allowance: 1, history: 4 }) <= 120
+}
+
+test "on a slow and lossy link, most states are applied" {
+  applied = play(Setup { allowance: 16, delay: 3, loss: :percent(5), seed: each(0..5) })
+  expect applied[0] <= 40 and applied.count(tick => tick > 100) >= 675
+}
+
+test "when every update is a full snapshot, a newer state arrives every 40 ticks" {
+  setup = Setup { allowance: 256, history: 1, delay: 3, loss: :percent(5), seed: each(0..3) }
+  expect longest_wait(setup) <= 40
+}
+
+// A state of 80 bytes takes three pieces, and one of 10 fits a packet.
+test "no regular pattern of loss keeps a receiver from newer states" {
+  setup = Setup {
+    allowance: each(1, 2, 3, 6, 7),
+    limit: 64,
+    history: 1,
+    delay: each(0, 10),
+    loss: each(
+      Loss.pattern("x-"),
+      :pattern("-x"),
+      :pattern("x--"),
+      :pattern("xx-"),
+      :pattern("-xx-"),
+      :after_first(1),
+      :before_last(1),
+    ),
+    sizes: each([80], [80, 10], [80, 150, 10]),
+    ticks: 300,
+  }
+
+  expect longest_wait(setup) <= 100
+}
