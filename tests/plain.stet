@@ -1,7 +1,7 @@
 // Packets, a byte at a time, and a receiver that keeps whole snapshots. They share nothing with the
 // code that they check.
 
-import changedbytes { Outcome, Refusal, Stream }
+import changedbytes { Outcome, PacketLimit, Refusal, Stream }
 import crc
 import leb128
 import random
@@ -82,12 +82,17 @@ pub fn plain_acknowledgment(id: u32, sequence: Int) -> List<u8> {
   concat([crc.crc32c(0, fields).le_bytes(), fields])
 }
 
-// Cuts up an update whose state's number is under four billion.
-pub fn plain_pieces(update: [u8], limit: Int, is_kept: Bool = true) -> List<List<u8>> {
+fn sequence_and_age(update: [u8]) -> (u64, u64)? {
   var at = 9
-  sequence = leb128.read(update, edit at) else never
-  age = if update[4] == 1 { 0 } else { leb128.read(update, edit at) else never }
+  sequence = try leb128.read(update, edit at)
+  (sequence, if update[4] == 1 { 0 } else { try leb128.read(update, edit at) })
+}
 
+// Cuts up an update whose state's number is under four billion.
+pub fn plain_pieces(update: [u8], limit: PacketLimit, is_kept: Bool = true) -> List<List<u8>> {
+  require sequence_and_age(update) is not none
+
+  (sequence, age) = sequence_and_age(update) else never
   var pieces = List<List<u8>>()
   for body in update.chunks(limit - 32) {
     var fields = concat([[4], update[5..9]])
