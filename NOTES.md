@@ -33,7 +33,7 @@
 - When the newest update fits one packet, or at most half the allowance, all of it goes out in the first call after it's published. One packet is repeated in every call, as it is without a limit.
 - The sender repairs one update at a time. It keeps that one until its state or a newer one is acknowledged, or the receiver turns out to lack its base. A newly published update only takes its place if it has fewer pieces than are still unsent.
 - The sender sends each piece of that update once before repeating any, never resends one that the last acknowledgment to arrive reports, and never gives the same packet twice in a call. An update that's given up and later chosen again starts afresh.
-- A call that carries the newest update only repairs an older one if the last acknowledgment reported an unfinished update. The order of its packets then varies.
+- A call that carries the newest update only repairs an older one if the last acknowledgment reported on that. If it reported on another, the call carries just one piece of the older one. The order of such a call's packets varies.
 - An acknowledgment reports from the first missing piece on, as far as there's room. Pieces past that aren't repeated until a later one covers them.
 - Until an update is whole, each of its pieces is `:incomplete`, even if its base is missing. A piece that's damaged or from another stream is refused before it's tested for being stale.
 - If a whole update is then refused or lacks its base, its pieces are dropped, and the sender gives it up as soon as there's a newer state.

@@ -59,8 +59,13 @@ pub fn Outbox.packets(
   if newest.is_empty() { return @kept_pieces(allowance) }
 
   // If the receiver has nothing unfinished, new updates are either arriving whole or not at all.
-  if @report is none { return newest }
-  mixed(newest, @kept_pieces(allowance - newest.size), choice.sequence)
+  report = @report else return newest
+
+  // If it reports on another update, the kept one is probably still on its way. Just one piece is
+  // enough to get a report on that.
+  room = allowance - newest.size
+  is_reported = @kept is some(kept) and kept.cut == report.cut
+  mixed(newest, @kept_pieces(if is_reported { room } else { min(room, 1) }), choice.sequence)
 }
 
 // Either keeps the newest update, or returns all of its packets, or leaves it for later.

@@ -305,6 +305,19 @@ test "an update that fits half the allowance goes out at once, beside the repair
   expect ends.holds(world(if allowance == 5 { 2 } else { 3 }))
 }
 
+test "an update that isn't known to need repairs takes at most one packet beside the newest" {
+  var ends = Ends()
+  ends.deliver(ends.publish(world(1), allowance: 200))
+  ends.acknowledge()
+  _ = ends.publish(world(2))
+  third = ends.publish(world(3))
+  expect third.size == 3
+
+  ends.deliver(third[..1])
+  ends.acknowledge()
+  expect ends.publish(world(4)).size == 4
+}
+
 test "an update that fits one packet goes out in every call, even with an allowance of 1" {
   var ends = Ends.repairing_second_state()
   packets = ends.publish(world(1), allowance: 1)
