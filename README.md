@@ -32,24 +32,68 @@ fn main() {
 }
 ```
 
-demo/main.stet does the same for three players on slow and lossy links. Build it with `stet build demo/main.stet -o tmp/demo`.
+demo/main.stet sends a world to three players on slow and lossy links, two of them in datagrams. Build it with `stet build demo/main.stet -o tmp/demo`.
 
 | Call | What it does |
 |-|-|
 | `sender.publish(state)` | Copies in the next state. |
-| `sender.update_for(peer)` | Returns that receiver's packet, or none if its last acknowledgment was of the newest state or nothing is published. |
+| `sender.update_for(peer)` | Returns that receiver's packet, or none if its last acknowledgment was of the newest state or nothing is published. The Peer mustn't have a limit. |
+| `sender.packets_for(edit peer, allowance)` | Returns up to `allowance` packets that fit the Peer's limit. With no limit, it's just the one from `update_for`. |
 | `sender.acknowledge(edit peer, packet)` | Records what that receiver holds. |
-| `receiver.receive(packet)` | Returns `:applied`, `:stale` or `:missing_base`. The last two need no action. |
+| `receiver.receive(packet)` | Returns `:applied`, `:stale`, `:missing_base` or, with a limit, `:incomplete`. The last three need no action. |
 | `receiver.state()`, `receiver.sequence` | The newest state that was applied, and its number. Both are none at first. |
 | `receiver.acknowledgment()` | Returns the packet to send back. |
 
-`receive` and `acknowledge` fail with a `Refusal` for a packet that's damaged or from another stream. Drop it and carry on. An update with a damaged header may be reported as `:stale` or `:missing_base` instead.
+`receive` and `acknowledge` fail with a `Refusal` for a packet that's damaged or from another stream. Drop it and carry on. An uncut update with a damaged header may be reported as `:stale` or `:missing_base` instead.
+
+## Fitting a datagram
+Give both ends of a connection the same packet limit, from 64 to 65,507 bytes, and call `packets_for` on every tick. An update that doesn't fit goes in pieces, which the receiver rejoins. Its acknowledgments say which have arrived, and the sender repeats the others. Each of a sender's connections can have its own limit, or none.
+
+```stet
+import local/changedbytes { Peer, Receiver, Sender, Stream }
+
+const limit = 1200    // For a number from outside, use PacketLimit.of(n), which checks its range.
+const allowance = 16  // The most packets that one tick may send.
+
+fn main() {
+  stream = Stream { id: u32(Random.below(1 << 32)), history: 32 }
+  var sender = Sender(stream), peer = Peer.with_limit(limit)
+  var receiver = Receiver.with_limit(stream, limit)
+  sender.publish(List.filled(4096, u8(7)))
+
+  for tick in 1..=3 {
+    packets = sender.packets_for(edit peer, allowance)
+    Console.print("sending {packets.size}")  // 4, then the 1 that was lost, and then 0
+
+    for place, packet in packets {
+      if tick == 1 and place == 2 { continue }  // The network loses this one.
+      _ = receiver.receive(packet) catch e { Log.line("dropped a packet: {e}") }
+    }
+
+    // Acknowledge on every tick, even if nothing arrived.
+    reply = receiver.acknowledgment()
+    sender.acknowledge(edit peer, reply) catch e { Log.line("dropped an acknowledgment: {e}") }
+  }
+
+  if receiver.state() is some(state) { Console.print("{state.size} bytes arrived") }
+}
+```
+
+### Choosing an allowance
+An update takes a piece for each `limit - 32` bytes, so at 1,200, changes of 2.5 KB take 3 and a 128 KiB snapshot takes 113.
+- **Make it at least twice the pieces in an ordinary update.** An update that fits one packet, or half the allowance, goes out as soon as it's published, and the other half is for repairs. A larger one waits for the one before it to be acknowledged, so then the receiver gets at most one state in a round trip.
+- **Make it enough to deliver a snapshot within the history.** That takes the snapshot's pieces divided by the allowance, in ticks, and a round trip or two. If more than `history` states are published meanwhile, the next update is a snapshot too. For the sizes above, with a history of 32 and a round trip of 6 ticks, 16 does both.
+- **Keep it within what the link can carry in a tick.** The sender doesn't know the round trip, so it may use all of the allowance to repeat pieces whose acknowledgment is still on its way. The allowance can differ from call to call.
+
+Any allowance keeps the receiver moving, as long as packets get through in both directions. An acknowledgment covers about `8 * (limit - 20)` pieces, so an update with more than that is repaired a stretch at a time, in at least a round trip each.
+
+Beyond the history, a Peer keeps a copy of one unfinished update, and a Receiver keeps the pieces that have arrived of up to eight.
 
 ## Choosing a stream
 - **`id`.** Give each new Sender a new one, such as a random number, and tell it to receivers when they connect. A restarted sender counts from 1 again, so with its old id, its updates would look stale, or it would take a receiver's old state for its own.
 - **`history`.** Make it more than the number of states that you publish in a round trip, or every update will be a full snapshot. The sender, however many peers it has, and each receiver keep that many snapshots. Their slots, of about 70 bytes each, are allocated at the start, so put a limit on a `history` that comes from the network. Older snapshots usually take just 20 bytes for each 16-byte group that changed. They're whole copies if the state is under 16 KiB or over 2 GiB, while the changes keep landing in new places, and usually if more than an eighth of its groups change at once.
 
-The package doesn't split packets to fit a datagram. Its checksum catches accidents and not forgers, so use an authenticated transport on an open network.
+The checksums catch accidents and not forgers, so use an authenticated transport on an open network.
 
 ## Size and speed
 A header is 10 to 14 bytes for the first 268 million states, with a history of up to 128. Changes cost 1 bit for each 16 bytes of state, 2 bytes for each of those groups that changed, and the changed bytes. wire.stet and delta.stet give the exact format.

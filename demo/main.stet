@@ -1,12 +1,16 @@
 // A server moves some of its ships each tick, and sends the world to three players whose links are
-// more or less slow and lossy.
+// more or less slow and lossy. Two of those links only carry datagrams.
 
-import changedbytes { Peer, Receiver, Sender, Stream }
+import changedbytes { PacketLimit, Peer, Receiver, Sender, Stream }
 import random
 
 const ship_count = 500
 const ship_size = 32
 const ticks = 600
+const datagram_size = 1200
+
+// A full snapshot takes 14 datagrams, so with twice that, no update waits for a round trip.
+const allowance = 28
 
 data InFlight { arrives: Int, packet: List<u8> }
 
@@ -32,12 +36,25 @@ data Player {
   down: Channel,
   up: Channel,
   bytes_sent: Int = 0,
+  longest_packet: Int = 0,
   applied: Int = 0,
 }
 
-fn Player.new(name: Str, stream: Stream, delay: Int, loss_percent: Int) -> Player {
+fn Player.new(
+  name: Str,
+  stream: Stream,
+  delay: Int,
+  loss_percent: Int,
+  limit: PacketLimit?,
+) -> Player {
   channel = Channel { delay, loss_percent }
-  Player { name, peer: Peer(), receiver: Receiver(stream), down: channel, up: channel }
+  (peer, receiver) = if limit is some(bytes) {
+    (Peer.with_limit(bytes), Receiver.with_limit(stream, bytes))
+  } else {
+    (Peer(), Receiver(stream))
+  }
+
+  Player { name, peer, receiver, down: channel, up: channel }
 }
 
 // A ship starts with its position. The first tenth of the fleet is under way.
@@ -56,9 +73,9 @@ fn main() {
   stream = Stream { id: 1, history: 32 }
   var sender = Sender(stream)
   var players = [
-    Player("next door", stream, delay: 0, loss_percent: 0),
-    Player("bad wifi", stream, delay: 4, loss_percent: 25),
-    Player("on the moon", stream, delay: 80, loss_percent: 0),
+    Player("next door", stream, delay: 0, loss_percent: 0, limit: none),
+    Player("bad wifi", stream, delay: 4, loss_percent: 25, limit: datagram_size),
+    Player("on the moon", stream, delay: 80, loss_percent: 0, limit: datagram_size),
   ]
 
   for now in 0..ticks {
@@ -68,8 +85,9 @@ fn main() {
     for edit player in players {
       // The server's side. A real one would log a refused packet and carry on.
       for packet in player.up.arrivals(now) { sender.acknowledge(edit player.peer, packet) }
-      if sender.update_for(player.peer) is some(packet) {
+      for packet in sender.packets_for(edit player.peer, allowance) {
         player.bytes_sent += packet.size
+        player.longest_packet = max(player.longest_packet, packet.size)
         player.down.send(packet, now, edit rng)
       }
 
@@ -85,8 +103,7 @@ fn main() {
   Console.print("{ticks} ticks of a {world.size}-byte world")
   for player in players {
     name = player.name.pad_end(12)
-    Console.print(
-      "{name} {player.bytes_sent / ticks} bytes a tick, {player.applied} states applied"
-    )
+    sent = "{player.bytes_sent / ticks} bytes a tick in packets of up to {player.longest_packet}"
+    Console.print("{name} {sent}, {player.applied} states applied")
   }
 }

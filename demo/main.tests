@@ -6,8 +6,8 @@ test "players get only changes, unless their round trip is longer than the histo
   expect code == 0
   expect stdout.out.utf8_lossy().lines() == [
     "600 ticks of a 16000-byte world",
-    "next door    475 bytes a tick, 536 states applied",
-    "bad wifi     684 bytes a tick, 414 states applied",
-    "on the moon  16010 bytes a tick, 458 states applied",
+    "next door    474 bytes a tick in packets of up to 16010, 534 states applied",
+    "bad wifi     1074 bytes a tick in packets of up to 1185, 391 states applied",
+    "on the moon  17158 bytes a tick in packets of up to 1186, 518 states applied",
   ]
 }
