@@ -1,7 +1,7 @@
-// Sends every byte mask, every size of last page, and one very large block, as changes. Then
-// compares long generated runs with the plain version.
+// Sends every byte mask, every size of last page, and one very large block, as changes, and such a
+// block in pieces. Then compares long generated runs with the plain version.
 
-import changedbytes { Peer, Receiver, Sender, Stream }
+import changedbytes { PacketLimit, Peer, Receiver, Sender, Stream }
 import ./compare { compare_with_plain }
 
 fn send_changes(base: [u8], state: [u8], expected_body_size: Int) {
@@ -53,11 +53,36 @@ fn send_reverted_bytes() {
   }
 }
 
+// Every twentieth packet is lost.
+fn send_in_pieces(size: Int, limit: PacketLimit) {
+  stream = Stream { id: 1, history: 1 }
+  var sender = Sender(stream), peer = Peer.with_limit(limit)
+  var receiver = Receiver.with_limit(stream, limit), sent = 0
+  state = pattern(size)
+  sender.publish(state)
+  while receiver.sequence is none {
+    packets = sender.packets_for(edit peer, 500)
+    if packets.is_empty() { panic("the sender fell quiet") }
+    for packet in packets {
+      sent += 1
+      if sent % 20 != 0 { receiver.receive(packet) }
+    }
+
+    reply = receiver.acknowledgment()
+    if reply.size > limit or packets.any(packet => packet.size > limit) { panic("over the limit") }
+    sender.acknowledge(edit peer, reply)
+  }
+
+  if receiver.state() != state[..] { panic("the states differ") }
+  if sent > size / (limit - 32) * 3 / 2 { panic("it took {sent} packets") }
+}
+
 fn main() {
   send_every_mask()
   for size in 17..=3072 { send_first_and_last_bytes(size) }
   send_first_and_last_bytes((64 << 20) + 1001)
   send_reverted_bytes()
+  for limit in [64, 1200, 65_507] { send_in_pieces(64 << 20, limit) }
 
   for seed in 0..1000 {
     compare_with_plain(seed, size: 33 * seed, history: 1 + seed % 9, ticks: 60)
