@@ -12,7 +12,7 @@ import ./format
 import ./history { History }
 import ./inbox { Inbox }
 import ./outbox { Choice, Outbox }
-import ./wire { Acknowledgment, Header, Update }
+import ./wire { Acknowledgment, Cut, Header, Piece, Update }
 
 // A number of snapshots, which is at least 1.
 pub type Capacity = history.Capacity
@@ -276,13 +276,14 @@ pub type Receiver {
 }
   claim @snapshots.capacity() == @stream.history
   claim @snapshots.is_sound() and @snapshots.newest == (@sequence else 0)
+  claim @inbox.is_for(@stream.id)
   claim every pub method { (@sequence else 0) >= (old @sequence else 0) }
 
 // The state that was applied with this number, if it's still kept.
 pub spec fn Receiver.snapshot(self, sequence: Int) -> [u8]? { @snapshots.snapshot(sequence) }
 
 pub fn Receiver.new(stream: Stream) -> Receiver {
-  claim result.stream == stream and result.sequence is none
+  claim result.stream == stream and result.sequence is none and result.limit is none
   claim every number: Sequence { result.snapshot(number) is none }
 
   Receiver {
@@ -298,6 +299,9 @@ pub fn Receiver.new(stream: Stream) -> Receiver {
 
 // A receiver that also takes updates in pieces. Give its Peer the same limit.
 pub fn Receiver.with_limit(stream: Stream, limit: PacketLimit) -> Receiver {
+  claim result.stream == stream and result.sequence is none and result.limit == limit
+  claim every number: Sequence { result.snapshot(number) is none }
+
   Receiver { ..Receiver(stream), limit }
 }
 
@@ -318,8 +322,31 @@ spec fn Receiver.state_in(self, update: Update) -> [u8]? {
   if format.are_valid(update.body, base.size) { format.applied(base, update.body) } else { none }
 }
 
+// The packet as a piece, if it's the last that's missing of an update to a newer state.
+spec fn Receiver.completing_piece(self, packet: [u8]) -> Piece? {
+  piece = try wire.try_read_piece(packet)
+  header = piece.cut.header
+  if @limit is none or header.stream != @stream.id or header.sequence <= (@sequence else 0) {
+    return none
+  }
+
+  if @inbox.is_completed_by(piece) { piece } else { none }
+}
+
+// The update that a packet completes, or else the packet itself.
+spec fn Receiver.update_in(self, packet: [u8]) -> [u8] {
+  piece = @completing_piece(packet) else return packet
+  @inbox.joined(piece, piece.cut.count())
+}
+
 spec fn Receiver.outcome_of(self, packet: [u8]) -> Outcome fails Refusal {
-  update = wire.try_read_update(packet) else fail :malformed
+  if @limit is not none and packet.get(4) == 4 and @completing_piece(packet) is none {
+    header = wire.read_piece(packet).cut.header
+    if header.stream != @stream.id { fail :other_stream }
+    return if header.sequence <= (@sequence else 0) { :stale } else { :incomplete }
+  }
+
+  update = wire.try_read_update(@update_in(packet)) else fail :malformed
   if update.header.stream != @stream.id { fail :other_stream }
   if update.header.sequence <= (@sequence else 0) { return :stale }
   if update.header.base is some(base) and @snapshot(base) is none { return :missing_base }
@@ -329,31 +356,12 @@ spec fn Receiver.outcome_of(self, packet: [u8]) -> Outcome fails Refusal {
 
 // Takes in a packet that the sender made.
 pub fn Receiver.receive(edit self, packet: [u8]) -> ignorable Outcome fails Refusal {
-  if @takes_as_piece(packet) { @receive_piece(packet) } else { @receive_update(packet) }
-}
+  // A piece that completes an update is treated just as that update would be.
+  spec whole = (old self).update_in(packet)
 
-fn Receiver.takes_as_piece(self, packet: [u8]) -> Bool {
-  @limit is not none and wire.is_piece(packet)
-}
-
-fn Receiver.receive_piece(edit self, packet: [u8]) -> Outcome fails Refusal {
-  piece = wire.read_piece(packet)
-  header = piece.cut.header
-  if header.stream != @stream.id { fail :other_stream }
-  if header.sequence <= (@sequence else 0) {
-    // The sender would repeat this snapshot for as long as it's asked for one.
-    if header.base is none { @needs_snapshot = false }
-    return :stale
-  }
-
-  update = @inbox.add(piece) else return :incomplete
-  @receive_update(update)
-}
-
-fn Receiver.receive_update(edit self, packet: [u8]) -> Outcome fails Refusal {
   claim never panics
   claim terminates
-  claim @stream == old @stream
+  claim @stream == old @stream and @limit == old @limit
 
   // Every packet gets the answer that the format gives it, whichever way its changes are applied.
   claim if (old self).outcome_of(packet) returns outcome { succeeds and result == outcome }
@@ -361,7 +369,7 @@ fn Receiver.receive_update(edit self, packet: [u8]) -> Outcome fails Refusal {
 
   // It then holds the state that the packet describes. No other snapshot changes, and only one
   // that's at least `history` states older can be lost.
-  claim if succeeds and result == :applied and wire.try_read_update(packet) is some(sent) {
+  claim if succeeds and result == :applied and wire.try_read_update(whole) is some(sent) {
     @snapshot(sent.header.sequence) == (old self).state_in(sent) and every number: Sequence {
       number == sent.header.sequence
         or @snapshot(number) == (old self).snapshot(number)
@@ -371,7 +379,7 @@ fn Receiver.receive_update(edit self, packet: [u8]) -> Outcome fails Refusal {
 
   // It only moves forward, and only to the packet's number.
   claim if succeeds and result == :applied {
-    wire.try_read_update(packet) is some(sent)
+    wire.try_read_update(whole) is some(sent)
       and @sequence == sent.header.sequence
       and sent.header.sequence > (old @sequence else 0)
   } else {
@@ -386,18 +394,18 @@ fn Receiver.receive_update(edit self, packet: [u8]) -> Outcome fails Refusal {
       match result {
         :applied => false
         :missing_base => true
-        :stale => old @needs_snapshot and not @is_own_snapshot(packet)
+        :stale => old @needs_snapshot and not (old self).ends_request(packet)
         :incomplete => old @needs_snapshot
       }
     }
 
   // The state that it applies has the packet's checksum.
   claim if succeeds and result == :applied {
-    wire.try_read_update(packet) is some(sent) and @state() is some(state) and sent.matches(state)
+    wire.try_read_update(whole) is some(sent) and @state() is some(state) and sent.matches(state)
   }
 
   // A sound full snapshot that's newer is always applied.
-  claim if wire.try_read_update(packet) is some(sent)
+  claim if wire.try_read_update(whole) is some(sent)
       and sent.header.base is none
       and sent.header.stream == @stream.id
       and sent.header.sequence > (old @sequence else 0)
@@ -405,6 +413,43 @@ fn Receiver.receive_update(edit self, packet: [u8]) -> Outcome fails Refusal {
     succeeds and result == :applied and @state() is some(state) and state == sent.body
   }
 
+  // It holds no piece but those that it was given, each in its own place.
+  claim every cut: Cut {
+    every index: Int {
+      @inbox.piece(cut, index) is none
+        or @inbox.piece(cut, index) == (old @inbox).piece(cut, index)
+        or (wire.try_read_piece(packet) is some(piece)
+          and piece.cut == cut
+          and piece.index == index
+          and @inbox.piece(cut, index) == piece.body)
+    }
+  }
+
+  // A piece is kept until its update is whole, and a bad packet costs none of those that were.
+  claim if succeeds and result == :incomplete {
+    wire.try_read_piece(packet) is some(piece) and every index: Int {
+      @inbox.piece(piece.cut, index) == (old @inbox).piece_with(piece, piece.cut, index)
+    }
+  }
+
+  claim if fails and (old self).completing_piece(packet) is none { identical(@inbox, old @inbox) }
+
+  if @limit is none or not wire.is_piece(packet) { return @receive_update(packet) }
+
+  piece = wire.read_piece(packet)
+  header = piece.cut.header
+  if header.stream != @stream.id { fail :other_stream }
+  if header.sequence <= (@sequence else 0) {
+    // The sender would repeat this snapshot for as long as it's asked for one.
+    if header.base is none { @needs_snapshot = false }
+    return :stale
+  }
+
+  update = @inbox.add(piece) else return :incomplete
+  @receive_update(update)
+}
+
+fn Receiver.receive_update(edit self, packet: [u8]) -> Outcome fails Refusal {
   update = wire.read_update(packet)
   if update.header.stream != @stream.id { fail :other_stream }
   sequence = update.header.sequence
@@ -452,8 +497,13 @@ fn Receiver.receive_update(edit self, packet: [u8]) -> Outcome fails Refusal {
   :applied
 }
 
-spec fn Receiver.is_own_snapshot(self, packet: [u8]) -> Bool {
-  wire.try_read_update(packet) is some(sent)
+// Whether a stale packet is a snapshot of the state that's held, or a piece of any snapshot.
+spec fn Receiver.ends_request(self, packet: [u8]) -> Bool {
+  if @completing_piece(packet) is none and wire.try_read_piece(packet) is some(piece) {
+    return piece.cut.header.base is none
+  }
+
+  wire.try_read_update(@update_in(packet)) is some(sent)
     and sent.header.base is none
     and sent.header.sequence == @sequence
 }
@@ -474,6 +524,14 @@ pub fn Receiver.acknowledgment(self) -> List<u8> {
   claim wire.try_read_acknowledgment(result) is some(heard)
     and heard.stream == @stream.id
     and heard.sequence == if @needs_snapshot { none } else { @sequence }
+
+  // It obeys the limit. As far as any report goes, that names just the pieces that are held.
+  claim if @limit is some(limit) { result.size <= limit }
+  claim if wire.try_read_report(result) is some(report) {
+    every index in 0..report.end() {
+      report.has(index) == (@inbox.piece(report.cut, index) is not none)
+    }
+  }
 
   sequence = if @needs_snapshot { none } else { @sequence }
   acknowledgment = Acknowledgment { stream: @stream.id, sequence }

@@ -1,5 +1,7 @@
 // The pieces that a receiver has of the updates that aren't whole yet.
 
+part proofs/inbox
+
 import ./wire { Cut, PacketLimit, Piece, Report, Sequence }
 
 const most_updates = 8
@@ -13,37 +15,138 @@ type Gathering {
   end: Size = 0,
   was_turned_down: Bool = false,
 }
+  claim @first_missing <= @end <= @cut.count() and @first_missing < @cut.count()
+  claim every index: Int { not @pieces.has(index) or 0 <= index < @end }
+  claim not @pieces.has(@first_missing) and every index in 0..@first_missing { @pieces.has(index) }
 
 // The update that the sender is repairing comes first, and is never pushed out. Otherwise the new
 // ones that arrive during a round trip would keep any from being finished.
 pub type Inbox { updates: List<Gathering> }
+  claim @updates.size <= 8
+  claim every i, a in @updates {
+    every j, b in @updates { i == j or a.cut != b.cut }
+  }
 
-pub fn Inbox.new() -> Inbox { Inbox { updates: [] } }
+// The body of a piece that has arrived, and is still held.
+pub spec fn Inbox.piece(self, cut: Cut, index: Int) -> [u8]? {
+  opaque
+
+  at = try @updates.find_where(update => update.cut == cut)
+  (try @updates[at].pieces.get(index))[..]
+}
+
+// The same, once one more has arrived.
+pub spec fn Inbox.piece_with(self, new: Piece, cut: Cut, index: Int) -> [u8]? {
+  if @piece(cut, index) is some(body) { return body }
+  if cut == new.cut and index == new.index { new.body } else { none }
+}
+
+// The first `count` pieces of a new one's update, end to end.
+pub spec fn Inbox.joined(self, new: Piece, count: Int) -> [u8] {
+  decreases count
+
+  if count <= 0 { return [] }
+  @joined(new, count - 1) + (@piece_with(new, new.cut, count - 1) else [])
+}
+
+pub spec fn Inbox.is_completed_by(self, new: Piece) -> Bool {
+  every index in 0..new.cut.count() { @piece_with(new, new.cut, index) is not none }
+}
+
+pub spec fn Inbox.is_for(self, stream: u32) -> Bool {
+  every update in @updates { update.cut.header.stream == stream }
+}
+
+pub fn Inbox.new() -> Inbox {
+  claim every cut: Cut {
+    every index: Int { result.piece(cut, index) is none }
+  }
+
+  Inbox { updates: [] }
+}
 
 // Returns the whole update, if this piece completes it.
 pub fn Inbox.add(edit self, piece: Piece) -> List<u8>? {
+  claim never panics
+  claim terminates
+  claim (result is not none) == (old self).is_completed_by(piece)
+  claim if result is some(whole) { whole == (old self).joined(piece, piece.cut.count()) }
+  claim if (old self).is_for(piece.cut.header.stream) { @is_for(piece.cut.header.stream) }
+
+  // A piece is only ever held in its own place.
+  claim every cut: Cut {
+    every index: Int {
+      @piece(cut, index) is none or @piece(cut, index) == (old self).piece_with(piece, cut, index)
+    }
+  }
+
+  // Until its update is whole, none of that one's pieces is lost.
+  claim if result is none {
+    every index: Int {
+      @piece(piece.cut, index) == (old self).piece_with(piece, piece.cut, index)
+    }
+  }
+
   var at = @updates.find_where(update => update.cut == piece.cut) else @start(piece.cut)
   if piece.is_kept {
     @updates.swap(0, at)
     at = 0
   }
 
-  @updates[at].add(piece)
+  spec (before, gathering) = (self, @updates[at])
+  proof finds_pieces(old self)
+  prove gathering.cut == piece.cut
+  prove every index: Int { gathering.piece(index) == (old self).piece(piece.cut, index) }
+  prove every update in @updates {
+    every index: Int { update.piece(index) == (old self).piece(update.cut, index) }
+  }
+
+  whole = @updates[at].add(piece)
+  proof {
+    finds_pieces(self)
+    joins_same(old self, gathering, piece, piece.cut.count())
+  }
+
+  whole
 }
 
 // Returns the new update's position.
 fn Inbox.start(edit self, cut: Cut) -> Int {
+  proved require every update in @updates { update.cut != cut }
+
   if @updates.size == most_updates { _ = @updates.remove(1) }
   @updates.push(Gathering { cut })
   @updates.size - 1
 }
 
 pub fn Inbox.drop_stale(edit self, held: Sequence) {
+  claim every stream: u32 { @is_for(stream) or not (old self).is_for(stream) }
+  claim every cut: Cut {
+    every index: Int {
+      @piece(cut, index)
+        == if cut.header.sequence > held { (old self).piece(cut, index) } else { none }
+    }
+  }
+
   @updates.retain(update => update.cut.header.sequence > held)
+  proof {
+    finds_pieces(old self)
+    finds_pieces(self)
+  }
 }
 
 // Reports on the update that's being repaired, or on another if no piece of that one has arrived.
 pub fn Inbox.report(self, limit: PacketLimit) -> Report? {
+  claim never panics
+  claim every stream: u32 {
+    result is not some(report) or report.cut.header.stream == stream or not @is_for(stream)
+  }
+
+  claim if result is some(report) {
+    every index in 0..report.end() { report.has(index) == (@piece(report.cut, index) is not none) }
+  }
+
+  proof finds_pieces(self)
   update = try @updates.first()
   needed = (update.end - update.first_missing).ceil_div(8)
   Report {
@@ -57,21 +160,67 @@ pub fn Inbox.report(self, limit: PacketLimit) -> Report? {
 
 // A bit for each of eight pieces.
 fn Gathering.mask_at(self, index: Int) -> u8 {
+  require 0 <= index <= 1 << 57
+  claim every bit in 0..8 { has_bit(result, bit) == @pieces.has(index + bit) }
+
   var mask: u8 = 0
-  for bit in 0..8 { mask |= u8(@pieces.has(index + bit)) << bit }
+  for bit in 0..8 {
+    invariant every k in 0..8 { has_bit(mask, k) == (k < bit and @pieces.has(index + k)) }
+
+    mask |= u8(@pieces.has(index + bit)) << bit
+  }
+
   mask
 }
 
+spec fn Gathering.piece(self, index: Int) -> [u8]? { (try @pieces.get(index))[..] }
+
+spec fn Gathering.piece_with(self, new: Piece, index: Int) -> [u8]? {
+  if @piece(index) is some(body) { return body }
+  if index == new.index { new.body } else { none }
+}
+
+spec fn Gathering.joined(self, new: Piece, count: Int) -> [u8] {
+  decreases count
+
+  if count <= 0 {
+    []
+  } else {
+    @joined(new, count - 1) + (@piece_with(new, count - 1) else [])
+  }
+}
+
 fn Gathering.add(edit self, piece: Piece) -> List<u8>? {
+  proved require piece.cut == @cut
+  claim never panics
+  claim terminates
+  claim @cut == old @cut
+  claim (result is not none)
+    == every index in 0..@cut.count() { (old self).piece_with(piece, index) is not none }
+  claim if result is some(whole) { whole == (old self).joined(piece, @cut.count()) }
+  claim every index: Int {
+    @piece(index) == if result is none { (old self).piece_with(piece, index) } else { none }
+  }
+
   if @pieces.has(piece.index) { return none }
   @pieces[piece.index] = copy piece.body
   @end = max(@end, piece.index + 1)
-  while @pieces.has(@first_missing) { @first_missing += 1 }
+  while @pieces.has(@first_missing) {
+    invariant @first_missing <= @end and every index in 0..@first_missing { @pieces.has(index) }
+    decreases @end - @first_missing
+
+    @first_missing += 1
+  }
+
   if @first_missing < @cut.count() { return none }
 
   var whole = List<u8>()
   whole.reserve_exact(@cut.size)
-  for index in 0..@cut.count() { whole.extend(@pieces[index]) }
+  for index in 0..@cut.count() {
+    invariant whole == (old self).joined(piece, index)
+
+    whole.extend(@pieces[index])
+  }
 
   // If the update is applied, this is dropped as stale. If not, nothing says which piece was at
   // fault, so none of them is kept.
