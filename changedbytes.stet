@@ -47,13 +47,18 @@ pub type Peer {
   last_heard: Sequence?,
   outbox: Outbox,
 }
+  claim if @limit is some(limit) { @outbox.fits(limit) }
 
 pub fn Peer.new() -> Peer {
   Peer { limit: none, known: none, last_heard: none, outbox: Outbox() }
 }
 
 // A connection whose packets come from `packets_for`. Give its Receiver the same limit.
-pub fn Peer.with_limit(limit: PacketLimit) -> Peer { Peer { ..Peer(), limit } }
+pub fn Peer.with_limit(limit: PacketLimit) -> Peer {
+  claim result.limit == limit
+
+  Peer { ..Peer(), limit }
+}
 
 // The newest state of this stream that the receiver is known to hold.
 fn Peer.acknowledged(self, stream: Stream) -> Sequence? {
@@ -145,6 +150,9 @@ spec fn Sender.changes_for(self, peer: Peer) -> [u8]? {
 // published, or if the receiver's last acknowledgment was of that state.
 pub fn Sender.update_for(self, peer: Peer) -> List<u8>? {
   require peer.limit is none, "a Peer with a limit gets its packets from packets_for"
+  claim never panics
+  claim terminates
+  claim result == @whole_update(peer)
 
   @whole_update(peer)
 }
@@ -152,6 +160,36 @@ pub fn Sender.update_for(self, peer: Peer) -> List<u8>? {
 // Returns this tick's packets for a receiver, which are at most `allowance`. An update that's over
 // the peer's limit goes in pieces. With no limit, it's just the packet from `update_for`.
 pub fn Sender.packets_for(self, edit peer: Peer, allowance: Allowance) -> List<List<u8>> {
+  spec newest = @whole_update(old peer)
+
+  claim never panics
+  claim terminates
+  claim identical(peer, Peer { ..old peer, outbox: peer.outbox })
+  claim result.size <= allowance and outbox.are_distinct(result)
+  claim if @sequence is none or @sequence == @start_for(peer) { result.is_empty() }
+  claim if peer.limit is some(limit) {
+    every packet in result { packet.size <= limit and peer.outbox.may_send(packet) }
+  } else if newest is some(update) {
+    result == [update]
+  }
+
+  // Each packet comes from the newest update or the kept one, which was once the newest.
+  claim every packet in result {
+    outbox.is_from(packet, newest) or outbox.is_from(packet, peer.outbox.kept_update())
+  }
+
+  claim peer.outbox.kept_update() is not some(kept)
+    or (old peer).outbox.kept_update() == kept
+    or newest == kept
+
+  // A small update doesn't wait, in the first call after it's published.
+  claim if peer.limit is some(limit)
+      and @sequence is some(sequence)
+      and newest is some(update)
+      and (old peer).outbox.is_new(@stream.id, sequence) {
+    peer.outbox.is_fresh(result, update, limit, allowance)
+  }
+
   limit = peer.limit else {
     update = @whole_update(peer) else return []
     return [update]
@@ -160,8 +198,8 @@ pub fn Sender.packets_for(self, edit peer: Peer, allowance: Allowance) -> List<L
   sequence = @sequence else return []
   choice = Choice { stream: @stream.id, sequence, start: @start_for(peer) }
   peer.outbox.drop_finished(choice)
-  newest = if peer.outbox.needs_update(choice) { @whole_update(peer) } else { none }
-  peer.outbox.packets(choice, newest, limit, allowance)
+  update = if peer.outbox.needs_update(choice) { @whole_update(peer) } else { none }
+  peer.outbox.packets(choice, update, limit, allowance)
 }
 
 // The newest update, before it's cut up.
@@ -224,6 +262,11 @@ pub fn Sender.acknowledge(self, edit peer: Peer, packet: [u8]) fails Refusal {
       and heard.stream == @stream.id
       and (heard.sequence else 0) <= (@sequence else 0))
   claim if fails { peer == old peer }
+  claim peer.limit == old peer.limit
+    and peer.outbox.kept_update() == (old peer).outbox.kept_update()
+
+  // Only this acknowledgment's report counts from now on.
+  claim if succeeds { peer.outbox.report == wire.try_read_report(packet) }
 
   // The peer then knows of the newer state, or of none if a full snapshot was asked for.
   claim if succeeds and wire.try_read_acknowledgment(packet) is some(heard) {

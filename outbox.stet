@@ -14,6 +14,8 @@ type Transfer {
   first_unsent: Size = 0,
   next_repeat: Size = 0,
 }
+  claim @update.size == @cut.size
+  claim wire.try_read_update(@update) is some(whole) and whole.header == @cut.header
 
 // What the newest update is chosen from: its state, and the one that the receiver is known to hold.
 pub data Choice { stream: u32, sequence: Sequence, start: Sequence? }
@@ -23,23 +25,92 @@ pub type Outbox {
   kept: Transfer?,
   // From the last acknowledgment to arrive. Earlier ones don't count, since the receiver may have
   // restarted.
-  report: Report?,
+  pub readonly report: Report?,
   // The last choice that gave an update which was over the limit.
   last_cut: Choice?,
 }
 
 pub fn Outbox.new() -> Outbox { Outbox { kept: none, report: none, last_cut: none } }
 
+pub spec fn Outbox.kept_update(self) -> List<u8>? { (try @kept).update }
+
+pub spec fn Outbox.fits(self, limit: Int) -> Bool {
+  @kept is not some(kept) or kept.cut.fits(limit)
+}
+
+// No update to this state has been cut up yet.
+pub spec fn Outbox.is_new(self, stream: u32, sequence: Int) -> Bool {
+  @last_cut is not some(last) or last.stream != stream or last.sequence != sequence
+}
+
+pub spec fn Outbox.has_heard_of(self, cut: Cut, index: Size) -> Bool {
+  @report is some(report) and report.cut == cut and report.has(index)
+}
+
+// The packet is all of this update, or one of its pieces.
+pub spec fn is_from(packet: [u8], update: List<u8>?) -> Bool {
+  opaque
+
+  whole = update else return false
+  piece = wire.try_read_piece(packet) else return packet == whole
+  wire.try_read_update(whole) is some(sent)
+    and piece.cut.header == sent.header
+    and piece.is_of(whole)
+}
+
+spec fn is_piece(packet: [u8], cut: Cut, index: Int) -> Bool {
+  wire.try_read_piece(packet) is some(piece) and piece.cut == cut and piece.index == index
+}
+
+spec fn is_repair(packet: [u8]) -> Bool {
+  wire.try_read_piece(packet) is some(piece) and piece.is_kept
+}
+
+// It isn't a piece of the kept update that the last acknowledgment reports.
+pub spec fn Outbox.may_send(self, packet: [u8]) -> Bool {
+  wire.try_read_piece(packet) is not some(piece)
+    or not (piece.is_kept and @has_heard_of(piece.cut, piece.index))
+}
+
+// If the update fits one packet or half the allowance, all of it is in these, or has arrived.
+pub spec fn Outbox.is_fresh(
+  self,
+  packets: [List<u8>],
+  update: [u8],
+  limit: PacketLimit,
+  allowance: Int,
+) -> Bool {
+  if update.size <= limit {
+    return any packet in packets { packet == update }
+  }
+
+  sent = wire.try_read_update(update) else return false
+  if update.size > 1 << 56 { return false }
+  cut = Cut(sent.header, update.size, limit)
+  2 * cut.count() > allowance or every index in 0..cut.count() {
+    @has_heard_of(cut, index) or any packet in packets { is_piece(packet, cut, index) }
+  }
+}
+
+pub spec fn are_distinct(packets: [List<u8>]) -> Bool {
+  every j in 0..packets.size {
+    every i in 0..j { packets[i] != packets[j] }
+  }
+}
+
 pub fn Outbox.hear(edit self, take report: Report?) { @report = report }
 
 // Drops the kept update if the receiver no longer needs it, or can't use it.
 pub fn Outbox.drop_finished(edit self, choice: Choice) {
+  claim identical(self, old self) or identical(self, Outbox { ..old self, kept: none })
+  claim if choice.start == choice.sequence { @kept is none }
+
   kept = @kept else return
   header = kept.cut.header
   was_turned_down = @report is some(report) and report.cut == kept.cut and report.was_turned_down
   if header.stream != choice.stream
       or (was_turned_down and header.sequence < choice.sequence)
-      or not ((header.base else 0) <= (choice.start else 0) < header.sequence) {
+      or not ((header.base else 0) <= (choice.start else 0) < header.sequence <= choice.sequence) {
     @kept = none
   }
 }
@@ -48,13 +119,29 @@ pub fn Outbox.drop_finished(edit self, choice: Choice) {
 // to find that it has to wait.
 pub fn Outbox.needs_update(self, choice: Choice) -> Bool { @kept is none or @last_cut != choice }
 
-pub fn Outbox.packets(
+internal fn Outbox.packets(
   edit self,
   choice: Choice,
   take update: List<u8>?,
   limit: PacketLimit,
   allowance: Allowance,
 ) -> List<List<u8>> {
+  spec given = old update
+
+  proved require @fits(limit), update is not some(whole) or wire.try_read_update(whole) is not none
+  claim never panics
+  claim terminates
+  claim @fits(limit) and identical(@report, old @report)
+  claim @last_cut == old @last_cut or @last_cut == choice
+  claim @kept_update() == (old self).kept_update() or @kept_update() == given
+  claim result.size <= allowance and are_distinct(result)
+  claim every packet in result { packet.size <= limit and @may_send(packet) }
+  claim every packet in result { is_from(packet, given) or is_from(packet, @kept_update()) }
+  claim if given is none and old @kept is none { result.is_empty() }
+  claim if given is some(whole) and (old self).is_new(choice.stream, choice.sequence) {
+    @is_fresh(result, whole, limit, allowance)
+  }
+
   newest = if take update is some(whole) { @offer(choice, whole, limit, allowance) } else { [] }
   if newest.is_empty() { return @kept_pieces(allowance) }
 
@@ -76,6 +163,29 @@ fn Outbox.offer(
   limit: PacketLimit,
   allowance: Allowance,
 ) -> List<List<u8>> {
+  spec cut = Cut((wire.try_read_update(old update) else never).header, (old update).size, limit)
+
+  proved require @fits(limit), wire.try_read_update(update) is not none
+  claim never panics
+  claim @fits(limit) and identical(@report, old @report)
+  claim @last_cut == old @last_cut or @last_cut == choice
+  claim @kept_update() == (old self).kept_update() or @kept_update() == old update
+  claim result.size <= allowance and are_distinct(result)
+  claim every packet in result {
+    packet.size <= limit and not is_repair(packet) and is_from(packet, old update)
+  }
+
+  claim if (old update).size <= limit {
+    result == [old update]
+  } else if (old self).is_new(choice.stream, choice.sequence) and 2 * cut.count() <= allowance {
+    if result.is_empty() {
+      @kept is some(kept) and kept.cut == cut and kept.first_unsent == 0
+    } else {
+      result.size == cut.count()
+        and every index in 0..cut.count() { is_piece(result[index], cut, index) }
+    }
+  }
+
   if update.size <= limit { return [update] }
 
   is_new = not (@last_cut is some(last) and last == Choice { ..choice, start: last.start })
@@ -94,6 +204,28 @@ fn Outbox.offer(
 }
 
 fn Outbox.kept_pieces(edit self, room: Int) -> List<List<u8>> {
+  proved require room >= 0
+  claim never panics
+  claim terminates
+  claim identical(self, Outbox { ..old self, kept: @kept })
+    and @kept_update() == (old self).kept_update()
+  claim every limit: PacketLimit {
+    not (old self).fits(limit) or (@fits(limit) and every packet in result { packet.size <= limit })
+  }
+
+  claim result.size <= room and are_distinct(result)
+  claim every packet in result {
+    is_repair(packet) and @may_send(packet) and is_from(packet, @kept_update())
+  }
+
+  claim if old @kept is some(kept) {
+    kept.first_unsent > 0 or room < kept.cut.count() or every index in 0..kept.cut.count() {
+      @has_heard_of(kept.cut, index) or any packet in result { is_piece(packet, kept.cut, index) }
+    }
+  } else {
+    result.is_empty()
+  }
+
   edit kept = @kept else return []
   indexes = if @report is some(report) and report.cut == kept.cut {
     kept.next_indexes(report, room)
@@ -107,6 +239,17 @@ fn Outbox.kept_pieces(edit self, room: Int) -> List<List<u8>> {
 // A link may lose the same places in every call, as a short queue does. If the repairs always had
 // those, and the newest update had one too, nothing would ever be finished.
 fn mixed(take newest: List<List<u8>>, take repairs: List<List<u8>>, seed: Int) -> List<List<u8>> {
+  claim never panics
+  claim terminates
+  claim result.size == (old newest).size + (old repairs).size
+  claim every packet in result { (old newest).has(packet) or (old repairs).has(packet) }
+  claim every packet in old newest { result.has(packet) }
+  claim if are_distinct(old newest)
+      and are_distinct(old repairs)
+      and every packet in old newest { not (old repairs).has(packet) } {
+    are_distinct(result)
+  }
+
   var rng = random.new(seed)
   rest = newest.split_off(rng.below(newest.size + 1))
   newest.append(repairs)
@@ -115,6 +258,8 @@ fn mixed(take newest: List<List<u8>>, take repairs: List<List<u8>>, seed: Int) -
 }
 
 fn Transfer.new(take update: List<u8>, limit: PacketLimit) -> Transfer {
+  proved require wire.try_read_update(update) is not none
+
   header = (wire.read_update(update) catch _ { panic("the sender's update is malformed") }).header
   Transfer { cut: Cut(header, update.size, limit), update }
 }
@@ -122,6 +267,24 @@ fn Transfer.new(take update: List<u8>, limit: PacketLimit) -> Transfer {
 // The pieces that haven't had a turn come first. Those from earlier calls then take turns, but only
 // as far as the report goes, so that each one that gets through is one that the receiver lacked.
 fn Transfer.next_indexes(edit self, report: Report, room: Int) -> List<Size> {
+  proved require room >= 0, report.cut == @cut
+  claim never panics
+  claim terminates
+  claim @cut == old @cut and @update == old @update and result.size <= room
+  claim every index in result { index < @cut.count() and not report.has(index) }
+  claim every j in 0..result.size {
+    every i in 0..j { result[i] != result[j] }
+  }
+
+  // No piece misses its first turn, and none has a second until all have had one.
+  claim every index in old @first_unsent..min(@first_unsent, @cut.count()) {
+    report.has(index) or result.has(index)
+  }
+
+  claim @first_unsent >= @cut.count()
+    or (@first_unsent >= old @first_unsent + room
+      and every index in result { index >= old @first_unsent })
+
   var indexes = List<Size>()
   end = min(@first_unsent, report.end())
   @first_unsent = add_indexes(edit indexes, @first_unsent, @cut.count(), report, room)
@@ -138,8 +301,36 @@ fn Transfer.next_indexes(edit self, report: Report, room: Int) -> List<Size> {
 // Adds those in a range that aren't reported, until there are `room` in all. Returns where it
 // stopped.
 fn add_indexes(edit indexes: List<Size>, from: Size, to: Size, report: Report, room: Int) -> Size {
+  proved require indexes.size <= room
+  claim never panics
+  claim terminates
+  claim (old indexes).is_prefix_of(indexes) and indexes.size <= room
+  claim result >= from + indexes.size - (old indexes).size
+    and (result >= to or indexes.size == room)
+  claim every k in (old indexes).size..indexes.size {
+    from <= indexes[k] < to and not report.has(indexes[k])
+  }
+
+  claim every j in (old indexes).size..indexes.size {
+    every i in (old indexes).size..j { indexes[i] < indexes[j] }
+  }
+
+  claim every index in from..result { report.has(index) or indexes.has(index) }
+
   var at = max(from, report.first_missing)
   while at < to and indexes.size < room {
+    invariant (old indexes).is_prefix_of(indexes) and indexes.size <= room
+    invariant at >= from + indexes.size - (old indexes).size
+    invariant every k in (old indexes).size..indexes.size {
+      from <= indexes[k] < min(at, to) and not report.has(indexes[k])
+    }
+
+    invariant every j in (old indexes).size..indexes.size {
+      every i in (old indexes).size..j { indexes[i] < indexes[j] }
+    }
+
+    invariant every index in from..at { report.has(index) or indexes.has(index) }
+
     if not report.has(at) { indexes.push(at) }
     at += 1
   }
