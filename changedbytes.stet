@@ -3,7 +3,7 @@
 
 pub module
 
-part laws
+part laws, piece_laws
 
 import crc
 import leb128
@@ -222,6 +222,7 @@ fn Sender.whole_update(self, peer: Peer) -> List<u8>? {
       and @snapshot(sent.header.sequence) is some(state)
       and sent.header.stream == @stream.id
       and sent.is_of(state)
+      and sent.checked_fields == wire.header_fields(sent.header)
       and (sent.header.base is none) == (@changes_for(peer) is none)
       and sent.body == (@changes_for(peer) else state)
   }

@@ -199,7 +199,7 @@ spec fn fields_of(kind: u8, stream: u32, number: Int) -> [u8] {
   [kind] + stream.le_bytes() + leb128.encoding(max(number, 0))
 }
 
-spec fn header_fields(header: Header) -> [u8] {
+pub spec fn header_fields(header: Header) -> [u8] {
   base = header.base else return fields_of(1, header.stream, header.sequence)
   fields_of(2, header.stream, header.sequence) + leb128.encoding(header.sequence - base)
 }
