@@ -93,7 +93,8 @@ internal fn hear(sender: Sender, edit peer: Peer, packet: [u8]) fails Refusal {
 }
 
 // Rule 7. Whatever was lost, late or restarted before, two round trips bring a receiver to the
-// newest state and leave the sender with nothing to send. Nothing new has to be published.
+// newest state and leave the sender with nothing to send. Nothing new has to be published. This is
+// for a peer with no limit, since no other may be given to `update_for`.
 internal fn catch_up(
   sender: Sender,
   edit peer: Peer,

@@ -68,6 +68,7 @@ data World {
   // The pieces that have had a turn, of the update that's being repaired.
   turns: Set<Name> = Set(),
   held: Int = 0,
+  has_restarted: Bool = false,
   rejoined: Int = 0,
 }
 
@@ -141,6 +142,7 @@ fn World.deliver(edit self, back: Int) {
 
   outcome = @receiver.receive(packet)
   expect (outcome == :stale) == (sequence <= @held) and (is_piece or outcome != :incomplete)
+  expect outcome != :missing_base or @has_restarted
   if outcome == :applied {
     @held = sequence
     if is_piece { @rejoined += 1 }
@@ -170,7 +172,10 @@ fn World.run(edit self, step: Step) {
     :deliver(back) => @deliver(back)
     :acknowledge => @acknowledge()
     :deliver_acknowledgment(back) => @deliver_acknowledgment(back)
-    :restart => (@receiver, @held) = (Receiver.with_limit(@sender.stream, @limit), 0)
+    :restart => {
+      @receiver = Receiver.with_limit(@sender.stream, @limit)
+      (@held, @has_restarted) = (0, true)
+    }
     :deliver_stray =>
       expect @receiver.receive(plain_update(1, seed + 64, 1, [], [])) == :missing_base
   }
@@ -218,11 +223,12 @@ test "any order of steps keeps the rules" (
 test "a long run over a bad network keeps the rules" {
   var world = World(each(1, 5, 32), each(64, 100)), rng = random.new(each(0..4))
   most = each(2, 24)
+  has_restarts = each(false, true)
   for step in 1..=4000 {
     back = u8(rng.below(if rng.below(4) == 0 { 30 } else { most }))
     world.run(match rng.below(400) {
       0..=3 => :resize(u8(rng.below(256)))
-      4 => :restart
+      4 if has_restarts => :restart
       5 => :deliver_stray
       6..=9 => :publish(80 + rng.below(21))
       10..=29 => :publish(rng.below(30))
