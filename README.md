@@ -96,7 +96,7 @@ Beyond the history, a Peer keeps a copy of one unfinished update, and a Receiver
 The checksums catch accidents and not forgers, so use an authenticated transport on an open network.
 
 ## Size and speed
-A header is 10 to 14 bytes for the first 268 million states, with a history of up to 128. Changes cost 1 bit for each 16 bytes of state, 2 bytes for each of those groups that changed, and the changed bytes. wire.stet and delta.stet give the exact format.
+A header is 10 to 14 bytes for the first 268 million states, with a history of up to 128. Changes cost 1 bit for each 16 bytes of state, 2 bytes for each of those groups that changed, and the changed bytes. wire.stet, pieces.stet and delta.stet give the exact format.
 
 bench/game.stet plays two minutes of a game: 7,200 ticks of a 128 KiB world with a tenth of its records moving, sent to 32 receivers over slow and lossy links. On one core of a shared 3 GHz EPYC, that takes 1.9 to 2.5 s, depending on how busy the machine is, or about a fifth longer without AVX-512. An `update_for` takes 2 to 3 µs, and a `receive` 6 to 8. Memory peaks at 20 MB in the first few ticks, when every packet on its way is a full snapshot.
 
@@ -113,27 +113,39 @@ These are from bench/main.stet, on the same machine, with random four-byte field
 | 1 MiB | 1% | 23,696 B | 54 µs | 23 µs | 33 µs |
 | 64 MiB | 1% | 1.5 MB | 9 ms | 5 ms | 5 ms |
 
+Sending a 64 MiB snapshot in pieces and rejoining it, with 5% of them lost, takes about 0.2 s with a limit of 1,200, and 1 s with a limit of 64.
+
 ## What's proved
 These hold for every state, packet and history size, on the vector code that's built. They assume std's claims, and that memory doesn't run out.
 - **Changes rebuild the state byte for byte.** However undamaged updates are lost, repeated or reordered, a receiver refuses none of them, and only ever holds the state that was published with its sequence number. That covers both ways of making changes and both ways of applying them.
-- **No packet makes `receive` or `acknowledge` panic or hang.** Nor do `update_for` and `publish`, until a stream has had 2^63 - 1 states.
+- **No packet makes `receive` or `acknowledge` panic or hang.** Nor do `packets_for`, `update_for` for a Peer with no limit, and `publish`, until a stream has had 2^63 - 1 states.
 - Every packet is applied, ignored or refused just as the format says. An applied state has the packet's checksum, even where that's worked out from the changed groups alone, and a sound, newer full snapshot is always applied.
 - Headers and acknowledgments are written and read with the layout that wire.stet gives. An update's checksum covers the whole state, its size and the header's fields, and an acknowledgment's covers all of its fields.
 - A receiver's sequence number never goes down. A packet that's stale, refused or missing its base leaves its snapshots alone.
-- An update names no base but one that its Peer was told of, and whenever there's a newer state to send, that's the newest since a full snapshot was last asked for. It has changes just when that base is kept, has the state's size, and gives a smaller packet. It's never larger than a full snapshot.
-- A receiver that hasn't restarted never lacks the base of an undamaged update, if its Peer is given only its acknowledgments.
+- An update names no base but one that its Peer was told of, and whenever there's a newer state to send, that's the newest since a full snapshot was last asked for. It has changes just when that base is kept, has the state's size, and gives a smaller packet. Before it's cut, it's never larger than a full snapshot.
+- A receiver that hasn't restarted never lacks the base of an undamaged update from `update_for`, if its Peer is given only its acknowledgments.
 - `acknowledge` takes every sound acknowledgment of a published state, and nothing else. An acknowledgment names the state that its receiver holds, or asks for a full snapshot.
-- **A receiver catches up.** After any losses, late packets or restart of its own, two round trips bring it to the newest state and leave the sender quiet, with nothing new published.
+- **A receiver with no limit catches up.** After any losses, late packets or restart of its own, two round trips bring it to the newest state and leave the sender quiet, with nothing new published.
 - Each end has exactly `history` slots, and gives back the snapshots that it was given. The sender keeps just the last `history` states. A receiver only loses a snapshot by applying one that's at least `history` newer.
 
-The claims on each call are in changedbytes.stet, those about both ends are in laws.stet, and those about headers are in wire.stet. They describe changes by encoding.stet and format.stet, which share no code with what's built.
+With a packet limit:
+- **No packet in either direction is over the limit, and no call gives more than its allowance,** or the same packet twice. Once the newest state is acknowledged, a call gives none.
+- **Pieces of different updates are never joined.** However undamaged pieces are lost, repeated or reordered, from any of a sender's connections, a receiver refuses none of them, and only ever holds the state that was published with its number. That doesn't rely on a checksum.
+- A piece is `:incomplete` until it's the last one missing, and then it's treated just as the whole update would be. A piece that fails its own checksum, or is from another stream, is refused and costs none of the others.
+- If the newest update fits one packet or half the allowance, the first call after it's published gives all of it that isn't already reported.
+- As far as a report goes, it names just the pieces that the receiver holds. A repair is never a piece that the last acknowledgment reported.
+- A receiver gathers at most eight updates.
+
+The claims on each call are in changedbytes.stet, those about both ends are in laws.stet and piece_laws.stet, and those about headers are in wire.stet and pieces.stet. They describe changes by encoding.stet and format.stet, which share no code with what's built.
 
 Where the proofs stop:
-- A damaged packet that still has the right checksum is applied, as about one random corruption in four billion would be. If your state or its records end with their own CRC-32C, so may a packet that's pieced together from two updates (see NOTES.md). What's proved of whole runs leaves out such a packet, and a stream id that's reused.
+- A damaged packet that still has the right checksum is applied, as about one random corruption in four billion would be. If your state or its records end with their own CRC-32C, so may a packet that your own transport pieced together from two updates (see NOTES.md). What's proved of whole runs leaves out such a packet, and a stream id that's reused.
 - A header that no sender here would write, such as one with a padded number, is never misread, but the claims don't say whether it's taken or refused.
 
 ## What's only tested
 - That the claims describe changes as delta.stet documents them. Whole packets are checked against fixed examples and a plain version that shares nothing with the package. A script checks every packet and state of the game against a digest.
-- That packets with a flipped bit or a lost end aren't applied.
+- That packets with a flipped bit or a lost end aren't applied, and that such pieces are refused.
+- **That a receiver with a limit keeps reaching newer states, and reaches the last.** Runs cover random and regular loss, delay, reordering and restarts. They also check that each piece is sent once before any is repeated, that pieces carry `limit - 32` bytes, and that only a restarted receiver lacks their base.
+- That the update being repaired is the one that's reported and is never pushed out, and that a piece's memory doesn't follow the size that it announces.
 - That older snapshots are kept as steps when that's worthwhile, that those stay small, and that a large state's memory is freed once it leaves the history. The figures for time and memory are only measured.
-- That the compiled vector instructions do what the code says. A script runs the optimized build beside the plain version, with and without AVX-512, and sends it every byte mask and a 64 MiB block.
+- That the compiled vector instructions do what the code says. A script runs the optimized build beside the plain version, with and without AVX-512, and sends it every byte mask and a 64 MiB block, both whole and in pieces.
