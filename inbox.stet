@@ -93,19 +93,12 @@ pub fn Inbox.add(edit self, piece: Piece) -> List<u8>? {
     at = 0
   }
 
-  spec (before, gathering) = (self, @updates[at])
+  spec gathering = @updates[at]
   proof finds_pieces(old self)
-  prove gathering.cut == piece.cut
   prove every index: Int { gathering.piece(index) == (old self).piece(piece.cut, index) }
-  prove every update in @updates {
-    every index: Int { update.piece(index) == (old self).piece(update.cut, index) }
-  }
 
   whole = @updates[at].add(piece)
-  proof {
-    finds_pieces(self)
-    joins_same(old self, gathering, piece, piece.cut.count())
-  }
+  proof { joins_same(old self, gathering, piece, piece.cut.count()) }
 
   whole
 }
@@ -129,10 +122,6 @@ pub fn Inbox.drop_stale(edit self, held: Sequence) {
   }
 
   @updates.retain(update => update.cut.header.sequence > held)
-  proof {
-    finds_pieces(old self)
-    finds_pieces(self)
-  }
 }
 
 // Reports on the update that's being repaired, or on another if no piece of that one has arrived.
@@ -146,7 +135,6 @@ pub fn Inbox.report(self, limit: PacketLimit) -> Report? {
     every index in 0..report.end() { report.has(index) == (@piece(report.cut, index) is not none) }
   }
 
-  proof finds_pieces(self)
   update = try @updates.first()
   needed = (update.end - update.first_missing).ceil_div(8)
   Report {

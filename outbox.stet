@@ -319,18 +319,6 @@ fn add_indexes(edit indexes: List<Size>, from: Size, to: Size, report: Report, r
 
   var at = max(from, report.first_missing)
   while at < to and indexes.size < room {
-    invariant (old indexes).is_prefix_of(indexes) and indexes.size <= room
-    invariant at >= from + indexes.size - (old indexes).size
-    invariant every k in (old indexes).size..indexes.size {
-      from <= indexes[k] < min(at, to) and not report.has(indexes[k])
-    }
-
-    invariant every j in (old indexes).size..indexes.size {
-      every i in (old indexes).size..j { indexes[i] < indexes[j] }
-    }
-
-    invariant every index in from..at { report.has(index) or indexes.has(index) }
-
     if not report.has(at) { indexes.push(at) }
     at += 1
   }

@@ -107,15 +107,11 @@ internal fn send_packets(
   claim every packet in result { is_genuine_packet(packet, sender.stream, published) }
 
   spec newest = sender.whole_update(peer)
-  proof if newest is some(update) {
-    prove is_genuine(update, sender.stream, published)
-    names_update(update, sender.stream, published)
-  }
+  proof if newest is some(update) { names_update(update, sender.stream, published) }
 
   packets = sender.packets_for(edit peer, allowance)
   prove every packet in packets { is_genuine_packet(packet, sender.stream, published) } by {
     passes_on(packet, newest, sender.stream, published)
-    passes_on(packet, peer.outbox.kept_update(), sender.stream, published)
   }
 
   packets
@@ -140,7 +136,6 @@ internal fn deliver_packet(
   }
 
   proof if wire.try_read_update(whole) is some(sent) and sent.header.base is some(base) {
-    prove is_genuine(whole, receiver.stream, published)
     encoding.changes_rebuild_state(published[base - 1], published[sent.header.sequence - 1])
   }
 

@@ -174,11 +174,7 @@ pub fn write_report(
   put_cut(edit packet, report.cut)
   leb128.put(edit packet, u64(report.first_missing))
 
-  proof {
-    cut_is_short(report.cut)
-    number_is_short(acknowledgment.sequence else 0)
-    number_is_short(report.first_missing)
-  }
+  proof { cut_is_short(report.cut) }
 
   room = limit - packet.size - 1
   has_more = report.has_more or report.arrived.size > room

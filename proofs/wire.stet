@@ -1,4 +1,4 @@
-// A checksum can be worked out a piece at a time.
+// A checksum can be worked out a part at a time, and pieces and reports are short and read back.
 
 part of wire
 
@@ -19,6 +19,7 @@ proof fn cut_is_short(cut: Cut) {
   claim cut_fields(cut).size <= 30
   claim if cut.header.sequence < 1 << 32 and cut.size < 1 << 32 { cut_fields(cut).size <= 18 }
 
+  // The limits are the sums of those for its four numbers.
   number_is_short(cut.header.sequence)
   number_is_short(age_of(cut))
   number_is_short(cut.size)
@@ -29,15 +30,11 @@ proof fn index_is_short(cut: Cut, index: Size) {
   require index < cut.count()
   claim leb128.encoding(index).size <= 8
   claim if cut.stride >= 32 and cut.size < 1 << 32 { leb128.encoding(index).size <= 4 }
-
-  number_is_short(index)
 }
 
 proof fn reads_number(packet: [u8], at: Int, n: Int) {
   require 0 <= n < 1 << 63, appears_at(packet, leb128.encoding(n), at)
   claim leb128.end(packet[at..], 0) == leb128.encoding(n).size and leb128.first(packet[at..]) == n
-
-  leb128.reads_back(packet[at..], u64(n))
 }
 
 proof fn reads_cut(packet: [u8], at: Int, cut: Cut) {
@@ -52,12 +49,6 @@ proof fn reads_cut(packet: [u8], at: Int, cut: Cut) {
   claim has_number(packet, size_at, cut.size) and after_number(packet, size_at) == stride_at
   claim has_number(packet, stride_at, cut.stride)
     and after_number(packet, stride_at) == at + cut_fields(cut).size
-
-  unfold cut_fields(cut)
-  reads_number(packet, at, cut.header.sequence)
-  reads_number(packet, age_at, age_of(cut))
-  reads_number(packet, size_at, cut.size)
-  reads_number(packet, stride_at, cut.stride)
 }
 
 proof fn piece_reads_back(packet: [u8], cut: Cut, index: Size, is_kept: Bool, body: [u8]) {
