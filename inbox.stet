@@ -27,36 +27,6 @@ pub type Inbox { updates: List<Gathering> }
     every j, b in @updates { i == j or a.cut != b.cut }
   }
 
-// The body of a piece that has arrived, and is still held.
-pub spec fn Inbox.piece(self, cut: Cut, index: Int) -> [u8]? {
-  opaque
-
-  at = try @updates.find_where(update => update.cut == cut)
-  (try @updates[at].pieces.get(index))[..]
-}
-
-// The same, once one more has arrived.
-pub spec fn Inbox.piece_with(self, new: Piece, cut: Cut, index: Int) -> [u8]? {
-  if @piece(cut, index) is some(body) { return body }
-  if cut == new.cut and index == new.index { new.body } else { none }
-}
-
-// The first `count` pieces of a new one's update, end to end.
-pub spec fn Inbox.joined(self, new: Piece, count: Int) -> [u8] {
-  decreases count
-
-  if count <= 0 { return [] }
-  @joined(new, count - 1) + (@piece_with(new, new.cut, count - 1) else [])
-}
-
-pub spec fn Inbox.is_completed_by(self, new: Piece) -> Bool {
-  every index in 0..new.cut.count() { @piece_with(new, new.cut, index) is not none }
-}
-
-pub spec fn Inbox.is_for(self, stream: u32) -> Bool {
-  every update in @updates { update.cut.header.stream == stream }
-}
-
 pub fn Inbox.new() -> Inbox {
   claim every cut: Cut {
     every index: Int { result.piece(cut, index) is none }
@@ -161,23 +131,6 @@ fn Gathering.mask_at(self, index: Int) -> u8 {
   mask
 }
 
-spec fn Gathering.piece(self, index: Int) -> [u8]? { (try @pieces.get(index))[..] }
-
-spec fn Gathering.piece_with(self, new: Piece, index: Int) -> [u8]? {
-  if @piece(index) is some(body) { return body }
-  if index == new.index { new.body } else { none }
-}
-
-spec fn Gathering.joined(self, new: Piece, count: Int) -> [u8] {
-  decreases count
-
-  if count <= 0 {
-    []
-  } else {
-    @joined(new, count - 1) + (@piece_with(new, count - 1) else [])
-  }
-}
-
 fn Gathering.add(edit self, piece: Piece) -> List<u8>? {
   proved require piece.cut == @cut
   claim never panics
@@ -214,4 +167,53 @@ fn Gathering.add(edit self, piece: Piece) -> List<u8>? {
   // fault, so none of them is kept.
   self = Gathering { cut: @cut, was_turned_down: true }
   whole
+}
+
+// These terms are for claims.
+
+// The body of a piece that has arrived, and is still held.
+pub spec fn Inbox.piece(self, cut: Cut, index: Int) -> [u8]? {
+  opaque
+
+  at = try @updates.find_where(update => update.cut == cut)
+  (try @updates[at].pieces.get(index))[..]
+}
+
+// The same, once one more has arrived.
+pub spec fn Inbox.piece_with(self, new: Piece, cut: Cut, index: Int) -> [u8]? {
+  if @piece(cut, index) is some(body) { return body }
+  if cut == new.cut and index == new.index { new.body } else { none }
+}
+
+// The first `count` pieces of a new one's update, end to end.
+pub spec fn Inbox.joined(self, new: Piece, count: Int) -> [u8] {
+  decreases count
+
+  if count <= 0 { return [] }
+  @joined(new, count - 1) + (@piece_with(new, new.cut, count - 1) else [])
+}
+
+pub spec fn Inbox.is_completed_by(self, new: Piece) -> Bool {
+  every index in 0..new.cut.count() { @piece_with(new, new.cut, index) is not none }
+}
+
+pub spec fn Inbox.is_for(self, stream: u32) -> Bool {
+  every update in @updates { update.cut.header.stream == stream }
+}
+
+spec fn Gathering.piece(self, index: Int) -> [u8]? { (try @pieces.get(index))[..] }
+
+spec fn Gathering.piece_with(self, new: Piece, index: Int) -> [u8]? {
+  if @piece(index) is some(body) { return body }
+  if index == new.index { new.body } else { none }
+}
+
+spec fn Gathering.joined(self, new: Piece, count: Int) -> [u8] {
+  decreases count
+
+  if count <= 0 {
+    []
+  } else {
+    @joined(new, count - 1) + (@piece_with(new, count - 1) else [])
+  }
 }

@@ -32,72 +32,6 @@ pub type Outbox {
 
 pub fn Outbox.new() -> Outbox { Outbox { kept: none, report: none, last_cut: none } }
 
-pub spec fn Outbox.kept_update(self) -> List<u8>? { (try @kept).update }
-
-pub spec fn Outbox.fits(self, limit: Int) -> Bool {
-  @kept is not some(kept) or kept.cut.fits(limit)
-}
-
-// No update to this state has been cut up yet.
-pub spec fn Outbox.is_new(self, stream: u32, sequence: Int) -> Bool {
-  @last_cut is not some(last) or last.stream != stream or last.sequence != sequence
-}
-
-pub spec fn Outbox.has_heard_of(self, cut: Cut, index: Size) -> Bool {
-  @report is some(report) and report.cut == cut and report.has(index)
-}
-
-// The packet is all of this update, or one of its pieces.
-pub spec fn is_from(packet: [u8], update: List<u8>?) -> Bool {
-  opaque
-
-  whole = update else return false
-  piece = wire.try_read_piece(packet) else return packet == whole
-  wire.try_read_update(whole) is some(sent)
-    and piece.cut.header == sent.header
-    and piece.is_of(whole)
-}
-
-spec fn is_piece(packet: [u8], cut: Cut, index: Int) -> Bool {
-  wire.try_read_piece(packet) is some(piece) and piece.cut == cut and piece.index == index
-}
-
-spec fn is_repair(packet: [u8]) -> Bool {
-  wire.try_read_piece(packet) is some(piece) and piece.is_kept
-}
-
-// It isn't a piece of the kept update that the last acknowledgment reports.
-pub spec fn Outbox.may_send(self, packet: [u8]) -> Bool {
-  wire.try_read_piece(packet) is not some(piece)
-    or not (piece.is_kept and @has_heard_of(piece.cut, piece.index))
-}
-
-// If the update fits one packet or half the allowance, all of it is in these, or has arrived.
-pub spec fn Outbox.is_fresh(
-  self,
-  packets: [List<u8>],
-  update: [u8],
-  limit: PacketLimit,
-  allowance: Int,
-) -> Bool {
-  if update.size <= limit {
-    return any packet in packets { packet == update }
-  }
-
-  sent = wire.try_read_update(update) else return false
-  if update.size > 1 << 56 { return false }
-  cut = Cut(sent.header, update.size, limit)
-  2 * cut.count() > allowance or every index in 0..cut.count() {
-    @has_heard_of(cut, index) or any packet in packets { is_piece(packet, cut, index) }
-  }
-}
-
-pub spec fn are_distinct(packets: [List<u8>]) -> Bool {
-  every j in 0..packets.size {
-    every i in 0..j { packets[i] != packets[j] }
-  }
-}
-
 pub fn Outbox.hear(edit self, take report: Report?) { @report = report }
 
 // Drops the kept update if the receiver no longer needs it, or can't use it.
@@ -324,4 +258,72 @@ fn add_indexes(edit indexes: List<Size>, from: Size, to: Size, report: Report, r
   }
 
   at
+}
+
+// These terms are for claims.
+
+pub spec fn Outbox.kept_update(self) -> List<u8>? { (try @kept).update }
+
+pub spec fn Outbox.fits(self, limit: Int) -> Bool {
+  @kept is not some(kept) or kept.cut.fits(limit)
+}
+
+// No update to this state has been cut up yet.
+pub spec fn Outbox.is_new(self, stream: u32, sequence: Int) -> Bool {
+  @last_cut is not some(last) or last.stream != stream or last.sequence != sequence
+}
+
+pub spec fn Outbox.has_heard_of(self, cut: Cut, index: Size) -> Bool {
+  @report is some(report) and report.cut == cut and report.has(index)
+}
+
+// The packet is all of this update, or one of its pieces.
+pub spec fn is_from(packet: [u8], update: List<u8>?) -> Bool {
+  opaque
+
+  whole = update else return false
+  piece = wire.try_read_piece(packet) else return packet == whole
+  wire.try_read_update(whole) is some(sent)
+    and piece.cut.header == sent.header
+    and piece.is_of(whole)
+}
+
+spec fn is_piece(packet: [u8], cut: Cut, index: Int) -> Bool {
+  wire.try_read_piece(packet) is some(piece) and piece.cut == cut and piece.index == index
+}
+
+spec fn is_repair(packet: [u8]) -> Bool {
+  wire.try_read_piece(packet) is some(piece) and piece.is_kept
+}
+
+// It isn't a piece of the kept update that the last acknowledgment reports.
+pub spec fn Outbox.may_send(self, packet: [u8]) -> Bool {
+  wire.try_read_piece(packet) is not some(piece)
+    or not (piece.is_kept and @has_heard_of(piece.cut, piece.index))
+}
+
+// If the update fits one packet or half the allowance, all of it is in these, or has arrived.
+pub spec fn Outbox.is_fresh(
+  self,
+  packets: [List<u8>],
+  update: [u8],
+  limit: PacketLimit,
+  allowance: Int,
+) -> Bool {
+  if update.size <= limit {
+    return any packet in packets { packet == update }
+  }
+
+  sent = wire.try_read_update(update) else return false
+  if update.size > 1 << 56 { return false }
+  cut = Cut(sent.header, update.size, limit)
+  2 * cut.count() > allowance or every index in 0..cut.count() {
+    @has_heard_of(cut, index) or any packet in packets { is_piece(packet, cut, index) }
+  }
+}
+
+pub spec fn are_distinct(packets: [List<u8>]) -> Bool {
+  every j in 0..packets.size {
+    every i in 0..j { packets[i] != packets[j] }
+  }
 }
