@@ -1,7 +1,7 @@
 # Notes
 
 ## Open questions
-- **Does "while packets get through" in rule 10 include acknowledgments?** The working answer is yes. Only an acknowledgment tells the sender that an update is finished, so while none arrive, it repeats that update's pieces, and a newer state only goes out if it fits one packet or half the allowance. Moving on unasked could leave a slow or lossy link with no update ever finished.
+- **Does rule 11 mean that gathered pieces are kept, or also that their bytes are never sent again?** The working answer is kept. The receiver holds on to them, and late pieces of their size still complete the update. But if the sender's limit falls while an update is unfinished, the missing pieces no longer fit, so it sends all of that update again in smaller ones. Sending just the missing bytes would need a receiver that joins pieces of different sizes.
 
 ## Rules that must always hold
 1. When my receiver accepts an update, it has the state that the sender published, byte for byte.
@@ -11,9 +11,10 @@
 5. Neither end keeps more snapshots than I allowed, however long the other stays silent. Beyond those, a sender keeps at most one unfinished update for each connection, and a receiver eight, in memory that follows the bytes that have arrived.
 6. A bad packet never crashes my program, or spoils the state that it already has.
 7. Once packets get through again, my receiver catches up.
-8. No packet in either direction is longer than my limit, and no call gives me more than my allowance.
+8. Neither end gives me a packet that's longer than the limit it has at that moment, and no call gives me more than my allowance.
 9. Pieces of different updates are never joined, even where states end with their own checksum. My receiver only ever holds the state that was published with its number.
-10. However fast I publish, and however small my allowance and history, my receiver keeps reaching newer states while packets get through, and reaches the last one when I stop.
+10. However fast I publish, and however small my allowance and history, my receiver keeps reaching newer states while packets get through in both directions, and reaches the last one when I stop.
+11. Setting a limit never costs the receiver its state or the pieces that it has gathered, and never makes the sender forget which state was acknowledged.
 
 ## Other rules
 - The block may change size. Changes are only sent against a snapshot of the same size, so a new size costs full snapshots until one of them is acknowledged.
@@ -32,10 +33,19 @@
 ### With a packet limit
 - When the newest update fits one packet, or at most half the allowance, all of it goes out in the first call after it's published. One packet is repeated in every call, as it is without a limit.
 - The sender repairs one update at a time. It keeps that one until its state or a newer one is acknowledged, or the receiver turns out to lack its base. A newly published update only takes its place if it has fewer pieces than are still unsent.
-- The sender sends each piece of that update once before repeating any, never resends one that the last acknowledgment to arrive reports, and never gives the same packet twice in a call. An update that's given up and later chosen again starts afresh.
+- Only an acknowledgment tells the sender that an update is finished. While none arrive, it repeats that update's pieces, and a newer state only goes out if it fits one packet or half the allowance.
+- The sender sends each piece of the update that it repairs once before repeating any, never resends one that the last acknowledgment to arrive reports, and never gives the same packet twice in a call. An update that's given up and later chosen again starts afresh.
 - A call that carries the newest update only repairs an older one if the last acknowledgment reported on that. If it reported on another, the call carries just one piece of the older one. The order of such a call's packets varies.
 - An acknowledgment reports from the first missing piece on, as far as there's room. Pieces past that aren't repeated until a later one covers them.
 - Until an update is whole, each of its pieces is `:incomplete`, even if its base is missing. A piece that's damaged or from another stream is refused before it's tested for being stale.
 - If a whole update is then refused or lacks its base, its pieces are dropped, and the sender gives it up as soon as there's a newer state.
 - A ninth unfinished update pushes out an earlier one, but never the one that's being repaired.
 - A receiver with no limit refuses pieces as malformed. One with a limit takes pieces of any size.
+
+### When a limit changes
+- Either end's limit can be set between any two calls, to 64 to 65,507 bytes. Any other number is refused and changes nothing. An end with no limit can be given one, but none can be taken away.
+- Only the limit that an end has when it's asked for packets or an acknowledgment counts. So setting the same one changes nothing, and nor does setting another and going back before the next call.
+- An update that's chosen after the change goes whole or in pieces by the new limit.
+- When the sender's limit rises, an unfinished update carries on in pieces of the same size. If the newest update now fits one packet, it goes as that instead.
+- When the limit falls below the one that an unfinished update was cut for, that update starts over in smaller pieces. The receiver counts each size as one of its eight unfinished updates.
+- A limit that keeps changing mustn't break rule 10. So once an update has started over, a further fall makes its pieces at least an eighth smaller, or as small as they go, and a new update only takes its place if it would have fewer pieces at their size. The one that takes its place counts as having started over too.
