@@ -23,6 +23,15 @@ pub type Sequence = wire.Sequence
 // The most bytes that a connection's packets may have, from 64 to 65,507.
 pub type PacketLimit = wire.PacketLimit
 
+// Why `set_limit` refused a number.
+pub data LimitOutOfRange { limit: Int }
+
+LimitOutOfRange is Shown {
+  fn text(self) -> Text {
+    "a packet limit has to be from 64 to 65,507 bytes, and not {@limit}"
+  }
+}
+
 // The most packets that one call may give, which is at least 1.
 pub type Allowance = outbox.Allowance
 
@@ -347,6 +356,19 @@ pub fn Receiver.with_limit(stream: Stream, limit: PacketLimit) -> Receiver {
   claim every number: Sequence { result.snapshot(number) is none }
 
   Receiver { ..Receiver(stream), limit }
+}
+
+// Sets the limit for acknowledgments from now on. Pieces of any size are taken, so the Peer's limit
+// needn't change at the same moment.
+pub fn Receiver.set_limit(edit self, limit: Int) fails LimitOutOfRange {
+  claim never panics
+  claim succeeds == (64 <= limit <= 65_507)
+  claim if succeeds { @limit == limit } else { @limit == old @limit }
+
+  // Its state and its pieces are left alone, like all else.
+  claim identical(self, Receiver { ..old self, limit: @limit })
+
+  @limit = PacketLimit.of(limit) else fail LimitOutOfRange { limit }
 }
 
 // The state from the newest update that was applied.

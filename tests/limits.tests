@@ -1,6 +1,6 @@
 // Examples of connections that have a packet limit.
 
-import changedbytes { Allowance, PacketLimit, Peer, Receiver, Sender, Stream }
+import changedbytes { Allowance, LimitOutOfRange, PacketLimit, Peer, Receiver, Sender, Stream }
 import crc
 import sim
 import ./plain { noise, plain_acknowledgment, plain_pieces, plain_update }
@@ -338,4 +338,40 @@ test "an update that has to wait isn't made again in every call" {
   var ends = Ends()
   for tick in 1..=2 { _ = ends.publish(world(tick), allowance: 1) }
   expect sim.bytes_allocated(() => _ = ends.packets(1)) < 10_000
+}
+
+test "a receiver's limit can be set to any in the range, and to no other number" {
+  var ends = Ends()
+  for limit in [63, 65_508, 0, -1, Int.min_value(), Int.max_value()] {
+    expect ends.receiver.set_limit(limit) fails LimitOutOfRange { .. }
+    expect ends.receiver.limit == 1200
+  }
+
+  for limit in [64, 65_507] {
+    ends.receiver.set_limit(limit)
+    expect ends.receiver.limit == limit
+  }
+}
+
+test "a receiver whose limit falls keeps its pieces, and reports fewer of them" {
+  var ends = Ends()
+  pieces = ends.publish(zeros(1_048_576), allowance: 1000)
+  ends.deliver(pieces[1..])
+  expect ends.receiver.acknowledgment().size > 64
+
+  ends.receiver.set_limit(64)
+  ends.acknowledge()
+  expect ends.packets(1000) == [pieces[0]]
+  expect ends.receiver.receive(pieces[0]) == :applied and ends.holds(zeros(1_048_576))
+}
+
+test "a receiver takes pieces once it's given its first limit" {
+  var ends = Ends()
+  ends.receiver = Receiver(ends.sender.stream)
+  expect ends.receiver.set_limit(63) fails LimitOutOfRange { limit: 63 }
+  for piece in ends.publish(zeros(4096)) { expect ends.receiver.receive(piece) fails :malformed }
+
+  ends.receiver.set_limit(64)
+  ends.round_trip()
+  expect ends.holds(zeros(4096)) and ends.packets().is_empty()
 }
