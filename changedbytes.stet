@@ -56,7 +56,6 @@ pub type Peer {
   last_heard: Sequence?,
   outbox: Outbox,
 }
-  claim if @limit is some(limit) { @outbox.fits(limit) }
 
 pub fn Peer.new() -> Peer {
   Peer { limit: none, known: none, last_heard: none, outbox: Outbox() }
@@ -67,6 +66,18 @@ pub fn Peer.with_limit(limit: PacketLimit) -> Peer {
   claim result.limit == limit
 
   Peer { ..Peer(), limit }
+}
+
+// Sets the limit for this connection's packets, which come from `packets_for` from now on.
+pub fn Peer.set_limit(edit self, limit: Int) fails LimitOutOfRange {
+  claim never panics
+  claim succeeds == (64 <= limit <= 65_507)
+  claim if succeeds { @limit == limit } else { @limit == old @limit }
+
+  // What was acknowledged is left alone, like all else.
+  claim identical(self, Peer { ..old self, limit: @limit })
+
+  @limit = PacketLimit.of(limit) else fail LimitOutOfRange { limit }
 }
 
 // The newest state of this stream that the receiver is known to hold.
@@ -207,7 +218,8 @@ pub fn Sender.packets_for(self, edit peer: Peer, allowance: Allowance) -> List<L
   sequence = @sequence else return []
   choice = Choice { stream: @stream.id, sequence, start: @start_for(peer) }
   peer.outbox.drop_finished(choice)
-  update = if peer.outbox.needs_update(choice) { @whole_update(peer) } else { none }
+  peer.outbox.fit_kept(limit)
+  update = if peer.outbox.needs_update(choice, limit) { @whole_update(peer) } else { none }
   peer.outbox.packets(choice, update, limit, allowance)
 }
 

@@ -10,11 +10,13 @@ pub type Allowance = Int where it >= 1
 type Transfer {
   cut: Cut,
   update: List<u8>,
+  // What it was cut for. The connection's limit may have changed since.
+  limit: PacketLimit,
   // The pieces before this one have had their first turn.
   first_unsent: Size = 0,
   next_repeat: Size = 0,
 }
-  claim @update.size == @cut.size
+  claim @update.size == @cut.size and @cut.fits(@limit)
   claim wire.try_read_update(@update) is some(whole) and whole.header == @cut.header
 
 // What the newest update is chosen from: its state, and the one that the receiver is known to hold.
@@ -26,11 +28,14 @@ pub type Outbox {
   // From the last acknowledgment to arrive. Earlier ones don't count, since the receiver may have
   // restarted.
   pub readonly report: Report?,
-  // The last choice that gave an update which was over the limit.
+  // The last choice that gave an update which was over the limit, and that update's size.
   last_cut: Choice?,
+  last_cut_size: Size,
 }
 
-pub fn Outbox.new() -> Outbox { Outbox { kept: none, report: none, last_cut: none } }
+pub fn Outbox.new() -> Outbox {
+  Outbox { kept: none, report: none, last_cut: none, last_cut_size: 0 }
+}
 
 pub fn Outbox.hear(edit self, take report: Report?) { @report = report }
 
@@ -49,9 +54,23 @@ pub fn Outbox.drop_finished(edit self, choice: Choice) {
   }
 }
 
+// Starts the kept update over in smaller pieces, if the limit has fallen. A higher limit leaves it
+// as it is, so that the pieces which have arrived still count.
+pub fn Outbox.fit_kept(edit self, limit: PacketLimit) {
+  claim never panics
+  claim @fits(limit) and @kept_update() == (old self).kept_update()
+  claim identical(self, Outbox { ..old self, kept: @kept })
+  claim if (old self).fits(limit) { identical(self, old self) }
+
+  edit kept = @kept else return
+  if limit < kept.limit { kept = Transfer(kept.update.take(), limit) }
+}
+
 // Whether `packets` has to be given the newest update. A large one isn't made over and over, just
 // to find that it has to wait.
-pub fn Outbox.needs_update(self, choice: Choice) -> Bool { @kept is none or @last_cut != choice }
+pub fn Outbox.needs_update(self, choice: Choice, limit: PacketLimit) -> Bool {
+  @kept is none or @last_cut != choice or @last_cut_size <= limit
+}
 
 internal fn Outbox.packets(
   edit self,
@@ -78,6 +97,9 @@ internal fn Outbox.packets(
 
   newest = if take update is some(whole) { @offer(choice, whole, limit, allowance) } else { [] }
   if newest.is_empty() { return @kept_pieces(allowance) }
+
+  // Since the limit rose, the kept update may be the very one that now goes whole.
+  if @kept is some(kept) and kept.update == newest[0] { return newest }
 
   // If the receiver has nothing unfinished, new updates are either arriving whole or not at all.
   report = @report else return newest
@@ -123,7 +145,7 @@ fn Outbox.offer(
   if update.size <= limit { return [update] }
 
   is_new = not (@last_cut is some(last) and last == Choice { ..choice, start: last.start })
-  @last_cut = choice
+  (@last_cut, @last_cut_size) = (choice, update.size)
   newest = Transfer(update, limit)
   count = newest.cut.count()
 
@@ -195,7 +217,7 @@ fn Transfer.new(take update: List<u8>, limit: PacketLimit) -> Transfer {
   proved require wire.try_read_update(update) is not none
 
   header = (wire.read_update(update) catch _ { panic("the sender's update is malformed") }).header
-  Transfer { cut: Cut(header, update.size, limit), update }
+  Transfer { cut: Cut(header, update.size, limit), update, limit }
 }
 
 // The pieces that haven't had a turn come first. Those from earlier calls then take turns, but only
@@ -264,9 +286,7 @@ fn add_indexes(edit indexes: List<Size>, from: Size, to: Size, report: Report, r
 
 pub spec fn Outbox.kept_update(self) -> List<u8>? { (try @kept).update }
 
-pub spec fn Outbox.fits(self, limit: Int) -> Bool {
-  @kept is not some(kept) or kept.cut.fits(limit)
-}
+pub spec fn Outbox.fits(self, limit: Int) -> Bool { @kept is not some(kept) or kept.limit <= limit }
 
 // No update to this state has been cut up yet.
 pub spec fn Outbox.is_new(self, stream: u32, sequence: Int) -> Bool {

@@ -3,7 +3,7 @@
 import changedbytes { Allowance, LimitOutOfRange, PacketLimit, Peer, Receiver, Sender, Stream }
 import crc
 import sim
-import ./plain { noise, plain_acknowledgment, plain_pieces, plain_update }
+import ./plain { noise, plain_acknowledgment, plain_changes, plain_pieces, plain_update }
 
 data Ends { sender: Sender, peer: Peer, receiver: Receiver }
 
@@ -37,6 +37,11 @@ fn Ends.acknowledge(edit self) {
 fn Ends.round_trip(edit self, allowance: Allowance = 16) {
   @deliver(@packets(allowance))
   @acknowledge()
+}
+
+fn Ends.set_limits(edit self, limit: Int) {
+  @peer.set_limit(limit)
+  @receiver.set_limit(limit)
 }
 
 fn Ends.holds(self, state: [u8]) -> Bool { @receiver.state() == state }
@@ -340,16 +345,17 @@ test "an update that has to wait isn't made again in every call" {
   expect sim.bytes_allocated(() => _ = ends.packets(1)) < 10_000
 }
 
-test "a receiver's limit can be set to any in the range, and to no other number" {
+test "either end's limit can be set to any in the range, and to no other number" {
   var ends = Ends()
   for limit in [63, 65_508, 0, -1, Int.min_value(), Int.max_value()] {
     expect ends.receiver.set_limit(limit) fails LimitOutOfRange { .. }
-    expect ends.receiver.limit == 1200
+    expect ends.peer.set_limit(limit) fails LimitOutOfRange { .. }
+    expect ends.peer.limit == 1200 and ends.receiver.limit == 1200
   }
 
   for limit in [64, 65_507] {
-    ends.receiver.set_limit(limit)
-    expect ends.receiver.limit == limit
+    ends.set_limits(limit)
+    expect ends.peer.limit == limit and ends.receiver.limit == limit
   }
 }
 
@@ -374,4 +380,101 @@ test "a receiver takes pieces once it's given its first limit" {
   ends.receiver.set_limit(64)
   ends.round_trip()
   expect ends.holds(zeros(4096)) and ends.packets().is_empty()
+}
+
+// Its changes from 4,096 zeros take 1,169 bytes.
+fn edited() -> List<u8> { List.filled(1000, u8(1)) + zeros(3096) }
+
+fn edit_update() -> List<u8> {
+  plain_update(7, 2, 1, edited(), plain_changes(zeros(4096), edited()))
+}
+
+fn Ends.holding_zeros(limit: PacketLimit) -> Ends {
+  var ends = Ends(limit)
+  ends.deliver(ends.publish(zeros(4096)))
+  ends.acknowledge()
+  ends
+}
+
+test "after the limit falls, changes go in pieces" {
+  var ends = Ends.holding_zeros(1200)
+  ends.set_limits(500)
+  pieces = ends.publish(edited())
+  expect pieces.size == 3 and pieces == plain_pieces(edit_update(), 500)
+  ends.deliver(pieces)
+  expect ends.holds(edited())
+}
+
+test "after the limit rises, changes go whole" {
+  var ends = Ends.holding_zeros(500)
+  ends.set_limits(1200)
+  packets = ends.publish(edited())
+  expect packets == [edit_update()] and packets[0].size == 1169
+  ends.deliver(packets)
+  expect ends.holds(edited())
+}
+
+test "a connection can be given its first limit, and the sender's others go on without one" {
+  var ends = Ends(), other = Peer()
+  (ends.peer, ends.receiver) = (Peer(), Receiver(ends.sender.stream))
+  ends.sender.publish(zeros(4096))
+  ends.deliver(ends.sender.packets_for(edit ends.peer, 16))
+  ends.sender.acknowledge(edit ends.peer, ends.receiver.acknowledgment())
+  ends.sender.acknowledge(edit other, ends.receiver.acknowledgment())
+
+  ends.set_limits(500)
+  pieces = ends.publish(edited())
+  expect pieces.size == 3 and pieces == plain_pieces(edit_update(), 500)
+  ends.deliver(pieces)
+  expect ends.holds(edited())
+  expect other.limit is none and ends.sender.packets_for(edit other, 16) == [edit_update()]
+}
+
+test "an unfinished update starts over in smaller pieces when the limit falls" {
+  var ends = Ends()
+  _ = ends.publish(zeros(131_072))
+  ends.set_limits(576)
+  for _ in 0..16 { ends.round_trip() }
+  expect ends.holds(zeros(131_072)) and ends.packets().is_empty()
+}
+
+test "a late piece still completes an update that has started over" {
+  var ends = Ends()
+  lost = ends.send_world_but_two()
+  ends.set_limits(576)
+  ends.round_trip()
+  ends.deliver(lost)
+  ends.acknowledge()
+  expect ends.holds(world(1)) and ends.packets().is_empty()
+}
+
+test "only the lost pieces are sent again, unless a call finds the limit lower" {
+  var ends = Ends()
+  pieces = ends.publish(zeros(4096))
+  ends.deliver([pieces[0], pieces[2]])
+  ends.acknowledge()
+  for limit in each([1200][..], [1500][..], [64, 1200][..]) { ends.set_limits(limit) }
+
+  packets = ends.packets()
+  expect packets == [pieces[1], pieces[3]]
+  ends.deliver(packets)
+  expect ends.holds(zeros(4096))
+}
+
+test "an unfinished update goes as one packet for as long as it fits the limit" {
+  var ends = Ends.holding_zeros(500)
+  pieces = ends.publish(edited())
+  ends.deliver(pieces[..1])
+  ends.acknowledge()
+  ends.set_limits(1169)
+  for _ in 0..2 { expect ends.packets() == [edit_update()] }
+  ends.set_limits(1168)
+  expect ends.packets() == pieces[1..]
+}
+
+test "a change of limit copies neither the unfinished update nor the one that waits" {
+  var ends = Ends()
+  for tick in 1..=2 { _ = ends.publish(world(tick), allowance: 1) }
+  ends.set_limits(each(500, 1500))
+  expect sim.bytes_allocated(() => _ = ends.packets(1)) < 10_000
 }
