@@ -48,4 +48,4 @@
 - An update that's chosen after the change goes whole or in pieces by the new limit.
 - When the sender's limit rises, an unfinished update carries on in pieces of the same size. If the newest update now fits one packet, it goes as that instead.
 - When the limit falls below the one that an unfinished update was cut for, that update starts over in smaller pieces. The receiver counts each size as one of its eight unfinished updates.
-- A limit that keeps changing mustn't break rule 10. So once an update has started over, a further fall makes its pieces at least an eighth smaller, or as small as they go, and a new update only takes its place if it would have fewer pieces at their size. The one that takes its place counts as having started over too.
+- A limit that keeps changing mustn't break rule 10. So once an update has started over, a further fall cuts it for a limit that's at least an eighth lower than before, or for 64, and a new update only takes its place if it would have fewer pieces than are unsent at the size that those have. The one that takes its place counts as having started over too.

@@ -15,6 +15,8 @@ type Transfer {
   // The pieces before this one have had their first turn.
   first_unsent: Size = 0,
   next_repeat: Size = 0,
+  // A lower limit made it start over, or did that to one whose place it took.
+  has_started_over: Bool = false,
 }
   claim @update.size == @cut.size and @cut.fits(@limit)
   claim wire.try_read_update(@update) is some(whole) and whole.header == @cut.header
@@ -63,7 +65,12 @@ pub fn Outbox.fit_kept(edit self, limit: PacketLimit) {
   claim if (old self).fits(limit) { identical(self, old self) }
 
   edit kept = @kept else return
-  if limit < kept.limit { kept = Transfer(kept.update.take(), limit) }
+  if kept.limit <= limit { return }
+
+  // A limit that kept falling by a little would otherwise make it start over in every call.
+  lower = if kept.has_started_over { min(limit, max(kept.limit * 7 / 8, 64)) } else { limit }
+  kept = Transfer(kept.update.take(), lower)
+  kept.has_started_over = true
 }
 
 // Whether `packets` has to be given the newest update. A large one isn't made over and over, just
@@ -146,11 +153,11 @@ fn Outbox.offer(
 
   is_new = not (@last_cut is some(last) and last == Choice { ..choice, start: last.start })
   (@last_cut, @last_cut_size) = (choice, update.size)
-  newest = Transfer(update, limit)
+  var newest = Transfer(update, limit)
   count = newest.cut.count()
 
-  // Each update that takes another's place is smaller, so one of them is finished in the end.
-  if @kept is not some(kept) or (is_new and count < kept.cut.count() - kept.first_unsent) {
+  if @kept is not some(kept) or (is_new and kept.gives_way_to(newest.cut)) {
+    newest.has_started_over = @kept is some(replaced) and replaced.has_started_over
     @kept = newest
     return []
   }
@@ -218,6 +225,16 @@ fn Transfer.new(take update: List<u8>, limit: PacketLimit) -> Transfer {
 
   header = (wire.read_update(update) catch _ { panic("the sender's update is malformed") }).header
   Transfer { cut: Cut(header, update.size, limit), update, limit }
+}
+
+// Each update that takes another's place has fewer pieces, so one of them is finished in the end.
+// Once a limit has fallen, it has to be smaller too. Otherwise one that went up and down would have
+// each update cut again, and then replaced by the next.
+fn Transfer.gives_way_to(self, newer: Cut) -> Bool {
+  claim if result and @has_started_over { newer.size < @cut.size }
+
+  count = if @has_started_over { newer.size.ceil_div(@cut.stride) } else { newer.count() }
+  count < @cut.count() - @first_unsent
 }
 
 // The pieces that haven't had a turn come first. Those from earlier calls then take turns, but only

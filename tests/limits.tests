@@ -478,3 +478,21 @@ test "a change of limit copies neither the unfinished update nor the one that wa
   ends.set_limits(each(500, 1500))
   expect sim.bytes_allocated(() => _ = ends.packets(1)) < 10_000
 }
+
+test "after the limit rises, a new update with fewer pieces takes the unfinished one's place" {
+  var ends = Ends(limit: 64)
+  _ = ends.publish(world(1))
+  ends.set_limits(1200)
+  ends.sender.publish(world(2))
+  for _ in 0..8 { ends.round_trip() }
+  expect ends.holds(world(2)) and ends.packets().is_empty()
+}
+
+test "a small update takes the place of one that has started over" {
+  var ends = Ends()
+  _ = ends.publish(world(1), allowance: 1)
+  ends.set_limits(500)
+  ends.sender.publish(noise(3000, 1))
+  for _ in 0..7 { ends.round_trip(allowance: 1) }
+  expect ends.holds(noise(3000, 1)) and ends.packets().is_empty()
+}

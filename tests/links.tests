@@ -1,6 +1,6 @@
 // Publishes on every tick, over links that are slow or lossy, to see how well a receiver keeps up.
 
-import changedbytes { Allowance, PacketLimit, Peer, Receiver, Sender, Stream }
+import changedbytes { Allowance, Peer, Receiver, Sender, Stream }
 import random
 
 type Loss =
@@ -13,7 +13,8 @@ type Loss =
 
 data Setup {
   allowance: Allowance,
-  limit: PacketLimit = 1200,
+  // The limits that the ticks take turns at.
+  limits: List<Int> = [1200],
   history: Int = 32,
   delay: Int = 0,
   loss: Loss = :percent(0),
@@ -33,7 +34,6 @@ data Channel {
 
 // Takes this tick's packets, and returns those that arrive in it.
 fn Channel.carry(edit self, take packets: List<List<u8>>) -> List<List<u8>> {
-  expect packets.all(packet => packet.size <= @setup.limit)
   var survivors = List<List<u8>>()
   for place, packet in packets {
     @sent += 1
@@ -61,15 +61,18 @@ fn state_at(tick: Int, setup: Setup) -> List<u8> {
 // reach the last state, and the sender to fall quiet.
 fn play(setup: Setup) -> List<Int> {
   stream = Stream { id: 1, history: setup.history }
-  var sender = Sender(stream), peer = Peer.with_limit(setup.limit)
-  var receiver = Receiver.with_limit(stream, setup.limit), applied = List<Int>()
+  var sender = Sender(stream), peer = Peer()
+  var receiver = Receiver(stream), applied = List<Int>()
   var down = Channel { setup, rng: random.new(setup.seed) }
   var up = Channel { setup, rng: random.new(-1 - setup.seed) }
 
   for tick in 1..=2 * setup.ticks {
+    limit = setup.limits[tick % setup.limits.size]
+    peer.set_limit(limit)
+    receiver.set_limit(limit)
     if tick <= setup.ticks { sender.publish(state_at(tick, setup)) }
     packets = sender.packets_for(edit peer, setup.allowance)
-    expect packets.size <= setup.allowance
+    expect packets.size <= setup.allowance and packets.all(packet => packet.size <= limit)
     if packets.is_empty() and receiver.sequence == setup.ticks { return applied }
 
     for packet in down.carry(packets) {
@@ -78,7 +81,9 @@ fn play(setup: Setup) -> List<Int> {
       if tick <= setup.ticks { applied.push(tick) }
     }
 
-    for packet in up.carry([receiver.acknowledgment()]) { sender.acknowledge(edit peer, packet) }
+    reply = receiver.acknowledgment()
+    expect reply.size <= limit
+    for packet in up.carry([reply]) { sender.acknowledge(edit peer, packet) }
   }
 
   panic("the receiver never caught up")
@@ -103,11 +108,11 @@ test "when every update is a full snapshot, a newer state arrives every 40 ticks
   expect longest_wait(setup) <= 40
 }
 
-// A state of 80 bytes takes three pieces, and one of 10 fits a packet.
+// With a limit of 64, a state of 80 bytes takes three pieces, and one of 10 fits a packet.
 test "no regular pattern of loss keeps a receiver from newer states" {
   setup = Setup {
     allowance: each(1, 2, 3, 6, 7),
-    limit: 64,
+    limits: each([64], [64, 100], [100, 64], [70, 200, 64]),
     history: 1,
     delay: each(0, 10),
     loss: each(
@@ -124,4 +129,16 @@ test "no regular pattern of loss keeps a receiver from newer states" {
   }
 
   expect longest_wait(setup) <= 100
+}
+
+// At 500, a snapshot takes 18 calls, and at 1,200 a newer one has fewer pieces than are unsent.
+test "a limit that goes back and forth doesn't keep a receiver from newer states" {
+  limits: List<Int> = each([500, 1200], [1200, 1200, 1200, 500, 500], [65_507, 1200, 500])
+  expect longest_wait(Setup { allowance: 16, limits, history: 1, ticks: 300 }) <= 25
+}
+
+// At 600, a snapshot takes 15 calls.
+test "a limit that falls on every tick doesn't keep a receiver from newer states" {
+  limits = List.filled_by(600, tick => 1200 - tick)
+  expect longest_wait(Setup { allowance: 16, limits, history: 1, ticks: 300 }) <= 20
 }
