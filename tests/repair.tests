@@ -8,6 +8,7 @@ import ./plain { disturbed, noise, plain_acknowledgment, plain_pieces, plain_upd
 
 type History = Int where 1 <= it <= 6
 type Limit = Int where 64 <= it <= 100
+type NewLimit = Int where 64 <= it <= 300
 type Percent = Int where 0 <= it <= 100
 type Few = Int where 1 <= it <= 24
 
@@ -20,10 +21,12 @@ type Step =
   | acknowledge
   | deliver_acknowledgment(u8)
   | restart
+  | set_sender_limit(NewLimit)
+  | set_receiver_limit(NewLimit)
   // A packet whose header is damaged, so that it names a base which nobody has.
   | deliver_stray
 
-data Name { sequence: Int, age: Int, index: Int }
+data Name { sequence: Int, age: Int, stride: Int, index: Int }
 
 // The first `count` numbers after a packet's stream, and the bytes after those.
 fn numbers_in(packet: [u8], count: Int) -> (List<Int>, [u8]) {
@@ -33,16 +36,16 @@ fn numbers_in(packet: [u8], count: Int) -> (List<Int>, [u8]) {
 }
 
 fn name_of(piece: [u8]) -> Name {
-  [sequence, age, _, _, index] = numbers_in(piece, 5).0 else never
-  Name { sequence, age, index }
+  [sequence, age, _, stride, index] = numbers_in(piece, 5).0 else never
+  Name { sequence, age, stride, index }
 }
 
 fn reported_in(acknowledgment: [u8]) -> List<Name> {
   if acknowledgment[4] == 3 { return [] }
   (numbers, rest) = numbers_in(acknowledgment, 6)
-  [_, sequence, age, _, _, missing] = numbers else never
+  [_, sequence, age, _, stride, missing] = numbers else never
   List
-    .filled_by(missing + 8 * (rest.size - 1), index => Name { sequence, age, index })
+    .filled_by(missing + 8 * (rest.size - 1), index => Name { sequence, age, stride, index })
     .filter(name => {
       bit = name.index - missing
       bit < 0 or (rest[1 + bit / 8] >> (bit % 8)) & 1 == 1
@@ -50,7 +53,9 @@ fn reported_in(acknowledgment: [u8]) -> List<Name> {
 }
 
 data World {
-  limit: PacketLimit,
+  sender_limit: PacketLimit,
+  receiver_limit: PacketLimit,
+  last_call_limit: PacketLimit,
   sender: Sender,
   peer: Peer,
   receiver: Receiver,
@@ -61,6 +66,9 @@ data World {
   acknowledgments: List<List<u8>> = [],
   // Every piece of each update that the sender could have chosen.
   possible: Set<List<u8>> = Set(),
+  // Those updates by their sequence and age, and the ones from before the limit last fell.
+  updates: Map<(Int, Int), List<u8>> = Map(),
+  before_fall: Set<(Int, Int)> = Set(),
   is_new: Bool = false,
   reported: List<Name> = [],
   ever_reported: Set<Name> = Set(),
@@ -75,7 +83,9 @@ data World {
 fn World.new(history: Int, limit: PacketLimit) -> World {
   stream = Stream { id: 1, history }
   var world = World {
-    limit,
+    sender_limit: limit,
+    receiver_limit: limit,
+    last_call_limit: limit,
     sender: Sender(stream),
     peer: Peer.with_limit(limit),
     receiver: Receiver.with_limit(stream, limit),
@@ -93,6 +103,9 @@ fn World.publish(edit self, take state: List<u8>) {
 }
 
 fn World.send(edit self, allowance: Allowance) {
+  limit = @sender_limit
+  if limit < replace(edit @last_call_limit, limit) { @before_fall = Set.of(@updates.keys()) }
+
   packets = @sender.packets_for(edit @peer, allowance)
   update = @sender.update_for(@unlimited) else {
     expect packets.is_empty()
@@ -100,27 +113,39 @@ fn World.send(edit self, allowance: Allowance) {
     return
   }
 
-  expect 1 <= packets.size <= allowance and packets.all(packet => packet.size <= @limit)
+  expect 1 <= packets.size <= allowance and packets.all(packet => packet.size <= limit)
   pieces = packets.filter(packet => packet[4] == 4)
   expect Set.of(pieces.map(name_of)).size == pieces.size
   expect packets.filter(packet => packet[4] != 4)
-    == if update.size <= @limit { [update] } else { List<List<u8>>() }
+    == if update.size <= limit { [update] } else { List<List<u8>>() }
 
-  if update.size > @limit {
-    newest = plain_pieces(update, @limit)
-    @possible.extend(newest + plain_pieces(update, @limit, is_kept: false))
+  if update.size > limit {
+    newest = plain_pieces(update, limit)
+    @possible.extend(newest + plain_pieces(update, limit, is_kept: false))
+    name = name_of(newest[0])
+    @updates[(name.sequence, name.age)] = update
     if @is_new and 2 * newest.size <= allowance {
       expect Set.of(pieces.map(name_of)).has_all(Set.of(newest.map(name_of)))
     }
   }
 
   for piece in pieces {
-    expect @possible.has(piece) and not @reported.has(name_of(piece))
+    expect (@possible.has(piece) or @is_cut_again(piece)) and not @reported.has(name_of(piece))
     if numbers_in(piece, 5).1[0] == 1 { @take_turn(piece) }
   }
 
   @is_new = false
   @packets.extend(packets)
+}
+
+// It repairs an update from before the limit fell, and is cut for no more than the limit now.
+fn World.is_cut_again(self, piece: [u8]) -> Bool {
+  name = name_of(piece)
+  key = (name.sequence, name.age)
+  limit = name.stride + 32
+  @before_fall.has(key)
+    and limit <= @sender_limit
+    and plain_pieces(@updates[key], limit)[name.index] == piece
 }
 
 // A piece is only repeated once all of the others have been sent, or reported.
@@ -151,7 +176,7 @@ fn World.deliver(edit self, back: Int) {
 
 fn World.acknowledge(edit self) {
   packet = @receiver.acknowledgment()
-  expect packet.size <= @limit and reported_in(packet).all(name => @delivered.has(name))
+  expect packet.size <= @receiver_limit and reported_in(packet).all(name => @delivered.has(name))
   @acknowledgments.push(packet)
 }
 
@@ -173,8 +198,16 @@ fn World.run(edit self, step: Step) {
     :acknowledge => @acknowledge()
     :deliver_acknowledgment(back) => @deliver_acknowledgment(back)
     :restart => {
-      @receiver = Receiver.with_limit(@sender.stream, @limit)
+      @receiver = Receiver.with_limit(@sender.stream, @receiver_limit)
       (@held, @has_restarted) = (0, true)
+    }
+    :set_sender_limit(limit) => {
+      @peer.set_limit(limit)
+      @sender_limit = limit
+    }
+    :set_receiver_limit(limit) => {
+      @receiver.set_limit(limit)
+      @receiver_limit = limit
     }
     :deliver_stray =>
       expect @receiver.receive(plain_update(1, seed + 64, 1, [], [])) == :missing_base
@@ -223,7 +256,7 @@ test "any order of steps keeps the rules" (
 test "a long run over a bad network keeps the rules" {
   var world = World(each(1, 5, 32), each(64, 100)), rng = random.new(each(0..4))
   most = each(2, 24)
-  has_restarts = each(false, true)
+  (has_restarts, has_new_limits) = (each(false, true), each(false, true))
   for step in 1..=4000 {
     back = u8(rng.below(if rng.below(4) == 0 { 30 } else { most }))
     world.run(match rng.below(400) {
@@ -235,6 +268,8 @@ test "a long run over a bad network keeps the rules" {
       30..=79 => :send(1 + rng.below(most))
       80..=119 => :acknowledge
       120..=159 => :deliver_acknowledgment(back / 4)
+      160..=179 if has_new_limits => :set_sender_limit(64 + rng.below(rng.below(237) + 1))
+      180..=184 if has_new_limits => :set_receiver_limit(64 + rng.below(237))
       else => :deliver(back)
     })
 
