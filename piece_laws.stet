@@ -2,7 +2,8 @@
 // for byte, so pieces that have the same header can only be joined into that one.
 //
 // New ends agree with an empty list, and each call keeps that so. That covers any run in which
-// packets are lost, repeated or late, from any of a sender's connections, whatever their limits.
+// packets are lost, repeated or late, from any of a sender's connections, whatever their limits,
+// and however those change.
 
 part of changedbytes
 
@@ -83,6 +84,38 @@ internal proof fn publishing_spoils_no_piece(
     header.sequence > published.size
       or update_named(header, longer) == update_named(header, published)
   }
+}
+
+// Rule 11. No new limit makes a sender forget what was acknowledged, or changes its base.
+internal fn set_sender_limit(
+  sender: Sender,
+  edit peer: Peer,
+  limit: Int,
+  published: ProofOnly<States>,
+) fails LimitOutOfRange {
+  claim peer.acknowledged(sender.stream) == (old peer).acknowledged(sender.stream)
+  claim sender.start_for(peer) == sender.start_for(old peer)
+  claim if keeps_only(old peer, sender.stream, published) {
+    keeps_only(peer, sender.stream, published)
+  }
+
+  peer.set_limit(limit)
+}
+
+// Nor does one cost a receiver its state, or any of its pieces.
+internal fn set_receiver_limit(edit receiver: Receiver, limit: Int, published: ProofOnly<States>)
+    fails LimitOutOfRange {
+  claim receiver.sequence == old receiver.sequence and receiver.state() == (old receiver).state()
+  claim every cut: Cut {
+    every index: Int {
+      receiver.inbox.piece(cut, index) == (old receiver).inbox.piece(cut, index)
+    }
+  }
+
+  claim if holds_only(old receiver, published) { holds_only(receiver, published) }
+  claim if gathers_only(old receiver, published) { gathers_only(receiver, published) }
+
+  receiver.set_limit(limit)
 }
 
 internal fn hear_report(sender: Sender, edit peer: Peer, packet: [u8], published: ProofOnly<States>)
