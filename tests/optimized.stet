@@ -53,11 +53,11 @@ fn send_reverted_bytes() {
   }
 }
 
-// Every twentieth packet is lost.
-fn send_in_pieces(size: Int, limit: PacketLimit) {
+// Every twentieth packet is lost. Both ends get the later limit after the first round trip.
+fn send_in_pieces(size: Int, first_limit: PacketLimit, later_limit: PacketLimit) {
   stream = Stream { id: 1, history: 1 }
-  var sender = Sender(stream), peer = Peer.with_limit(limit)
-  var receiver = Receiver.with_limit(stream, limit), sent = 0
+  var sender = Sender(stream), peer = Peer.with_limit(first_limit)
+  var receiver = Receiver.with_limit(stream, first_limit), limit = first_limit, sent = 0
   state = pattern(size)
   sender.publish(state)
   while receiver.sequence is none {
@@ -71,10 +71,14 @@ fn send_in_pieces(size: Int, limit: PacketLimit) {
     reply = receiver.acknowledgment()
     if reply.size > limit or packets.any(packet => packet.size > limit) { panic("over the limit") }
     sender.acknowledge(edit peer, reply)
+
+    limit = later_limit
+    peer.set_limit(limit)
+    receiver.set_limit(limit)
   }
 
   if receiver.state() != state[..] { panic("the states differ") }
-  if sent > size / (limit - 32) * 3 / 2 { panic("it took {sent} packets") }
+  if sent > size / (min(first_limit, later_limit) - 32) * 3 / 2 { panic("it took {sent} packets") }
 }
 
 fn main() {
@@ -82,7 +86,9 @@ fn main() {
   for size in 17..=3072 { send_first_and_last_bytes(size) }
   send_first_and_last_bytes((64 << 20) + 1001)
   send_reverted_bytes()
-  for limit in [64, 1200, 65_507] { send_in_pieces(64 << 20, limit) }
+  for limit in [64, 1200, 65_507] { send_in_pieces(64 << 20, limit, limit) }
+  send_in_pieces(64 << 20, 65_507, 64)
+  send_in_pieces(64 << 20, 1200, 65_507)
 
   for seed in 0..1000 {
     compare_with_plain(seed, size: 33 * seed, history: 1 + seed % 9, ticks: 60)
