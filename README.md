@@ -43,6 +43,8 @@ demo/main.stet sends a world to three players on slow and lossy links, two of th
 | `receiver.receive(packet)` | Returns `:applied`, `:stale`, `:missing_base` or, with a limit, `:incomplete`. The last three need no action. |
 | `receiver.state()`, `receiver.sequence` | The newest state that was applied, and its number. Both are none at first. |
 | `receiver.acknowledgment()` | Returns the packet to send back. |
+| `peer.set_limit(n)`, `receiver.set_limit(n)` | Sets that end's packet limit. It fails with `LimitOutOfRange`, and changes nothing, unless n is from 64 to 65,507. |
+| `peer.limit`, `receiver.limit` | That end's packet limit, or none. |
 
 `receive` and `acknowledge` fail with a `Refusal` for a packet that's damaged or from another stream. Drop it and carry on. An uncut update with a damaged header may be reported as `:stale` or `:missing_base` instead.
 
@@ -78,6 +80,44 @@ fn main() {
   if receiver.state() is some(state) { Console.print("{state.size} bytes arrived") }
 }
 ```
+
+### Changing a limit
+Set either end's limit between any two calls. The receiver keeps its state and its pieces, and the sender still knows what was acknowledged.
+
+```stet
+import local/changedbytes { Peer, Receiver, Sender, Stream }
+
+fn main() {
+  stream = Stream { id: u32(Random.below(1 << 32)), history: 32 }
+  var sender = Sender(stream), peer = Peer.with_limit(1200)
+  var receiver = Receiver.with_limit(stream, 1200)
+  var world = List.filled(4096, u8(0))
+
+  for room in [1200, 500, 63, 1200] {
+    // With 63, these fail, and the limits stay at 500.
+    peer.set_limit(room) catch e { Log.line("kept the sender's limit: {e}") }
+    receiver.set_limit(room) catch e { Log.line("kept the receiver's limit: {e}") }
+
+    for at in 0..1000 { world[at] += 1 }
+    sender.publish(world)
+    packets = sender.packets_for(edit peer, 16)
+    if peer.limit is some(limit) {
+      Console.print("{packets.size} of up to {limit}")  // 4 for the snapshot, then 3, 3 and 1
+    }
+
+    for packet in packets {
+      _ = receiver.receive(packet) catch e { Log.line("dropped a packet: {e}") }
+    }
+
+    reply = receiver.acknowledgment()
+    sender.acknowledge(edit peer, reply) catch e { Log.line("dropped an acknowledgment: {e}") }
+  }
+}
+```
+
+- **The two ends needn't change together.** A Peer's limit is for the packets from `packets_for`, and a Receiver's is for its acknowledgments. A receiver that has any limit takes pieces of any size.
+- **An end with no limit can be given one,** which can't be taken away. That Peer's packets then have to come from `packets_for`, since `update_for` panics. A receiver refuses pieces until it has a limit too, and catches up after that.
+- **Lowering a Peer's limit makes an unfinished update start over** in smaller pieces, though late ones of the old size can still complete it. Raising the limit leaves its pieces as they are. If your room differs from tick to tick, the lowest that it gets is the cheapest limit to set.
 
 ### Choosing an allowance
 An update takes a piece for each `limit - 32` bytes, so at 1,200, changes of 2.5 KB take 3 and a 128 KiB snapshot takes 113.
@@ -129,12 +169,13 @@ These hold for every state, packet and history size, on the vector code that's b
 - Each end has exactly `history` slots, and gives back the snapshots that it was given. The sender keeps just the last `history` states. A receiver only loses a snapshot by applying one that's at least `history` newer.
 
 With a packet limit:
-- **No packet in either direction is over the limit, and no call gives more than its allowance,** or the same packet twice. Once the newest state is acknowledged, a call gives none.
+- **No packet is over the limit that its end has at that call, and no call gives more than its allowance,** or the same packet twice. Once the newest state is acknowledged, a call gives none.
 - **Pieces of different updates are never joined.** However undamaged pieces are lost, repeated or reordered, from any of a sender's connections, a receiver refuses none of them, and only ever holds the state that was published with its number. That doesn't rely on a checksum.
 - A piece is `:incomplete` until it's the last one missing, and then it's treated just as the whole update would be. A piece that fails its own checksum, or is from another stream, is refused and costs none of the others.
 - If the newest update fits one packet or half the allowance, the first call after it's published gives all of it that isn't already reported.
 - As far as a report goes, it names just the pieces that the receiver holds. A repair is never a piece that the last acknowledgment reported.
-- A receiver gathers at most eight updates.
+- A receiver gathers at most eight updates. One that comes in pieces of two sizes counts twice.
+- **`set_limit` changes that end's limit and nothing else,** so the receiver still has its state and its pieces, and the sender knows what was acknowledged. It takes just the numbers from 64 to 65,507, and never panics. The rules in this list hold however the limits change.
 
 The claims on each call are in changedbytes.stet, those about both ends are in laws.stet and piece_laws.stet, and those about headers are in wire.stet and pieces.stet. They describe changes by encoding.stet and format.stet, which share no code with what's built.
 
@@ -145,7 +186,8 @@ Where the proofs stop:
 ## What's only tested
 - That the claims describe changes as delta.stet documents them. Whole packets are checked against fixed examples and a plain version that shares nothing with the package. A script checks every packet and state of the game against a digest.
 - That packets with a flipped bit or a lost end aren't applied, and that such pieces are refused.
-- **That a receiver with a limit keeps reaching newer states, and reaches the last.** Runs cover random and regular loss, delay, reordering and restarts. They also check that each piece is sent once before any is repeated, that pieces carry `limit - 32` bytes, and that only a restarted receiver lacks their base.
+- **That a receiver with a limit keeps reaching newer states, and reaches the last.** Runs cover random and regular loss, delay, reordering, restarts, and limits that keep changing. They also check that each piece is sent once before any is repeated, that a new update's pieces carry `limit - 32` bytes, and that only a restarted receiver lacks their base.
+- That a new limit only makes an unfinished update start over if it's lower, and that late pieces of the old size still complete it.
 - That the update being repaired is the one that's reported and is never pushed out, and that a piece's memory doesn't follow the size that it announces.
 - That older snapshots are kept as steps when that's worthwhile, that those stay small, and that a large state's memory is freed once it leaves the history. The figures for time and memory are only measured.
-- That the compiled vector instructions do what the code says. A script runs the optimized build beside the plain version, with and without AVX-512, and sends it every byte mask and a 64 MiB block, both whole and in pieces.
+- That the compiled vector instructions do what the code says. A script runs the optimized build beside the plain version, with and without AVX-512, and sends it every byte mask and a 64 MiB block, both whole and in pieces, and with a limit that changes partway.
