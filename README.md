@@ -159,35 +159,39 @@ Sending a 64 MiB snapshot in pieces and rejoining it, with 5% of them lost, take
 These hold for every state, packet and history size, on the vector code that's built. They assume std's claims, and that memory doesn't run out.
 - **Changes rebuild the state byte for byte.** However undamaged updates are lost, repeated or reordered, a receiver refuses none of them, and only ever holds the state that was published with its sequence number. That covers both ways of making changes and both ways of applying them.
 - **No packet makes `receive` or `acknowledge` panic or hang.** Nor do `packets_for`, `update_for` for a Peer with no limit, and `publish`, until a stream has had 2^63 - 1 states.
-- Every packet is applied, ignored or refused just as the format says. An applied state has the packet's checksum, even where that's worked out from the changed groups alone, and a sound, newer full snapshot is always applied.
+- Every packet is applied, ignored or refused just as the format says. An applied state has the packet's checksum, even where that's worked out from the changed groups alone, and an undamaged, newer full snapshot is always applied.
 - Headers and acknowledgments are written and read with the layout that wire.stet gives. An update's checksum covers the whole state, its size and the header's fields, and an acknowledgment's covers all of its fields.
 - A receiver's sequence number never goes down. A packet that's stale, refused or missing its base leaves its snapshots alone.
-- An update names no base but one that its Peer was told of, and whenever there's a newer state to send, that's the newest since a full snapshot was last asked for. It has changes just when that base is kept, has the state's size, and gives a smaller packet. Before it's cut, it's never larger than a full snapshot.
+- Changes only start from a state that was acknowledged, which is called their base. Whenever there's a newer state to send, that's the newest one acknowledged since a full snapshot was last asked for.
+- Changes are chosen just when that base is kept, has the state's size, and gives a smaller packet. So before it's cut into pieces, an update is never larger than a full snapshot.
 - A receiver that hasn't restarted never lacks the base of an undamaged update from `update_for`, if its Peer is given only its acknowledgments.
-- `acknowledge` takes every sound acknowledgment of a published state, and nothing else. An acknowledgment names the state that its receiver holds, or asks for a full snapshot.
-- **A receiver with no limit catches up.** After any losses, late packets or restart of its own, two round trips bring it to the newest state and leave the sender quiet, with nothing new published.
+- `acknowledge` takes every undamaged acknowledgment of a published state, and nothing else. An acknowledgment names the state that its receiver holds, or asks for a full snapshot.
+- **A receiver catches up, if its Peer has no limit.** After any losses, late packets or restart of its own, two round trips with nothing lost or late bring it to the newest state and leave the sender quiet, with nothing new published.
 - Each end has exactly `history` slots, and gives back the snapshots that it was given. The sender keeps just the last `history` states. A receiver only loses a snapshot by applying one that's at least `history` newer.
 
-With a packet limit:
-- **No packet is over the limit that its end has at that call, and no call gives more than its allowance,** or the same packet twice. Once the newest state is acknowledged, a call gives none.
-- **Pieces of different updates are never joined.** However undamaged pieces are lost, repeated or reordered, from any of a sender's connections, a receiver refuses none of them, and only ever holds the state that was published with its number. That doesn't rely on a checksum.
-- A piece is `:incomplete` until it's the last one missing, and then it's treated just as the whole update would be. A piece that fails its own checksum, or is from another stream, is refused and costs none of the others.
-- If the newest update fits one packet or half the allowance, the first call after it's published gives all of it that isn't already reported.
-- As far as a report goes, it names just the pieces that the receiver holds. A repair is never a piece that the last acknowledgment reported.
+With a packet limit, however it changes:
+- **No packet is over the limit that its end has at that call, and no call gives more than its allowance,** or the same packet twice. A call gives none if the last acknowledgment to arrive was of the newest state.
+- **Pieces of different updates are never joined.** However undamaged pieces are lost, repeated or reordered, from any of a sender's connections, a receiver that has a limit refuses none of them, and only ever holds the state that was published with its number. That doesn't rely on a checksum.
+- A piece of a newer state's update is `:incomplete` until it's the last one missing, and then it's treated just as the whole update would be. A piece that fails its own checksum, or is from another stream, is refused and costs none of the others.
+- When an acknowledgment reports which of an update's pieces have arrived, it's right about all those that it has room for. The sender doesn't repeat a piece of its unfinished update that the last acknowledgment reported as arrived.
+- If the newest update fits one packet or half the allowance, the first call after it's published gives all of it that isn't already reported as arrived.
 - A receiver gathers at most eight updates. One that comes in pieces of two sizes counts twice.
-- **`set_limit` changes that end's limit and nothing else,** so the receiver still has its state and its pieces, and the sender knows what was acknowledged. It takes just the numbers from 64 to 65,507, and never panics. The rules in this list hold however the limits change.
+- **`set_limit` changes that end's limit and nothing else,** so the receiver still has its state and its pieces, and the sender knows what was acknowledged. It takes just the numbers from 64 to 65,507, and never panics.
 
 The claims on each call are in changedbytes.stet, those about both ends are in laws.stet and piece_laws.stet, and those about headers are in wire.stet and pieces.stet. They describe changes by encoding.stet and format.stet, which share no code with what's built.
 
 Where the proofs stop:
+- **Nothing proves that an update in pieces is ever finished,** or that its gathered pieces stay while those of other updates arrive. After a Peer's limit falls, their bytes are sent again.
+- The choice of base, and between changes and a snapshot, is proved for the moment when an update is made. One that goes in pieces may carry on after an acknowledgment has made a much smaller one possible.
 - A damaged packet that still has the right checksum is applied, as about one random corruption in four billion would be. If your state or its records end with their own CRC-32C, so may a packet that your own transport pieced together from two updates (see NOTES.md). What's proved of whole runs leaves out such a packet, and a stream id that's reused.
-- A header that no sender here would write, such as one with a padded number, is never misread, but the claims don't say whether it's taken or refused.
+- A header that no sender here would write, such as one with a padded number, may be either taken or refused, as far as the claims say. That it isn't misread is proved for whole updates and for acknowledgments, but not for pieces or reports of them.
 
 ## What's only tested
 - That the claims describe changes as delta.stet documents them. Whole packets are checked against fixed examples and a plain version that shares nothing with the package. A script checks every packet and state of the game against a digest.
 - That packets with a flipped bit or a lost end aren't applied, and that such pieces are refused.
-- **That a receiver with a limit keeps reaching newer states, and reaches the last.** Runs cover random and regular loss, delay, reordering, restarts, and limits that keep changing. They also check that each piece is sent once before any is repeated, that a new update's pieces carry `limit - 32` bytes, and that only a restarted receiver lacks their base.
+- **That a receiver with a limit keeps reaching newer states, and reaches the last.** Runs cover random and regular loss, delay, reordering, restarts, and limits that keep changing. They also check that each piece is sent once before any is repeated, that a new update's pieces carry `limit - 32` bytes, and that only a restarted receiver lacks their base. It's known to fail if the limit keeps dipping while the state shrinks (bug 1 in REVIEWS.md).
 - That a new limit only makes an unfinished update start over if it's lower, and that late pieces of the old size still complete it.
-- That the update being repaired is the one that's reported and is never pushed out, and that a piece's memory doesn't follow the size that it announces.
+- That a receiver reports on the update that the sender is repairing, and never drops it to make room for another. A late piece is known to break this (bug 4 in REVIEWS.md).
+- That a piece's memory doesn't follow the size that it announces.
 - That older snapshots are kept as steps when that's worthwhile, that those stay small, and that a large state's memory is freed once it leaves the history. The figures for time and memory are only measured.
 - That the compiled vector instructions do what the code says. A script runs the optimized build beside the plain version, with and without AVX-512, and sends it every byte mask and a 64 MiB block, both whole and in pieces, and with a limit that changes partway.
