@@ -32,3 +32,28 @@ README.md or NOTES.md allows each of these, but they could hurt a user. I saw th
 - **With a limit, one late acknowledgment can cost a whole snapshot.** A receiver had acknowledged 64 MiB, at 1,200. A copy of its very first acknowledgment arrived just before a one-byte change, which was the last to be published. That took 3,592 ticks and 68 MB, and not 29 ticks and 0.5 MB, though the next acknowledgment came a tick later. NOTES.md's "until the next acknowledgment arrives" suggests much less.
 - **A first limit at the Peer alone stalls the connection.** The receiver refuses every piece as malformed until it's given a limit too. The ticket's "the two ends needn't change at the same moment" could be read as covering this.
 - **While acknowledgments are lost, a receiver of large updates stays where it is.** With a limit of 1,200, and 1,000 different states of 128 KiB, it got every packet and stayed at state 1.
+
+## 2027-01-07, a second look, of e73ed1e
+The code hasn't changed since the review above, so its four bugs stand. I tried what it didn't, again by calling the optimized build from programs that aren't committed. None of these gave a wrong state, a panic or an oversized packet:
+- 4,500 random runs of one sender and four receivers, with damaged, cut and padded packets both ways, restarts of either end, histories of 1 to 200, and states of up to 270 KB that revert and change size. 2,000 of them were without AVX-512. No damaged packet was taken, and every receiver caught up.
+- 60,000 runs with repeating patterns of loss, delay, duplicates, limits, allowances and state sizes. A receiver only stalled for good where the link passed nothing.
+- States of 2 GiB and a byte either side, one of them in pieces, and a whole snapshot of 4 GiB and a byte.
+- 1,000 runs with fixed limits, whose sender's packets have the same digest as at d65cae8, before limits could change.
+- Adding the package to a new program, which released, and passed `stet prove deps`.
+
+Cases have the same defaults as above, and a limit of 1,200 unless they say otherwise.
+
+### Bug
+1. **The history takes gigabytes, as whole copies, if the same few bytes change on every second tick.** The states that arrive are right.
+   - Input: no limit, a history of 256, and a 16 MiB state that's published on each of 1,200 ticks. On even ticks only, first add 1 to every 512th byte.
+   - Right: no more than the 373 MB that both ends take together when those bytes change on every tick. README.md says that older snapshots take 20 bytes for each changed group, and lists when they're whole copies. None of that applies, since a 32nd of the groups change, and always the same ones.
+   - Seen: a peak of 8,245 MB. Two fixed sets of bytes that take turns do it too, even with a history of 32. Changing bytes 0, 160, 320… on even ticks and 80, 240, 400… on odd ones took 1,095 MB, against 184 MB for one set on every tick.
+
+### For the owner to decide
+The documents allow each of these, or leave it open. I saw them all.
+- **An allowance that's more than the link carries can all but stop a receiver.** A 1 MiB state changed wholly on every tick, and the link passed only the first 16 packets of each. In 7,200 ticks, an allowance of 16 or 1,700 gave 126 states, but 1,800 gave one, in tick 5,104. With 128 KiB, 225 gave 900 states and 226 gave 84. README.md says to stay within the link, but its first advice, twice an update's pieces, is just where this starts.
+- **An allowance of 0 panics.** README.md says that it "can differ from call to call", and that `packets_for` doesn't panic, but never that it has to be at least 1. A caller who passes what's left of a tick's budget will meet this.
+- **After an outage, a large old update holds up a small new one.** A 64 MiB state was published, and 3,600 ticks' packets were lost. Then the link came back, and 20,000 new bytes were published on each tick. Nothing was applied for 3,592 ticks, and then it was the old state. Without the outage, a new one is applied in 2.
+- **A receiver that gets only every second state never frees some old snapshots.** It got 32 wholly different states of 64 MiB, and then the even ones of 4 KiB, up to state 100,000. The program still held 1,066 MB, against 31 MB when it got them all. That's within `history` snapshots, but "freed once it leaves the history" suggests otherwise.
+- **Eight falls in the limit cost the receiver its gathered pieces,** which rule 11 says never happens, though NOTES.md counts each size as one of the eight updates. A receiver had all but the first piece of 128 KiB. The Peer went to 1,000, 850, 700, 600, 500, 400, 340 and 280, for a tick each. The first piece was then `:incomplete`. After seven falls, it's `:applied`.
+- **With a very long history, lost acknowledgments make each call slower than the last.** With no limit, a history of 36,000, two bytes of 16 KiB changing on each of 36,000 ticks, and only the first acknowledgment delivered, one connection took 7.6 s in `update_for` and 12.7 s in `receive`. With all of them delivered, both took under 0.03 s.
