@@ -1,0 +1,45 @@
+// Long runs with large states, which need the optimized build. Each argument names one.
+
+import changedbytes { PacketLimit, Peer, Receiver, Sender, Stream }
+
+type Ends { sender: Sender, peer: Peer, receiver: Receiver }
+
+fn Ends.with_limit(limit: PacketLimit) -> Ends {
+  stream = Stream { id: 1 }
+  receiver = Receiver.with_limit(stream, limit)
+  Ends { sender: Sender(stream), peer: Peer.with_limit(limit), receiver }
+}
+
+// Returns whether a state was applied.
+fn Ends.tick(edit self) -> Bool {
+  held = @receiver.sequence
+  for packet in @sender.packets_for(edit @peer, 16) { @receiver.receive(packet) }
+  @sender.acknowledge(edit @peer, @receiver.acknowledgment())
+  @receiver.sequence != held
+}
+
+// The limit dips once a second, while the state shrinks.
+fn shrink(size: Int, per_tick: Int, dip: PacketLimit, ticks: Int, longest_wait: Int) {
+  var ends = Ends.with_limit(1200), last_applied = 0
+  zeros = List.filled(size, u8(0))
+  for tick in 1..=ticks {
+    limit = if tick % 60 == 0 { dip } else { 1200 }
+    ends.peer.set_limit(limit)
+    ends.receiver.set_limit(limit)
+    if tick % 2 == 1 { ends.sender.publish(zeros[..size - per_tick * tick]) }
+    if ends.tick() { last_applied = tick }
+    if tick - last_applied >= longest_wait { panic("no state from tick {last_applied} to {tick}") }
+  }
+}
+
+fn main() {
+  for name in Env.args() {
+    match name {
+      "shrinking" => {
+        shrink(4 << 20, per_tick: 400, dip: 1190, ticks: 7200, longest_wait: 600)
+        shrink(2 << 20, per_tick: 10, dip: 64, ticks: 60_000, longest_wait: 9000)
+      }
+      else => panic("there's no such run")
+    }
+  }
+}
