@@ -1,4 +1,4 @@
-// Publishes on every tick, over links that are slow or lossy, to see how well a receiver keeps up.
+// Keeps publishing, over links that are slow or lossy, to see how well a receiver keeps up.
 
 import changedbytes { Allowance, Peer, Receiver, Sender, Stream }
 import random
@@ -22,6 +22,7 @@ data Setup {
   // The sizes that the states take turns at.
   sizes: List<Int> = [131_072],
   ticks: Int = 1000,
+  ticks_per_state: Int = 1,
 }
 
 // One direction of a link.
@@ -51,9 +52,9 @@ fn Channel.carry(edit self, take packets: List<List<u8>>) -> List<List<u8>> {
   if @queue.size > @setup.delay { @queue.pop_front() else never } else { [] }
 }
 
-fn state_at(tick: Int, setup: Setup) -> List<u8> {
-  var state = List.filled(setup.sizes[tick % setup.sizes.size], u8(0))
-  for at in 0..state.size by 256 { state[at] = u8.wrap(tick) }
+fn state_at(sequence: Int, setup: Setup) -> List<u8> {
+  var state = List.filled(setup.sizes[sequence % setup.sizes.size], u8(0))
+  for at in 0..state.size by 256 { state[at] = u8.wrap(sequence) }
   state
 }
 
@@ -65,15 +66,19 @@ fn play(setup: Setup) -> List<Int> {
   var receiver = Receiver(stream), applied = List<Int>()
   var down = Channel { setup, rng: random.new(setup.seed) }
   var up = Channel { setup, rng: random.new(-1 - setup.seed) }
+  last = setup.ticks.ceil_div(setup.ticks_per_state)
 
   for tick in 1..=2 * setup.ticks {
     limit = setup.limits[tick % setup.limits.size]
     peer.set_limit(limit)
     receiver.set_limit(limit)
-    if tick <= setup.ticks { sender.publish(state_at(tick, setup)) }
+    if tick <= setup.ticks and (tick - 1) % setup.ticks_per_state == 0 {
+      sender.publish(state_at((sender.sequence else 0) + 1, setup))
+    }
+
     packets = sender.packets_for(edit peer, setup.allowance)
     expect packets.size <= setup.allowance and packets.all(packet => packet.size <= limit)
-    if packets.is_empty() and receiver.sequence == setup.ticks { return applied }
+    if packets.is_empty() and receiver.sequence == last { return applied }
 
     for packet in down.carry(packets) {
       if receiver.receive(packet) != :applied { continue }
@@ -141,4 +146,24 @@ test "a limit that goes back and forth doesn't keep a receiver from newer states
 test "a limit that falls on every tick doesn't keep a receiver from newer states" {
   limits = List.filled_by(600, tick => 1200 - tick)
   expect longest_wait(Setup { allowance: 16, limits, history: 1, ticks: 300 }) <= 20
+}
+
+// A flight of stairs, which usually leads down, and may keep starting again.
+fn drawn_sizes(largest: Int, states: Int, edit rng: random.Rng) -> List<Int> {
+  count = if rng.below(2) == 0 { states + 1 } else { 1 + rng.below(states) }
+  (fall, tread) = (rng.below(largest), 1 + rng.below(5))
+  sizes = List.filled_by(count, i => largest - fall * (i - i % tread) / count)
+  if rng.below(4) == 0 { sizes.reversed() } else { sizes }
+}
+
+// An update may be nearly through when the limit falls, so twice the time can't be avoided.
+test "however the limit and the size move, a state takes at most thrice its time at the lowest" {
+  var rng = random.new(each(0..1000))
+  (low, allowance, slowest) = (64 + rng.below(100), 1 + rng.below(4), 10 + rng.below(60))
+  high = low + 1 + rng.below(1 + rng.below(3 * low))
+  limits = List.filled(1 + rng.below(3), low) + List.filled(1 + rng.below(slowest), high)
+  (ticks, ticks_per_state) = (6 * slowest, 1 + rng.below(3))
+  sizes = drawn_sizes(slowest * allowance * (low - 32), ticks / ticks_per_state, edit rng)
+  setup = Setup { allowance, limits, history: 1, sizes, ticks, ticks_per_state }
+  expect longest_wait(setup) <= 3 * slowest
 }
