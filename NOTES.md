@@ -13,7 +13,7 @@
 7. Once packets get through again, my receiver catches up.
 8. Neither end gives me a packet that's longer than the limit it has at that moment, and no call gives me more than my allowance.
 9. Pieces of different updates are never joined, even where states end with their own checksum. My receiver only ever holds the state that was published with its number.
-10. However fast I publish, and however small my allowance and history, my receiver keeps reaching newer states while packets get through in both directions, and reaches the last one when I stop.
+10. However fast I publish, however small my allowance and history, and however the limit and the state's size change, my receiver keeps reaching newer states while packets get through in both directions, and reaches the last one when I stop.
 11. Setting a limit never costs the receiver its state or the pieces that it has gathered, and never makes the sender forget which state was acknowledged.
 
 ## Other rules
@@ -48,4 +48,4 @@
 - An update that's chosen after the change goes whole or in pieces by the new limit.
 - When the sender's limit rises, an unfinished update carries on in pieces of the same size. If the newest update now fits one packet, it goes as that instead.
 - When the limit falls below the one that an unfinished update was cut for, that update starts over in smaller pieces. The receiver counts each size as one of its eight unfinished updates.
-- A limit that keeps changing mustn't break rule 10. So once an update has started over, a further fall cuts it for a limit that's at least an eighth lower than before, or for 64, and a new update only takes its place if it would have fewer pieces than are unsent at the size that those have. The one that takes its place counts as having started over too.
+- A limit that keeps changing mustn't break rule 10. So once an update has started over, a further fall cuts it for a limit that's at least an eighth lower than before, or for 64, and a new update only takes its place if it would have fewer pieces than are unsent at the size that those have, or fewer than half as many if its own would be larger. The one that takes its place counts as having started over too.

@@ -189,7 +189,7 @@ Where the proofs stop:
 ## What's only tested
 - That the claims describe changes as delta.stet documents them. Whole packets are checked against fixed examples and a plain version that shares nothing with the package. A script checks every packet and state of the game against a digest.
 - That packets with a flipped bit or a lost end aren't applied, and that such pieces are refused.
-- **That a receiver with a limit keeps reaching newer states, and reaches the last.** Runs cover random and regular loss, delay, reordering, restarts, and limits that keep changing. They also check that each piece is sent once before any is repeated, that a new update's pieces carry `limit - 32` bytes, and that only a restarted receiver lacks their base. It's known to fail if the limit keeps dipping while the state shrinks (bug 1 in REVIEWS.md).
+- **That a receiver with a limit keeps reaching newer states, and reaches the last.** Runs cover random and regular loss, delay, reordering, restarts, and limits and sizes that keep changing. They also check that each piece is sent once before any is repeated, that a new update's pieces carry `limit - 32` bytes, and that only a restarted receiver lacks their base.
 - That a new limit only makes an unfinished update start over if it's lower, and that late pieces of the old size still complete it.
 - That a receiver reports on the update that the sender is repairing, and never drops it to make room for another. A late piece is known to break this (bug 4 in REVIEWS.md).
 - That a piece's memory doesn't follow the size that it announces.

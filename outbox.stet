@@ -228,12 +228,16 @@ fn Transfer.new(take update: List<u8>, limit: PacketLimit) -> Transfer {
 }
 
 // Each update that takes another's place has fewer pieces, so one of them is finished in the end.
-// Once a limit has fallen, it has to be smaller too. Otherwise one that went up and down would have
-// each update cut again, and then replaced by the next.
+// But larger pieces may have to be cut again, and a limit that went up and down would do that to
+// each update in turn. So once it has fallen, they need to leave time for going out twice.
 fn Transfer.gives_way_to(self, newer: Cut) -> Bool {
   claim if result and @has_started_over { newer.size < @cut.size }
+  claim if result and @has_started_over and newer.stride > @cut.stride {
+    2 * newer.size < @cut.size
+  }
 
-  count = if @has_started_over { newer.size.ceil_div(@cut.stride) } else { newer.count() }
+  is_at_risk = @has_started_over and newer.stride > @cut.stride
+  count = if is_at_risk { 2 * newer.size.ceil_div(@cut.stride) } else { newer.count() }
   count < @cut.count() - @first_unsent
 }
 
