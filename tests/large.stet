@@ -2,7 +2,7 @@
 
 import changedbytes { PacketLimit, Peer, Receiver, Sender, Stream }
 
-type Ends { sender: Sender, peer: Peer, receiver: Receiver }
+type Ends { sender: Sender, peer: Peer, receiver: Receiver, sending: Duration = 0s }
 
 fn Ends.with_limit(limit: PacketLimit) -> Ends {
   stream = Stream { id: 1 }
@@ -13,7 +13,10 @@ fn Ends.with_limit(limit: PacketLimit) -> Ends {
 // Returns whether a state was applied.
 fn Ends.tick(edit self) -> Bool {
   held = @receiver.sequence
-  for packet in @sender.packets_for(edit @peer, 16) { @receiver.receive(packet) }
+  started = Clock.monotonic()
+  packets = @sender.packets_for(edit @peer, 16)
+  @sending += Clock.monotonic() - started
+  for packet in packets { @receiver.receive(packet) }
   @sender.acknowledge(edit @peer, @receiver.acknowledgment())
   @receiver.sequence != held
 }
@@ -32,6 +35,20 @@ fn shrink(size: Int, per_tick: Int, dip: PacketLimit, ticks: Int, longest_wait: 
   }
 }
 
+// A state is published on every tick, while a new receiver gets the first.
+fn join() {
+  var ends = Ends.with_limit(1200), state = List.filled(32 << 20, u8(0))
+  for tick in 1..=1796 {
+    state[0] +%= 1
+    ends.sender.publish(state)
+    if ends.tick() != (tick == 1796) { panic("the first state is early or late") }
+  }
+
+  if ends.receiver.sequence != 1 { panic("another state came first") }
+  Console.print("joining: {ends.sending} in packets_for")
+  if ends.sending >= 300ms { panic("packets_for is slow") }
+}
+
 fn main() {
   for name in Env.args() {
     match name {
@@ -39,6 +56,7 @@ fn main() {
         shrink(4 << 20, per_tick: 400, dip: 1190, ticks: 7200, longest_wait: 600)
         shrink(2 << 20, per_tick: 10, dip: 64, ticks: 60_000, longest_wait: 9000)
       }
+      "joining" => join()
       else => panic("there's no such run")
     }
   }

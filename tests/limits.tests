@@ -345,6 +345,13 @@ test "an update that has to wait isn't made again in every call" {
   expect sim.bytes_allocated(() => _ = ends.packets(1)) < 10_000
 }
 
+test "a call that carries on with a first snapshot doesn't copy a state that's just published" {
+  var ends = Ends()
+  _ = ends.publish(world(1), allowance: 1)
+  ends.sender.publish(world(2))
+  expect sim.bytes_allocated(() => _ = ends.packets(1)) < 10_000
+}
+
 test "either end's limit can be set to any in the range, and to no other number" {
   var ends = Ends()
   for limit in [63, 65_508, 0, -1, Int.min_value(), Int.max_value()] {
