@@ -156,6 +156,13 @@ fn Sender.start_for(self, peer: Peer) -> Sequence? {
   if newest == @sequence { peer.last_heard } else { newest }
 }
 
+// That state, if changes can be made from it. Otherwise any update is a full snapshot.
+fn Sender.usable_base(self, peer: Peer) -> Sequence? {
+  (newest, start) = (try @sequence, try @start_for(peer))
+  size = @snapshots.newest_state().size
+  if start < newest and @snapshots.size_of(start) == size { start } else { none }
+}
+
 // The changes that this peer has to be sent, if any: those from a snapshot that's still kept, when
 // they and its age take fewer bytes than the state.
 spec fn Sender.changes_for(self, peer: Peer) -> [u8]? {
@@ -219,6 +226,11 @@ pub fn Sender.packets_for(self, edit peer: Peer, allowance: Allowance) -> List<L
   choice = Choice { stream: @stream.id, sequence, start: @start_for(peer) }
   peer.outbox.drop_finished(choice)
   peer.outbox.fit_kept(limit)
+  if @usable_base(peer) is none {
+    size = wire.snapshot_size(sequence, @snapshots.newest_state().size)
+    peer.outbox.foresee_snapshot(choice, size, limit, allowance)
+  }
+
   update = if peer.outbox.needs_update(choice, limit) { @whole_update(peer) } else { none }
   peer.outbox.packets(choice, update, limit, allowance)
 }
@@ -255,13 +267,12 @@ fn Sender.whole_update(self, peer: Peer) -> List<u8>? {
   }
 
   sequence = try @sequence
-  acknowledged = @start_for(peer)
-  if acknowledged == sequence { return none }
+  if @start_for(peer) == sequence { return none }
 
   state = @snapshots.newest_state()
   proof history.keeps_newest(@snapshots)
   header = Header { stream: @stream.id, sequence, base: none }
-  if acknowledged is some(base) and base < sequence and @snapshots.size_of(base) == state.size {
+  if @usable_base(peer) is some(base) {
     var changes = wire.write_header(Header { ..header, base }, @newest_checksum)
     if @snapshots.pack_since(base, wire.snapshot_size(sequence, state.size), edit changes) {
       return changes

@@ -1,7 +1,7 @@
 // Chooses the packets for a connection that has a limit.
 
 import random
-import ./wire { Cut, PacketLimit, Report, Sequence }
+import ./wire { Cut, Header, PacketLimit, Report, Sequence }
 
 // The most packets that one call may give.
 pub type Allowance = Int where it >= 1
@@ -71,6 +71,21 @@ pub fn Outbox.fit_kept(edit self, limit: PacketLimit) {
   lower = if kept.has_started_over { min(limit, max(kept.limit * 7 / 8, 64)) } else { limit }
   kept = Transfer(kept.update.take(), lower)
   kept.has_started_over = true
+}
+
+// A full snapshot's size is known in advance, so one that has to wait needn't be made even once.
+pub fn Outbox.foresee_snapshot(
+  edit self,
+  choice: Choice,
+  size: Size,
+  limit: PacketLimit,
+  allowance: Allowance,
+) {
+  if size <= limit { return }
+  header = Header { stream: choice.stream, sequence: choice.sequence, base: none }
+  if @plan_for(choice, Cut(header, size, limit), allowance) == :wait {
+    (@last_cut, @last_cut_size) = (choice, size)
+  }
 }
 
 // Whether `packets` has to be given the newest update. A large one isn't made over and over, just
@@ -151,19 +166,31 @@ fn Outbox.offer(
 
   if update.size <= limit { return [update] }
 
-  is_new = not (@last_cut is some(last) and last == Choice { ..choice, start: last.start })
-  (@last_cut, @last_cut_size) = (choice, update.size)
   var newest = Transfer(update, limit)
-  count = newest.cut.count()
+  plan = @plan_for(choice, newest.cut, allowance)
+  (@last_cut, @last_cut_size) = (choice, newest.cut.size)
 
-  if @kept is not some(kept) or (is_new and kept.gives_way_to(newest.cut)) {
-    newest.has_started_over = @kept is some(replaced) and replaced.has_started_over
-    @kept = newest
-    return []
+  match plan {
+    :keep => {
+      newest.has_started_over = @kept is some(replaced) and replaced.has_started_over
+      @kept = newest
+      []
+    }
+    :send_once => List.filled_by(newest.cut.count(), index => {
+      wire.write_piece(newest.cut, newest.update, index, is_kept: false)
+    })
+    :wait => []
   }
+}
 
-  if not is_new or count > allowance / 2 { return [] }
-  List.filled_by(count, index => wire.write_piece(newest.cut, newest.update, index, is_kept: false))
+// What becomes of the newest update, when it's over the limit.
+type Plan = keep | send_once | wait
+
+fn Outbox.plan_for(self, choice: Choice, cut: Cut, allowance: Allowance) -> Plan {
+  kept = @kept else return :keep
+  if @last_cut is some(last) and last == Choice { ..choice, start: last.start } { return :wait }
+  if kept.gives_way_to(cut) { return :keep }
+  if cut.count() <= allowance / 2 { :send_once } else { :wait }
 }
 
 fn Outbox.kept_pieces(edit self, room: Int) -> List<List<u8>> {
