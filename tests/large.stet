@@ -10,13 +10,13 @@ fn Ends.with_limit(limit: PacketLimit) -> Ends {
   Ends { sender: Sender(stream), peer: Peer.with_limit(limit), receiver }
 }
 
-// Returns whether a state was applied.
-fn Ends.tick(edit self) -> Bool {
+// The first `lost` packets don't arrive. Returns whether a state was applied.
+fn Ends.tick(edit self, lost: Size = 0) -> Bool {
   held = @receiver.sequence
   started = Clock.monotonic()
   packets = @sender.packets_for(edit @peer, 16)
   @sending += Clock.monotonic() - started
-  for packet in packets { @receiver.receive(packet) }
+  for packet in packets[lost..] { @receiver.receive(packet) }
   @sender.acknowledge(edit @peer, @receiver.acknowledgment())
   @receiver.sequence != held
 }
@@ -49,6 +49,22 @@ fn join() {
   if ends.sending >= 300ms { panic("packets_for is slow") }
 }
 
+// The first of a million pieces is missing until all the others have had their turn.
+fn lose_after_dip() {
+  started = Clock.monotonic()
+  var ends = Ends.with_limit(65_507)
+  ends.sender.publish(List.filled(32 << 20, u8(0)))
+  _ = ends.tick(lost: 1)
+  ends.peer.set_limit(64)
+  _ = ends.tick(lost: 1)
+  ends.peer.set_limit(65_507)
+  while not ends.tick() {
+    if Clock.monotonic() - started >= 10s { panic("the run is slow") }
+  }
+
+  Console.print("losing: {Clock.monotonic() - started} in all")
+}
+
 fn main() {
   for name in Env.args() {
     match name {
@@ -57,6 +73,7 @@ fn main() {
         shrink(2 << 20, per_tick: 10, dip: 64, ticks: 60_000, longest_wait: 9000)
       }
       "joining" => join()
+      "losing" => lose_after_dip()
       else => panic("there's no such run")
     }
   }
