@@ -1,6 +1,7 @@
 // Long runs with large states, which need the optimized build. Each argument names one.
 
 import changedbytes { PacketLimit, Peer, Receiver, Sender, Stream }
+import random
 
 type Ends { sender: Sender, peer: Peer, receiver: Receiver, sending: Duration = 0s }
 
@@ -65,6 +66,37 @@ fn lose_after_dip() {
   Console.print("losing: {Clock.monotonic() - started} in all")
 }
 
+// The best of several tries leaves out whatever else the machine was doing.
+fn best_time<E>(work: fn() fails E) -> Duration fails E {
+  var best = 1h
+  for _ in 0..20 {
+    started = Clock.monotonic()
+    work()
+    best = min(best, Clock.monotonic() - started)
+  }
+
+  best
+}
+
+// To read an acknowledgment is just to checksum and copy it. Whichever pieces are missing, making
+// one should cost a small multiple of that.
+fn report_drawn_losses(seed: Int) {
+  var rng = random.new(seed), ends = Ends.with_limit(64 + rng.below(65_444))
+  ends.peer.set_limit(64 + rng.below(64))
+  ends.sender.publish(List.filled(16 << 20, u8(0)))
+  for _ in 0..10 {
+    loss_percent = [0, 1, 50, 99, 100][rng.below(5)]
+    for packet in ends.sender.packets_for(edit ends.peer, 1 + rng.below(50_000)) {
+      if rng.below(100) >= loss_percent { ends.receiver.receive(packet) }
+    }
+
+    var reply = List<u8>()
+    making = best_time(() => reply = ends.receiver.acknowledgment())
+    reading = best_time(() => ends.sender.acknowledge(edit ends.peer, reply))
+    if making > reading * 30 + 20us { panic("an acknowledgment is slow for its size") }
+  }
+}
+
 fn main() {
   for name in Env.args() {
     match name {
@@ -74,6 +106,7 @@ fn main() {
       }
       "joining" => join()
       "losing" => lose_after_dip()
+      "reporting" => for seed in 0..20 { report_drawn_losses(seed) }
       else => panic("there's no such run")
     }
   }
