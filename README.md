@@ -192,7 +192,7 @@ Where the proofs stop:
 - **That a receiver with a limit keeps reaching newer states, and reaches the last.** Runs cover random and regular loss, delay, reordering, restarts, and limits and sizes that keep changing. They also check that each piece is sent once before any is repeated, that a new update's pieces carry `limit - 32` bytes, and that only a restarted receiver lacks their base.
 - That a new limit only makes an unfinished update start over if it's lower, and that late pieces of the old size still complete it.
 - That a receiver reports on the update that the sender is repairing, and never drops it to make room for another. A late piece is known to break this (bug 4 in REVIEWS.md).
-- That a snapshot which has to wait isn't made.
+- That a snapshot which has to wait isn't made, and that an acknowledgment's time follows its size, whichever pieces are missing.
 - That a piece's memory doesn't follow the size that it announces.
 - That older snapshots are kept as steps when that's worthwhile, that those stay small, and that a large state's memory is freed once it leaves the history. The figures for time and memory are only measured.
 - That the compiled vector instructions do what the code says. A script runs the optimized build beside the plain version, with and without AVX-512, and sends it every byte mask and a 64 MiB block, both whole and in pieces, and with a limit that changes partway.

@@ -2,6 +2,7 @@
 
 part proofs/inbox
 
+import ./arrivals { Arrivals }
 import ./wire { Cut, PacketLimit, Piece, Report, Sequence }
 
 const most_updates = 8
@@ -10,6 +11,7 @@ const most_updates = 8
 type Gathering {
   cut: Cut,
   pieces: Map<Int, List<u8>> = Map(),
+  arrivals: Arrivals = Arrivals(),
   first_missing: Size = 0,
   // No piece from this one on has arrived.
   end: Size = 0,
@@ -17,6 +19,7 @@ type Gathering {
 }
   claim @first_missing <= @end <= @cut.count() and @first_missing < @cut.count()
   claim every index: Int { not @pieces.has(index) or 0 <= index < @end }
+  claim every index: Int { @arrivals.has(index) == @pieces.has(index) }
   claim not @pieces.has(@first_missing) and every index in 0..@first_missing { @pieces.has(index) }
 
 // The update that the sender is repairing comes first, and is never pushed out. Otherwise the new
@@ -110,25 +113,10 @@ pub fn Inbox.report(self, limit: PacketLimit) -> Report? {
   Report {
     cut: update.cut,
     first_missing: update.first_missing,
-    arrived: List.filled_by(min(needed, limit), i => update.mask_at(update.first_missing + 8 * i)),
+    arrived: update.arrivals.masks(update.first_missing, u16(min(needed, limit))),
     has_more: needed > limit,
     was_turned_down: update.was_turned_down,
   }
-}
-
-// A bit for each of eight pieces.
-fn Gathering.mask_at(self, index: Int) -> u8 {
-  require 0 <= index <= 1 << 57
-  claim every bit in 0..8 { has_bit(result, bit) == @pieces.has(index + bit) }
-
-  var mask: u8 = 0
-  for bit in 0..8 {
-    invariant every k in 0..8 { has_bit(mask, k) == (k < bit and @pieces.has(index + k)) }
-
-    mask |= u8(@pieces.has(index + bit)) << bit
-  }
-
-  mask
 }
 
 fn Gathering.add(edit self, piece: Piece) -> List<u8>? {
@@ -145,6 +133,7 @@ fn Gathering.add(edit self, piece: Piece) -> List<u8>? {
 
   if @pieces.has(piece.index) { return none }
   @pieces[piece.index] = copy piece.body
+  @arrivals.add(piece.index)
   @end = max(@end, piece.index + 1)
   while @pieces.has(@first_missing) {
     invariant @first_missing <= @end and every index in 0..@first_missing { @pieces.has(index) }
