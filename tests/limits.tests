@@ -503,3 +503,27 @@ test "a small update takes the place of one that has started over" {
   for _ in 0..7 { ends.round_trip(allowance: 1) }
   expect ends.holds(noise(3000, 1)) and ends.packets().is_empty()
 }
+
+test "a late piece of the old size doesn't let a new update push out the one being repaired" {
+  var ends = Ends()
+  large = ends.publish(List.filled(3000, u8(1)))
+  ends.deliver(large[..1])
+  ends.acknowledge()
+  ends.peer.set_limit(500)
+  small = ends.packets()
+  expect large.size == 3 and small.size == 7
+  ends.deliver(small[..6])
+  ends.acknowledge()
+
+  for n in 2..=8 {
+    state = List.filled(3000, u8(n))
+    first = plain_pieces(plain_update(7, n, 0, state, state), 500, is_kept: false)[0]
+    expect ends.publish(state).has(first)
+    if n == 8 { ends.deliver([large[1]]) }
+    ends.deliver([first])
+    ends.acknowledge()
+  }
+
+  expect ends.receiver.receive(small[6]) == :applied
+  expect ends.receiver.sequence == 1 and ends.holds(List.filled(3000, u8(1)))
+}
