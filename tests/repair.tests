@@ -40,6 +40,8 @@ fn name_of(piece: [u8]) -> Name {
   Name { sequence, age, stride, index }
 }
 
+fn is_repair(piece: [u8]) -> Bool { numbers_in(piece, 5).1[0] == 1 }
+
 fn reported_in(acknowledgment: [u8]) -> List<Name> {
   if acknowledgment[4] == 3 { return [] }
   (numbers, rest) = numbers_in(acknowledgment, 6)
@@ -73,6 +75,7 @@ data World {
   reported: List<Name> = [],
   ever_reported: Set<Name> = Set(),
   delivered: Set<Name> = Set(),
+  delivered_repairs: Set<Name> = Set(),
   // The pieces that have had a turn, of the update that's being repaired.
   turns: Set<Name> = Set(),
   held: Int = 0,
@@ -131,7 +134,7 @@ fn World.send(edit self, allowance: Allowance) {
 
   for piece in pieces {
     expect (@possible.has(piece) or @is_cut_again(piece)) and not @reported.has(name_of(piece))
-    if numbers_in(piece, 5).1[0] == 1 { @take_turn(piece) }
+    if is_repair(piece) { @take_turn(piece) }
   }
 
   @is_new = false
@@ -164,6 +167,7 @@ fn World.deliver(edit self, back: Int) {
   sequence = numbers_in(packet, 1).0[0]
   is_piece = packet[4] == 4
   if is_piece { @delivered.add(name_of(packet)) }
+  if is_piece and is_repair(packet) { @delivered_repairs.add(name_of(packet)) }
 
   outcome = @receiver.receive(packet)
   expect (outcome == :stale) == (sequence <= @held) and (is_piece or outcome != :incomplete)
@@ -280,4 +284,34 @@ test "a long run over a bad network keeps the rules" {
   }
 
   expect world.rejoined >= 10
+}
+
+// The update that the sender is repairing is completed by just the pieces that haven't arrived.
+fn World.expect_repairs_held(self) {
+  name = @turns.keys().first() else return
+  var trial = copy @receiver
+  for piece in plain_pieces(@updates[(name.sequence, name.age)], name.stride + 32) {
+    if not @delivered_repairs.has(name_of(piece)) { trial.receive(piece) }
+  }
+
+  expect (trial.sequence else 0) >= name.sequence
+}
+
+// Few packets arrive, and many of those are late, so the receiver is usually out of room.
+test "no late piece or new update costs a receiver the repairs that have arrived" {
+  var world = World(each(1, 32), 300), rng = random.new(each(0..20))
+  for _ in 0..1500 {
+    world.run(match rng.below(100) {
+      0..=1 => :resize(u8(150 + rng.below(106)))
+      2..=19 => :publish(rng.below(101))
+      20..=39 => :send(24)
+      40..=49 => :acknowledge
+      50..=59 => :deliver_acknowledgment(u8(rng.below(3)))
+      60..=64 => :set_sender_limit(64 + rng.below(100))
+      65..=84 => :deliver(u8(rng.below(8)))
+      else => :deliver(u8(rng.below(256)))
+    })
+
+    world.expect_repairs_held()
+  }
 }
