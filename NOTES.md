@@ -15,6 +15,7 @@
 9. Pieces of different updates are never joined, even where states end with their own checksum. My receiver only ever holds the state that was published with its number.
 10. However fast I publish, however small my allowance and history, and however the limit and the state's size change, my receiver keeps reaching newer states while packets get through in both directions, and reaches the last one when I stop.
 11. Setting a limit never costs the receiver its state or the pieces that it has gathered, and never makes the sender forget which state was acknowledged.
+12. A late piece of an update's earlier size never costs my receiver what it has gathered at the size that's being repaired. README.md gives the orders of arrival in which it can't tell which that is.
 
 ## Other rules
 - The block may change size. Changes are only sent against a snapshot of the same size, so a new size costs full snapshots until one of them is acknowledged.
@@ -39,7 +40,7 @@
 - An acknowledgment reports from the first missing piece on, as far as there's room. Pieces past that aren't repeated until a later one covers them.
 - Until an update is whole, each of its pieces is `:incomplete`, even if its base is missing. A piece that's damaged or from another stream is refused before it's tested for being stale.
 - If a whole update is then refused or lacks its base, its pieces are dropped, and the sender gives it up as soon as there's a newer state.
-- A ninth unfinished update pushes out an earlier one, but never the one that's being repaired.
+- An acknowledgment reports on the update whose repair arrived last. So after a late one, the sender may repeat pieces that have arrived, until the next repair is acknowledged.
 - A receiver with no limit refuses pieces as malformed. One with a limit takes pieces of any size.
 
 ### When a limit changes

@@ -129,6 +129,13 @@ Any allowance keeps the receiver moving, as long as packets get through in both 
 
 Beyond the history, a Peer keeps a copy of one unfinished update, and a Receiver keeps the pieces that have arrived of up to eight. A newer snapshot that has to wait isn't made, so publishing doesn't slow the calls for a receiver that's joining. Changes are still worked out once for each new state, to see whether they're small enough to go first.
 
+### Which pieces a receiver keeps
+A sender repairs one update at a time, and marks its pieces as repairs. A receiver counts each size of an update as one of its eight. A ninth pushes out an earlier one, but never these:
+- the one whose repair arrived last
+- the latest of those that it has repairs of, which is the one with the newest state, then the oldest base or none, then the smallest pieces.
+
+That's the order that a sender goes in, so late pieces cost nothing of the update that's being repaired, once one of its repairs has arrived. The limit is a sender that starts on the same state afresh, in larger pieces or from a newer base. That takes a new Peer, a restarted receiver, or an acknowledgment that goes backward. A late repair from before then looks like the latest, and until the next real one arrives, a ninth update can push out the real pieces, which are then sent again.
+
 ## Choosing a stream
 - **`id`.** Give each new Sender a new one, such as a random number, and tell it to receivers when they connect. A restarted sender counts from 1 again, so with its old id, its updates would look stale, or it would take a receiver's old state for its own.
 - **`history`.** Make it more than the number of states that you publish in a round trip, or every update will be a full snapshot. The sender, however many peers it has, and each receiver keep that many snapshots. Their slots, of about 70 bytes each, are allocated at the start, so put a limit on a `history` that comes from the network. Older snapshots usually take just 20 bytes for each 16-byte group that changed. They're whole copies if the state is under 16 KiB or over 2 GiB, while the changes keep landing in new places, and usually if more than an eighth of its groups change at once.
@@ -175,13 +182,13 @@ With a packet limit, however it changes:
 - A piece of a newer state's update is `:incomplete` until it's the last one missing, and then it's treated just as the whole update would be. A piece that fails its own checksum, or is from another stream, is refused and costs none of the others.
 - When an acknowledgment reports which of an update's pieces have arrived, it's right about all those that it has room for. The sender doesn't repeat a piece of its unfinished update that the last acknowledgment reported as arrived.
 - If the newest update fits one packet or half the allowance, the first call after it's published gives all of it that isn't already reported as arrived.
-- A receiver gathers at most eight updates. One that comes in pieces of two sizes counts twice.
+- A receiver gathers at most eight updates. One that comes in pieces of two sizes counts twice. Making room for a ninth never drops the one that it takes for the latest repair.
 - **`set_limit` changes that end's limit and nothing else,** so the receiver still has its state and its pieces, and the sender knows what was acknowledged. It takes just the numbers from 64 to 65,507, and never panics.
 
 The claims on each call are in changedbytes.stet, those about both ends are in laws.stet and piece_laws.stet, and those about headers are in wire.stet and pieces.stet. They describe changes by encoding.stet and format.stet, which share no code with what's built.
 
 Where the proofs stop:
-- **Nothing proves that an update in pieces is ever finished,** or that its gathered pieces stay while those of other updates arrive. After a Peer's limit falls, their bytes are sent again.
+- **Nothing proves that an update in pieces is ever finished.** After a Peer's limit falls, the bytes of its gathered pieces are sent again.
 - The choice of base, and between changes and a snapshot, is proved for the moment when an update is made. One that goes in pieces may carry on after an acknowledgment has made a much smaller one possible.
 - A damaged packet that still has the right checksum is applied, as about one random corruption in four billion would be. If your state or its records end with their own CRC-32C, so may a packet that your own transport pieced together from two updates (see NOTES.md). What's proved of whole runs leaves out such a packet, and a stream id that's reused.
 - A header that no sender here would write, such as one with a padded number, may be either taken or refused, as far as the claims say. That it isn't misread is proved for whole updates and for acknowledgments, but not for pieces or reports of them.
@@ -191,7 +198,7 @@ Where the proofs stop:
 - That packets with a flipped bit or a lost end aren't applied, and that such pieces are refused.
 - **That a receiver with a limit keeps reaching newer states, and reaches the last.** Runs cover random and regular loss, delay, reordering, restarts, and limits and sizes that keep changing. They also check that each piece is sent once before any is repeated, that a new update's pieces carry `limit - 32` bytes, and that only a restarted receiver lacks their base.
 - That a new limit only makes an unfinished update start over if it's lower, and that late pieces of the old size still complete it.
-- That a receiver reports on the update that the sender is repairing, and never drops it to make room for another. A late piece is known to break this (bug 4 in REVIEWS.md).
+- That the update which a receiver takes for the latest repair is the one that the sender is repairing, however late pieces arrive, and that it reports on the one whose repair arrived last.
 - That a snapshot which has to wait isn't made, and that an acknowledgment's time follows its size, whichever pieces are missing.
 - That a piece's memory doesn't follow the size that it announces.
 - That older snapshots are kept as steps when that's worthwhile, that those stay small, and that a large state's memory is freed once it leaves the history. The figures for time and memory are only measured.

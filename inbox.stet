@@ -16,14 +16,20 @@ type Gathering {
   // No piece from this one on has arrived.
   end: Size = 0,
   was_turned_down: Bool = false,
+  // One of its pieces said that the sender was repairing it.
+  was_kept: Bool = false,
 }
   claim @first_missing <= @end <= @cut.count() and @first_missing < @cut.count()
   claim every index: Int { not @pieces.has(index) or 0 <= index < @end }
   claim every index: Int { @arrivals.has(index) == @pieces.has(index) }
   claim not @pieces.has(@first_missing) and every index in 0..@first_missing { @pieces.has(index) }
 
-// The update that the sender is repairing comes first, and is never pushed out. Otherwise the new
-// ones that arrive during a round trip would keep any from being finished.
+// The update that the sender is repairing mustn't be pushed out, or the new ones that arrive during
+// a round trip would keep any from being finished.
+//
+// The one whose repair arrived last comes first, and is reported. That piece may have been late, so
+// the latest by `is_repaired_after` is spared too. That order alone won't do, since a piece from
+// before a restart could then stay first for good.
 pub type Inbox { updates: List<Gathering> }
   claim @updates.size <= 8
   claim every i, a in @updates {
@@ -60,9 +66,17 @@ pub fn Inbox.add(edit self, piece: Piece) -> List<u8>? {
     }
   }
 
+  // No piece of another update or size costs the latest repair any of its own.
+  claim every update in old @updates {
+    update.cut == piece.cut or not (old self).is_latest_repair(update) or every index: Int {
+      @piece(update.cut, index) == (old self).piece(update.cut, index)
+    }
+  }
+
   var at = @updates.find_where(update => update.cut == piece.cut) else @start(piece.cut)
   if piece.is_kept {
     @updates.swap(0, at)
+    @updates[0].was_kept = true
     at = 0
   }
 
@@ -80,9 +94,27 @@ pub fn Inbox.add(edit self, piece: Piece) -> List<u8>? {
 fn Inbox.start(edit self, cut: Cut) -> Int {
   proved require every update in @updates { update.cut != cut }
 
-  if @updates.size == most_updates { _ = @updates.remove(1) }
+  if @updates.size == most_updates {
+    oldest = if @is_latest_repair(@updates[1]) { 2 } else { 1 }
+    _ = @updates.remove(oldest)
+  }
+
   @updates.push(Gathering { cut })
   @updates.size - 1
+}
+
+fn Inbox.is_latest_repair(self, update: Gathering) -> Bool {
+  update.was_kept and @updates.all(other => {
+    not other.was_kept or other.cut == update.cut or is_repaired_after(update.cut, other.cut)
+  })
+}
+
+// A sender goes on to a newer state, or falls back on an older base or none, or cuts smaller
+// pieces.
+fn is_repaired_after(a: Cut, b: Cut) -> Bool {
+  if a.header.sequence != b.header.sequence { return a.header.sequence > b.header.sequence }
+  if a.header.base != b.header.base { return (a.header.base else 0) < (b.header.base else 0) }
+  a.stride < b.stride
 }
 
 pub fn Inbox.drop_stale(edit self, held: Sequence) {
@@ -97,7 +129,7 @@ pub fn Inbox.drop_stale(edit self, held: Sequence) {
   @updates.retain(update => update.cut.header.sequence > held)
 }
 
-// Reports on the update that's being repaired, or on another if no piece of that one has arrived.
+// Reports on the update whose repair arrived last, or on another if that one isn't held.
 pub fn Inbox.report(self, limit: PacketLimit) -> Report? {
   claim never panics
   claim every stream: u32 {
@@ -154,7 +186,7 @@ fn Gathering.add(edit self, piece: Piece) -> List<u8>? {
 
   // If the update is applied, this is dropped as stale. If not, nothing says which piece was at
   // fault, so none of them is kept.
-  self = Gathering { cut: @cut, was_turned_down: true }
+  self = Gathering { cut: @cut, was_turned_down: true, was_kept: @was_kept }
   whole
 }
 

@@ -527,3 +527,19 @@ test "a late piece of the old size doesn't let a new update push out the one bei
   expect ends.receiver.receive(small[6]) == :applied
   expect ends.receiver.sequence == 1 and ends.holds(List.filled(3000, u8(1)))
 }
+
+test "a late piece from an earlier Peer doesn't keep the next one's update from being repaired" {
+  var ends = Ends(limit: 64)
+  late = ends.publish(noise(3000, 1), allowance: 1)
+  ends.peer = Peer.with_limit(1200)
+  pieces = ends.packets()
+  ends.deliver([pieces[0], late[0], pieces[1]])
+  for n in 2..=20 {
+    state = noise(3000, n)
+    ends.deliver(plain_pieces(plain_update(7, n, 0, state, state), 1200, is_kept: false)[..1])
+  }
+
+  ends.acknowledge()
+  expect ends.packets() == [pieces[2]]
+  expect ends.receiver.receive(pieces[2]) == :applied
+}
