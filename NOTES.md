@@ -1,8 +1,5 @@
 # Notes
 
-## Open questions
-- **Does rule 11 mean that gathered pieces are kept, or also that their bytes are never sent again?** The working answer is kept. The receiver holds on to them, and late pieces of their size still complete the update. But if the sender's limit falls while an update is unfinished, the missing pieces no longer fit, so it sends all of that update again in smaller ones. Sending just the missing bytes would need a receiver that joins pieces of different sizes.
-
 ## Rules that must always hold
 1. When my receiver accepts an update, it has the state that the sender published, byte for byte.
 2. An update never depends on a snapshot that its receiver hasn't acknowledged.
@@ -14,7 +11,7 @@
 8. Neither end gives me a packet that's longer than the limit it has at that moment, and no call gives me more than my allowance.
 9. Pieces of different updates are never joined, even where states end with their own checksum. My receiver only ever holds the state that was published with its number.
 10. However fast I publish, however small my allowance and history, and however the limit and the state's size change, my receiver keeps reaching newer states while packets get through in both directions, and reaches the last one when I stop.
-11. Setting a limit never costs the receiver its state or the pieces that it has gathered, and never makes the sender forget which state was acknowledged.
+11. Setting a limit never costs the receiver its state, and never makes the sender forget which state was acknowledged. Gathered pieces are kept, but their bytes may be sent again. The bound of eight unfinished updates comes first, so pieces of an earlier size may be pushed out like those of any other update that isn't being repaired.
 12. A late piece of an update's earlier size never costs my receiver what it has gathered at the size that's being repaired. README.md gives the orders of arrival in which it can't tell which that is.
 
 ## Other rules
