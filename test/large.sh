@@ -3,4 +3,4 @@
 set -e
 
 stet build tests/large.stet -o tmp/large
-tmp/large shrinking joining losing reporting
+tmp/large shrinking joining losing reporting pausing alternating

@@ -5,6 +5,11 @@ import random
 
 type Ends { sender: Sender, peer: Peer, receiver: Receiver, sending: Duration = 0s }
 
+fn Ends.new(history: Int) -> Ends {
+  stream = Stream { id: 1, history }
+  Ends { sender: Sender(stream), peer: Peer(), receiver: Receiver(stream) }
+}
+
 fn Ends.with_limit(limit: PacketLimit) -> Ends {
   stream = Stream { id: 1 }
   receiver = Receiver.with_limit(stream, limit)
@@ -97,6 +102,21 @@ fn report_drawn_losses(seed: Int) {
   }
 }
 
+// Every `spacing`th byte changes. The ticks take turns at `starts`, and none changes nothing.
+fn take_turns(size: Int, history: Int, spacing: Int, starts: [Int?]) {
+  var ends = Ends(history), state = List.filled(size, u8(0))
+  for tick in 1..=1200 {
+    if starts[tick % starts.size] is some(start) {
+      for at in start..size by spacing { state[at] +%= 1 }
+    }
+
+    ends.sender.publish(state)
+    if not ends.tick() { panic("a state wasn't applied") }
+  }
+
+  if ends.receiver.state() != state[..] { panic("the states differ") }
+}
+
 fn main() {
   for name in Env.args() {
     match name {
@@ -107,6 +127,9 @@ fn main() {
       "joining" => join()
       "losing" => lose_after_dip()
       "reporting" => for seed in 0..20 { report_drawn_losses(seed) }
+      // Measure these two by hand. They should peak under 150 MB and 300 MB.
+      "pausing" => take_turns(4 << 20, history: 256, spacing: 512, starts: [0, none])
+      "alternating" => take_turns(16 << 20, history: 32, spacing: 160, starts: [0, 80])
       else => panic("there's no such run")
     }
   }

@@ -104,3 +104,28 @@ test "states of one size reuse the same memory" {
     expect asked.by_sender < size / 4 and asked.by_receiver < size / 4
   }
 }
+
+// What the ends ask for while a history of 256 fills. On every `period`th tick, every 160th byte
+// changes, in each of `sets` places by turns.
+fn asked_for_history(period: Int, sets: Int) -> Asked {
+  var ends = Ends(256), state = List.filled(32 << 10, u8(0))
+  var total = Asked { by_sender: 0, by_receiver: 0 }
+  for tick in 1..=256 {
+    if tick % period == 0 {
+      for at in tick / period % sets * 32..state.size by 160 { state[at] +%= 1 }
+    }
+
+    asked = ends.send(state)
+    total.by_sender += asked.by_sender
+    total.by_receiver += asked.by_receiver
+  }
+
+  total
+}
+
+test "bytes that change every few ticks take about as little memory as those that always do" {
+  (period, sets) = each((2, 1), (3, 1), (4, 1), (1, 2), (1, 3), (1, 4), (2, 2))
+  (asked, usual) = (asked_for_history(period, sets), asked_for_history(1, 1))
+  expect asked.by_sender <= usual.by_sender * 5 / 4
+  expect asked.by_receiver <= usual.by_receiver * 5 / 4
+}
