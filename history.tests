@@ -1,3 +1,5 @@
+import random
+
 test "a snapshot is kept until one that's a whole history newer takes its slot" {
   var history = History(3)
   for sequence in [1, 2, 4, 6] {
@@ -52,4 +54,68 @@ test "states are kept whole while their changes are scattered, and as steps agai
 
   expect patched[1..20].all(is_step => is_step) and not patched[30..60].has(true) and patched[119]
   for n in 57..=120 { expect history.get(n) == published[n - 1] }
+}
+
+// Adds a state as a receiver would if it can, and otherwise as a sender does.
+fn History.take_in(edit self, state: [u8], is_received: Bool) {
+  (sequence, state_crc) = (@newest + 1, crc.crc32c(0, state))
+  if is_received and Sequence.of(@newest) is some(base) {
+    header = wire.Header { stream: 1, sequence, base }
+    var packet = wire.write_header(header, wire.state_checksum(state_crc, state.size))
+    expect delta.pack(@newest_state(), state, state.size, edit packet)
+    update = wire.read_update(packet)
+    if @can_patch(base, update.body) { return @receive_patch(base, update) }
+  }
+
+  var spare = List<u8>()
+  if not @patch_in(sequence, state) { @copy_in(sequence, state, state_crc, edit spare) }
+}
+
+fn Slot.bytes_held(self) -> Int {
+  match @content {
+    :whole(state) => state.size
+    :undo(undo) => 20 * undo.saved.size
+  }
+}
+
+// The most groups that lie between any snapshot and a whole one, not counting repeats.
+fn History.longest_walk(self) -> Int {
+  var at = @newest, walk = 0, longest = 0
+  while at != 0 {
+    walk = if @slot(at).content is :undo(undo) { walk + undo.saved.size - undo.repeats } else { 0 }
+    longest = max(longest, walk)
+    at = @slot(at).older
+  }
+
+  longest
+}
+
+// Some groups in a row, which change at their own rate, and may move on each time.
+data Part { first: Int, count: Int, period: Int, drift: Int }
+
+test "whatever changes when, memory follows the changes, and no snapshot is slow to rebuild" {
+  var rng = random.new(each(0..40))
+  is_received = each(false, true)
+  parts = List.filled_by(4, _ => Part {
+    first: rng.below(1024),
+    count: 1 + rng.below(32),
+    period: 1 + rng.below(1 + rng.below(10)),
+    drift: if rng.below(3) == 0 { rng.below(100) } else { 0 },
+  })
+
+  capacity = 1 + rng.below(256)
+  var history = History(capacity), state = List.filled(16 << 10, u8(0)), counts = List<Int>()
+  for tick in 1..=600 {
+    var changed = Set<Int>()
+    for part in parts.filter(part => tick % part.period == 0) {
+      for k in 0..part.count { changed.add((part.first + part.drift * tick + k) % 1024) }
+    }
+
+    for group in changed { state[16 * group] +%= 1 }
+    counts.push(changed.size)
+    history.take_in(state, is_received)
+    as_steps = 20 * counts.last_items(capacity).sum()
+    expect history.slots.sum(slot => slot.bytes_held()) <= as_steps * 13 / 10 + state.size
+    expect history.longest_walk() <= 6 * 1024
+  }
 }
