@@ -13,6 +13,7 @@
 10. However fast I publish, however small my allowance and history, and however the limit and the state's size change, my receiver keeps reaching newer states while packets get through in both directions, and reaches the last one when I stop.
 11. Setting a limit never costs the receiver its state, and never makes the sender forget which state was acknowledged. Gathered pieces are kept, but their bytes may be sent again. The bound of eight unfinished updates comes first, so pieces of an earlier size may be pushed out like those of any other update that isn't being repaired.
 12. A late piece of an update's earlier size never costs my receiver what it has gathered at the size that's being repaired. README.md gives the orders of arrival in which it can't tell which that is.
+13. Changing the same bytes every two, three or four ticks takes about as little memory as changing them on every tick.
 
 ## Other rules
 - The block may change size. Changes are only sent against a snapshot of the same size, so a new size costs full snapshots until one of them is acknowledged.

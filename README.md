@@ -138,7 +138,9 @@ That's the order that a sender goes in, so late pieces cost nothing of the updat
 
 ## Choosing a stream
 - **`id`.** Give each new Sender a new one, such as a random number, and tell it to receivers when they connect. A restarted sender counts from 1 again, so with its old id, its updates would look stale, or it would take a receiver's old state for its own.
-- **`history`.** Make it more than the number of states that you publish in a round trip, or every update will be a full snapshot. The sender, however many peers it has, and each receiver keep that many snapshots. Their slots, of about 70 bytes each, are allocated at the start, so put a limit on a `history` that comes from the network. Older snapshots usually take just 20 bytes for each 16-byte group that changed. They're whole copies if the state is under 16 KiB or over 2 GiB, while the changes keep landing in new places, and usually if more than an eighth of its groups change at once.
+- **`history`.** Make it more than the number of states that you publish in a round trip, or every update will be a full snapshot. The sender, however many peers it has, and each receiver keep that many snapshots. Their slots, of about 70 bytes each, are allocated at the start, so put a limit on a `history` that comes from the network. Older snapshots usually take just 20 bytes for each 16-byte group that changed. That holds wherever the changes land, and whatever rates the parts of your state change at. They're whole copies if the state is under 16 KiB or over 2 GiB, and usually if more than an eighth of its groups change at once.
+
+Otherwise, **a whole copy is only kept once the changes since the last one add up to three times the state's groups,** not counting a group that also changed in the state before. That keeps old snapshots quick to rebuild. Those copies add at most about a quarter to what the changes take, and one more copy and a spare buffer. A receiver that misses updates can need more, since a snapshot then stays in its slot for longer, and takes over the changes of those after it.
 
 The checksums catch accidents and not forgers, so use an authenticated transport on an open network.
 
@@ -201,5 +203,5 @@ Where the proofs stop:
 - That the update which a receiver takes for the latest repair is the one that the sender is repairing, however late pieces arrive, and that it reports on the one whose repair arrived last.
 - That a snapshot which has to wait isn't made, and that an acknowledgment's time follows its size, whichever pieces are missing.
 - That a piece's memory doesn't follow the size that it announces.
-- That older snapshots are kept as steps when that's worthwhile, that those stay small, and that a large state's memory is freed once it leaves the history. The figures for time and memory are only measured.
+- That older snapshots are kept as steps when that's worthwhile, that those stay small, that whole copies are as rare as is said above but keep rebuilding short, and that a large state's memory is freed once it leaves the history. The figures for time and memory are only measured.
 - That the compiled vector instructions do what the code says. A script runs the optimized build beside the plain version, with and without AVX-512, and sends it every byte mask and a 64 MiB block, both whole and in pieces, and with a limit that changes partway.

@@ -563,9 +563,7 @@ fn Receiver.receive_update(edit self, packet: [u8]) -> Outcome fails Refusal {
 
       state_crc = checked_crc(update, buffer)
       if not @snapshots.patch_in(sequence, buffer) {
-        spec (unpatched, state) = (@snapshots, buffer)
         @snapshots.swap_in(sequence, edit buffer, state_crc)
-        proof history.follows_same(old @snapshots, unpatched, @snapshots, sequence, state)
       }
 
       @spare = buffer
@@ -573,9 +571,7 @@ fn Receiver.receive_update(edit self, packet: [u8]) -> Outcome fails Refusal {
   } else {
     state_crc = checked_crc(update, update.body)
     if not @snapshots.patch_in(sequence, update.body) {
-      spec unpatched = @snapshots
       @snapshots.copy_in(sequence, update.body, state_crc, edit @spare)
-      proof history.follows_same(old @snapshots, unpatched, @snapshots, sequence, update.body)
     }
   }
 

@@ -54,16 +54,14 @@ pub type History {
   just_changed: List<u64> = [],
   // About how many groups changed in the last `capacity` steps, not counting repeats.
   churn: Size = 0,
+  // How many have changed since a snapshot was last kept whole, counted in the same way.
+  since_whole: Size = 0,
 } where slots.size >= 1
 
 // What every method relies on, and leaves true.
 pub spec fn History.is_sound(self) -> Bool {
-  @is_intact() and knows_last_step(@slots, @newest, @just_changed)
-}
-
-// What's true even between a `patch_in` that returns false and adding that state whole.
-pub spec fn History.is_intact(self) -> Bool {
   are_linked(@slots, @newest)
+    and knows_last_step(@slots, @newest, @just_changed)
     and is_padded(@state, @size)
     and @crc == crc.crc32c_of(0, @state[..@size])
     and @just_changed.size == mask_count(@size)
@@ -100,10 +98,6 @@ pub spec fn History.follows(self, before: History, sequence: Int, state: [u8]) -
             before.snapshot(other)
           }
     }
-}
-
-pub spec fn History.has_snapshots_of(self, other: History) -> Bool {
-  identical(self, History { ..other, just_changed: @just_changed, churn: @churn })
 }
 
 pub fn History.new(capacity: Capacity) -> History {
@@ -211,7 +205,7 @@ internal fn History.pack_since(self, base: Sequence, limit: Int, edit out: List<
 
 // The first snapshot from this one on that's kept whole.
 fn History.nearest_whole(self, sequence: Link) -> Link {
-  proved require @is_intact(), is_kept(@slots, sequence)
+  proved require @is_sound(), is_kept(@slots, sequence)
   claim never panics
   claim terminates
   claim is_kept(@slots, result) and undoes(@slots, result, sequence)
@@ -231,7 +225,7 @@ fn History.nearest_whole(self, sequence: Link) -> Link {
 }
 
 fn History.whole(self, sequence: Link) -> [u8] {
-  proved require @is_intact(), is_kept(@slots, sequence)
+  proved require @is_sound(), is_kept(@slots, sequence)
   proved require sequence == @newest or slot_in(@slots, sequence).content is :whole(_)
   claim result == slot_in(@slots, sequence).state
 
@@ -240,7 +234,7 @@ fn History.whole(self, sequence: Link) -> [u8] {
 }
 
 fn History.rebuilt(self, sequence: Link) -> List<u8> {
-  proved require @is_intact(), is_kept(@slots, sequence)
+  proved require @is_sound(), is_kept(@slots, sequence)
   claim never panics
   claim result == slot_in(@slots, sequence).state
 
@@ -281,13 +275,17 @@ fn mask_count(size: Size) -> Int {
 // Where more than an eighth of a state's groups change, it's quicker to copy all of it.
 fn most_saved(size: Int) -> Int { size / (8 * group_size) }
 
-// Undoing many steps is only quick if they mostly change the same groups. While they don't, states
-// are kept whole, so that rebuilding one never costs more than a few copies of it.
+// Undoing many steps is only quick if they mostly change the same groups.
 fn History.is_steady(self) -> Bool { @churn <= 2 * @size / group_size }
 
-// The count stops at the largest Size, which is far past steady, so that no history overflows it.
+// While they don't, a snapshot is kept whole now and then, so that rebuilding one never costs more
+// than a few copies of it. Each takes about a quarter as much memory as the steps before it.
+fn History.is_due_whole(self) -> Bool { not @is_steady() and @since_whole > 3 * @size / group_size }
+
+// The counts stop at the largest Size, far past those limits, so that no history overflows them.
 fn History.note_churn(edit self, count: Size) {
   @churn = min(@churn + count - @churn.ceil_div(@slots.size), 1 << 56)
+  @since_whole = min(@since_whole + count, 1 << 56)
 }
 
 // Adds `state` as the newest snapshot and returns true, if it's worth keeping as a step. Otherwise
@@ -297,22 +295,10 @@ internal fn History.patch_in(edit self, sequence: Sequence, state: [u8]) -> Bool
 
   proved require @is_sound()
   claim never panics
-  claim if result {
-    @follows(old self, sequence, state)
-  } else {
-    @is_intact() and @has_snapshots_of(old self)
-  }
+  claim if result { @follows(old self, sequence, state) } else { identical(self, old self) }
 
-  if state.size != @size or not is_patchable(@size) { return false }
+  if state.size != @size or not is_patchable(@size) or @is_due_whole() { return false }
   pages = patch.group_masks(@state, state, most_saved(@size)) else return false
-  if not @is_steady() {
-    var count = 0
-    for i, mask in pages { count += (mask & ~@just_changed[i]).count_ones() }
-    @note_churn(count)
-    @just_changed = pages
-    return false
-  }
-
   changes = Patch.between(@state, state, pages)
   room = changes.room_to_undo()
   new_crc = @crc_after(changes, proof_only(state))
@@ -328,9 +314,14 @@ internal fn History.can_patch(self, base: Sequence, changes: [u8]) -> Bool {
   claim if result { @has_steps_since(base) }
 
   is_patchable(@size)
-    and @is_steady()
     and changes.size <= @size / 12
     and @nearest_whole(base) == @newest
+    and (@is_steady() or (@is_near(base) and not @is_due_whole()))
+}
+
+// Going by the average step, few enough groups have changed since then to undo them in a patch.
+fn History.is_near(self, base: Sequence) -> Bool {
+  base >= @newest or @churn / @slots.size <= most_saved(@size) / (@newest - base)
 }
 
 pub spec fn History.has_steps_since(self, base: Sequence) -> Bool {
@@ -458,7 +449,7 @@ internal fn History.copy_in(
   state_crc: u32,
   edit spare: List<u8>,
 ) {
-  proved require @is_intact(), sequence > @newest, state_crc == crc.crc32c_of(0, state)
+  proved require @is_sound(), sequence > @newest, state_crc == crc.crc32c_of(0, state)
   claim never panics
   claim @follows(old self, sequence, state)
 
@@ -479,7 +470,7 @@ pub fn reusable(take buffer: List<u8>, size: Size) -> List<u8> {
 internal fn History.swap_in(edit self, sequence: Sequence, edit buffer: List<u8>, buffer_crc: u32) {
   require sequence > @newest
 
-  proved require @is_intact(), buffer_crc == crc.crc32c_of(0, buffer)
+  proved require @is_sound(), buffer_crc == crc.crc32c_of(0, buffer)
   claim never panics
   claim @follows(old self, sequence, old buffer)
 
@@ -487,7 +478,7 @@ internal fn History.swap_in(edit self, sequence: Sequence, edit buffer: List<u8>
     (@just_changed, @churn) = (List.filled(mask_count(buffer.size), 0), 0)
   }
 
-  (@size, @crc) = (buffer.size, buffer_crc)
+  (@size, @crc, @since_whole) = (buffer.size, buffer_crc, 0)
   buffer.reserve_exact(padded_size(@size) - @size)
   buffer.grow_to(padded_size(@size), 0)
   previous = Content.whole(replace(edit @state, buffer.take()))

@@ -38,7 +38,7 @@ test "a snapshot that's never replaced outlives the steps after it, and stays sm
   }
 }
 
-test "states are kept whole while their changes are scattered, and as steps again afterward" {
+test "a state is kept whole when scattered changes have added up to three times its groups" {
   var history = History(64), state = List.filled(16 << 10, u8(0)), published = List<List<u8>>()
   var patched = List<Bool>()
   for n in 1..=120 {
@@ -52,7 +52,7 @@ test "states are kept whole while their changes are scattered, and as steps agai
     if not patched[n - 1] { history.swap_in(n, edit buffer, crc.crc32c(0, state)) }
   }
 
-  expect patched[1..20].all(is_step => is_step) and not patched[30..60].has(true) and patched[119]
+  for n in 1..=120 { expect patched[n - 1] == (n is not 1 | 33) }
   for n in 57..=120 { expect history.get(n) == published[n - 1] }
 }
 

@@ -580,17 +580,6 @@ proof fn can_add_step(before: History, after: History, undo: Undo) {
   }
 }
 
-pub proof fn follows_same(
-  before: History,
-  same: History,
-  after: History,
-  sequence: Int,
-  state: [u8],
-) {
-  require same.has_snapshots_of(before), after.follows(same, sequence, state)
-  claim after.follows(before, sequence, state)
-}
-
 pub proof fn keeps_newest(history: History) {
   require history.is_sound()
   claim history.newest == 0 or history.snapshot(history.newest) == history.newest_state()
