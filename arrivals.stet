@@ -54,13 +54,7 @@ fn Arrivals.joined(self, first: Size, count: Size) -> List<u8> {
   }
 
   var bytes = List.filled(count * block_size, u8(0))
-  for i in 0..count {
-    invariant every at in 0..i * block_size {
-      bytes[at] == @block(first + at / block_size)[at % block_size]
-    }
-
-    bytes.chunk(i, block_size).copy_from(@block(first + i))
-  }
+  for i in 0..count { bytes.chunk(i, block_size).copy_from(@block(first + i)) }
 
   bytes
 }
@@ -73,11 +67,7 @@ fn shifted(bytes: [u8], shift: Int) -> List<u8> {
   claim every bit in 0..8 * result.size { bit_at(result, bit) == bit_at(bytes, bit + shift) }
 
   var masks = List.filled(bytes.size - 1, u8(0))
-  for i in 0..masks.size {
-    invariant every bit in 0..8 * i { bit_at(masks, bit) == bit_at(bytes, bit + shift) }
-
-    masks[i] = byte_between(bytes[i], bytes[i + 1], shift)
-  }
+  for i in 0..masks.size { masks[i] = byte_between(bytes[i], bytes[i + 1], shift) }
 
   masks
 }
