@@ -1,4 +1,5 @@
 # Reviews
+The five bugs below have been fixed. The points for the owner still stand, but for the two about gathered pieces after a fall in the limit, which rule 11 in NOTES.md settles.
 
 ## 2027-01-07, of b088a7c
 I called the optimized build from programs that aren't committed. In 100,000 random runs, with loss, repeats, reordering, receiver restarts, changing limits and states of 0 to 20,000 bytes, there was no wrong state, panic or oversized packet from the sender, and each receiver caught up once publishing stopped. I also ran the README's examples, timed states of up to 64 MiB while changing one thing at a time, and tried the gaps that are listed last.
