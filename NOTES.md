@@ -1,19 +1,16 @@
 # Notes
 
 ## Rules that must always hold
-1. When my receiver accepts an update, it has the state that the sender published, byte for byte.
+1. When my receiver accepts an update, it has the state that was published with that number, byte for byte, and it never holds any other. Pieces of different updates are never joined, even where states end with their own checksum.
 2. An update never depends on a snapshot that its receiver hasn't acknowledged.
 3. No update, before it's cut into pieces, is larger than a full snapshot, and I send only the changes whenever that's smaller and the receiver's base is still kept.
 4. A late or repeated update never moves my receiver backward.
 5. Neither end keeps more snapshots than I allowed, however long the other stays silent. Beyond those, a sender keeps at most one unfinished update for each connection, and a receiver eight, in memory that follows the bytes that have arrived.
 6. A bad packet never crashes my program, or spoils the state that it already has.
-7. Once packets get through again, my receiver catches up.
+7. While packets get through in both directions, my receiver keeps reaching newer states, and reaches the last one when I stop. That holds whatever was lost before, however fast I publish, however small my allowance and history, and however the limit and the state's size change.
 8. Neither end gives me a packet that's longer than the limit it has at that moment, and no call gives me more than my allowance.
-9. Pieces of different updates are never joined, even where states end with their own checksum. My receiver only ever holds the state that was published with its number.
-10. However fast I publish, however small my allowance and history, and however the limit and the state's size change, my receiver keeps reaching newer states while packets get through in both directions, and reaches the last one when I stop.
-11. Setting a limit never costs the receiver its state, and never makes the sender forget which state was acknowledged. Gathered pieces are kept, but their bytes may be sent again. The bound of eight unfinished updates comes first, so pieces of an earlier size may be pushed out like those of any other update that isn't being repaired.
-12. A late piece of an update's earlier size never costs my receiver what it has gathered at the size that's being repaired. README.md gives the orders of arrival in which it can't tell which that is.
-13. Changing the same bytes every two, three or four ticks takes about as little memory as changing them on every tick.
+9. Setting a limit never costs the receiver its state, and never makes the sender forget which state was acknowledged. Gathered pieces are kept, but their bytes may be sent again. Rule 5's bound of eight comes first, so pieces of an earlier size may be pushed out like those of any other update that isn't being repaired. A late piece of an earlier size never costs my receiver what it has gathered at the size that's being repaired. README.md gives the orders of arrival in which it can't tell which that is.
+10. Changing the same bytes every two, three or four ticks takes about as little memory as changing them on every tick.
 
 ## Other rules
 - The block may change size. Changes are only sent against a snapshot of the same size, so a new size costs full snapshots until one of them is acknowledged.

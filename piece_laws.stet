@@ -1,5 +1,5 @@
-// Rule 9, proved on the real calls as the rules in laws.stet are. A header names one update, byte
-// for byte, so pieces that have the same header can only be joined into that one.
+// Rule 1 for updates in pieces, proved on the real calls as in laws.stet. A header names one
+// update, byte for byte, so pieces that have the same header can only be joined into that one.
 //
 // New ends agree with an empty list, and each call keeps that so. That covers any run in which
 // packets are lost, repeated or late, from any of a sender's connections, whatever their limits,
@@ -86,7 +86,7 @@ internal proof fn publishing_spoils_no_piece(
   }
 }
 
-// Rule 11. No new limit makes a sender forget what was acknowledged, or changes its base.
+// Rule 9. No new limit makes a sender forget what was acknowledged, or changes its base.
 internal fn set_sender_limit(
   sender: Sender,
   edit peer: Peer,
