@@ -1,70 +1,53 @@
 // Long runs with large states, which need the optimized build. Each argument names one.
 
-import changedbytes { PacketLimit, Peer, Receiver, Sender, Stream }
+import changedbytes { PacketLimit }
 import random
-
-type Ends { sender: Sender, peer: Peer, receiver: Receiver, sending: Duration = 0s }
-
-fn Ends.new(history: Int) -> Ends {
-  stream = Stream { id: 1, history }
-  Ends { sender: Sender(stream), peer: Peer(), receiver: Receiver(stream) }
-}
-
-fn Ends.with_limit(limit: PacketLimit) -> Ends {
-  stream = Stream { id: 1 }
-  receiver = Receiver.with_limit(stream, limit)
-  Ends { sender: Sender(stream), peer: Peer.with_limit(limit), receiver }
-}
-
-// The first `lost` packets don't arrive. Returns whether a state was applied.
-fn Ends.tick(edit self, lost: Size = 0) -> Bool {
-  held = @receiver.sequence
-  started = Clock.monotonic()
-  packets = @sender.packets_for(edit @peer, 16)
-  @sending += Clock.monotonic() - started
-  for packet in packets[lost..] { @receiver.receive(packet) }
-  @sender.acknowledge(edit @peer, @receiver.acknowledgment())
-  @receiver.sequence != held
-}
+import ./ends { Ends }
 
 // The limit dips once a second, while the state shrinks.
 fn shrink(size: Int, per_tick: Int, dip: PacketLimit, ticks: Int, longest_wait: Int) {
-  var ends = Ends.with_limit(1200), last_applied = 0
+  var ends = Ends(1200), last_applied = 0
   zeros = List.filled(size, u8(0))
   for tick in 1..=ticks {
     limit = if tick % 60 == 0 { dip } else { 1200 }
     ends.peer.set_limit(limit)
     ends.receiver.set_limit(limit)
     if tick % 2 == 1 { ends.sender.publish(zeros[..size - per_tick * tick]) }
-    if ends.tick() { last_applied = tick }
+    if ends.round_trip() { last_applied = tick }
     if tick - last_applied >= longest_wait { panic("no state from tick {last_applied} to {tick}") }
   }
 }
 
 // A state is published on every tick, while a new receiver gets the first.
 fn join() {
-  var ends = Ends.with_limit(1200), state = List.filled(32 << 20, u8(0))
+  var ends = Ends(1200), state = List.filled(32 << 20, u8(0)), sending = 0s
   for tick in 1..=1796 {
     state[0] +%= 1
     ends.sender.publish(state)
-    if ends.tick() != (tick == 1796) { panic("the first state is early or late") }
+    started = Clock.monotonic()
+    packets = ends.packets()
+    sending += Clock.monotonic() - started
+    ends.deliver(packets)
+    ends.acknowledge()
+    has_state = ends.receiver.sequence is not none
+    if has_state != (tick == 1796) { panic("the first state is early or late") }
   }
 
   if ends.receiver.sequence != 1 { panic("another state came first") }
-  Console.print("joining: {ends.sending} in packets_for")
-  if ends.sending >= 300ms { panic("packets_for is slow") }
+  Console.print("joining: {sending} in packets_for")
+  if sending >= 300ms { panic("packets_for is slow") }
 }
 
 // The first of a million pieces is missing until all the others have had their turn.
 fn lose_after_dip() {
   started = Clock.monotonic()
-  var ends = Ends.with_limit(65_507)
+  var ends = Ends(65_507)
   ends.sender.publish(List.filled(32 << 20, u8(0)))
-  _ = ends.tick(lost: 1)
+  ends.round_trip(lost: 1)
   ends.peer.set_limit(64)
-  _ = ends.tick(lost: 1)
+  ends.round_trip(lost: 1)
   ends.peer.set_limit(65_507)
-  while not ends.tick() {
+  while not ends.round_trip() {
     if Clock.monotonic() - started >= 10s { panic("the run is slow") }
   }
 
@@ -86,7 +69,7 @@ fn best_time<E>(work: fn() fails E) -> Duration fails E {
 // To read an acknowledgment is just to checksum and copy it. Whichever pieces are missing, making
 // one should cost a small multiple of that.
 fn report_drawn_losses(seed: Int) {
-  var rng = random.new(seed), ends = Ends.with_limit(64 + rng.below(65_444))
+  var rng = random.new(seed), ends = Ends(64 + rng.below(65_444))
   ends.peer.set_limit(64 + rng.below(64))
   ends.sender.publish(List.filled(16 << 20, u8(0)))
   for _ in 0..10 {
@@ -104,14 +87,14 @@ fn report_drawn_losses(seed: Int) {
 
 // Every `spacing`th byte changes. The ticks take turns at `starts`, and none changes nothing.
 fn take_turns(size: Int, history: Int, spacing: Int, starts: [Int?]) {
-  var ends = Ends(history), state = List.filled(size, u8(0))
+  var ends = Ends.without_limit(history), state = List.filled(size, u8(0))
   for tick in 1..=1200 {
     if starts[tick % starts.size] is some(start) {
       for at in start..size by spacing { state[at] +%= 1 }
     }
 
     ends.sender.publish(state)
-    if not ends.tick() { panic("a state wasn't applied") }
+    if not ends.round_trip() { panic("a state wasn't applied") }
   }
 
   if ends.receiver.state() != state[..] { panic("the states differ") }

@@ -1,58 +1,10 @@
 // Examples of connections that have a packet limit.
 
-import changedbytes { Allowance, LimitOutOfRange, PacketLimit, Peer, Receiver, Sender, Stream }
+import changedbytes { Allowance, LimitOutOfRange, PacketLimit, Peer, Receiver }
 import crc
 import sim
+import ./ends { Ends, world, zeros }
 import ./plain { noise, plain_acknowledgment, plain_changes, plain_pieces, plain_update }
-
-data Ends { sender: Sender, peer: Peer, receiver: Receiver }
-
-fn Ends.new(limit: PacketLimit = 1200, history: Int = 32, id: u32 = 7) -> Ends {
-  stream = Stream { id, history }
-  receiver = Receiver.with_limit(stream, limit)
-  Ends { sender: Sender(stream), peer: Peer.with_limit(limit), receiver }
-}
-
-fn Ends.packets(edit self, allowance: Allowance = 16) -> List<List<u8>> {
-  packets = @sender.packets_for(edit @peer, allowance)
-  expect packets.size <= allowance and packets.all(packet => packet.size <= (@peer.limit else 0))
-  packets
-}
-
-fn Ends.publish(edit self, state: [u8], allowance: Allowance = 16) -> List<List<u8>> {
-  @sender.publish(state)
-  @packets(allowance)
-}
-
-fn Ends.deliver(edit self, packets: [List<u8>]) {
-  for packet in packets { @receiver.receive(packet) }
-}
-
-fn Ends.acknowledge(edit self) {
-  acknowledgment = @receiver.acknowledgment()
-  expect acknowledgment.size <= (@receiver.limit else 0)
-  @sender.acknowledge(edit @peer, acknowledgment)
-}
-
-fn Ends.round_trip(edit self, allowance: Allowance = 16) {
-  @deliver(@packets(allowance))
-  @acknowledge()
-}
-
-fn Ends.set_limits(edit self, limit: Int) {
-  @peer.set_limit(limit)
-  @receiver.set_limit(limit)
-}
-
-fn Ends.holds(self, state: [u8]) -> Bool { @receiver.state() == state }
-
-fn zeros(size: Int) -> List<u8> { List.filled(size, u8(0)) }
-
-fn world(tick: Int) -> List<u8> {
-  var state = zeros(131_072)
-  for at in 0..state.size by 256 { state[at] = u8.wrap(tick) }
-  state
-}
 
 test "a snapshot goes in pieces, and small changes go as they would with no limit" {
   var ends = Ends(), state = zeros(4096)
@@ -422,11 +374,9 @@ test "after the limit rises, changes go whole" {
 }
 
 test "a connection can be given its first limit, and the sender's others go on without one" {
-  var ends = Ends(), other = Peer()
-  (ends.peer, ends.receiver) = (Peer(), Receiver(ends.sender.stream))
+  var ends = Ends.without_limit(), other = Peer()
   ends.sender.publish(zeros(4096))
-  ends.deliver(ends.sender.packets_for(edit ends.peer, 16))
-  ends.sender.acknowledge(edit ends.peer, ends.receiver.acknowledgment())
+  ends.round_trip()
   ends.sender.acknowledge(edit other, ends.receiver.acknowledgment())
 
   ends.set_limits(500)

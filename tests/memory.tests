@@ -1,19 +1,12 @@
 // A test can't see how much memory an end holds, but it can see when one asks for more. An end that
 // takes a large state without asking must have had that much lying unused.
 
-import changedbytes { Peer, Receiver, Sender, Stream }
 import sim
+import ./ends { Ends }
 import ./plain { plain_changes, plain_update }
-
-data Ends { sender: Sender, peer: Peer, receiver: Receiver }
 
 // The bytes that each end asked the heap for.
 data Asked { by_sender: Int, by_receiver: Int }
-
-fn Ends.new(history: Int) -> Ends {
-  stream = Stream { id: 1, history }
-  Ends { sender: Sender(stream), peer: Peer(), receiver: Receiver(stream) }
-}
 
 // Sends a state in which every byte is new.
 fn Ends.send_fresh(edit self, size: Int) -> Asked {
@@ -25,12 +18,12 @@ fn Ends.send(edit self, state: [u8]) -> Asked {
   packet = @sender.update_for(@peer) else panic("there's no update to send")
   by_receiver = sim.bytes_allocated(() => @receiver.receive(packet))
   expect @receiver.state() == state
-  @sender.acknowledge(edit @peer, @receiver.acknowledgment())
+  @acknowledge()
   Asked { by_sender, by_receiver }
 }
 
 test "a large state's memory isn't kept for the small states after it" {
-  var ends = Ends(4)
+  var ends = Ends.without_limit(4)
   for _ in 0..6 {
     asked = ends.send_fresh(20_000)
     expect asked.by_sender >= 20_000 and asked.by_receiver >= 20_000
@@ -61,7 +54,8 @@ fn Ends.similar_state(self, size: Int) -> List<u8> {
 // It claims to follow the snapshot from `age` states ago, and to have this size.
 fn Ends.send_damaged(edit self, age: Int, size: Int) {
   zeros = List.filled(size, u8(0))
-  packet = plain_update(1, (@sender.sequence else 0) + 1, age, [1], plain_changes(zeros, zeros))
+  sequence = (@sender.sequence else 0) + 1
+  packet = plain_update(@sender.stream.id, sequence, age, [1], plain_changes(zeros, zeros))
   expect (@receiver.receive(packet) catch _ { :stale }) != :applied
 }
 
@@ -74,7 +68,7 @@ test "once no snapshot of a size is kept, nor is any memory for one" (
 ) {
   if last.size >= gone.size { return }
 
-  var ends = Ends(history)
+  var ends = Ends.without_limit(history)
   for step in steps.first_items(12) + [Step.send_fresh(gone)] {
     match step {
       :send_fresh(scale) => _ = ends.send_fresh(scale.size)
@@ -96,7 +90,7 @@ test "once no snapshot of a size is kept, nor is any memory for one" (
 }
 
 test "states of one size reuse the same memory" {
-  var ends = Ends(each(1, 4))
+  var ends = Ends.without_limit(each(1, 4))
   size = each(4000, 17_000)
   for _ in 0..6 { _ = ends.send_fresh(size) }
   for _ in 0..6 {
@@ -108,7 +102,7 @@ test "states of one size reuse the same memory" {
 // What the ends ask for while a history of 256 fills. On every `period`th tick, every 160th byte
 // changes, in each of `sets` places by turns.
 fn asked_for_history(period: Int, sets: Int) -> Asked {
-  var ends = Ends(256), state = List.filled(32 << 10, u8(0))
+  var ends = Ends.without_limit(256), state = List.filled(32 << 10, u8(0))
   var total = Asked { by_sender: 0, by_receiver: 0 }
   for tick in 1..=256 {
     if tick % period == 0 {

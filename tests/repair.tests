@@ -1,9 +1,9 @@
 // Runs a connection that has a limit over a network that loses, repeats and reorders packets, and
-// checks each packet against the rules in NOTES.md. It reads them with its own code.
+// checks each packet against the rules in NOTES.md.
 
 import changedbytes { Allowance, PacketLimit, Peer, Receiver, Sender, Stream }
-import leb128
 import random
+import ./fields { Name, is_repair, name_of, numbers_in, reported_in }
 import ./plain { disturbed, noise, plain_acknowledgment, plain_pieces, plain_update }
 
 type History = Int where 1 <= it <= 6
@@ -25,34 +25,6 @@ type Step =
   | set_receiver_limit(NewLimit)
   // A packet whose header is damaged, so that it names a base which nobody has.
   | deliver_stray
-
-data Name { sequence: Int, age: Int, stride: Int, index: Int }
-
-// The first `count` numbers after a packet's stream, and the bytes after those.
-fn numbers_in(packet: [u8], count: Int) -> (List<Int>, [u8]) {
-  var at = 9, numbers = List<Int>()
-  for _ in 0..count { numbers.push(Int(leb128.read(packet, edit at) else never)) }
-  (numbers, packet[at..])
-}
-
-fn name_of(piece: [u8]) -> Name {
-  [sequence, age, _, stride, index] = numbers_in(piece, 5).0 else never
-  Name { sequence, age, stride, index }
-}
-
-fn is_repair(piece: [u8]) -> Bool { numbers_in(piece, 5).1[0] == 1 }
-
-fn reported_in(acknowledgment: [u8]) -> List<Name> {
-  if acknowledgment[4] == 3 { return [] }
-  (numbers, rest) = numbers_in(acknowledgment, 6)
-  [_, sequence, age, _, stride, missing] = numbers else never
-  List
-    .filled_by(missing + 8 * (rest.size - 1), index => Name { sequence, age, stride, index })
-    .filter(name => {
-      bit = name.index - missing
-      bit < 0 or (rest[1 + bit / 8] >> (bit % 8)) & 1 == 1
-    })
-}
 
 data World {
   sender_limit: PacketLimit,

@@ -1,14 +1,9 @@
 // A snapshot that has to wait should cost the sender nothing, whatever made it a snapshot.
 
 import changedbytes { Peer, Receiver, Sender, Stream }
-import leb128
 import random
 import sim
-
-fn sequence_of(packet: [u8]) -> Int {
-  var at = 9
-  Int(leb128.read(packet, edit at) else never)
-}
+import ./fields { numbers_in }
 
 test "a call that sends none of the newest snapshot only needs memory for its packets" {
   var rng = random.new(each(0..20))
@@ -37,7 +32,7 @@ test "a call that sends none of the newest snapshot only needs memory for its pa
 
     var packets = List<List<u8>>()
     asked = sim.bytes_allocated(() => packets = sender.packets_for(edit peer, 1 + rng.below(8)))
-    if not has_base and packets.all(packet => sequence_of(packet) < sizes.size) {
+    if not has_base and packets.all(packet => numbers_in(packet, 1).0[0] < sizes.size) {
       expect asked <= 2 * packets.sum(packet => packet.size) + 2000
       waits += 1
     }
