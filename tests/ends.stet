@@ -66,3 +66,16 @@ pub fn world(tick: Int) -> List<u8> {
   for at in 0..state.size by 256 { state[at] = u8.wrap(tick) }
   state
 }
+
+// Loses two of the world's pieces, and acknowledges the rest. Returns the two.
+pub fn Ends.send_world_but_two(edit self) -> List<List<u8>> {
+  pieces = @publish(world(1), allowance: 200)
+  if pieces.size != 113 or Set.of(pieces).size != 113 { panic("the world isn't in 113 pieces") }
+  for index, piece in pieces {
+    if index is 4 | 76 { continue }
+    if @receiver.receive(piece) != :incomplete { panic("a piece wasn't gathered") }
+  }
+
+  @acknowledge()
+  [pieces[4], pieces[76]]
+}

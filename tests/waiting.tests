@@ -1,9 +1,91 @@
-// A snapshot that has to wait should cost the sender nothing, whatever made it a snapshot.
+// While one update is being repaired, a newer one goes out beside it, takes its place or waits. A
+// snapshot that has to wait should cost the sender nothing, whatever made it a snapshot.
 
 import changedbytes { Peer, Receiver, Sender, Stream }
 import random
 import sim
+import ./ends { Ends, world }
 import ./fields { numbers_in }
+import ./plain { noise }
+
+// The receiver holds the world's first state, and has acknowledged one piece of the second.
+fn Ends.repairing_second_state() -> Ends {
+  var ends = Ends()
+  ends.deliver(ends.publish(world(1), allowance: 200))
+  ends.acknowledge()
+  ends.deliver(ends.publish(world(2))[..1])
+  ends.acknowledge()
+  ends
+}
+
+test "an update that fits half the allowance goes out at once, beside the repairs" {
+  var ends = Ends.repairing_second_state()
+  allowance = each(5, 6, 16)
+  packets = ends.publish(world(3), allowance)
+  expect packets.size == if allowance == 5 { 2 } else { 5 }
+  ends.deliver(packets)
+  expect ends.holds(world(if allowance == 5 { 2 } else { 3 }))
+}
+
+test "an update that isn't known to need repairs takes at most one packet beside the newest" {
+  var ends = Ends()
+  ends.deliver(ends.publish(world(1), allowance: 200))
+  ends.acknowledge()
+  _ = ends.publish(world(2))
+  third = ends.publish(world(3))
+  expect third.size == 3
+
+  ends.deliver(third[..1])
+  ends.acknowledge()
+  expect ends.publish(world(4)).size == 4
+}
+
+test "an update that fits one packet goes out in every call, even with an allowance of 1" {
+  var ends = Ends.repairing_second_state()
+  packets = ends.publish(world(1), allowance: 1)
+  expect ends.packets(1) == packets
+  ends.deliver(packets)
+  expect ends.receiver.sequence == 3 and ends.holds(world(1))
+}
+
+test "a small update takes the place of one that has far to go" {
+  var ends = Ends()
+  _ = ends.publish(world(1), allowance: 1)
+  ends.sender.publish(noise(3000, 1))
+  for _ in 0..3 { ends.round_trip(allowance: 1) }
+  expect ends.holds(noise(3000, 1)) and ends.packets().is_empty()
+}
+
+test "a small update takes the place of one that has started over" {
+  var ends = Ends()
+  _ = ends.publish(world(1), allowance: 1)
+  ends.set_limits(500)
+  ends.sender.publish(noise(3000, 1))
+  for _ in 0..7 { ends.round_trip(allowance: 1) }
+  expect ends.holds(noise(3000, 1)) and ends.packets().is_empty()
+}
+
+test "after the limit rises, a new update with fewer pieces takes the unfinished one's place" {
+  var ends = Ends(limit: 64)
+  _ = ends.publish(world(1))
+  ends.set_limits(1200)
+  ends.sender.publish(world(2))
+  for _ in 0..8 { ends.round_trip() }
+  expect ends.holds(world(2)) and ends.packets().is_empty()
+}
+
+test "an update that has to wait isn't made again in every call" {
+  var ends = Ends()
+  for tick in 1..=2 { _ = ends.publish(world(tick), allowance: 1) }
+  expect sim.bytes_allocated(() => _ = ends.packets(1)) < 10_000
+}
+
+test "a call that carries on with a first snapshot doesn't copy a state that's just published" {
+  var ends = Ends()
+  _ = ends.publish(world(1), allowance: 1)
+  ends.sender.publish(world(2))
+  expect sim.bytes_allocated(() => _ = ends.packets(1)) < 10_000
+}
 
 test "a call that sends none of the newest snapshot only needs memory for its packets" {
   var rng = random.new(each(0..20))
