@@ -141,6 +141,18 @@ test "a receiver follows states that change, grow, shrink and empty" {
   }
 }
 
+test "publishing the same bytes again makes a new state, with just a header and empty masks" {
+  var sender = Sender(Stream { id: 7 }), peer = Peer(), receiver = Receiver(sender.stream)
+  state = List.filled(65_536, u8(0))
+  sender.publish(state)
+  _ = exchange(sender, edit peer, edit receiver)
+
+  sender.publish(state)
+  packets = sender.packets_for(edit peer, 16)
+  expect packets.size == 1 and packets[0].size == 523
+  expect receiver.receive(packets[0]) == :applied and receiver.sequence == 2
+}
+
 test "late and repeated updates are ignored" {
   var sender = sender_at(1), peer = Peer(), receiver = Receiver(stream)
   first = sender.packet_for(peer)

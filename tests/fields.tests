@@ -17,6 +17,12 @@ pub fn name_of(piece: [u8]) -> Name {
   Name { sequence, age, stride, index }
 }
 
+// A piece's state, its index, and how many of the update's bytes it carries.
+pub fn outline_of(piece: [u8]) -> (Int, Int, Int) {
+  (numbers, rest) = numbers_in(piece, 5)
+  (numbers[0], numbers[4], rest.size - 1)
+}
+
 pub fn is_repair(piece: [u8]) -> Bool { numbers_in(piece, 5).1[0] == 1 }
 
 pub fn reported_in(acknowledgment: [u8]) -> List<Name> {

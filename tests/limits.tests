@@ -3,6 +3,7 @@
 import changedbytes { Allowance, LimitOutOfRange, PacketLimit, Peer, Receiver }
 import sim
 import ./ends { Ends, world, zeros }
+import ./fields { outline_of }
 import ./plain { plain_changes, plain_pieces, plain_update }
 
 // Its changes from 4,096 zeros take 1,169 bytes.
@@ -104,6 +105,15 @@ test "an unfinished update starts over in smaller pieces when the limit falls" {
   expect ends.holds(zeros(131_072)) and ends.packets().is_empty()
 }
 
+test "once an update has started over, a further fall cuts it for an eighth less" {
+  var ends = Ends()
+  ends.sender.publish(zeros(131_072))
+  for (limit, index, size) in [(1200, 0, 1168), (1000, 0, 968), (999, 0, 843), (900, 1, 843)] {
+    ends.peer.set_limit(limit)
+    expect ends.packets(1).map(outline_of) == [(1, index, size)]
+  }
+}
+
 test "a late piece still completes an update that has started over" {
   var ends = Ends()
   lost = ends.send_world_but_two()
@@ -112,6 +122,22 @@ test "a late piece still completes an update that has started over" {
   ends.deliver(lost)
   ends.acknowledge()
   expect ends.holds(world(1)) and ends.packets().is_empty()
+}
+
+test "pieces of the first size outlast seven falls in the limit, but not eight" {
+  var ends = Ends()
+  pieces = ends.publish(zeros(131_072), allowance: 200)
+  expect pieces.size == 113
+  ends.deliver(pieces[1..])
+  ends.acknowledge()
+
+  falls = each(7, 8)
+  for limit in [1000, 850, 700, 600, 500, 400, 340, 280][..falls] {
+    ends.peer.set_limit(limit)
+    ends.round_trip()
+  }
+
+  expect ends.receiver.receive(pieces[0]) == if falls == 7 { :applied } else { :incomplete }
 }
 
 test "only the lost pieces are sent again, unless a call finds the limit lower" {

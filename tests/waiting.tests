@@ -4,8 +4,8 @@
 import changedbytes { Peer, Receiver, Sender, Stream }
 import random
 import sim
-import ./ends { Ends, world }
-import ./fields { numbers_in }
+import ./ends { Ends, world, zeros }
+import ./fields { numbers_in, outline_of }
 import ./plain { noise }
 
 // The receiver holds the world's first state, and has acknowledged one piece of the second.
@@ -16,6 +16,16 @@ fn Ends.repairing_second_state() -> Ends {
   ends.deliver(ends.publish(world(2))[..1])
   ends.acknowledge()
   ends
+}
+
+// Runs some ticks with nothing lost. Returns the tick and the number of each state that's applied.
+fn Ends.applied_in(edit self, ticks: Int) -> List<(Int, Int)> {
+  var applied = List<(Int, Int)>()
+  for tick in 1..=ticks {
+    if @round_trip() { applied.push((tick, @receiver.sequence else never)) }
+  }
+
+  applied
 }
 
 test "an update that fits half the allowance goes out at once, beside the repairs" {
@@ -72,6 +82,46 @@ test "after the limit rises, a new update with fewer pieces takes the unfinished
   ends.sender.publish(world(2))
   for _ in 0..8 { ends.round_trip() }
   expect ends.holds(world(2)) and ends.packets().is_empty()
+}
+
+test "an update in larger pieces only replaces one that has started over if it's under half" {
+  var ends = Ends()
+  _ = ends.publish(zeros(100_000), allowance: 1)
+  ends.peer.set_limit(532)
+  _ = ends.packets(1)
+  ends.peer.set_limit(1200)
+
+  (size, next) = each((49_490, (2, 0, 1168)), (49_491, (1, 1, 500)))
+  expect ends.publish(zeros(size), allowance: 1).map(outline_of) == [next]
+}
+
+test "large updates wait for as long as acknowledgments are lost" {
+  var ends = Ends()
+  for tick in 1..=20 { ends.deliver(ends.publish(List.filled(131_072, u8(tick)))) }
+  expect ends.receiver.sequence == 1
+  ends.acknowledge()
+  expect ends.applied_in(8) == [(8, 20)]
+}
+
+test "a large update from before an outage is finished before a smaller one" {
+  var ends = Ends()
+  ends.sender.publish(zeros(1_048_576))
+  for _ in 0..60 { ends.round_trip(lost: 16) }
+  ends.sender.publish(zeros(20_000))
+  expect ends.applied_in(59) == [(57, 1), (59, 2)]
+}
+
+test "a snapshot that a late request started is finished, though changes would now do" {
+  var ends = Ends(), state = zeros(1_048_576)
+  request = ends.receiver.acknowledgment()
+  ends.sender.publish(state)
+  expect ends.applied_in(58) == [(57, 1)]
+
+  is_delivered = each(false, true)
+  if is_delivered { ends.sender.acknowledge(edit ends.peer, request) }
+  state[0] = 1
+  ends.sender.publish(state)
+  expect ends.applied_in(57) == [(if is_delivered { 57 } else { 1 }, 2)]
 }
 
 test "an update that has to wait isn't made again in every call" {
