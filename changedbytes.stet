@@ -200,14 +200,14 @@ pub fn Sender.packets_for(self, edit peer: Peer, allowance: Allowance) -> List<L
     result == [update]
   }
 
-  // Each packet comes from the newest update or the kept one, which was once the newest.
+  // Each packet comes from the newest update or the repair, which was once the newest.
   claim every packet in result {
-    outbox.is_from(packet, newest) or outbox.is_from(packet, peer.outbox.kept_update())
+    outbox.is_from(packet, newest) or outbox.is_from(packet, peer.outbox.repair_update())
   }
 
-  claim peer.outbox.kept_update() is not some(kept)
-    or (old peer).outbox.kept_update() == kept
-    or newest == kept
+  claim peer.outbox.repair_update() is not some(repair)
+    or (old peer).outbox.repair_update() == repair
+    or newest == repair
 
   // A small update doesn't wait, in the first call after it's published.
   claim if peer.limit is some(limit)
@@ -225,7 +225,7 @@ pub fn Sender.packets_for(self, edit peer: Peer, allowance: Allowance) -> List<L
   sequence = @sequence else return []
   choice = Choice { stream: @stream.id, sequence, start: @start_for(peer) }
   peer.outbox.drop_finished(choice)
-  peer.outbox.fit_kept(limit)
+  peer.outbox.fit_repair(limit)
   if @usable_base(peer) is none {
     size = wire.snapshot_size(sequence, @snapshots.newest_state().size)
     peer.outbox.foresee_snapshot(choice, size, limit, allowance)
@@ -296,7 +296,7 @@ pub fn Sender.acknowledge(self, edit peer: Peer, packet: [u8]) fails Refusal {
       and (heard.sequence else 0) <= (@sequence else 0))
   claim if fails { peer == old peer }
   claim peer.limit == old peer.limit
-    and peer.outbox.kept_update() == (old peer).outbox.kept_update()
+    and peer.outbox.repair_update() == (old peer).outbox.repair_update()
 
   // Only this acknowledgment's report counts from now on.
   claim if succeeds { peer.outbox.report == wire.try_read_report(packet) }

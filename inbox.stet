@@ -17,7 +17,7 @@ type Gathering {
   end: Size = 0,
   was_turned_down: Bool = false,
   // One of its pieces said that the sender was repairing it.
-  was_kept: Bool = false,
+  is_repair: Bool = false,
 }
   claim @first_missing <= @end <= @cut.count() and @first_missing < @cut.count()
   claim every index: Int { not @pieces.has(index) or 0 <= index < @end }
@@ -27,8 +27,8 @@ type Gathering {
 // The update that the sender is repairing mustn't be pushed out, or the new ones that arrive during
 // a round trip would keep any from being finished.
 //
-// The one whose repair arrived last comes first, and is reported. That piece may have been late, so
-// the latest by `is_repaired_after` is spared too. That order alone won't do, since a piece from
+// The repair whose piece arrived last comes first, and is reported. That piece may have been late,
+// so the latest by `is_repaired_after` is spared too. That order alone won't do, since a piece from
 // before a restart could then stay first for good.
 pub type Inbox { updates: List<Gathering> }
   claim @updates.size <= 8
@@ -74,9 +74,9 @@ pub fn Inbox.add(edit self, piece: Piece) -> List<u8>? {
   }
 
   var at = @updates.find_where(update => update.cut == piece.cut) else @start(piece.cut)
-  if piece.is_kept {
+  if piece.is_repair {
     @updates.swap(0, at)
-    @updates[0].was_kept = true
+    @updates[0].is_repair = true
     at = 0
   }
 
@@ -104,8 +104,8 @@ fn Inbox.start(edit self, cut: Cut) -> Int {
 }
 
 fn Inbox.is_latest_repair(self, update: Gathering) -> Bool {
-  update.was_kept and @updates.all(other => {
-    not other.was_kept or other.cut == update.cut or is_repaired_after(update.cut, other.cut)
+  update.is_repair and @updates.all(other => {
+    not other.is_repair or other.cut == update.cut or is_repaired_after(update.cut, other.cut)
   })
 }
 
@@ -129,7 +129,7 @@ pub fn Inbox.drop_stale(edit self, held: Sequence) {
   @updates.retain(update => update.cut.header.sequence > held)
 }
 
-// Reports on the update whose repair arrived last, or on another if that one isn't held.
+// Reports on the repair whose piece arrived last, or on another if that one isn't held.
 pub fn Inbox.report(self, limit: PacketLimit) -> Report? {
   claim never panics
   claim every stream: u32 {
@@ -186,7 +186,7 @@ fn Gathering.add(edit self, piece: Piece) -> List<u8>? {
 
   // If the update is applied, this is dropped as stale. If not, nothing says which piece was at
   // fault, so none of them is kept.
-  self = Gathering { cut: @cut, was_turned_down: true, was_kept: @was_kept }
+  self = Gathering { cut: @cut, was_turned_down: true, is_repair: @is_repair }
   whole
 }
 

@@ -26,7 +26,7 @@ pub data Choice { stream: u32, sequence: Sequence, start: Sequence? }
 
 pub type Outbox {
   // The update that's repaired until it arrives, however many newer states there are by then.
-  kept: Transfer?,
+  repair: Transfer?,
   // From the last acknowledgment to arrive. Earlier ones don't count, since the receiver may have
   // restarted.
   pub readonly report: Report?,
@@ -36,41 +36,41 @@ pub type Outbox {
 }
 
 pub fn Outbox.new() -> Outbox {
-  Outbox { kept: none, report: none, last_cut: none, last_cut_size: 0 }
+  Outbox { repair: none, report: none, last_cut: none, last_cut_size: 0 }
 }
 
 pub fn Outbox.hear(edit self, take report: Report?) { @report = report }
 
-// Drops the kept update if the receiver no longer needs it, or can't use it.
+// Drops the repair if the receiver no longer needs it, or can't use it.
 pub fn Outbox.drop_finished(edit self, choice: Choice) {
-  claim identical(self, old self) or identical(self, Outbox { ..old self, kept: none })
-  claim if choice.start == choice.sequence { @kept is none }
+  claim identical(self, old self) or identical(self, Outbox { ..old self, repair: none })
+  claim if choice.start == choice.sequence { @repair is none }
 
-  kept = @kept else return
-  header = kept.cut.header
-  was_turned_down = @report is some(report) and report.cut == kept.cut and report.was_turned_down
+  repair = @repair else return
+  header = repair.cut.header
+  was_turned_down = @report is some(report) and report.cut == repair.cut and report.was_turned_down
   if header.stream != choice.stream
       or (was_turned_down and header.sequence < choice.sequence)
       or not ((header.base else 0) <= (choice.start else 0) < header.sequence <= choice.sequence) {
-    @kept = none
+    @repair = none
   }
 }
 
-// Starts the kept update over in smaller pieces, if the limit has fallen. A higher limit leaves it
+// Starts the repair over in smaller pieces, if the limit has fallen. A higher limit leaves it
 // as it is, so that the pieces which have arrived still count.
-pub fn Outbox.fit_kept(edit self, limit: PacketLimit) {
+pub fn Outbox.fit_repair(edit self, limit: PacketLimit) {
   claim never panics
-  claim @fits(limit) and @kept_update() == (old self).kept_update()
-  claim identical(self, Outbox { ..old self, kept: @kept })
+  claim @fits(limit) and @repair_update() == (old self).repair_update()
+  claim identical(self, Outbox { ..old self, repair: @repair })
   claim if (old self).fits(limit) { identical(self, old self) }
 
-  edit kept = @kept else return
-  if kept.limit <= limit { return }
+  edit repair = @repair else return
+  if repair.limit <= limit { return }
 
-  // A limit that kept falling by a little would otherwise make it start over in every call.
-  lower = if kept.has_started_over { min(limit, max(kept.limit * 7 / 8, 64)) } else { limit }
-  kept = Transfer(kept.update.take(), lower)
-  kept.has_started_over = true
+  // A limit that repair falling by a little would otherwise make it start over in every call.
+  lower = if repair.has_started_over { min(limit, max(repair.limit * 7 / 8, 64)) } else { limit }
+  repair = Transfer(repair.update.take(), lower)
+  repair.has_started_over = true
 }
 
 // A full snapshot's size is known in advance, so one that has to wait needn't be made even once.
@@ -91,7 +91,7 @@ pub fn Outbox.foresee_snapshot(
 // Whether `packets` has to be given the newest update. A large one isn't made over and over, just
 // to find that it has to wait.
 pub fn Outbox.needs_update(self, choice: Choice, limit: PacketLimit) -> Bool {
-  @kept is none or @last_cut != choice or @last_cut_size <= limit
+  @repair is none or @last_cut != choice or @last_cut_size <= limit
 }
 
 internal fn Outbox.packets(
@@ -108,32 +108,32 @@ internal fn Outbox.packets(
   claim terminates
   claim @fits(limit) and identical(@report, old @report)
   claim @last_cut == old @last_cut or @last_cut == choice
-  claim @kept_update() == (old self).kept_update() or @kept_update() == given
+  claim @repair_update() == (old self).repair_update() or @repair_update() == given
   claim result.size <= allowance and are_distinct(result)
   claim every packet in result { packet.size <= limit and @may_send(packet) }
-  claim every packet in result { is_from(packet, given) or is_from(packet, @kept_update()) }
-  claim if given is none and old @kept is none { result.is_empty() }
+  claim every packet in result { is_from(packet, given) or is_from(packet, @repair_update()) }
+  claim if given is none and old @repair is none { result.is_empty() }
   claim if given is some(whole) and (old self).is_new(choice.stream, choice.sequence) {
     @is_fresh(result, whole, limit, allowance)
   }
 
   newest = if take update is some(whole) { @offer(choice, whole, limit, allowance) } else { [] }
-  if newest.is_empty() { return @kept_pieces(allowance) }
+  if newest.is_empty() { return @repair_pieces(allowance) }
 
-  // Since the limit rose, the kept update may be the very one that now goes whole.
-  if @kept is some(kept) and kept.update == newest[0] { return newest }
+  // Since the limit rose, the repair may be the very one that now goes whole.
+  if @repair is some(repair) and repair.update == newest[0] { return newest }
 
   // If the receiver has nothing unfinished, new updates are either arriving whole or not at all.
   report = @report else return newest
 
-  // If it reports on another update, the kept one is probably still on its way. Just one piece is
+  // If it reports on another update, the repair is probably still on its way. Just one piece is
   // enough to get a report on that.
   room = allowance - newest.size
-  is_reported = @kept is some(kept) and kept.cut == report.cut
-  mixed(newest, @kept_pieces(if is_reported { room } else { min(room, 1) }), choice.sequence)
+  is_reported = @repair is some(repair) and repair.cut == report.cut
+  mixed(newest, @repair_pieces(if is_reported { room } else { min(room, 1) }), choice.sequence)
 }
 
-// Either keeps the newest update, or returns all of its packets, or leaves it for later.
+// Either makes the newest update the repair, or returns all of its packets, or leaves it for later.
 fn Outbox.offer(
   edit self,
   choice: Choice,
@@ -147,17 +147,17 @@ fn Outbox.offer(
   claim never panics
   claim @fits(limit) and identical(@report, old @report)
   claim @last_cut == old @last_cut or @last_cut == choice
-  claim @kept_update() == (old self).kept_update() or @kept_update() == old update
+  claim @repair_update() == (old self).repair_update() or @repair_update() == old update
   claim result.size <= allowance and are_distinct(result)
   claim every packet in result {
-    packet.size <= limit and not is_repair(packet) and is_from(packet, old update)
+    packet.size <= limit and not is_repair_piece(packet) and is_from(packet, old update)
   }
 
   claim if (old update).size <= limit {
     result == [old update]
   } else if (old self).is_new(choice.stream, choice.sequence) and 2 * cut.count() <= allowance {
     if result.is_empty() {
-      @kept is some(kept) and kept.cut == cut and kept.first_unsent == 0
+      @repair is some(repair) and repair.cut == cut and repair.first_unsent == 0
     } else {
       result.size == cut.count()
         and every index in 0..cut.count() { is_piece(result[index], cut, index) }
@@ -171,78 +171,79 @@ fn Outbox.offer(
   (@last_cut, @last_cut_size) = (choice, newest.cut.size)
 
   match plan {
-    :keep => {
-      newest.has_started_over = @kept is some(replaced) and replaced.has_started_over
-      @kept = newest
+    :repair => {
+      newest.has_started_over = @repair is some(replaced) and replaced.has_started_over
+      @repair = newest
       []
     }
     :send_once => List.filled_by(newest.cut.count(), index => {
-      wire.write_piece(newest.cut, newest.update, index, is_kept: false)
+      wire.write_piece(newest.cut, newest.update, index, is_repair: false)
     })
     :wait => []
   }
 }
 
 // What becomes of the newest update, when it's over the limit.
-type Plan = keep | send_once | wait
+type Plan = repair | send_once | wait
 
 fn Outbox.plan_for(self, choice: Choice, cut: Cut, allowance: Allowance) -> Plan {
-  kept = @kept else return :keep
+  repair = @repair else return :repair
   if @last_cut is some(last) and last == Choice { ..choice, start: last.start } { return :wait }
-  if kept.gives_way_to(cut) { return :keep }
+  if repair.gives_way_to(cut) { return :repair }
   if cut.count() <= allowance / 2 { :send_once } else { :wait }
 }
 
-fn Outbox.kept_pieces(edit self, room: Int) -> List<List<u8>> {
+fn Outbox.repair_pieces(edit self, room: Int) -> List<List<u8>> {
   proved require room >= 0
   claim never panics
   claim terminates
-  claim identical(self, Outbox { ..old self, kept: @kept })
-    and @kept_update() == (old self).kept_update()
+  claim identical(self, Outbox { ..old self, repair: @repair })
+    and @repair_update() == (old self).repair_update()
   claim every limit: PacketLimit {
     not (old self).fits(limit) or (@fits(limit) and every packet in result { packet.size <= limit })
   }
 
   claim result.size <= room and are_distinct(result)
   claim every packet in result {
-    is_repair(packet) and @may_send(packet) and is_from(packet, @kept_update())
+    is_repair_piece(packet) and @may_send(packet) and is_from(packet, @repair_update())
   }
 
-  claim if old @kept is some(kept) {
-    kept.first_unsent > 0 or room < kept.cut.count() or every index in 0..kept.cut.count() {
-      @has_heard_of(kept.cut, index) or any packet in result { is_piece(packet, kept.cut, index) }
+  claim if old @repair is some(repair) {
+    repair.first_unsent > 0 or room < repair.cut.count() or every index in 0..repair.cut.count() {
+      @has_heard_of(repair.cut, index)
+        or any packet in result { is_piece(packet, repair.cut, index) }
     }
   } else {
     result.is_empty()
   }
 
-  edit kept = @kept else return []
-  indexes = if @report is some(report) and report.cut == kept.cut {
-    kept.next_indexes(report, room)
+  edit repair = @repair else return []
+  indexes = if @report is some(report) and report.cut == repair.cut {
+    repair.next_indexes(report, room)
   } else {
-    kept.next_indexes(Report.empty(kept.cut), room)
+    repair.next_indexes(Report.empty(repair.cut), room)
   }
 
-  indexes.map(index => wire.write_piece(kept.cut, kept.update, index, is_kept: true))
+  indexes.map(index => wire.write_piece(repair.cut, repair.update, index, is_repair: true))
 }
 
-// A link may lose the same places in every call, as a short queue does. If the repairs always had
+// A link may lose the same places in every call, as a short queue does. If the repair always had
 // those, and the newest update had one too, nothing would ever be finished.
-fn mixed(take newest: List<List<u8>>, take repairs: List<List<u8>>, seed: Int) -> List<List<u8>> {
+fn mixed(take newest: List<List<u8>>, take repair: List<List<u8>>, seed: Int) -> List<List<u8>> {
   claim never panics
   claim terminates
-  claim result.size == (old newest).size + (old repairs).size
-  claim every packet in result { (old newest).has(packet) or (old repairs).has(packet) }
+  claim result.size == (old newest).size + (old repair).size
+  claim every packet in result { (old newest).has(packet) or (old repair).has(packet) }
   claim every packet in old newest { result.has(packet) }
   claim if are_distinct(old newest)
-      and are_distinct(old repairs)
-      and every packet in old newest { not (old repairs).has(packet) } {
+      and are_distinct(old repair)
+      and every packet in old newest { not (old repair).has(packet) } {
     are_distinct(result)
   }
 
   var rng = random.new(seed)
   rest = newest.split_off(rng.below(newest.size + 1))
-  newest.append(repairs)
+  newest.append(repair)
   newest.append(rest)
   newest
 }
@@ -332,9 +333,11 @@ fn add_indexes(edit indexes: List<Size>, from: Size, to: Size, report: Report, r
 
 // These terms are for claims.
 
-pub spec fn Outbox.kept_update(self) -> List<u8>? { (try @kept).update }
+pub spec fn Outbox.repair_update(self) -> List<u8>? { (try @repair).update }
 
-pub spec fn Outbox.fits(self, limit: Int) -> Bool { @kept is not some(kept) or kept.limit <= limit }
+pub spec fn Outbox.fits(self, limit: Int) -> Bool {
+  @repair is not some(repair) or repair.limit <= limit
+}
 
 // No update to this state has been cut up yet.
 pub spec fn Outbox.is_new(self, stream: u32, sequence: Int) -> Bool {
@@ -360,14 +363,14 @@ spec fn is_piece(packet: [u8], cut: Cut, index: Int) -> Bool {
   wire.try_read_piece(packet) is some(piece) and piece.cut == cut and piece.index == index
 }
 
-spec fn is_repair(packet: [u8]) -> Bool {
-  wire.try_read_piece(packet) is some(piece) and piece.is_kept
+spec fn is_repair_piece(packet: [u8]) -> Bool {
+  wire.try_read_piece(packet) is some(piece) and piece.is_repair
 }
 
-// It isn't a piece of the kept update that the last acknowledgment reports.
+// It isn't a piece of the repair that the last acknowledgment reports.
 pub spec fn Outbox.may_send(self, packet: [u8]) -> Bool {
   wire.try_read_piece(packet) is not some(piece)
-    or not (piece.is_kept and @has_heard_of(piece.cut, piece.index))
+    or not (piece.is_repair and @has_heard_of(piece.cut, piece.index))
 }
 
 // If the update fits one packet or half the allowance, all of it is in these, or has arrived.

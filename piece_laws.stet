@@ -37,9 +37,9 @@ spec fn is_genuine_packet(packet: [u8], stream: Stream, published: [List<u8>]) -
     and piece.is_of(update)
 }
 
-// Any update that the peer keeps is genuine, and each later state will be new to it.
-spec fn keeps_only(peer: Peer, stream: Stream, published: [List<u8>]) -> Bool {
-  (peer.outbox.kept_update() is not some(kept) or is_named_update(kept, stream, published))
+// Any repair that the peer has is genuine, and each later state will be new to it.
+spec fn repairs_only(peer: Peer, stream: Stream, published: [List<u8>]) -> Bool {
+  (peer.outbox.repair_update() is not some(repair) or is_named_update(repair, stream, published))
     and every n: Sequence { n <= published.size or peer.outbox.is_new(stream.id, n) }
 }
 
@@ -59,7 +59,7 @@ internal fn connect_with_limit(
   limit: PacketLimit,
   published: ProofOnly<States>,
 ) -> (Peer, Receiver) {
-  claim keeps_only(result.0, stream, published)
+  claim repairs_only(result.0, stream, published)
   claim holds_only(result.1, published) and gathers_only(result.1, published)
 
   (Peer.with_limit(limit), Receiver.with_limit(stream, limit))
@@ -74,7 +74,7 @@ internal proof fn publishing_spoils_no_piece(
 ) {
   spec (stream, longer) = (receiver.stream, published + [state])
 
-  claim if keeps_only(peer, stream, published) { keeps_only(peer, stream, longer) }
+  claim if repairs_only(peer, stream, published) { repairs_only(peer, stream, longer) }
   claim if gathers_only(receiver, published) { gathers_only(receiver, longer) }
   claim if is_genuine_packet(packet, stream, published) {
     is_genuine_packet(packet, stream, longer)
@@ -95,8 +95,8 @@ internal fn set_sender_limit(
 ) fails LimitOutOfRange {
   claim peer.acknowledged(sender.stream) == (old peer).acknowledged(sender.stream)
   claim sender.start_for(peer) == sender.start_for(old peer)
-  claim if keeps_only(old peer, sender.stream, published) {
-    keeps_only(peer, sender.stream, published)
+  claim if repairs_only(old peer, sender.stream, published) {
+    repairs_only(peer, sender.stream, published)
   }
 
   peer.set_limit(limit)
@@ -120,8 +120,8 @@ internal fn set_receiver_limit(edit receiver: Receiver, limit: Int, published: P
 
 internal fn hear_report(sender: Sender, edit peer: Peer, packet: [u8], published: ProofOnly<States>)
     fails Refusal {
-  claim if keeps_only(old peer, sender.stream, published) {
-    keeps_only(peer, sender.stream, published)
+  claim if repairs_only(old peer, sender.stream, published) {
+    repairs_only(peer, sender.stream, published)
   }
 
   sender.acknowledge(edit peer, packet)
@@ -135,8 +135,8 @@ internal fn send_packets(
   allowance: Allowance,
   published: ProofOnly<States>,
 ) -> List<List<u8>> {
-  proved require has_published(sender, published), keeps_only(peer, sender.stream, published)
-  claim keeps_only(peer, sender.stream, published)
+  proved require has_published(sender, published), repairs_only(peer, sender.stream, published)
+  claim repairs_only(peer, sender.stream, published)
   claim every packet in result { is_genuine_packet(packet, sender.stream, published) }
 
   spec newest = sender.whole_update(peer)

@@ -9,7 +9,7 @@
 //     size       LEB128: the number of bytes in the whole update
 //     stride     LEB128: the number of those in each piece but the last
 //     index      LEB128, counting from 0
-//     kept       1 byte: 1 if the sender keeps this update to repair it, and otherwise 0
+//     repair     1 byte: 1 if this update is the one that the sender is repairing, and otherwise 0
 //     body       the update's bytes from `index * stride` on
 //
 // A receiver that has an unfinished update acknowledges with a report, whose fields are:
@@ -37,7 +37,7 @@ type Stride = Int where 1 <= it <= 65_507
 // header, so this tells them apart for certain, which no checksum could.
 pub data Cut { header: Header, size: Size, stride: Stride } where size >= 1
 
-pub data Piece { cut: Cut, index: Size, is_kept: Bool, body: [u8] } where index < cut.count()
+pub data Piece { cut: Cut, index: Size, is_repair: Bool, body: [u8] } where index < cut.count()
 
 // The pieces that a receiver has of one update.
 pub data Report {
@@ -87,27 +87,27 @@ pub spec fn Cut.part(self, update: [u8], index: Int) -> [u8] {
   update[start..min(start + @stride, update.size)]
 }
 
-pub fn write_piece(cut: Cut, update: [u8], index: Size, is_kept: Bool) -> List<u8> {
+pub fn write_piece(cut: Cut, update: [u8], index: Size, is_repair: Bool) -> List<u8> {
   require update.size == cut.size and index < cut.count()
   claim never panics
   claim every limit: PacketLimit { not cut.fits(limit) or result.size <= limit }
-  claim result[4..] == piece_fields(cut, index, is_kept) + cut.part(update, index)
+  claim result[4..] == piece_fields(cut, index, is_repair) + cut.part(update, index)
   claim try_read_piece(result) is some(piece)
     and piece.cut == cut
     and piece.index == index
-    and piece.is_kept == is_kept
+    and piece.is_repair == is_repair
     and piece.is_of(update)
 
   var packet = start_fields(piece_kind, cut.header.stream)
   put_cut(edit packet, cut)
   leb128.put(edit packet, u64(index))
-  packet.push(u8(is_kept))
+  packet.push(u8(is_repair))
   packet.extend(update[cut.offset(index)..cut.offset(index + 1)])
   packet.store_le32(0, crc.crc32c(0, packet[kind_at..]))
   proof {
     cut_is_short(cut)
     index_is_short(cut, index)
-    piece_reads_back(packet, cut, index, is_kept, cut.part(update, index))
+    piece_reads_back(packet, cut, index, is_repair, cut.part(update, index))
   }
 
   packet
@@ -133,7 +133,7 @@ pub fn read_piece(packet: [u8]) -> Piece fails Refusal {
   kept = packet.get(at) else fail :malformed
   body = packet[at + 1..]
   if kept > 1 or body.size != cut.offset(index + 1) - cut.offset(index) { fail :malformed }
-  Piece { cut, index, is_kept: kept == 1, body }
+  Piece { cut, index, is_repair: kept == 1, body }
 }
 
 pub spec fn try_read_piece(packet: [u8]) -> Piece? {
@@ -271,6 +271,6 @@ spec fn cut_fields(cut: Cut) -> [u8] {
     + leb128.encoding(cut.stride)
 }
 
-spec fn piece_fields(cut: Cut, index: Size, is_kept: Bool) -> [u8] {
-  [4] + cut.header.stream.le_bytes() + cut_fields(cut) + leb128.encoding(index) + [u8(is_kept)]
+spec fn piece_fields(cut: Cut, index: Size, is_repair: Bool) -> [u8] {
+  [4] + cut.header.stream.le_bytes() + cut_fields(cut) + leb128.encoding(index) + [u8(is_repair)]
 }

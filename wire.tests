@@ -43,7 +43,7 @@ test "numbers that no sender could write are refused" {
 const header_300 = Header { stream: 7, sequence: 300, base: 295 }
 
 test "a piece has the documented layout" {
-  piece = write_piece(Cut(header_300, 67, 64), List.filled_by(67, i => u8(i)), 2, is_kept: true)
+  piece = write_piece(Cut(header_300, 67, 64), List.filled_by(67, i => u8(i)), 2, is_repair: true)
   expect piece == [0x27, 0x22, 0x0f, 0x84, 4, 7, 0, 0, 0, 0xac, 2, 5, 67, 32, 2, 1, 64, 65, 66]
 }
 
@@ -51,16 +51,16 @@ test "an update's pieces fit the limit, and read back" (
   header: Header,
   size: u16,
   limit: PacketLimit,
-  is_kept: Bool,
+  is_repair: Bool,
 ) {
   update = List.filled_by(1 + Int(size) / 16, i => u8.wrap(i * i))
   cut = Cut(header, update.size, limit)
   var joined = List<u8>()
   for index in 0..cut.count() {
-    packet = write_piece(cut, update, index, is_kept)
+    packet = write_piece(cut, update, index, is_repair)
     piece = read_piece(packet)
     expect packet.size <= limit
-    expect piece.cut == cut and piece.index == index and piece.is_kept == is_kept
+    expect piece.cut == cut and piece.index == index and piece.is_repair == is_repair
     expect read_update(packet) fails :malformed
     joined.extend(piece.body)
   }

@@ -51,14 +51,14 @@ proof fn reads_cut(packet: [u8], at: Int, cut: Cut) {
     and after_number(packet, stride_at) == at + cut_fields(cut).size
 }
 
-proof fn piece_reads_back(packet: [u8], cut: Cut, index: Size, is_kept: Bool, body: [u8]) {
-  require packet.size >= 4, packet[4..] == piece_fields(cut, index, is_kept) + body
+proof fn piece_reads_back(packet: [u8], cut: Cut, index: Size, is_repair: Bool, body: [u8]) {
+  require packet.size >= 4, packet[4..] == piece_fields(cut, index, is_repair) + body
   require packet.load_le32(0) == crc.crc32c_of(0, packet[4..])
   require index < cut.count(), body.size == cut.offset(index + 1) - cut.offset(index)
   claim try_read_piece(packet) is some(piece)
     and piece.cut == cut
     and piece.index == index
-    and piece.is_kept == is_kept
+    and piece.is_repair == is_repair
     and piece.body == body
 
   reads_cut(packet, 9, cut)

@@ -47,7 +47,7 @@ data World {
   reported: List<Name> = [],
   ever_reported: Set<Name> = Set(),
   delivered: Set<Name> = Set(),
-  delivered_repairs: Set<Name> = Set(),
+  delivered_repair_pieces: Set<Name> = Set(),
   // The pieces that have had a turn, of the update that's being repaired.
   turns: Set<Name> = Set(),
   held: Int = 0,
@@ -96,7 +96,7 @@ fn World.send(edit self, allowance: Allowance) {
 
   if update.size > limit {
     newest = plain_pieces(update, limit)
-    @possible.extend(newest + plain_pieces(update, limit, is_kept: false))
+    @possible.extend(newest + plain_pieces(update, limit, is_repair: false))
     name = name_of(newest[0])
     @updates[(name.sequence, name.age)] = update
     if @is_new and 2 * newest.size <= allowance {
@@ -139,7 +139,7 @@ fn World.deliver(edit self, back: Int) {
   sequence = numbers_in(packet, 1).0[0]
   is_piece = packet[4] == 4
   if is_piece { @delivered.add(name_of(packet)) }
-  if is_piece and is_repair(packet) { @delivered_repairs.add(name_of(packet)) }
+  if is_piece and is_repair(packet) { @delivered_repair_pieces.add(name_of(packet)) }
 
   outcome = @receiver.receive(packet)
   expect (outcome == :stale) == (sequence <= @held) and (is_piece or outcome != :incomplete)
@@ -259,18 +259,18 @@ test "a long run over a bad network keeps the rules" {
 }
 
 // The update that the sender is repairing is completed by just the pieces that haven't arrived.
-fn World.expect_repairs_held(self) {
+fn World.expect_repair_held(self) {
   name = @turns.keys().first() else return
   var trial = copy @receiver
   for piece in plain_pieces(@updates[(name.sequence, name.age)], name.stride + 32) {
-    if not @delivered_repairs.has(name_of(piece)) { trial.receive(piece) }
+    if not @delivered_repair_pieces.has(name_of(piece)) { trial.receive(piece) }
   }
 
   expect (trial.sequence else 0) >= name.sequence
 }
 
 // Few packets arrive, and many of those are late, so the receiver is usually out of room.
-test "no late piece or new update costs a receiver the repairs that have arrived" {
+test "no late piece or new update costs a receiver what has arrived of the repair" {
   var world = World(each(1, 32), 300), rng = random.new(each(0..20))
   for _ in 0..1500 {
     world.run(match rng.below(100) {
@@ -284,6 +284,6 @@ test "no late piece or new update costs a receiver the repairs that have arrived
       else => :deliver(u8(rng.below(256)))
     })
 
-    world.expect_repairs_held()
+    world.expect_repair_held()
   }
 }

@@ -89,7 +89,7 @@ fn sequence_and_age(update: [u8]) -> (u64, u64)? {
 }
 
 // Cuts up an update whose state's number is under four billion.
-pub fn plain_pieces(update: [u8], limit: PacketLimit, is_kept: Bool = true) -> List<List<u8>> {
+pub fn plain_pieces(update: [u8], limit: PacketLimit, is_repair: Bool = true) -> List<List<u8>> {
   require sequence_and_age(update) is not none
 
   (sequence, age) = sequence_and_age(update) else never
@@ -100,7 +100,7 @@ pub fn plain_pieces(update: [u8], limit: PacketLimit, is_kept: Bool = true) -> L
       leb128.put(edit fields, n)
     }
 
-    fields.extend(concat([[u8(is_kept)], body]))
+    fields.extend(concat([[u8(is_repair)], body]))
     pieces.push(concat([crc.crc32c(0, fields).le_bytes(), fields]))
   }
 

@@ -81,7 +81,7 @@ test "eight updates are gathered, and the one that's being repaired is never pus
   var receiver = Receiver.with_limit(stream, 64)
   repaired = each(1, 5)
   last_pieces = List.filled_by(20, i => {
-    all_but_last(edit receiver, plain_pieces(update_to(i + 1), 64, is_kept: i + 1 == repaired))
+    all_but_last(edit receiver, plain_pieces(update_to(i + 1), 64, is_repair: i + 1 == repaired))
   })
 
   for i, piece in last_pieces {

@@ -148,7 +148,7 @@ test "a late piece of the old size doesn't let a new update push out the one bei
 
   for n in 2..=8 {
     state = List.filled(3000, u8(n))
-    first = plain_pieces(plain_update(7, n, 0, state, state), 500, is_kept: false)[0]
+    first = plain_pieces(plain_update(7, n, 0, state, state), 500, is_repair: false)[0]
     expect ends.publish(state).has(first)
     if n == 8 { ends.deliver([large[1]]) }
     ends.deliver([first])
@@ -167,7 +167,7 @@ test "a late piece from an earlier Peer doesn't keep the next one's update from 
   ends.deliver([pieces[0], late[0], pieces[1]])
   for n in 2..=20 {
     state = noise(3000, n)
-    ends.deliver(plain_pieces(plain_update(7, n, 0, state, state), 1200, is_kept: false)[..1])
+    ends.deliver(plain_pieces(plain_update(7, n, 0, state, state), 1200, is_repair: false)[..1])
   }
 
   ends.acknowledge()

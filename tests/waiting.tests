@@ -28,7 +28,7 @@ fn Ends.applied_in(edit self, ticks: Int) -> List<(Int, Int)> {
   applied
 }
 
-test "an update that fits half the allowance goes out at once, beside the repairs" {
+test "an update that fits half the allowance goes out at once, beside the repair" {
   var ends = Ends.repairing_second_state()
   allowance = each(5, 6, 16)
   packets = ends.publish(world(3), allowance)
