@@ -6,6 +6,7 @@ import ./arrivals { Arrivals }
 import ./wire { Cut, PacketLimit, Piece, Report, Sequence }
 
 const most_updates = 8
+const front = 0
 
 // Nothing here is sized by what a piece announces.
 type Gathering {
@@ -24,12 +25,9 @@ type Gathering {
   claim every index: Int { @arrivals.has(index) == @pieces.has(index) }
   claim not @pieces.has(@first_missing) and every index in 0..@first_missing { @pieces.has(index) }
 
-// The update that the sender is repairing mustn't be pushed out, or the new ones that arrive during
-// a round trip would keep any from being finished.
-//
-// The repair whose piece arrived last comes first, and is reported. That piece may have been late,
-// so the latest by `is_repaired_after` is spared too. That order alone won't do, since a piece from
-// before a restart could then stay first for good.
+// The updates stand in a line, which a new one joins at the back. The one at the front is reported,
+// and a repair changes places with it whenever one of its pieces arrives. So the line is only
+// roughly in order of age.
 pub type Inbox { updates: List<Gathering> }
   claim @updates.size <= 8
   claim every i, a in @updates {
@@ -74,11 +72,7 @@ pub fn Inbox.add(edit self, piece: Piece) -> List<u8>? {
   }
 
   var at = @updates.find_where(update => update.cut == piece.cut) else @start(piece.cut)
-  if piece.is_repair {
-    @updates.swap(0, at)
-    @updates[0].is_repair = true
-    at = 0
-  }
+  if piece.is_repair { at = @mark_repair(at) }
 
   spec gathering = @updates[at]
   proof finds_pieces(old self)
@@ -94,14 +88,36 @@ pub fn Inbox.add(edit self, piece: Piece) -> List<u8>? {
 fn Inbox.start(edit self, cut: Cut) -> Int {
   proved require every update in @updates { update.cut != cut }
 
-  if @updates.size == most_updates {
-    oldest = if @is_latest_repair(@updates[1]) { 2 } else { 1 }
-    _ = @updates.remove(oldest)
-  }
-
+  if @updates.size == most_updates { @push_out_one() }
   @updates.push(Gathering { cut })
   @updates.size - 1
 }
+
+// Returns the update's new position.
+fn Inbox.mark_repair(edit self, at: Int) -> Int {
+  @updates.swap(front, at)
+  @updates[front].is_repair = true
+  front
+}
+
+// Drops the first update in the line that isn't spared.
+fn Inbox.push_out_one(edit self) {
+  var at = front
+  while @is_spared(at) {
+    // No two are both the latest repair, so this stops well before the end.
+    invariant at <= 2 and every earlier in 0..at { @is_spared(earlier) }
+
+    at += 1
+  }
+
+  _ = @updates.remove(at)
+}
+
+// The sender's repair mustn't be pushed out, or the new updates that arrive during a round trip
+// would keep any from being finished. It's usually at the front, but a late piece may have put
+// another there, so the latest repair is spared too. That alone won't do, since a piece from before
+// a restart could look like the latest for good.
+fn Inbox.is_spared(self, at: Int) -> Bool { at == front or @is_latest_repair(@updates[at]) }
 
 fn Inbox.is_latest_repair(self, update: Gathering) -> Bool {
   update.is_repair and @updates.all(other => {
@@ -129,7 +145,7 @@ pub fn Inbox.drop_stale(edit self, held: Sequence) {
   @updates.retain(update => update.cut.header.sequence > held)
 }
 
-// Reports on the repair whose piece arrived last, or on another if that one isn't held.
+// Reports on the repair whose piece arrived last, or on another update if that one isn't held.
 pub fn Inbox.report(self, limit: PacketLimit) -> Report? {
   claim never panics
   claim every stream: u32 {
@@ -140,7 +156,7 @@ pub fn Inbox.report(self, limit: PacketLimit) -> Report? {
     every index in 0..report.end() { report.has(index) == (@piece(report.cut, index) is not none) }
   }
 
-  update = try @updates.first()
+  update = try @updates.get(front)
   needed = (update.end - update.first_missing).ceil_div(8)
   Report {
     cut: update.cut,
