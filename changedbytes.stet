@@ -224,15 +224,15 @@ pub fn Sender.packets_for(self, edit peer: Peer, allowance: Allowance) -> List<L
 
   sequence = @sequence else return []
   choice = Choice { stream: @stream.id, sequence, start: @start_for(peer) }
-  peer.outbox.drop_finished(choice)
-  peer.outbox.fit_repair(limit)
-  if @usable_base(peer) is none {
-    size = wire.snapshot_size(sequence, @snapshots.newest_state().size)
-    peer.outbox.foresee_snapshot(choice, size, limit, allowance)
-  }
-
-  update = if peer.outbox.needs_update(choice, limit) { @whole_update(peer) } else { none }
+  needs_update = peer.outbox.prepare(choice, @snapshot_size_for(peer), limit, allowance)
+  update = if needs_update { @whole_update(peer) } else { none }
   peer.outbox.packets(choice, update, limit, allowance)
+}
+
+// The newest update's size, if it has no base and so has to be a full snapshot.
+fn Sender.snapshot_size_for(self, peer: Peer) -> Size? {
+  if @usable_base(peer) is not none { return none }
+  wire.snapshot_size(try @sequence, @snapshots.newest_state().size)
 }
 
 // The newest update, before it's cut up.

@@ -1,4 +1,8 @@
 // Chooses the packets for a connection that has a limit.
+//
+// One update at a time is the repair, whose missing pieces are sent until it arrives. A newer one
+// often has to wait for it, and making an update is costly. So a call has two halves: `prepare`
+// says whether the newest update is needed, and `packets` is then given it.
 
 import random
 import ./wire { Cut, Header, PacketLimit, Report, Sequence }
@@ -24,76 +28,56 @@ type Transfer {
 // What the newest update is chosen from: its state, and the one that the receiver is known to hold.
 pub data Choice { stream: u32, sequence: Sequence, start: Sequence? }
 
+fn Choice.has_same_state(self, other: Choice) -> Bool {
+  @stream == other.stream and @sequence == other.sequence
+}
+
+// What becomes of the newest update, when it's over the limit.
+type Plan = repair | send_once | wait
+
+// An update that was given a Plan. A snapshot that has to wait gets one without being made.
+type Planned { choice: Choice, size: Size }
+
 pub type Outbox {
   // The update that's repaired until it arrives, however many newer states there are by then.
   repair: Transfer?,
   // From the last acknowledgment to arrive. Earlier ones don't count, since the receiver may have
   // restarted.
   pub readonly report: Report?,
-  // The last choice that gave an update which was over the limit, and that update's size.
-  last_cut: Choice?,
-  last_cut_size: Size,
+  last_planned: Planned?,
 }
 
-pub fn Outbox.new() -> Outbox {
-  Outbox { repair: none, report: none, last_cut: none, last_cut_size: 0 }
-}
+pub fn Outbox.new() -> Outbox { Outbox { repair: none, report: none, last_planned: none } }
 
 pub fn Outbox.hear(edit self, take report: Report?) { @report = report }
 
-// Drops the repair if the receiver no longer needs it, or can't use it.
-pub fn Outbox.drop_finished(edit self, choice: Choice) {
-  claim identical(self, old self) or identical(self, Outbox { ..old self, repair: none })
-  claim if choice.start == choice.sequence { @repair is none }
-
-  repair = @repair else return
-  header = repair.cut.header
-  was_turned_down = @report is some(report) and report.cut == repair.cut and report.was_turned_down
-  if header.stream != choice.stream
-      or (was_turned_down and header.sequence < choice.sequence)
-      or not ((header.base else 0) <= (choice.start else 0) < header.sequence <= choice.sequence) {
-    @repair = none
-  }
-}
-
-// Starts the repair over in smaller pieces, if the limit has fallen. A higher limit leaves it
-// as it is, so that the pieces which have arrived still count.
-pub fn Outbox.fit_repair(edit self, limit: PacketLimit) {
-  claim never panics
-  claim @fits(limit) and @repair_update() == (old self).repair_update()
-  claim identical(self, Outbox { ..old self, repair: @repair })
-  claim if (old self).fits(limit) { identical(self, old self) }
-
-  edit repair = @repair else return
-  if repair.limit <= limit { return }
-
-  // A limit that repair falling by a little would otherwise make it start over in every call.
-  lower = if repair.has_started_over { min(limit, max(repair.limit * 7 / 8, 64)) } else { limit }
-  repair = Transfer(repair.update.take(), lower)
-  repair.has_started_over = true
-}
-
-// A full snapshot's size is known in advance, so one that has to wait needn't be made even once.
-pub fn Outbox.foresee_snapshot(
+// Starts a call, and returns whether `packets` has to be given the newest update. One that's known
+// to wait isn't made: a snapshot not even once, and changes not a second time. `snapshot_size` is
+// that update's size, if it's sure to be a full snapshot.
+pub fn Outbox.prepare(
   edit self,
   choice: Choice,
-  size: Size,
+  snapshot_size: Size?,
   limit: PacketLimit,
   allowance: Allowance,
-) {
-  if size <= limit { return }
-  header = Header { stream: choice.stream, sequence: choice.sequence, base: none }
-  if @plan_for(choice, Cut(header, size, limit), allowance) == :wait {
-    (@last_cut, @last_cut_size) = (choice, size)
+) -> Bool {
+  // The newest update's plan depends on how far the repair has to go, so that's settled first.
+  @drop_finished(choice)
+  @fit_repair(limit)
+  if @repair is none { return true }
+
+  if snapshot_size is some(size) and size > limit {
+    header = Header { stream: choice.stream, sequence: choice.sequence, base: none }
+    if @plan_for(choice, Cut(header, size, limit), allowance) == :wait {
+      @last_planned = Planned { choice, size }
+      return false
+    }
   }
+
+  @last_planned is not some(last) or last.choice != choice or last.size <= limit
 }
 
-// Whether `packets` has to be given the newest update. A large one isn't made over and over, just
-// to find that it has to wait.
-pub fn Outbox.needs_update(self, choice: Choice, limit: PacketLimit) -> Bool {
-  @repair is none or @last_cut != choice or @last_cut_size <= limit
-}
-
+// Finishes the call that `prepare` started.
 internal fn Outbox.packets(
   edit self,
   choice: Choice,
@@ -107,7 +91,7 @@ internal fn Outbox.packets(
   claim never panics
   claim terminates
   claim @fits(limit) and identical(@report, old @report)
-  claim @last_cut == old @last_cut or @last_cut == choice
+  claim @last_planned == old @last_planned or @last_planned?.choice == choice
   claim @repair_update() == (old self).repair_update() or @repair_update() == given
   claim result.size <= allowance and are_distinct(result)
   claim every packet in result { packet.size <= limit and @may_send(packet) }
@@ -120,7 +104,7 @@ internal fn Outbox.packets(
   newest = if take update is some(whole) { @offer(choice, whole, limit, allowance) } else { [] }
   if newest.is_empty() { return @repair_pieces(allowance) }
 
-  // Since the limit rose, the repair may be the very one that now goes whole.
+  // Since the limit rose, the repair may be the very update that now goes whole.
   if @repair is some(repair) and repair.update == newest[0] { return newest }
 
   // If the receiver has nothing unfinished, new updates are either arriving whole or not at all.
@@ -131,6 +115,38 @@ internal fn Outbox.packets(
   room = allowance - newest.size
   is_reported = @repair is some(repair) and repair.cut == report.cut
   mixed(newest, @repair_pieces(if is_reported { room } else { min(room, 1) }), choice.sequence)
+}
+
+// Drops the repair if the receiver no longer needs it, or can't use it.
+fn Outbox.drop_finished(edit self, choice: Choice) {
+  claim identical(self, old self) or identical(self, Outbox { ..old self, repair: none })
+  claim if choice.start == choice.sequence { @repair is none }
+
+  repair = @repair else return
+  header = repair.cut.header
+  was_turned_down = @report is some(report) and report.cut == repair.cut and report.was_turned_down
+  if header.stream != choice.stream
+      or (was_turned_down and header.sequence < choice.sequence)
+      or not ((header.base else 0) <= (choice.start else 0) < header.sequence <= choice.sequence) {
+    @repair = none
+  }
+}
+
+// Starts the repair over in smaller pieces, if the limit has fallen. A higher limit leaves it as it
+// is, so that the pieces which have arrived still count.
+fn Outbox.fit_repair(edit self, limit: PacketLimit) {
+  claim never panics
+  claim @fits(limit) and @repair_update() == (old self).repair_update()
+  claim identical(self, Outbox { ..old self, repair: @repair })
+  claim if (old self).fits(limit) { identical(self, old self) }
+
+  edit repair = @repair else return
+  if repair.limit <= limit { return }
+
+  // A limit that kept falling by a little would otherwise make it start over in every call.
+  lower = if repair.has_started_over { min(limit, max(repair.limit * 7 / 8, 64)) } else { limit }
+  repair = Transfer(repair.update.take(), lower)
+  repair.has_started_over = true
 }
 
 // Either makes the newest update the repair, or returns all of its packets, or leaves it for later.
@@ -146,7 +162,7 @@ fn Outbox.offer(
   proved require @fits(limit), wire.try_read_update(update) is not none
   claim never panics
   claim @fits(limit) and identical(@report, old @report)
-  claim @last_cut == old @last_cut or @last_cut == choice
+  claim @last_planned == old @last_planned or @last_planned?.choice == choice
   claim @repair_update() == (old self).repair_update() or @repair_update() == old update
   claim result.size <= allowance and are_distinct(result)
   claim every packet in result {
@@ -168,7 +184,7 @@ fn Outbox.offer(
 
   var newest = Transfer(update, limit)
   plan = @plan_for(choice, newest.cut, allowance)
-  (@last_cut, @last_cut_size) = (choice, newest.cut.size)
+  @last_planned = Planned { choice, size: newest.cut.size }
 
   match plan {
     :repair => {
@@ -183,12 +199,11 @@ fn Outbox.offer(
   }
 }
 
-// What becomes of the newest update, when it's over the limit.
-type Plan = repair | send_once | wait
-
 fn Outbox.plan_for(self, choice: Choice, cut: Cut, allowance: Allowance) -> Plan {
   repair = @repair else return :repair
-  if @last_cut is some(last) and last == Choice { ..choice, start: last.start } { return :wait }
+
+  // Each state has one chance to get past the repair, and a new base doesn't give it another.
+  if @last_planned is some(last) and last.choice.has_same_state(choice) { return :wait }
   if repair.gives_way_to(cut) { return :repair }
   if cut.count() <= allowance / 2 { :send_once } else { :wait }
 }
@@ -339,9 +354,11 @@ pub spec fn Outbox.fits(self, limit: Int) -> Bool {
   @repair is not some(repair) or repair.limit <= limit
 }
 
-// No update to this state has been cut up yet.
+// No update to this state has been given a Plan yet.
 pub spec fn Outbox.is_new(self, stream: u32, sequence: Int) -> Bool {
-  @last_cut is not some(last) or last.stream != stream or last.sequence != sequence
+  @last_planned is not some(last)
+    or last.choice.stream != stream
+    or last.choice.sequence != sequence
 }
 
 pub spec fn Outbox.has_heard_of(self, cut: Cut, index: Size) -> Bool {
