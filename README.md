@@ -187,7 +187,7 @@ With a packet limit, however it changes:
 - A receiver gathers at most eight updates. One that comes in pieces of two sizes counts twice. Making room for a ninth never drops the one that it takes for the latest repair.
 - **`set_limit` changes that end's limit and nothing else,** so the receiver still has its state and its pieces, and the sender knows what was acknowledged. It takes just the numbers from 64 to 65,507, and never panics.
 
-The claims on each call are in changedbytes.stet, those about both ends are in laws.stet and piece_laws.stet, and those about headers are in wire.stet and pieces.stet. They describe changes by encoding.stet and format.stet, which share no code with what's built.
+The claims on each call are in peer.stet, sender.stet and receiver.stet, those about both ends are in laws.stet and piece_laws.stet, and those about headers are in wire.stet and pieces.stet. They describe changes by encoding.stet and format.stet, which share no code with what's built.
 
 Where the proofs stop:
 - **Nothing proves that an update in pieces is ever finished.** After a Peer's limit falls, the bytes of its gathered pieces are sent again.
