@@ -119,6 +119,17 @@ spec fn Receiver.outcome_of(self, packet: [u8]) -> Outcome fails Refusal {
   if update.is_of(state) { :applied } else { fail :bad_checksum }
 }
 
+// Whether a stale packet is a snapshot of the state that's held, or a piece of any snapshot.
+spec fn Receiver.ends_request(self, packet: [u8]) -> Bool {
+  if @completing_piece(packet) is none and wire.try_read_piece(packet) is some(piece) {
+    return piece.cut.header.base is none
+  }
+
+  wire.try_read_update(@update_in(packet)) is some(sent)
+    and sent.header.base is none
+    and sent.header.sequence == @sequence
+}
+
 // Takes in a packet that the sender made.
 pub fn Receiver.receive(edit self, packet: [u8]) -> ignorable Outcome fails Refusal {
   // A piece that completes an update is treated just as that update would be.
@@ -229,26 +240,9 @@ fn Receiver.receive_update(edit self, packet: [u8]) -> Outcome fails Refusal {
       return :missing_base
     }
 
-    if @snapshots.can_patch(base, update.body) {
-      @snapshots.receive_patch(base, update)
-    } else {
-      var buffer = history.reusable(@spare.take(), size)
-      buffer.truncate(size)
-      buffer.grow_to(size, 0)
-      if not @snapshots.unpack_onto(base, update.body, edit buffer) { fail :malformed }
-
-      state_crc = checked_crc(update, buffer)
-      if not @snapshots.patch_in(sequence, buffer) {
-        @snapshots.swap_in(sequence, edit buffer, state_crc)
-      }
-
-      @spare = buffer
-    }
+    store_changes(edit @snapshots, update, base, size, edit @spare)
   } else {
-    state_crc = checked_crc(update, update.body)
-    if not @snapshots.patch_in(sequence, update.body) {
-      @snapshots.copy_in(sequence, update.body, state_crc, edit @spare)
-    }
+    store_snapshot(edit @snapshots, update, edit @spare)
   }
 
   proof history.keeps_recent(old @snapshots, @snapshots, sequence, @snapshots.newest_state())
@@ -258,15 +252,39 @@ fn Receiver.receive_update(edit self, packet: [u8]) -> Outcome fails Refusal {
   :applied
 }
 
-// Whether a stale packet is a snapshot of the state that's held, or a piece of any snapshot.
-spec fn Receiver.ends_request(self, packet: [u8]) -> Bool {
-  if @completing_piece(packet) is none and wire.try_read_piece(packet) is some(piece) {
-    return piece.cut.header.base is none
+fn store_snapshot(edit snapshots: History, update: Update, edit spare: List<u8>) fails Refusal {
+  proved require snapshots.is_sound(), update.header.sequence > snapshots.newest
+
+  state_crc = checked_crc(update, update.body)
+  if not snapshots.patch_in(update.header.sequence, update.body) {
+    snapshots.copy_in(update.header.sequence, update.body, state_crc, edit spare)
+  }
+}
+
+// Patches the newest snapshot in place if that's quicker, and otherwise rebuilds the whole state.
+fn store_changes(
+  edit snapshots: History,
+  update: Update,
+  base: Sequence,
+  size: Size,
+  edit spare: List<u8>,
+) fails Refusal {
+  proved require snapshots.is_sound(), update.header.sequence > snapshots.newest
+  proved require snapshots.snapshot(base) is some(kept) and kept.size == size
+
+  if snapshots.can_patch(base, update.body) { return snapshots.receive_patch(base, update) }
+
+  var buffer = history.reusable(spare.take(), size)
+  buffer.truncate(size)
+  buffer.grow_to(size, 0)
+  if not snapshots.unpack_onto(base, update.body, edit buffer) { fail :malformed }
+
+  state_crc = checked_crc(update, buffer)
+  if not snapshots.patch_in(update.header.sequence, buffer) {
+    snapshots.swap_in(update.header.sequence, edit buffer, state_crc)
   }
 
-  wire.try_read_update(@update_in(packet)) is some(sent)
-    and sent.header.base is none
-    and sent.header.sequence == @sequence
+  spare = buffer
 }
 
 // Returns the CRC-32C of a state, if it's the one that the update was made from.
