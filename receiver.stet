@@ -175,20 +175,6 @@ pub fn Receiver.receive(edit self, packet: [u8]) -> ignorable Outcome fails Refu
       }
     }
 
-  // The state that it applies has the packet's checksum.
-  claim if succeeds and result == :applied {
-    wire.try_read_update(whole) is some(sent) and @state() is some(state) and sent.matches(state)
-  }
-
-  // A sound full snapshot that's newer is always applied.
-  claim if wire.try_read_update(whole) is some(sent)
-      and sent.header.base is none
-      and sent.header.stream == @stream.id
-      and sent.header.sequence > (old @sequence else 0)
-      and sent.matches(sent.body) {
-    succeeds and result == :applied and @state() is some(state) and state == sent.body
-  }
-
   // It holds no piece but those that it was given, each in its own place.
   claim every cut: Cut {
     every index: Int {

@@ -128,8 +128,6 @@ pub spec fn Update.is_of(self, state: [u8]) -> Bool {
   state.size <= 1 << 56 and @matches_crc(crc.crc32c_of(0, state), state.size)
 }
 
-pub fn Update.matches(self, state: [u8]) -> Bool { @matches_crc(crc.crc32c(0, state), state.size) }
-
 // What the checksum covers, however it was worked out.
 internal proof fn covers_state(update: Update, state: [u8]) {
   require state.size <= 1 << 56

@@ -9,6 +9,8 @@ test "packets have the documented layout" {
     == [0xf0, 0x28, 0x9f, 0x33, 3, 7, 0, 0, 0, 0xac, 2]
 }
 
+fn Update.matches(self, state: [u8]) -> Bool { @matches_crc(crc.crc32c(0, state), state.size) }
+
 test "an update reads back" (header: Header, state: List<u8>, body: List<u8>) {
   packet = write_header(header, state_checksum(crc.crc32c(0, state), state.size)) + body
   update = read_update(packet)
