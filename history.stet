@@ -7,13 +7,15 @@
 // The newest snapshot is kept whole. An older one is usually just the groups in which it differs
 // from the next, and is rebuilt by undoing those steps from the newest back. Most groups that
 // change in one step also changed in the step before, and undoing that one overwrites them anyway.
-// So they are kept apart, and skipped in every step but the last to be undone.
+// So they are kept apart, and skipped in every step but the last to be undone. copying.stet decides
+// when an older one is kept whole instead.
 
 part proofs/history
 
 import crc
 import ./bits
 import ./checksum
+import ./copying { Churn, is_patchable }
 import ./delta
 import ./encoding
 import ./format
@@ -52,10 +54,7 @@ pub type History {
   // A bit for each group that changed in the last step. If the snapshot before the newest is whole,
   // it's only a guess, and no step is ever undone past that one.
   just_changed: List<u64> = [],
-  // About how many groups changed in the last `capacity` steps, not counting repeats.
-  churn: Size = 0,
-  // How many have changed since a snapshot was last kept whole, counted in the same way.
-  since_whole: Size = 0,
+  churn: Churn = Churn(),
 } where slots.size >= 1
 
 // What every method relies on, and leaves true.
@@ -260,32 +259,12 @@ inline fn History.step(self, sequence: Link, to: Link) -> [Saved] {
   undo.saved[(if sequence == to { 0 } else { undo.repeats })..]
 }
 
-// Copying a small state is quicker than keeping track of its groups, and those of a huge one would
-// outgrow the 32 bits that count their bytes.
-fn is_patchable(size: Int) -> Bool { 16 << 10 <= size <= 1 << 31 }
-
 fn padded_size(size: Size) -> Int {
   if is_patchable(size) { size.round_up(page_size) } else { size }
 }
 
 fn mask_count(size: Size) -> Int {
   if is_patchable(size) { listing.mask_count(size) } else { 0 }
-}
-
-// Where more than an eighth of a state's groups change, it's quicker to copy all of it.
-fn most_saved(size: Int) -> Int { size / (8 * group_size) }
-
-// Undoing many steps is only quick if they mostly change the same groups.
-fn History.is_steady(self) -> Bool { @churn <= 2 * @size / group_size }
-
-// While they don't, a snapshot is kept whole now and then, so that rebuilding one never costs more
-// than a few copies of it. Each takes about a quarter as much memory as the steps before it.
-fn History.is_due_whole(self) -> Bool { not @is_steady() and @since_whole > 3 * @size / group_size }
-
-// The counts stop at the largest Size, far past those limits, so that no history overflows them.
-fn History.note_churn(edit self, count: Size) {
-  @churn = min(@churn + count - @churn.ceil_div(@slots.size), 1 << 56)
-  @since_whole = min(@since_whole + count, 1 << 56)
 }
 
 // Adds `state` as the newest snapshot and returns true, if it's worth keeping as a step. Otherwise
@@ -297,8 +276,8 @@ internal fn History.patch_in(edit self, sequence: Sequence, state: [u8]) -> Bool
   claim never panics
   claim if result { @follows(old self, sequence, state) } else { identical(self, old self) }
 
-  if state.size != @size or not is_patchable(@size) or @is_due_whole() { return false }
-  pages = patch.group_masks(@state, state, most_saved(@size)) else return false
+  if state.size != @size or not is_patchable(@size) or @churn.is_due_whole(@size) { return false }
+  pages = patch.group_masks(@state, state, copying.most_saved(@size)) else return false
   changes = Patch.between(@state, state, pages)
   room = changes.room_to_undo()
   new_crc = @crc_after(changes, proof_only(state))
@@ -314,14 +293,9 @@ internal fn History.can_patch(self, base: Sequence, changes: [u8]) -> Bool {
   claim if result { @has_steps_since(base) }
 
   is_patchable(@size)
-    and changes.size <= @size / 12
+    and copying.are_few(changes, @size)
     and @nearest_whole(base) == @newest
-    and (@is_steady() or (@is_near(base) and not @is_due_whole()))
-}
-
-// Going by the average step, few enough groups have changed since then to undo them in a patch.
-fn History.is_near(self, base: Sequence) -> Bool {
-  base >= @newest or @churn / @slots.size <= most_saved(@size) / (@newest - base)
+    and @churn.favors_patch(@newest - base, @size, @slots.size)
 }
 
 pub spec fn History.has_steps_since(self, base: Sequence) -> Bool {
@@ -436,7 +410,7 @@ fn History.apply(
   proof patch.has_few_groups(changes, @size)
   @crc = new_crc
   undo = changes.apply(edit @state, edit @just_changed, room)
-  @note_churn(undo.saved.size - undo.repeats)
+  @churn.note_step(undo.saved.size - undo.repeats, @slots.size)
   prove @state[..@size] == state
   proof can_add_step(old self, self, undo)
   _ = @add_slot(sequence, :undo(undo))
@@ -475,10 +449,11 @@ internal fn History.swap_in(edit self, sequence: Sequence, edit buffer: List<u8>
   claim @follows(old self, sequence, old buffer)
 
   if buffer.size != @size {
-    (@just_changed, @churn) = (List.filled(mask_count(buffer.size), 0), 0)
+    (@just_changed, @churn) = (List.filled(mask_count(buffer.size), 0), Churn())
   }
 
-  (@size, @crc, @since_whole) = (buffer.size, buffer_crc, 0)
+  @churn.note_whole()
+  (@size, @crc) = (buffer.size, buffer_crc)
   buffer.reserve_exact(padded_size(@size) - @size)
   buffer.grow_to(padded_size(@size), 0)
   previous = Content.whole(replace(edit @state, buffer.take()))
@@ -511,7 +486,7 @@ fn History.add_slot(edit self, sequence: Sequence, take previous: Content) -> Li
     adds_slot(@slots, slots, newest, content, added, @just_changed)
   }
 
-  if heir != 0 { @limit_step(heir) }
+  if heir != 0 { @make_whole_if_overgrown(heir) }
   spare
 }
 
@@ -563,7 +538,7 @@ fn merge(edit content: Content, take dropped: Content) -> List<u8> {
 }
 
 // A step that has taken over from too many others is replaced by the whole snapshot.
-fn History.limit_step(edit self, sequence: Link) {
+fn History.make_whole_if_overgrown(edit self, sequence: Link) {
   proved require @is_sound(), is_kept(@slots, sequence), sequence != @newest
   claim never panics
   claim @is_sound()
@@ -572,7 +547,7 @@ fn History.limit_step(edit self, sequence: Link) {
   claim every i in 0..@slots.size { is_same_snapshot(@slots[i], (old @slots)[i]) }
 
   slot = @slot(sequence)
-  if slot.content is :undo(undo) and undo.saved.size > 4 * most_saved(slot.size) {
+  if slot.content is :undo(undo) and copying.is_overgrown(undo.saved.size, slot.size) {
     @slot(sequence).content = :whole(@rebuilt(sequence))
     proof makes_whole(@slots, old @slots, @newest, sequence, @just_changed)
   }
