@@ -73,7 +73,8 @@ pub spec fn History.is_sound(self) -> Bool {
     }
 }
 
-// The state that was added with this number, if it's still kept. `get` is proved to return it.
+// The state that was added with this number, if it's still kept. `size_of`, `unpack_onto` and
+// `pack_since` are proved to work from it.
 pub spec fn History.snapshot(self, sequence: Int) -> [u8]? {
   opaque
 
@@ -124,18 +125,6 @@ internal fn History.size_of(self, sequence: Sequence) -> Size? {
 
   slot = @slot(sequence)
   if slot.sequence == sequence { slot.size } else { none }
-}
-
-// Returns a copy of a snapshot.
-internal fn History.get(self, sequence: Sequence) -> List<u8>? {
-  proved require @is_sound()
-  claim never panics
-  claim result == @snapshot(sequence)
-
-  size = try @size_of(sequence)
-  var state = @rebuilt(sequence)
-  state.truncate(size)
-  state
 }
 
 // Does `delta.unpack` on a snapshot that's kept, and only makes a copy if it has to be rebuilt.

@@ -1,5 +1,13 @@
 import random
 
+// Returns a copy of a snapshot.
+fn History.get(self, sequence: Sequence) -> List<u8>? {
+  size = try @size_of(sequence)
+  var state = @rebuilt(sequence)
+  state.truncate(size)
+  state
+}
+
 test "a snapshot is kept until one that's a whole history newer takes its slot" {
   var history = History(3)
   for sequence in [1, 2, 4, 6] {

@@ -137,7 +137,7 @@ fn round_trip(
 
   proof history.keeps_newest(receiver.snapshots)
   if sender.update_for(peer) is some(packet) {
-    spec (was, sent) = (receiver, wire.try_read_update(packet) else never)
+    spec sent = wire.try_read_update(packet) else never
     proof if sent.header.base is some(base) {
       encoding.changes_rebuild_state(published[base - 1], published[sent.header.sequence - 1])
     }

@@ -240,7 +240,7 @@ proof fn flips_one_group(before: [u8], after: [u8], number: Int, flips: [u8], at
       ^ (if number < n { shift(remainder(flips, at, 16), 128 * (n - 1 - number)) } else { 0 })
 
   group = remainder(flips, at, 16)
-  if n == 0 {} else {
+  if n != 0 {
     flips_one_group(before, after, number, flips, at, n - 1)
     so_far = if number < n - 1 { shift(group, 128 * (n - 2 - number)) } else { u32(0) }
     next_group(before, after, n - 1, flips, at, number == n - 1, so_far)
@@ -572,7 +572,7 @@ proof fn flips_by_weight(before: [u8], after: [u8], weight: u32, flips: [u8], at
   claim remainder(after, 0, 16 * n)
     == remainder(before, 0, 16 * n) ^ weighted(weight, remainder(flips, at, 16), 128, n)
 
-  if n == 0 {} else {
+  if n != 0 {
     flips_by_weight(before, after, weight, flips, at, n - 1)
     so_far = weighted(weight, remainder(flips, at, 16), 128, n - 1)
     next_group(before, after, n - 1, flips, at, has_bit(weight, n - 1), so_far)
@@ -681,7 +681,7 @@ proof fn folded_bit_sum(before: [u8], after: [u8], column: Int, bit: Int, rows: 
   claim bit_sum(after, column, bit, rows) == bit_sum(before, column, bit + 2, 4 * rows)
 
   unfold bit_sum(after, column, bit, rows)
-  if rows == 0 {} else {
+  if rows != 0 {
     folded_bit_sum(before, after, column, bit, rows - 1)
     four_more_rows(before, rows - 1, column, bit + 2)
   }

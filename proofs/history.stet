@@ -470,7 +470,7 @@ proof fn adds_slot(
     last = pending(slots, newest, previous, added, newest)
     links_pending(slots, newest, previous, added, newest)
     if gone != 0 { links_pending(slots, newest, previous, added, gone) }
-    if gone != newest {} else if last.older != 0 {
+    if gone == newest and last.older != 0 {
       (heir, merged) =
         (pending(slots, newest, previous, added, last.older), slot_in(after, last.older).content)
       links_pending(slots, newest, previous, added, last.older)

@@ -371,7 +371,7 @@ proof fn last_group_decides(
       prove every i in used..page_size { format.page_byte(changes, start, width, i) is none } by {
         prove format.new_byte(changes, size, page_size * page + i) is none
       }
-    } else if mask == 0 {} else {
+    } else if mask != 0 {
       at = 16 * last + mask.bit_width() - 1
       unfold listed_byte(pages, byte_masks, values, at)
     }
