@@ -13,35 +13,24 @@
 10. Changing the same bytes every two, three or four ticks takes about as little memory as changing them on every tick.
 
 ## Other rules
-- The block may change size. Changes are only sent against a snapshot of the same size, so a new size costs full snapshots until one of them is acknowledged.
-- The package catches damaged and stray packets, since each names its stream and carries a checksum. Stopping a deliberate forger is left to the transport.
-- When changes and a full snapshot are the same size, the full snapshot is sent.
-- The base is the newest snapshot that was acknowledged since a full snapshot was last asked for. Older ones aren't searched for a closer match.
 - Publishing the same bytes again makes a new state, whose update is just a header and empty masks.
 - An acknowledgment that's older than one already received is ignored, unless that one was of the newest state. Then it may be from a restarted receiver, so the older one is the base, until another arrives or a state is published. On an idle stream, a late one therefore costs needless updates, which are full snapshots if it's older than the history. One that asks for a full snapshot always counts, so a late copy of it costs full snapshots until the next acknowledgment arrives.
 - A receiver asks for a full snapshot until its first update is applied, and again from `:missing_base` until the next is, or until it gets a full snapshot of the state that it holds, or a stale piece of any full snapshot.
-- The checksum needs the rebuilt state, so it isn't tested for an update that's stale or lacks its base. An uncut update's header has no checksum of its own, so a damaged one may be reported as one of those, and cost a full snapshot.
+- The checksum needs the rebuilt state, so it isn't tested for an update that's stale or lacks its base. An uncut update's header has no checksum of its own, so a damaged one may cost a full snapshot.
 - Changes that fail the checksum don't make a receiver ask for a full snapshot. So one whose base is wrong, after a reused id or damage that went unnoticed, refuses updates until that base leaves the sender's history, which on an idle stream is never.
 - All states of one size that end with their own CRC-32C have the same checksum. If the transport cuts packets up itself, and joins one's header to another's body, that's applied under the wrong number.
 - A new Receiver remembers nothing, so a late full snapshot that was meant for its predecessor can be its first state.
 - A snapshot's memory is freed when it leaves the history, except for one spare buffer of the newest state's size. A call may also allocate working memory, which it frees before it returns.
 
 ### With a packet limit
-- When the newest update fits one packet, or at most half the allowance, all of it goes out in the first call after it's published. One packet is repeated in every call, as it is without a limit.
-- The sender repairs one update at a time. It keeps that one until its state or a newer one is acknowledged, or the receiver turns out to lack its base. A newly published update only takes its place if it has fewer pieces than are still unsent.
-- Only an acknowledgment tells the sender that an update is finished. While none arrive, it repeats that update's pieces, and a newer state only goes out if it fits one packet or half the allowance.
-- The sender sends each piece of the update that it repairs once before repeating any, never resends one that the last acknowledgment to arrive reports, and never gives the same packet twice in a call. An update that's given up and later chosen again starts afresh.
+- When the newest update fits one packet, it's repeated in every call.
+- An update stays the sender's repair until its state or a newer one is acknowledged, or the receiver turns out to lack its base. A newly published update only takes its place if it has fewer pieces than are still unsent. One that's given up and later chosen again starts afresh.
 - A call that carries the newest update only repairs an older one if the last acknowledgment reported on that. If it reported on another, the call carries just one piece of the older one. The order of such a call's packets varies.
-- An acknowledgment reports from the first missing piece on, as far as there's room. Pieces past that aren't repeated until a later one covers them.
+- An acknowledgment reports from the first missing piece on, as far as there's room. Pieces past that aren't repeated until a later one covers them. A late piece can make it report on another update, so the sender may then repeat pieces that have arrived, until the repair's next piece is acknowledged.
 - Until an update is whole, each of its pieces is `:incomplete`, even if its base is missing. A piece that's damaged or from another stream is refused before it's tested for being stale.
 - If a whole update is then refused or lacks its base, its pieces are dropped, and the sender gives it up as soon as there's a newer state.
-- An acknowledgment reports on the update whose repair arrived last. So after a late one, the sender may repeat pieces that have arrived, until the next repair is acknowledged.
-- A receiver with no limit refuses pieces as malformed. One with a limit takes pieces of any size.
 
 ### When a limit changes
-- Either end's limit can be set between any two calls, to 64 to 65,507 bytes. Any other number is refused and changes nothing. An end with no limit can be given one, but none can be taken away.
 - Only the limit that an end has when it's asked for packets or an acknowledgment counts. So setting the same one changes nothing, and nor does setting another and going back before the next call.
-- An update that's chosen after the change goes whole or in pieces by the new limit.
-- When the sender's limit rises, an unfinished update carries on in pieces of the same size. If the newest update now fits one packet, it goes as that instead.
-- When the limit falls below the one that an unfinished update was cut for, that update starts over in smaller pieces. The receiver counts each size as one of its eight unfinished updates.
-- A limit that keeps changing mustn't break rule 10. So once an update has started over, a further fall cuts it for a limit that's at least an eighth lower than before, or for 64, and a new update only takes its place if it would have fewer pieces than are unsent at the size that those have, or fewer than half as many if its own would be larger. The one that takes its place counts as having started over too.
+- An update that's chosen after the change goes whole or in pieces by the new limit. If a rise lets the newest update fit one packet, it goes as that, even if it was going in pieces.
+- A limit that keeps changing mustn't break rule 7. So once an update has started over, a further fall cuts it for a limit that's at least an eighth lower than before, or for 64, and a new update only takes its place if it would have fewer pieces than are unsent at the size that those have, or fewer than half as many if its own would be larger. The one that takes its place counts as having started over too.
