@@ -14,7 +14,7 @@
 
 ## Other rules
 - Publishing the same bytes again makes a new state, whose update is just a header and empty masks.
-- An acknowledgment that's older than one already received is ignored, unless that one was of the newest state. Then it may be from a restarted receiver, so the older one is the base, until another arrives or a state is published. On an idle stream, a late one therefore costs needless updates, which are full snapshots if it's older than the history. One that asks for a full snapshot always counts, so a late copy of it costs full snapshots until the next acknowledgment arrives.
+- An acknowledgment that's older than one already received is ignored, unless that one was of the newest state. Then it may be from a restarted receiver, so the older one is the base, until another arrives or a state is published. On an idle stream, a late one therefore costs needless updates, which are full snapshots if it's older than the history. One that asks for a full snapshot always counts, so a late copy of it costs full snapshots until the next acknowledgment arrives. With a packet limit, one that has started by then is usually finished.
 - A receiver asks for a full snapshot until its first update is applied, and again from `:missing_base` until the next is, or until it gets a full snapshot of the state that it holds, or a stale piece of any full snapshot.
 - The checksum needs the rebuilt state, so it isn't tested for an update that's stale or lacks its base. An uncut update's header has no checksum of its own, so a damaged one may cost a full snapshot.
 - Changes that fail the checksum don't make a receiver ask for a full snapshot. So one whose base is wrong, after a reused id or damage that went unnoticed, refuses updates until that base leaves the sender's history, which on an idle stream is never.
