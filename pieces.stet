@@ -130,10 +130,10 @@ pub fn read_piece(packet: [u8]) -> Piece fails Refusal {
   cut = read_cut(packet, edit at)
   index = read_number(packet, edit at)
   if index >= cut.count() { fail :malformed }
-  kept = packet.get(at) else fail :malformed
+  repair = packet.get(at) else fail :malformed
   body = packet[at + 1..]
-  if kept > 1 or body.size != cut.offset(index + 1) - cut.offset(index) { fail :malformed }
-  Piece { cut, index, is_repair: kept == 1, body }
+  if repair > 1 or body.size != cut.offset(index + 1) - cut.offset(index) { fail :malformed }
+  Piece { cut, index, is_repair: repair == 1, body }
 }
 
 pub spec fn try_read_piece(packet: [u8]) -> Piece? {
